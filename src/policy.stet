@@ -1,0 +1,67 @@
+// A policy's limits, deductible and wear rates, and the file that gives them.
+import json { Json }
+import unicode
+
+pub type Usd = Decimal(2)
+pub type Money = Usd where it >= 0, "can't be negative"
+
+pub type Rate = Decimal(2)
+pub type Percent = Rate where 0 <= it <= 100, "must be from 0 to 100"
+
+// The limits apply from the inside out: item, category, overall. This is where among them the
+// deductible comes off.
+pub table Placement      | wording: Str {
+  before_item_limits     | "before the item limits"
+  before_category_limits | "before the category limits"
+  before_overall_limit   | "before the overall limit"
+  after_limits           | "after all the limits"
+}
+
+pub data Category {
+  name: Text,
+  item_limit: Money?,  // for each item in the category
+  limit: Money?,       // for all of them together
+  wear_per_year: Percent,
+  max_wear: Percent = 100,
+}
+
+pub data Policy {
+  overall_limit: Money,
+  deductible: Money,
+  deductible_applies: Placement,
+  item_limit: Money?,  // for each item, whatever its category
+  categories: List<Category>,
+}
+
+pub Policy is Json
+
+pub data RepeatedCategory { name: Text }
+
+RepeatedCategory is Shown {
+  fn text(self) -> LogLine { "the category {@name} is listed twice" }
+}
+
+// An unknown field is refused, since a misspelled limit would otherwise be no limit.
+pub fn parse(source: [u8]) -> Policy {
+  policy = json.decode_strict<Policy>(source)
+  var seen = Set<Text>()
+  for category in policy.categories {
+    if not seen.add(unicode.name_key(category.name)) {
+      fail RepeatedCategory { name: category.name }
+    }
+  }
+
+  policy
+}
+
+// Returns the position of the category with this name, in any case.
+pub fn Policy.find_category(self, name: Str) -> Size? {
+  key = unicode.name_key(name)
+  @categories.find_where(category => unicode.name_key(category.name) == key)
+}
+
+// Where the policy and the category both limit an item, both hold.
+pub fn Policy.item_limit_in(self, category: Category) -> Money? {
+  general = @item_limit else return category.item_limit
+  min(general, category.item_limit else general)
+}
