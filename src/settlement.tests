@@ -1,0 +1,84 @@
+import ./helpers { Dollars, OneOfThree, SmallPolicy, furniture, household, jewelry, loss }
+import ./policy { Placement }
+
+test "an empty claim, or one within the deductible, pays nothing" {
+  policy = household(each(Placement.all))
+  expect settle(policy, []).payment == 0
+  expect settle(policy, [loss(furniture, 200), loss(jewelry, 300)]).payment == 0
+  expect settle(policy, [loss(furniture, 200), loss(jewelry, 300.01)]).payment == 0.01
+}
+
+test "a category's items share its limit" {
+  settled = settle(household(), [loss(jewelry, 1200), loss(furniture, 700), loss(jewelry, 900)])
+  expect settled.items == [1000, 700, 900]
+  expect settled.categories[jewelry] == Subtotal { within_item_limits: 1900, allowed: 1500 }
+  expect settled.payment == 1700
+}
+
+test "the limits after the deductible absorb it" {
+  // The item, category and overall limits each cut 100 from a loss of 10,300.
+  losses = [
+    loss(jewelry, 1100),
+    loss(jewelry, 600),
+    loss(furniture, 4000),
+    loss(furniture, 4000),
+    loss(furniture, 600),
+  ]
+
+  expect settle(household(:before_item_limits), losses).payment == 9800
+  expect settle(household(:before_category_limits), losses).payment == 9700
+  expect settle(household(:before_overall_limit), losses).payment == 9600
+  expect settle(household(:after_limits), losses).payment == 9500
+}
+
+// A model with no formula. It passes the losses through each limit in turn, and tries every way to
+// take the deductible from them, a dollar at a time.
+type Step = item_limits | category_limits | overall_limit | take_a_dollar
+
+fn use_up(edit losses: List<Loss>, limit: Money?, is_covered: fn(Loss) -> Bool) {
+  var room = limit else return
+  for edit each_loss in losses {
+    if not is_covered(each_loss) { continue }
+    if each_loss.amount > room { each_loss.amount = room }
+    room -= each_loss.amount
+  }
+}
+
+fn best_payment(policy: Policy, take losses: List<Loss>, steps: [Step]) -> Usd {
+  step = steps.first() else return losses.sum(line => line.amount)
+  match step {
+    :item_limits => for edit line in losses {
+      for limit in [policy.item_limit, policy.categories[line.category].item_limit] {
+        if limit is some(most) and line.amount > most { line.amount = most }
+      }
+    }
+    :category_limits => for at, category in policy.categories {
+      use_up(edit losses, category.limit, line => line.category == at)
+    }
+    :overall_limit => use_up(edit losses, policy.overall_limit, _ => true)
+    :take_a_dollar => {
+      var best = Usd(0)
+      for at in 0..losses.size {
+        if losses[at].amount == 0 { continue }
+        var poorer = losses
+        poorer[at].amount -= 1
+        best = max(best, best_payment(policy, poorer, steps[1..]))
+      }
+
+      return best
+    }
+  }
+
+  best_payment(policy, losses, steps[1..])
+}
+
+test "the payment is the best that the policy's steps allow" (
+  small: SmallPolicy,
+  lines: [(OneOfThree, Dollars); 3],
+) {
+  var steps: List<Step> = [:item_limits, :category_limits, :overall_limit]
+  for _ in 0..small.deductible { steps.insert(Int(small.placement), :take_a_dollar) }
+
+  losses = helpers.small_losses(lines)
+  expect settle(small.policy(), losses).payment == best_payment(small.policy(), losses, steps)
+}

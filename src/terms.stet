@@ -1,0 +1,46 @@
+// What a policy owes, in cents, as the claims state it. None of this runs, and it shares no
+// arithmetic with the code that it judges.
+import ./policy { Money, Policy }
+import ./settlement { Loss }
+
+pub spec fn up_to(cents: Int, limit: Money?) -> Int {
+  if limit is some(most) and cents > most.units { most.units } else { cents }
+}
+
+pub spec fn item_allowance(policy: Policy, loss: Loss) -> Int {
+  category = policy.categories.get(loss.category) else return 0
+  up_to(up_to(loss.amount.units, category.item_limit), policy.item_limit)
+}
+
+pub spec fn category_claim(policy: Policy, losses: [Loss], category: Int) -> Int {
+  losses.sum(loss => if loss.category == category { item_allowance(policy, loss) } else { 0 })
+}
+
+pub spec fn category_allowance(policy: Policy, losses: [Loss], category: Int) -> Int {
+  up_to(category_claim(policy, losses, category), policy.categories.get(category)?.limit)
+}
+
+pub spec fn value(losses: [Loss]) -> Int { losses.sum(loss => loss.amount.units) }
+
+pub spec fn after_item_limits(policy: Policy, losses: [Loss]) -> Int {
+  range_list(0, policy.categories.size).sum(at => category_claim(policy, losses, at))
+}
+
+pub spec fn after_category_limits(policy: Policy, losses: [Loss]) -> Int {
+  range_list(0, policy.categories.size).sum(at => category_allowance(policy, losses, at))
+}
+
+pub spec fn payment(policy: Policy, losses: [Loss]) -> Int {
+  deductible = policy.deductible.units
+  overall = policy.overall_limit.units
+  allowed = after_category_limits(policy, losses)
+  owed = match policy.deductible_applies {
+    :before_item_limits => min(min(value(losses) - deductible, allowed), overall)
+    :before_category_limits =>
+      min(min(after_item_limits(policy, losses) - deductible, allowed), overall)
+    :before_overall_limit => min(allowed - deductible, overall)
+    :after_limits => min(allowed, overall) - deductible
+  }
+
+  max(owed, 0)
+}
