@@ -1,0 +1,56 @@
+// What a family can rely on, whatever the policy and whatever was lost.
+import ./policy { Policy }
+import ./settlement { Loss, settle }
+import ./terms
+
+// Each level is paid no more than its own limit, and no more than the level inside it allows.
+pub proof fn no_limit_is_exceeded(policy: Policy, losses: [Loss]) {
+  require losses.all(loss => loss.category < policy.categories.size)
+
+  spec settled = settle(policy, losses)
+
+  claim settled.items.size == losses.size and settled.categories.size == policy.categories.size
+  claim every at, counted in settled.items {
+    counted.units == terms.item_allowance(policy, losses[at])
+      and counted <= losses[at].amount
+      and counted <= (policy.item_limit else counted)
+      and counted <= (policy.categories[losses[at].category].item_limit else counted)
+  }
+
+  claim every at, subtotal in settled.categories {
+    subtotal.allowed.units <= terms.category_claim(policy, losses, at)
+      and subtotal.allowed <= (policy.categories[at].limit else subtotal.allowed)
+  }
+
+  claim settled.payment <= settled.categories.sum(subtotal => subtotal.allowed)
+  claim settled.payment <= policy.overall_limit
+}
+
+pub proof fn the_deductible_is_taken_once(policy: Policy, losses: [Loss]) {
+  require losses.all(loss => loss.category < policy.categories.size)
+
+  spec paid = settle(policy, losses).payment.units
+  spec paid_without = settle(Policy { ..policy, deductible: 0 }, losses).payment.units
+
+  // It never costs the family more than its amount.
+  claim 0 <= paid_without - paid <= policy.deductible.units
+
+  // And they always bear that much of the loss, unless they're paid nothing.
+  claim paid == 0 or paid <= terms.value(losses) - policy.deductible.units
+
+  limits_only_cut(policy, losses, policy.categories.size)
+}
+
+// The first `count` categories claim no more than the value of what's in them.
+proof fn limits_only_cut(policy: Policy, losses: [Loss], count: Size) {
+  claim range_list(0, count).sum(at => terms.category_claim(policy, losses, at))
+    <= losses.sum(loss => if loss.category < count { loss.amount.units } else { 0 })
+
+  if count > 0 { limits_only_cut(policy, losses, count - 1) }
+}
+
+pub proof fn order_never_matters(policy: Policy, losses: [Loss], reordered: [Loss]) {
+  require losses.all(loss => loss.category < policy.categories.size)
+  require is_permutation(losses, reordered)
+  claim settle(policy, losses).payment == settle(policy, reordered).payment
+}
