@@ -1,0 +1,60 @@
+import ./helpers { furniture, household, jewelry }
+
+fn parse_rows(rows: Str) -> List<Item> {
+  parse("item,category,cost_new,age_years,receipt,submitted\n{rows}", household())
+}
+
+test "an inventory is read" {
+  items = parse_rows("\"Sofa, blue\",furniture,1200.50,2.5,,\nRing,JEWELRY,900,0,850,no\n")
+  expect items == [
+    Item {
+      name: "Sofa, blue",
+      category: furniture,
+      cost_new: 1200.50,
+      age: 2.5,
+      receipt: :not_bought,
+    },
+    Item { name: "Ring", category: jewelry, cost_new: 900, age: 0, receipt: :in_hand(850) },
+  ]
+
+  expect parse_rows("") == []
+}
+
+test "a spreadsheet's extra columns, spaces and empty rows are accepted" {
+  sheet = "\u{feff}Room,Item,Category,Cost_New,Age_Years,Receipt,Submitted\r\n,,,,,,\r\n"
+    + "Hall, Desk , Furniture , 300 ,1,280,Yes\r\n"
+
+  expect parse(sheet, household())
+    == [Item { name: "Desk", category: furniture, cost_new: 300, age: 1, receipt: :submitted(280) }]
+}
+
+test "a mistake is refused with its line" {
+  (row, problem) = each(
+    ("Ring,jewellery,900,1,,", Problem.unknown_category("jewellery")),
+    ("Ring,jewelry,900,1,,yes", Problem.submitted_without_amount),
+    ("Ring,jewelry,900,1,900,maybe", Problem.not_yes_or_no("maybe")),
+    ("Ring,jewelry,92233720368547758.07,1,,", Problem.total_too_large),
+  )
+
+  expect parse_rows("Desk,furniture,300,1,,\n{row}\n") fails Mistake { line: 3, problem }
+}
+
+test "a cell that doesn't fit its column is refused" {
+  row = each(
+    ",jewelry,900,1,,",
+    "Ring,jewelry,,1,,",
+    "Ring,jewelry,-900,1,,",
+    "Ring,jewelry,9.999,1,,",
+    "Ring,jewelry,900,,,",
+    "Ring,jewelry,900,-1,,",
+    "Ring,jewelry,900,1,-5,",
+  )
+
+  expect parse_rows(row) fails csv.RecordError { line: 2, .. }
+}
+
+test "a misspelled column is refused, even with no rows" {
+  header = "item,category,cost_new,age_years,reciept,submitted\n"
+  expect parse(header, household()) fails Mistake { line: 1, problem: :missing_column("receipt") }
+  expect parse("", household()) fails Mistake { line: 1, problem: :missing_column("item") }
+}
