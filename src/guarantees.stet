@@ -2,6 +2,7 @@
 import ./policy { Policy }
 import ./settlement { Loss, settle }
 import ./terms
+import ./valuation { Belonging, losses_now, losses_replaced }
 
 // Each level is paid no more than its own limit, and no more than the level inside it allows.
 pub proof fn no_limit_is_exceeded(policy: Policy, losses: [Loss]) {
@@ -49,8 +50,26 @@ proof fn limits_only_cut(policy: Policy, losses: [Loss], count: Size) {
   if count > 0 { limits_only_cut(policy, losses, count - 1) }
 }
 
-pub proof fn order_never_matters(policy: Policy, losses: [Loss], reordered: [Loss]) {
-  require losses.all(loss => loss.category < policy.categories.size)
-  require is_permutation(losses, reordered)
-  claim settle(policy, losses).payment == settle(policy, reordered).payment
+pub proof fn order_never_matters(policy: Policy, listed: [Belonging], reordered: [Belonging]) {
+  require listed.all(belonging => belonging.item.category < policy.categories.size)
+  require is_permutation(listed, reordered)
+  claim settle(policy, losses_now(listed)).payment == settle(policy, losses_now(reordered)).payment
+  claim settle(policy, losses_replaced(listed)).payment
+    == settle(policy, losses_replaced(reordered)).payment
+}
+
+pub proof fn replacing_never_lowers_the_payment(policy: Policy, belongings: [Belonging]) {
+  require belongings.all(belonging => belonging.item.category < policy.categories.size)
+  claim settle(policy, losses_now(belongings)).payment
+    <= settle(policy, losses_replaced(belongings)).payment
+
+  spec now = losses_now(belongings)
+  spec replaced = losses_replaced(belongings)
+  prove every at in 0..policy.categories.size {
+    terms.category_claim(policy, now, at) <= terms.category_claim(policy, replaced, at)
+  }
+
+  prove terms.value(now) <= terms.value(replaced)
+  prove terms.after_item_limits(policy, now) <= terms.after_item_limits(policy, replaced)
+  prove terms.after_category_limits(policy, now) <= terms.after_category_limits(policy, replaced)
 }

@@ -1,0 +1,1 @@
+# files: adviser/contents.py
