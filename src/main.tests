@@ -1,0 +1,94 @@
+import system { FakeDisk, FakeEnv, FakeLog, FakeStdout }
+import ./adviser { Adviser }
+
+const header = "item,category,cost_new,age_years,receipt,submitted\n"
+
+const policy_file =
+  `{"overall_limit": 4000, "deductible": 500, "deductible_applies": "after_limits",`
+    + `"categories": [{"name": "Furniture", "wear_per_year": 10},`
+    + `{"name": "Jewelry", "limit": 1500, "item_limit": 1000, "wear_per_year": 5}]}`
+
+const rows = "Sofa,furniture,3000,4,,\nRing,jewelry,1600,2,,\nWatch,jewelry,900,2,,\n"
+
+with Env = FakeEnv.new(),
+  Fs, Disk = FakeDisk.new(),
+  Log = FakeLog.new(),
+  Stdout, Console = FakeStdout.new()
+
+fn run_on(policy_text: Str, inventory_text: Str) -> u8 {
+  Fs.files["policy.json"] = copy policy_text.bytes
+  Fs.files["lost.csv"] = copy inventory_text.bytes
+  Env.arguments = ["policy.json", "lost.csv"]
+  main()
+}
+
+fn printed() -> Text { Stdout.out.utf8_lossy() }
+
+test "the report follows the money from the belongings to the payment" {
+  expect run_on(policy_file, header + rows) == 0
+  expect printed().starts_with("""
+    PAYMENT                       Now  After replacement
+    Value of the belongings  4,050.00           5,500.00
+    Over item limits          -440.00            -600.00
+    Over category limits      -310.00            -400.00
+    Over the overall limit       0.00            -500.00
+    Deductible                -500.00            -500.00
+    Expected payment         2,800.00           3,500.00
+
+    The deductible of 500.00 is taken once, after all the limits.
+    """)
+
+  expect printed().ends_with("""
+    CATEGORIES     Limit       Now   After replacement
+    Furniture       none  1,800.00            3,000.00
+    Jewelry     1,500.00  1,500.00*           1,500.00*
+
+    ITEMS  Category   Cost new  Worn value       Now   After replacement
+    Sofa   Furniture  3,000.00    1,800.00  1,800.00            3,000.00
+    Ring   Jewelry    1,600.00    1,440.00  1,000.00*           1,000.00*
+    Watch  Jewelry      900.00      810.00    810.00              900.00
+
+    * Cut to its limit. An item's amount is before its category's limit and the deductible.
+
+    """)
+}
+
+test "a deductible that the limits absorb is explained" {
+  expect run_on(policy_file.replace("after_limits", "before_category_limits"), header + rows) == 0
+  expect printed().contains("""
+    Deductible                -190.00               0.00
+    Expected payment         3,110.00           4,000.00
+
+    The deductible of 500.00 is taken once, before the category limits.
+    Amounts over the limits that follow count toward it, so less may show above.
+    """)
+}
+
+test "an item's name can't take over the terminal" {
+  expect run_on(policy_file, header + "\"So\u{1b}[2J\nfa\",furniture,3000,4,,\n") == 0
+  expect printed().contains("So\u{fffd}[2J\u{fffd}fa")
+}
+
+test "a mistake in the policy names its file and field" {
+  expect run_on(policy_file.replace("1500", "-1"), header) == 1 and printed() == ""
+  expect Log.lines == [`fire-claim: policy.json: "categories[1].limit": can't be negative`]
+}
+
+test "a mistake in the inventory names its file and line" {
+  expect run_on(policy_file, header + rows + "Bike,sports,300,1,,\n") == 1 and printed() == ""
+  expect Log.lines == ["fire-claim: lost.csv: line 5: the policy has no category named sports"]
+}
+
+test "a missing file is reported" {
+  Env.arguments = ["policy.json", "lost.csv"]
+  expect main() == 1
+  expect Log.lines == ["fire-claim: policy.json: no such file or folder"]
+}
+
+test "nothing is printed if the adviser's module goes wrong" {
+  Adviser.worn_value.answer_next(5000)
+  expect run_on(policy_file, header + rows) == 1 and printed() == ""
+  expect Log.lines == [
+    "fire-claim: the adviser's module failed: its value for Sofa isn't between zero and the cost new",
+  ]
+}

@@ -1,0 +1,95 @@
+// Lays out an estimate for the family to read.
+import unicode
+import ./estimate { Estimate }
+import ./policy { Policy, Usd }
+import ./settlement { Settlement }
+
+fn shown(amount: Usd) -> Text { amount.text().with_commas() }
+
+fn signed(change: Usd) -> Text {
+  if change > 0 { "+{shown(change)}" } else { shown(change) }
+}
+
+fn both(label: Str, estimate: Estimate, cell: fn(Settlement) -> Text) -> List<Text> {
+  [label, cell(estimate.now), cell(estimate.replaced)]
+}
+
+fn payment_section(policy: Policy, estimate: Estimate) -> Text {
+  rows: List<List<Text>> = [
+    ["PAYMENT", "Now", "After replacement"],
+    both("Value of the belongings", estimate, settled => shown(settled.totals.value)),
+    both("Over item limits", estimate, settled => {
+      signed(settled.totals.within_item_limits - settled.totals.value)
+    }),
+    both("Over category limits", estimate, settled => {
+      signed(settled.totals.within_category_limits - settled.totals.within_item_limits)
+    }),
+    both("Over the overall limit", estimate, settled => {
+      signed(settled.totals.within_all_limits(policy) - settled.totals.within_category_limits)
+    }),
+    both("Deductible", estimate, settled => {
+      signed(settled.payment - settled.totals.within_all_limits(policy))
+    }),
+    both("Expected payment", estimate, settled => shown(settled.payment)),
+  ]
+
+  var text = unicode.format_table(rows, [:left, :right, :right])
+  text.add("\nThe deductible of {shown(policy.deductible)} is taken once, ")
+  text.add("{policy.deductible_applies.wording}.\n")
+  if policy.deductible_applies is not :after_limits {
+    text.add("Amounts over the limits that follow count toward it, so less may show above.\n")
+  }
+
+  text
+}
+
+// The space keeps the digits in line with those of a marked amount.
+fn marked_if_cut(allowed: Usd, claimed: Usd) -> Text {
+  "{shown(allowed)}{if allowed < claimed { "*" } else { " " }}"
+}
+
+fn categories_section(policy: Policy, estimate: Estimate) -> Text {
+  var rows: List<List<Text>> = [["CATEGORIES", "Limit", "Now ", "After replacement "]]
+  for at, category in policy.categories {
+    now = estimate.now.categories[at]
+    replaced = estimate.replaced.categories[at]
+    rows.push([
+      category.name,
+      category.limit.map(limit => shown(limit)) else "none",
+      marked_if_cut(now.allowed, now.within_item_limits),
+      marked_if_cut(replaced.allowed, replaced.within_item_limits),
+    ])
+  }
+
+  unicode.format_table(rows, [:left, :right, :right, :right])
+}
+
+fn items_section(policy: Policy, estimate: Estimate) -> Text {
+  var rows: List<List<Text>> = [
+    ["ITEMS", "Category", "Cost new", "Worn value", "Now ", "After replacement "],
+  ]
+
+  for at, belonging in estimate.belongings {
+    rows.push([
+      belonging.item.name,
+      policy.categories[belonging.item.category].name,
+      shown(belonging.item.cost_new),
+      shown(belonging.worn_value),
+      marked_if_cut(estimate.now.items[at], belonging.loss_now().amount),
+      marked_if_cut(estimate.replaced.items[at], belonging.loss_replaced().amount),
+    ])
+  }
+
+  unicode.format_table(rows, [:left, :left, :right, :right, :right, :right])
+    + "\n* Cut to its limit. An item's amount is before its category's limit and the deductible.\n"
+}
+
+pub fn render(policy: Policy, estimate: Estimate) -> Text {
+  sections = [
+    payment_section(policy, estimate),
+    categories_section(policy, estimate),
+    items_section(policy, estimate),
+  ]
+
+  sections.join("\n").lines().map(line => "{line.trim_end()}\n").join("")
+}
