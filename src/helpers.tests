@@ -1,6 +1,8 @@
 // Small policies and claims for generated tests. The amounts are few, so that they often tie.
+import ./inventory { Item, Receipt }
 import ./policy { Category, Money, Placement, Policy, Usd }
 import ./settlement { Loss }
+import ./valuation { Belonging }
 
 pub type Dollars = Int where 0 <= it <= 8
 pub type OneOfThree = Int where 0 <= it <= 2
@@ -36,6 +38,27 @@ pub fn small_losses(lines: [(OneOfThree, Dollars)]) -> List<Loss> {
   lines.map(((category, dollars)) => Loss { category, amount: Usd(dollars) })
 }
 
+pub data SmallItem {
+  category: OneOfThree,
+  worn: Dollars,
+  wear: Dollars,
+  spent: Dollars?,
+  is_submitted: Bool,
+}
+
+pub fn SmallItem.belonging(self) -> Belonging {
+  cost_new = Usd(@worn + @wear)
+  receipt: Receipt = if @is_submitted {
+    :submitted(money(@spent) else cost_new)
+  } else if money(@spent) is some(spent) {
+    :in_hand(spent)
+  } else {
+    :not_bought
+  }
+
+  Belonging.of(Item { name: "item", category: @category, cost_new, age: 1, receipt }, Usd(@worn))
+}
+
 pub const furniture = 0
 pub const jewelry = 1
 
@@ -59,3 +82,12 @@ pub fn household(deductible_applies: Placement = :after_limits) -> Policy {
 }
 
 pub fn loss(category: Size, amount: Money) -> Loss { Loss { category, amount } }
+
+pub fn belonging(
+  category: Size,
+  worn_value: Money,
+  cost_new: Money,
+  receipt: Receipt = :not_bought,
+) -> Belonging {
+  Belonging.of(Item { name: "item", category, cost_new, age: 1, receipt }, worn_value)
+}

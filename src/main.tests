@@ -64,6 +64,32 @@ test "a deductible that the limits absorb is explained" {
     """)
 }
 
+test "the largest release is listed first, and a submitted receipt isn't listed" {
+  more = "Stool,furniture,100,5,90,no\nDesk,furniture,100,5,100,yes\n"
+  expect run_on(policy_file, header + more + rows) == 0
+  expect printed().contains("""
+    USEFUL RECEIPTS  Releases  Receipt
+    Sofa               550.00  not bought yet
+    Stool               40.00  in hand
+
+    Each amount is for that receipt alone.
+    All the outstanding receipts together release 550.00.
+
+    RECEIPTS THAT WOULD ADD NOTHING NOW  Why
+    Ring                                 the item is at its limit
+    Watch                                its category is at its limit
+
+    """)
+}
+
+test "receipts that only help together aren't marked useful, but their total is shown" {
+  expect run_on(policy_file, header + "Chair,furniture,300,5,,\n".repeat(2)) == 0
+  expect printed().contains("""
+    No receipt would raise the payment by itself.
+    All the outstanding receipts together release 100.00.
+    """)
+}
+
 test "an item's name can't take over the terminal" {
   expect run_on(policy_file, header + "\"So\u{1b}[2J\nfa\",furniture,3000,4,,\n") == 0
   expect printed().contains("So\u{fffd}[2J\u{fffd}fa")

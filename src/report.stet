@@ -3,6 +3,7 @@ import unicode
 import ./estimate { Estimate }
 import ./policy { Policy, Usd }
 import ./settlement { Settlement }
+import ./valuation { Belonging }
 
 fn shown(amount: Usd) -> Text { amount.text().with_commas() }
 
@@ -40,6 +41,45 @@ fn payment_section(policy: Policy, estimate: Estimate) -> Text {
     text.add("Amounts over the limits that follow count toward it, so less may show above.\n")
   }
 
+  text
+}
+
+fn receipt_status(belonging: Belonging) -> Text {
+  match belonging.item.receipt {
+    :not_bought => "not bought yet"
+    :in_hand(_) => "in hand"
+    :submitted(_) => "submitted"
+  }
+}
+
+fn receipts_section(estimate: Estimate) -> Text {
+  var useful = List<(Usd, Belonging)>()
+  var others: List<List<Text>> = [["RECEIPTS THAT WOULD ADD NOTHING NOW", "Why"]]
+  for at, belonging in estimate.belongings {
+    match estimate.verdicts[at] else continue {
+      :useful(gain) => useful.push((gain, belonging))
+      :no_gain(obstacle) => others.push([belonging.item.name, obstacle.wording])
+    }
+  }
+
+  useful.sort_by(((gain, _)) => -gain)
+  var rows: List<List<Text>> = [["USEFUL RECEIPTS", "Releases", "Receipt"]]
+  for (gain, belonging) in useful {
+    rows.push([belonging.item.name, shown(gain), receipt_status(belonging)])
+  }
+
+  together = estimate.replaced.payment - estimate.now.payment
+  var text = if useful.is_empty() {
+    "No receipt would raise the payment by itself.\n"
+  } else {
+    unicode.format_table(rows, [:left, :right]) + "\nEach amount is for that receipt alone.\n"
+  }
+
+  if together > 0 {
+    text.add("All the outstanding receipts together release {shown(together)}.\n")
+  }
+
+  if others.size > 1 { text.add("\n{unicode.format_table(others, [])}") }
   text
 }
 
@@ -87,6 +127,7 @@ fn items_section(policy: Policy, estimate: Estimate) -> Text {
 pub fn render(policy: Policy, estimate: Estimate) -> Text {
   sections = [
     payment_section(policy, estimate),
+    receipts_section(estimate),
     categories_section(policy, estimate),
     items_section(policy, estimate),
   ]

@@ -58,7 +58,7 @@ fn subtotal(policy: Policy, losses: [Loss], category: Size) -> Subtotal {
 
 pub fn settle(policy: Policy, losses: [Loss]) -> Settlement {
   require losses.all(loss => loss.category < policy.categories.size)
-  claim result.payment.units == terms.payment(policy, losses)
+  claim terms.is_settlement_of(result, policy, losses)
 
   categories = List.filled_by(policy.categories.size, at => subtotal(policy, losses, at))
   totals = Totals {

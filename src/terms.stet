@@ -1,7 +1,7 @@
 // What a policy owes, in cents, as the claims state it. None of this runs, and it shares no
 // arithmetic with the code that it judges.
 import ./policy { Money, Policy }
-import ./settlement { Loss }
+import ./settlement { Loss, Settlement, Totals }
 
 pub spec fn up_to(cents: Int, limit: Money?) -> Int {
   if limit is some(most) and cents > most.units { most.units } else { cents }
@@ -43,4 +43,20 @@ pub spec fn payment(policy: Policy, losses: [Loss]) -> Int {
   }
 
   max(owed, 0)
+}
+
+pub spec fn are_totals_of(totals: Totals, policy: Policy, losses: [Loss]) -> Bool {
+  totals.value.units == value(losses)
+    and totals.within_item_limits.units == after_item_limits(policy, losses)
+    and totals.within_category_limits.units == after_category_limits(policy, losses)
+}
+
+pub spec fn is_settlement_of(settled: Settlement, policy: Policy, losses: [Loss]) -> Bool {
+  settled.payment.units == payment(policy, losses)
+    and are_totals_of(settled.totals, policy, losses)
+    and settled.categories.size == policy.categories.size
+    and every at, subtotal in settled.categories {
+      subtotal.within_item_limits.units == category_claim(policy, losses, at)
+        and subtotal.allowed.units == category_allowance(policy, losses, at)
+    }
 }

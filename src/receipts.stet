@@ -1,0 +1,122 @@
+// Works out what each outstanding receipt would add to today's payment.
+import ./policy { Policy, Usd }
+import ./settlement { Loss, Settlement, Totals, cap, within_item_limit }
+import ./terms
+import ./valuation { Belonging, losses_now }
+
+pub type Verdict = useful(Usd) | no_gain(Obstacle)
+
+pub table Obstacle  | wording: Str {
+  nothing_held_back | "no wear was held back"
+  spent_too_little  | "it's for no more than the worn value"
+  deductible        | "the deductible would still take the whole claim"
+  item_limit        | "the item is at its limit"
+  category_limit    | "its category is at its limit"
+  overall_limit     | "the claim is at the overall limit"
+}
+
+// Only one item and one category change, so today's totals are adjusted instead of settling the
+// whole claim again for every receipt.
+fn totals_with_receipt(policy: Policy, now: Settlement, belonging: Belonging) -> Totals {
+  before = belonging.loss_now()
+  after = belonging.loss_replaced()
+  item_rise = within_item_limit(policy, after) - within_item_limit(policy, before)
+
+  subtotal = now.categories[before.category]
+  allowed = cap(subtotal.within_item_limits + item_rise, policy.categories[before.category].limit)
+  Totals {
+    value: now.totals.value + (after.amount - before.amount),
+    within_item_limits: now.totals.within_item_limits + item_rise,
+    within_category_limits: now.totals.within_category_limits + (allowed - subtotal.allowed),
+  }
+}
+
+// Says why a receipt that gains nothing gains nothing. The deductible comes before the limits,
+// since while it takes everything, even an amount over a limit may help to absorb it.
+fn obstacle(policy: Policy, belonging: Belonging, before: Totals, after: Totals) -> Obstacle {
+  if belonging.worn_value == belonging.item.cost_new { return :nothing_held_back }
+  if after.value == before.value { return :spent_too_little }
+  if after.payment(policy) == 0 and after.within_all_limits(policy) > 0 { return :deductible }
+  if after.within_item_limits == before.within_item_limits { return :item_limit }
+  if after.within_category_limits == before.within_category_limits { return :category_limit }
+  :overall_limit
+}
+
+fn judge(policy: Policy, belongings: [Belonging], now: Settlement, at: Size) -> Verdict? {
+  proved require at < belongings.size and belongings[at].item.category < policy.categories.size
+  proved require terms.is_settlement_of(now, policy, losses_now(belongings))
+  claim is_right(policy, losses_now(belongings), at, belongings[at], result)
+
+  belonging = belongings[at]
+  if belonging.is_submitted() { return none }
+
+  proof one_loss_changes(policy, losses_now(belongings), at, belonging.loss_replaced())
+  totals = totals_with_receipt(policy, now, belonging)
+  gain = totals.payment(policy) - now.payment
+  if gain > 0 { :useful(gain) } else { :no_gain(obstacle(policy, belonging, now.totals, totals)) }
+}
+
+// Returns a verdict on each belonging's receipt by itself, or none if it's already submitted.
+pub fn verdicts(policy: Policy, belongings: [Belonging]) -> List<Verdict?> {
+  require belongings.all(belonging => belonging.item.category < policy.categories.size)
+  claim result.size == belongings.size
+  claim every at, verdict in result {
+    is_right(policy, losses_now(belongings), at, belongings[at], verdict)
+  }
+
+  now = settlement.settle(policy, losses_now(belongings))
+  List.filled_by(belongings.size, at => judge(policy, belongings, now, at))
+}
+
+// A verdict is right if it agrees with settling the whole claim again, with that one receipt in.
+spec fn is_right(
+  policy: Policy,
+  losses: [Loss],
+  at: Int,
+  belonging: Belonging,
+  verdict: Verdict?,
+) -> Bool {
+  submitted = losses.with_item_at(at, belonging.loss_replaced())
+  rise = terms.payment(policy, submitted) - terms.payment(policy, losses)
+  match verdict {
+    none => belonging.is_submitted()
+    some(:useful(gain)) => not belonging.is_submitted() and rise > 0 and rise == gain.units
+    some(:no_gain(_)) => not belonging.is_submitted() and rise == 0
+  }
+}
+
+// Changing one loss moves each total by the change in that item, or in its category.
+proof fn one_loss_changes(policy: Policy, losses: [Loss], at: Size, loss: Loss) {
+  require at < losses.size,
+    losses[at].category == loss.category,
+    loss.category < policy.categories.size
+
+  spec changed = losses.with_item_at(at, loss)
+  spec rise = terms.item_allowance(policy, loss) - terms.item_allowance(policy, losses[at])
+  claim terms.value(changed) == terms.value(losses) + loss.amount.units - losses[at].amount.units
+  claim terms.category_claim(policy, changed, loss.category)
+    == terms.category_claim(policy, losses, loss.category) + rise
+  claim terms.after_item_limits(policy, changed) == terms.after_item_limits(policy, losses) + rise
+  claim terms.after_category_limits(policy, changed) - terms.after_category_limits(policy, losses)
+    == terms.category_allowance(policy, changed, loss.category)
+      - terms.category_allowance(policy, losses, loss.category)
+
+  spec categories = range_list(0, policy.categories.size)
+  prove every other in categories {
+    terms.category_claim(policy, changed, other)
+      == terms.category_claim(policy, losses, other) + if other == loss.category { rise } else { 0 }
+  }
+
+  sum_differs_at(
+    categories,
+    loss.category,
+    other => terms.category_claim(policy, changed, other),
+    other => terms.category_claim(policy, losses, other),
+  )
+  sum_differs_at(
+    categories,
+    loss.category,
+    other => terms.category_allowance(policy, changed, other),
+    other => terms.category_allowance(policy, losses, other),
+  )
+}
