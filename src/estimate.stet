@@ -3,6 +3,7 @@ import ./inventory { Item }
 import ./policy { Policy }
 import ./receipts { Verdict }
 import ./settlement { Settlement, settle }
+import ./shortcuts { Comparison }
 import ./valuation { Belonging }
 
 pub data Estimate {
@@ -10,12 +11,21 @@ pub data Estimate {
   now: Settlement,
   replaced: Settlement,
   verdicts: List<Verdict?>,
+  old_now: Comparison,
+  old_replaced: Comparison,
 }
 
 pub fn Estimate.new(policy: Policy, items: [Item]) -> Estimate {
   belongings = items.map(item => valuation.appraise(policy, item))
-  now = settle(policy, valuation.losses_now(belongings))
-  replaced = settle(policy, valuation.losses_replaced(belongings))
+  losses_now = valuation.losses_now(belongings)
+  losses_replaced = valuation.losses_replaced(belongings)
   verdicts = receipts.verdicts(policy, belongings)
-  Estimate { belongings, now, replaced, verdicts }
+  Estimate {
+    belongings,
+    now: settle(policy, losses_now),
+    replaced: settle(policy, losses_replaced),
+    verdicts,
+    old_now: shortcuts.compare(policy, losses_now),
+    old_replaced: shortcuts.compare(policy, losses_replaced),
+  }
 }

@@ -64,6 +64,24 @@ test "a deductible that the limits absorb is explained" {
     """)
 }
 
+test "the shortcuts that mattered lead from the old estimate to the new one" {
+  expect run_on(policy_file, header + rows) == 0
+  expect printed().contains("""
+    OLD SHORTCUTS                                 Now  After replacement
+    Old estimate                             2,610.00           3,900.00
+    Took a deductible in every category       +500.00            +100.00
+    Gave each item the whole category limit   -310.00               0.00
+    Ignored where the deductible applies         0.00            -500.00
+    Expected payment                         2,800.00           3,500.00
+    """)
+}
+
+test "an empty inventory pays nothing, by either method" {
+  expect run_on(policy_file, header) == 0
+  expect printed().contains("Expected payment         0.00               0.00\n")
+  expect printed().contains("The old estimate was the same. No shortcut changed it.\n")
+}
+
 test "the largest release is listed first, and a submitted receipt isn't listed" {
   more = "Stool,furniture,100,5,90,no\nDesk,furniture,100,5,100,yes\n"
   expect run_on(policy_file, header + more + rows) == 0

@@ -3,6 +3,7 @@ import unicode
 import ./estimate { Estimate }
 import ./policy { Policy, Usd }
 import ./settlement { Settlement }
+import ./shortcuts { Shortcut }
 import ./valuation { Belonging }
 
 fn shown(amount: Usd) -> Text { amount.text().with_commas() }
@@ -42,6 +43,31 @@ fn payment_section(policy: Policy, estimate: Estimate) -> Text {
   }
 
   text
+}
+
+fn shortcuts_section(estimate: Estimate) -> Text {
+  var changes = List<List<Text>>()
+  for shortcut in Shortcut.all {
+    now = estimate.old_now.change(shortcut)
+    replaced = estimate.old_replaced.change(shortcut)
+    if now != 0 or replaced != 0 {
+      changes.push([shortcut.wording, signed(now), signed(replaced)])
+    }
+  }
+
+  if changes.is_empty() {
+    return "The old estimate was the same. No shortcut changed it.\n"
+  }
+
+  var rows: List<List<Text>> = [
+    ["OLD SHORTCUTS", "Now", "After replacement"],
+    ["Old estimate", shown(estimate.old_now.old_payment), shown(estimate.old_replaced.old_payment)],
+  ]
+
+  rows.append(changes)
+  rows.push(both("Expected payment", estimate, settled => shown(settled.payment)))
+  unicode.format_table(rows, [:left, :right, :right])
+    + "\nEach amount is the change from undoing that shortcut, after those above it.\n"
 }
 
 fn receipt_status(belonging: Belonging) -> Text {
@@ -127,6 +153,7 @@ fn items_section(policy: Policy, estimate: Estimate) -> Text {
 pub fn render(policy: Policy, estimate: Estimate) -> Text {
   sections = [
     payment_section(policy, estimate),
+    shortcuts_section(estimate),
     receipts_section(estimate),
     categories_section(policy, estimate),
     items_section(policy, estimate),

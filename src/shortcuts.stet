@@ -1,0 +1,80 @@
+// Explains the gap between the old module's estimate and the new settlement, by undoing its
+// shortcuts one at a time. They interact, so another order would share out the gap differently.
+import arrays
+import ./adviser { Adviser, CategoryLimits }
+import ./policy { Money, Policy, Usd }
+import ./settlement { Loss, cap, settle, within_item_limit }
+import ./terms
+
+// These are in the order that they're undone. `unknown` is whatever the old module does that the
+// others don't account for, which is nothing unless someone changes it.
+pub table Shortcut        | wording: Str {
+  unknown                 | "Something else in the old module"
+  first_item_only         | "Took the deductible from first items only"
+  deductible_per_category | "Took a deductible in every category"
+  category_limit_per_item | "Gave each item the whole category limit"
+  fixed_placement         | "Ignored where the deductible applies"
+}
+
+// `changes` has what undoing each Shortcut adds to the payment.
+pub data Comparison { old_payment: Money, changes: [Usd; 5] }
+
+pub fn Comparison.change(self, shortcut: Shortcut) -> Usd { @changes[Int(shortcut)] }
+
+// One category as the old module saw it, with both limits applied to each item by itself.
+data Worksheet { first: Usd? = none, total: Usd = 0 }
+
+fn worksheets(policy: Policy, losses: [Loss]) -> List<Worksheet> {
+  var sheets = List.filled(policy.categories.size, Worksheet {})
+  for loss in losses {
+    amount = cap(within_item_limit(policy, loss), policy.categories[loss.category].limit)
+    edit sheet = sheets[loss.category]
+    if sheet.first is none { sheet.first = amount }
+    sheet.total += amount
+  }
+
+  sheets
+}
+
+fn explain(policy: Policy, losses: [Loss], old_payment: Money) -> Comparison {
+  claim result.old_payment == old_payment
+  claim (old_payment + result.changes.sum()).units == terms.payment(policy, losses)
+
+  sheets = worksheets(policy, losses)
+  deductible = policy.deductible
+  from_first_items = sheets.sum(sheet => sheet.total - min(sheet.first else 0, deductible))
+  from_each_category = sheets.sum(sheet => max(sheet.total - deductible, 0))
+  taken_once = max(sheets.sum(sheet => sheet.total) - deductible, 0)
+
+  totals = settle(policy, losses).totals
+  payments = [
+    old_payment,
+    min(from_first_items, policy.overall_limit),
+    min(from_each_category, policy.overall_limit),
+    min(taken_once, policy.overall_limit),
+    totals.payment(Policy { ..policy, deductible_applies: :before_overall_limit }),
+    totals.payment(policy),
+  ]
+
+  Comparison {
+    old_payment,
+    changes: arrays.map([0, 1, 2, 3, 4], at => payments[at + 1] - payments[at]),
+  }
+}
+
+pub data NegativeEstimate {}
+
+NegativeEstimate is Shown {
+  fn text(self) -> LogLine { "its estimate is negative" }
+}
+
+pub fn compare(policy: Policy, losses: [Loss]) -> Comparison {
+  categories = policy.categories.map(category => CategoryLimits {
+    item_limit: policy.item_limit_in(category),
+    limit: category.limit,
+  })
+
+  old_payment = Adviser.settle(losses, categories, policy.deductible, policy.overall_limit)
+  if old_payment < 0 { fail NegativeEstimate {} }
+  explain(policy, losses, old_payment)
+}
