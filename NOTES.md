@@ -20,3 +20,16 @@
 5. Replacing our belongings never lowers our payment, and nothing is valued above its cost new.
 6. The changes that are put down to old shortcuts add up to the gap between the old estimate and
    the new one.
+
+## Other rules
+- "Now" is all that's due so far, submitted receipts included. Money already paid isn't subtracted.
+- A worn value is rounded to the nearest cent, and half a cent rounds up. Nothing else is rounded.
+- Where the policy and a category both have an item limit, the lower one holds.
+- Category names match in any case. One that's unknown, or listed twice in the policy, is refused.
+- An unknown field in the policy is refused, since a misspelled limit would be no limit.
+- The inventory needs all six columns, in any order and case. Other columns and empty rows are
+  ignored, and two rows with the same name are two items.
+- An inventory whose costs add up to more than 2^63 - 1 cents is refused.
+- Useful receipts are listed with the largest release first, and ties in the inventory's order.
+- Shortcuts are undone in the order printed, and one that changed neither payment isn't listed.
+- The old estimate, unlike the new one, can change with the order of the inventory.
