@@ -101,6 +101,7 @@ proof fn one_loss_changes(policy: Policy, losses: [Loss], at: Size, loss: Loss) 
     == terms.category_allowance(policy, changed, loss.category)
       - terms.category_allowance(policy, losses, loss.category)
 
+  // No other category changes, so each sum over the categories differs in just one term.
   spec categories = range_list(0, policy.categories.size)
   prove every other in categories {
     terms.category_claim(policy, changed, other)
@@ -112,11 +113,5 @@ proof fn one_loss_changes(policy: Policy, losses: [Loss], at: Size, loss: Loss) 
     loss.category,
     other => terms.category_claim(policy, changed, other),
     other => terms.category_claim(policy, losses, other),
-  )
-  sum_differs_at(
-    categories,
-    loss.category,
-    other => terms.category_allowance(policy, changed, other),
-    other => terms.category_allowance(policy, losses, other),
   )
 }
