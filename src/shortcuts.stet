@@ -1,6 +1,5 @@
 // Explains the gap between the old module's estimate and the new settlement, by undoing its
 // shortcuts one at a time. They interact, so another order would share out the gap differently.
-import arrays
 import ./adviser { Adviser, CategoryLimits }
 import ./policy { Money, Policy, Usd }
 import ./settlement { Loss, cap, settle, within_item_limit }
@@ -17,7 +16,7 @@ pub table Shortcut        | wording: Str {
 }
 
 // `changes` has what undoing each Shortcut adds to the payment.
-pub data Comparison { old_payment: Money, changes: [Usd; 5] }
+pub data Comparison { old_payment: Money, changes: List<Usd> }
 
 pub fn Comparison.change(self, shortcut: Shortcut) -> Usd { @changes[Int(shortcut)] }
 
@@ -58,7 +57,7 @@ fn explain(policy: Policy, losses: [Loss], old_payment: Money) -> Comparison {
 
   Comparison {
     old_payment,
-    changes: arrays.map([0, 1, 2, 3, 4], at => payments[at + 1] - payments[at]),
+    changes: List.filled_by(Shortcut.all.size, at => payments[at + 1] - payments[at]),
   }
 }
 
