@@ -2,6 +2,36 @@
 // arithmetic with the code that it judges.
 import ./policy { Money, Policy }
 import ./settlement { Loss, Settlement, Totals }
+import ./valuation { Belonging }
+
+// A receipt counts for what was spent, unless that's outside the item's worn value and cost new.
+spec fn receipt_value(belonging: Belonging, spent: Money) -> Money {
+  if spent < belonging.worn_value { return belonging.worn_value }
+  if spent > belonging.item.cost_new { return belonging.item.cost_new }
+  spent
+}
+
+pub spec fn value_now(belonging: Belonging) -> Money {
+  match belonging.item.receipt {
+    :not_bought | :in_hand(_) => belonging.worn_value
+    :submitted(spent) => receipt_value(belonging, spent)
+  }
+}
+
+pub spec fn value_replaced(belonging: Belonging) -> Money {
+  match belonging.item.receipt {
+    :not_bought => belonging.item.cost_new
+    :in_hand(spent) | :submitted(spent) => receipt_value(belonging, spent)
+  }
+}
+
+pub spec fn claimed_now(belongings: [Belonging]) -> [Loss] {
+  belongings.map(lost => Loss { category: lost.item.category, amount: value_now(lost) })
+}
+
+pub spec fn claimed_replaced(belongings: [Belonging]) -> [Loss] {
+  belongings.map(lost => Loss { category: lost.item.category, amount: value_replaced(lost) })
+}
 
 pub spec fn up_to(cents: Int, limit: Money?) -> Int {
   if limit is some(most) and cents > most.units { most.units } else { cents }

@@ -3,6 +3,7 @@ import ./adviser { Adviser }
 import ./inventory { Item }
 import ./policy { Money, Policy, Usd }
 import ./settlement { Loss }
+import ./terms
 
 pub type Belonging { pub readonly item: Item, pub readonly worn_value: Money }
   claim @worn_value <= @item.cost_new
@@ -30,6 +31,7 @@ pub fn appraise(policy: Policy, item: Item) -> Belonging {
 // A replacement counts for what was spent, but an upgrade isn't covered, and a bargain doesn't take
 // back the worn value.
 pub fn Belonging.replaced_value(self) -> Money {
+  claim result == terms.value_replaced(self)
   claim @worn_value <= result <= @item.cost_new
 
   match @item.receipt {
@@ -41,18 +43,27 @@ pub fn Belonging.replaced_value(self) -> Money {
 pub fn Belonging.is_submitted(self) -> Bool { @item.receipt is :submitted(_) }
 
 pub fn Belonging.loss_now(self) -> Loss {
+  claim result.category == @item.category and result.amount == terms.value_now(self)
+  claim @worn_value <= result.amount <= @item.cost_new
+
   amount = if @is_submitted() { @replaced_value() } else { @worn_value }
   Loss { category: @item.category, amount }
 }
 
 pub fn Belonging.loss_replaced(self) -> Loss {
+  claim result.category == @item.category and result.amount == terms.value_replaced(self)
+
   Loss { category: @item.category, amount: @replaced_value() }
 }
 
 pub fn losses_now(belongings: [Belonging]) -> List<Loss> {
+  claim result == terms.claimed_now(belongings)
+
   belongings.map(belonging => belonging.loss_now())
 }
 
 pub fn losses_replaced(belongings: [Belonging]) -> List<Loss> {
+  claim result == terms.claimed_replaced(belongings)
+
   belongings.map(belonging => belonging.loss_replaced())
 }
