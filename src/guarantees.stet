@@ -1,5 +1,6 @@
 // What a family can rely on, whatever the policy and whatever was lost.
 import ./policy { Policy }
+import ./receipts
 import ./settlement { Loss, settle }
 import ./terms
 import ./valuation { Belonging, losses_now, losses_replaced }
@@ -72,4 +73,53 @@ pub proof fn replacing_never_lowers_the_payment(policy: Policy, belongings: [Bel
   prove terms.value(now) <= terms.value(replaced)
   prove terms.after_item_limits(policy, now) <= terms.after_item_limits(policy, replaced)
   prove terms.after_category_limits(policy, now) <= terms.after_category_limits(policy, replaced)
+}
+
+// `after` is `before` once the family has handed in its receipt. Something that wasn't bought yet
+// is bought at its cost new. This says nothing of what either of them counts for.
+spec fn has_receipt_submitted(before: Belonging, after: Belonging) -> Bool {
+  price = match before.item.receipt {
+    :not_bought => before.item.cost_new
+    :in_hand(spent) | :submitted(spent) => spent
+  }
+
+  after.item.receipt == :submitted(price)
+    and after.item.category == before.item.category
+    and after.item.cost_new == before.item.cost_new
+    and after.worn_value == before.worn_value
+}
+
+// A family that submits one receipt, and runs the command again, gets just what it was promised.
+pub proof fn a_receipt_releases_what_was_promised(
+  policy: Policy,
+  belongings: [Belonging],
+  at: Size,
+  submitted: Belonging,
+) {
+  require belongings.all(belonging => belonging.item.category < policy.categories.size)
+  require at < belongings.size, has_receipt_submitted(belongings[at], submitted)
+
+  spec later = belongings.with_item_at(at, submitted)
+  spec verdict = receipts.verdicts(policy, belongings)[at]
+  spec promised = if verdict is some(:useful(gain)) { gain.units } else { 0 }
+  claim settle(policy, losses_now(later)).payment.units
+    == settle(policy, losses_now(belongings)).payment.units + promised
+
+  prove terms.claimed_now(later)
+    == terms.claimed_now(belongings).with_item_at(at, terms.loss_replaced(belongings[at]))
+}
+
+// And one that submits them all gets the payment that was shown for after replacement.
+pub proof fn all_receipts_release_the_rest(
+  policy: Policy,
+  belongings: [Belonging],
+  later: [Belonging],
+) {
+  require belongings.all(belonging => belonging.item.category < policy.categories.size)
+  require later.size == belongings.size
+  require every at, belonging in belongings { has_receipt_submitted(belonging, later[at]) }
+  claim settle(policy, losses_now(later)).payment
+    == settle(policy, losses_replaced(belongings)).payment
+
+  prove terms.claimed_now(later) == terms.claimed_replaced(belongings)
 }

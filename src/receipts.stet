@@ -44,13 +44,13 @@ fn obstacle(policy: Policy, belonging: Belonging, before: Totals, after: Totals)
 
 fn judge(policy: Policy, belongings: [Belonging], now: Settlement, at: Size) -> Verdict? {
   proved require at < belongings.size and belongings[at].item.category < policy.categories.size
-  proved require terms.is_settlement_of(now, policy, losses_now(belongings))
-  claim is_right(policy, losses_now(belongings), at, belongings[at], result)
+  proved require terms.is_settlement_of(now, policy, terms.claimed_now(belongings))
+  claim is_right(policy, belongings, at, result)
 
   belonging = belongings[at]
   if belonging.is_submitted() { return none }
 
-  proof one_loss_changes(policy, losses_now(belongings), at, belonging.loss_replaced())
+  proof one_loss_changes(policy, terms.claimed_now(belongings), at, belonging.loss_replaced())
   totals = totals_with_receipt(policy, now, belonging)
   gain = totals.payment(policy) - now.payment
   if gain > 0 { :useful(gain) } else { :no_gain(obstacle(policy, belonging, now.totals, totals)) }
@@ -59,29 +59,53 @@ fn judge(policy: Policy, belongings: [Belonging], now: Settlement, at: Size) -> 
 // Returns a verdict on each belonging's receipt by itself, or none if it's already submitted.
 pub fn verdicts(policy: Policy, belongings: [Belonging]) -> List<Verdict?> {
   require belongings.all(belonging => belonging.item.category < policy.categories.size)
-  claim result.size == belongings.size
-  claim every at, verdict in result {
-    is_right(policy, losses_now(belongings), at, belongings[at], verdict)
-  }
+  claim are_verdicts_on(result, policy, belongings)
 
   now = settlement.settle(policy, losses_now(belongings))
   List.filled_by(belongings.size, at => judge(policy, belongings, now, at))
 }
 
+pub spec fn are_verdicts_on(given: [Verdict?], policy: Policy, belongings: [Belonging]) -> Bool {
+  given.size == belongings.size
+    and every at, verdict in given { is_right(policy, belongings, at, verdict) }
+}
+
 // A verdict is right if it agrees with settling the whole claim again, with that one receipt in.
-spec fn is_right(
-  policy: Policy,
-  losses: [Loss],
-  at: Int,
-  belonging: Belonging,
-  verdict: Verdict?,
-) -> Bool {
-  submitted = losses.with_item_at(at, belonging.loss_replaced())
-  rise = terms.payment(policy, submitted) - terms.payment(policy, losses)
+spec fn is_right(policy: Policy, belongings: [Belonging], at: Int, verdict: Verdict?) -> Bool {
+  belonging = belongings.get(at) else return false
+  is_outstanding = belonging.item.receipt is not :submitted(_)
+  before = terms.claimed_now(belongings)
+  after = before.with_item_at(at, terms.loss_replaced(belonging))
+  rise = terms.payment(policy, after) - terms.payment(policy, before)
   match verdict {
-    none => belonging.is_submitted()
-    some(:useful(gain)) => not belonging.is_submitted() and rise > 0 and rise == gain.units
-    some(:no_gain(_)) => not belonging.is_submitted() and rise == 0
+    none => not is_outstanding
+    some(:useful(gain)) => is_outstanding and rise > 0 and rise == gain.units
+    some(:no_gain(reason)) =>
+      is_outstanding and rise == 0 and is_true(reason, policy, belonging, before, after)
+  }
+}
+
+// Whether a reason's words are true of the claim, `before` and `after` the receipt is in.
+spec fn is_true(
+  reason: Obstacle,
+  policy: Policy,
+  belonging: Belonging,
+  before: [Loss],
+  after: [Loss],
+) -> Bool {
+  item = belonging.item
+  category = policy.categories.get(item.category) else return false
+  match reason {
+    :nothing_held_back => belonging.worn_value == item.cost_new
+    :spent_too_little => item.receipt is :in_hand(spent) and spent <= belonging.worn_value
+    :deductible => terms.payment(policy, after) == 0
+      and terms.after_category_limits(policy, after) > 0
+      and policy.overall_limit > 0
+    :item_limit => terms.reaches(belonging.worn_value.units, policy.item_limit)
+      or terms.reaches(belonging.worn_value.units, category.item_limit)
+    :category_limit =>
+      terms.reaches(terms.category_claim(policy, before, item.category), category.limit)
+    :overall_limit => terms.after_category_limits(policy, before) >= policy.overall_limit.units
   }
 }
 

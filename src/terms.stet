@@ -25,12 +25,24 @@ pub spec fn value_replaced(belonging: Belonging) -> Money {
   }
 }
 
+pub spec fn loss_now(belonging: Belonging) -> Loss {
+  Loss { category: belonging.item.category, amount: value_now(belonging) }
+}
+
+pub spec fn loss_replaced(belonging: Belonging) -> Loss {
+  Loss { category: belonging.item.category, amount: value_replaced(belonging) }
+}
+
 pub spec fn claimed_now(belongings: [Belonging]) -> [Loss] {
-  belongings.map(lost => Loss { category: lost.item.category, amount: value_now(lost) })
+  belongings.map(belonging => loss_now(belonging))
 }
 
 pub spec fn claimed_replaced(belongings: [Belonging]) -> [Loss] {
-  belongings.map(lost => Loss { category: lost.item.category, amount: value_replaced(lost) })
+  belongings.map(belonging => loss_replaced(belonging))
+}
+
+pub spec fn reaches(cents: Int, limit: Money?) -> Bool {
+  limit is some(most) and cents >= most.units
 }
 
 pub spec fn up_to(cents: Int, limit: Money?) -> Int {
@@ -43,6 +55,8 @@ pub spec fn item_allowance(policy: Policy, loss: Loss) -> Int {
 }
 
 pub spec fn category_claim(policy: Policy, losses: [Loss], category: Int) -> Int {
+  claim result >= 0
+
   losses.sum(loss => if loss.category == category { item_allowance(policy, loss) } else { 0 })
 }
 
@@ -57,6 +71,8 @@ pub spec fn after_item_limits(policy: Policy, losses: [Loss]) -> Int {
 }
 
 pub spec fn after_category_limits(policy: Policy, losses: [Loss]) -> Int {
+  claim result >= 0
+
   range_list(0, policy.categories.size).sum(at => category_allowance(policy, losses, at))
 }
 

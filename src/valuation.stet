@@ -43,7 +43,7 @@ pub fn Belonging.replaced_value(self) -> Money {
 pub fn Belonging.is_submitted(self) -> Bool { @item.receipt is :submitted(_) }
 
 pub fn Belonging.loss_now(self) -> Loss {
-  claim result.category == @item.category and result.amount == terms.value_now(self)
+  claim result == terms.loss_now(self)
   claim @worn_value <= result.amount <= @item.cost_new
 
   amount = if @is_submitted() { @replaced_value() } else { @worn_value }
@@ -51,7 +51,7 @@ pub fn Belonging.loss_now(self) -> Loss {
 }
 
 pub fn Belonging.loss_replaced(self) -> Loss {
-  claim result.category == @item.category and result.amount == terms.value_replaced(self)
+  claim result == terms.loss_replaced(self)
 
   Loss { category: @item.category, amount: @replaced_value() }
 }
