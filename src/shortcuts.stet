@@ -1,9 +1,9 @@
 // Explains the gap between the old module's estimate and the new settlement, by undoing its
 // shortcuts one at a time. They interact, so another order would share out the gap differently.
 import ./adviser { Adviser, CategoryLimits }
+import ./old_terms
 import ./policy { Money, Policy, Usd }
 import ./settlement { Loss, cap, settle, within_item_limit }
-import ./terms
 
 // These are in the order that they're undone. `unknown` is whatever the old module does that the
 // others don't account for, which is nothing unless someone changes it.
@@ -23,9 +23,20 @@ pub fn Comparison.change(self, shortcut: Shortcut) -> Usd { @changes[Int(shortcu
 // One category as the old module saw it, with both limits applied to each item by itself.
 data Worksheet { first: Usd? = none, total: Usd = 0 }
 
+spec fn are_worksheets_of(sheets: [Worksheet], policy: Policy, losses: [Loss]) -> Bool {
+  sheets.size == policy.categories.size and every at, sheet in sheets {
+    sheet.total.units == old_terms.sheet_total(policy, losses, at)
+      and sheet.first?.units == old_terms.first_line(policy, losses, at)
+  }
+}
+
 fn worksheets(policy: Policy, losses: [Loss]) -> List<Worksheet> {
+  claim are_worksheets_of(result, policy, losses)
+
   var sheets = List.filled(policy.categories.size, Worksheet {})
-  for loss in losses {
+  for at, loss in losses {
+    invariant are_worksheets_of(sheets, policy, losses[..at])
+
     amount = cap(within_item_limit(policy, loss), policy.categories[loss.category].limit)
     edit sheet = sheets[loss.category]
     if sheet.first is none { sheet.first = amount }
@@ -37,7 +48,7 @@ fn worksheets(policy: Policy, losses: [Loss]) -> List<Worksheet> {
 
 fn explain(policy: Policy, losses: [Loss], old_payment: Money) -> Comparison {
   claim result.old_payment == old_payment
-  claim (old_payment + result.changes.sum()).units == terms.payment(policy, losses)
+  claim old_terms.is_comparison_of(result, policy, losses)
 
   sheets = worksheets(policy, losses)
   deductible = policy.deductible
@@ -55,6 +66,11 @@ fn explain(policy: Policy, losses: [Loss], old_payment: Money) -> Comparison {
     totals.payment(policy),
   ]
 
+  prove payments[1].units == old_terms.payment_without(:unknown, policy, losses)
+  prove payments[2].units == old_terms.payment_without(:first_item_only, policy, losses)
+  prove payments[3].units == old_terms.payment_without(:deductible_per_category, policy, losses)
+  prove payments[4].units == old_terms.payment_without(:category_limit_per_item, policy, losses)
+  prove payments[5].units == old_terms.payment_without(:fixed_placement, policy, losses)
   Comparison {
     old_payment,
     changes: List.filled_by(Shortcut.all.size, at => payments[at + 1] - payments[at]),
@@ -68,6 +84,8 @@ NegativeEstimate is Shown {
 }
 
 pub fn compare(policy: Policy, losses: [Loss]) -> Comparison {
+  claim if succeeds { old_terms.is_comparison_of(result, policy, losses) }
+
   categories = policy.categories.map(category => CategoryLimits {
     item_limit: policy.item_limit_in(category),
     limit: category.limit,

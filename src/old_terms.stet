@@ -1,0 +1,59 @@
+// What the old module pays, in cents, as its shortcuts are undone one by one. As in terms.stet,
+// none of this runs.
+import ./policy { Policy }
+import ./settlement { Loss }
+import ./shortcuts { Comparison, Shortcut }
+import ./terms
+
+// The old module cuts each item to its category's limit, as though it were the only one there.
+pub spec fn line_amount(policy: Policy, loss: Loss) -> Int {
+  terms.up_to(terms.item_allowance(policy, loss), policy.categories.get(loss.category)?.limit)
+}
+
+pub spec fn sheet_total(policy: Policy, losses: [Loss], category: Int) -> Int {
+  losses.sum(loss => if loss.category == category { line_amount(policy, loss) } else { 0 })
+}
+
+pub spec fn first_line(policy: Policy, losses: [Loss], category: Int) -> Int? {
+  line_amount(policy, losses[try losses.find_where(loss => loss.category == category)])
+}
+
+// The payment once this shortcut, and those before it, are undone.
+pub spec fn payment_without(shortcut: Shortcut, policy: Policy, losses: [Loss]) -> Int {
+  deductible = policy.deductible.units
+  categories = range_list(0, policy.categories.size)
+  owed = match shortcut {
+    :unknown => categories.sum(at => {
+      sheet_total(policy, losses, at) - min(first_line(policy, losses, at) else 0, deductible)
+    })
+    :first_item_only => categories.sum(at => max(sheet_total(policy, losses, at) - deductible, 0))
+    :deductible_per_category =>
+      max(categories.sum(at => sheet_total(policy, losses, at)) - deductible, 0)
+    :category_limit_per_item => max(terms.after_category_limits(policy, losses) - deductible, 0)
+    :fixed_placement => return terms.payment(policy, losses)
+  }
+
+  min(owed, policy.overall_limit.units)
+}
+
+// A shortcut's share of the gap is what undoing it adds to the payment before.
+pub spec fn share(shortcut: Shortcut, policy: Policy, losses: [Loss], old_payment: Int) -> Int {
+  before = match shortcut {
+    :unknown => old_payment
+    :first_item_only => payment_without(:unknown, policy, losses)
+    :deductible_per_category => payment_without(:first_item_only, policy, losses)
+    :category_limit_per_item => payment_without(:deductible_per_category, policy, losses)
+    :fixed_placement => payment_without(:category_limit_per_item, policy, losses)
+  }
+
+  payment_without(shortcut, policy, losses) - before
+}
+
+pub spec fn is_comparison_of(comparison: Comparison, policy: Policy, losses: [Loss]) -> Bool {
+  old_payment = comparison.old_payment.units
+  comparison.changes.size == Shortcut.all.size
+    and old_payment + comparison.changes.sum().units == terms.payment(policy, losses)
+    and every shortcut: Shortcut {
+      comparison.change(shortcut).units == share(shortcut, policy, losses, old_payment)
+    }
+}
