@@ -1,7 +1,9 @@
 // What a family can rely on, whatever the policy and whatever was lost.
+import ./old_terms
 import ./policy { Policy }
 import ./receipts
 import ./settlement { Loss, settle }
+import ./shortcuts { Comparison }
 import ./terms
 import ./valuation { Belonging, losses_now, losses_replaced }
 
@@ -122,4 +124,91 @@ pub proof fn all_receipts_release_the_rest(
     == settle(policy, losses_replaced(belongings)).payment
 
   prove terms.claimed_now(later) == terms.claimed_replaced(belongings)
+}
+
+// A family is never told that a shortcut worked in a direction that it can't.
+pub proof fn shares_point_the_right_way(policy: Policy, losses: [Loss], shown: Comparison) {
+  require old_terms.is_comparison_of(shown, policy, losses)
+
+  // Forgetting part of a deductible, or letting a category pass its limit, can only overpay.
+  claim shown.change(:first_item_only) <= 0
+  claim shown.change(:category_limit_per_item) <= 0
+
+  // Extra deductibles can only underpay.
+  claim shown.change(:deductible_per_category) >= 0
+
+  // Moving the deductible is worth no more than the deductible.
+  claim -policy.deductible <= shown.change(:fixed_placement) <= policy.deductible
+
+  limits_are_nested(policy, losses)
+  prove every at in 0..policy.categories.size { is_sound_sheet(policy, losses, at) } by {
+    sheet_is_sound(policy, losses, at)
+  }
+
+  one_deductible_costs_least(policy, losses, policy.categories.size)
+  prove terms.after_category_limits(policy, losses)
+    <= range_list(0, policy.categories.size).sum(at => old_terms.sheet_total(policy, losses, at))
+}
+
+// Nor is a shortcut blamed under a policy that gave it nothing to get wrong.
+pub proof fn idle_shortcuts_get_no_share(policy: Policy, losses: [Loss], shown: Comparison) {
+  require old_terms.is_comparison_of(shown, policy, losses)
+
+  claim if policy.deductible == 0 {
+    shown.change(:first_item_only) == 0
+      and shown.change(:deductible_per_category) == 0
+      and shown.change(:fixed_placement) == 0
+  }
+
+  claim if policy.categories.size == 1 { shown.change(:deductible_per_category) == 0 }
+  claim if policy.categories.all(category => category.limit is none) {
+    shown.change(:category_limit_per_item) == 0
+  }
+
+  claim if policy.deductible_applies is :before_overall_limit {
+    shown.change(:fixed_placement) == 0
+  }
+
+  limits_are_nested(policy, losses)
+  prove every at in 0..policy.categories.size { is_sound_sheet(policy, losses, at) } by {
+    sheet_is_sound(policy, losses, at)
+  }
+}
+
+proof fn limits_are_nested(policy: Policy, losses: [Loss]) {
+  claim terms.after_category_limits(policy, losses) <= terms.after_item_limits(policy, losses)
+  claim terms.after_item_limits(policy, losses) <= terms.value(losses)
+
+  limits_only_cut(policy, losses, policy.categories.size)
+}
+
+// A worksheet's total covers its first line and what the category is allowed, and passes that only
+// under a limit.
+spec fn is_sound_sheet(policy: Policy, losses: [Loss], category: Int) -> Bool {
+  total = old_terms.sheet_total(policy, losses, category)
+  allowed = terms.category_allowance(policy, losses, category)
+  0 <= (old_terms.first_line(policy, losses, category) else 0) <= total
+    and allowed <= total
+    and (allowed == total or policy.categories.get(category)?.limit is not none)
+}
+
+proof fn sheet_is_sound(policy: Policy, losses: [Loss], category: Int) {
+  claim is_sound_sheet(policy, losses, category)
+
+  if not losses.is_empty() { sheet_is_sound(policy, losses[..losses.size - 1], category) }
+}
+
+// Of the first `count` categories, taking a deductible from each leaves no more than taking one.
+proof fn one_deductible_costs_least(policy: Policy, losses: [Loss], count: Size) {
+  spec categories = range_list(0, count)
+  spec deductible = policy.deductible.units
+  spec total = categories.sum(at => old_terms.sheet_total(policy, losses, at))
+  claim total >= 0
+  claim categories.sum(at => max(old_terms.sheet_total(policy, losses, at) - deductible, 0))
+    <= max(total - deductible, 0)
+
+  if count > 0 {
+    sheet_is_sound(policy, losses, count - 1)
+    one_deductible_costs_least(policy, losses, count - 1)
+  }
 }
