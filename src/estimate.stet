@@ -1,9 +1,11 @@
 // Everything that the report shows, worked out for one family.
 import ./inventory { Item }
+import ./old_terms
 import ./policy { Policy }
 import ./receipts { Verdict }
 import ./settlement { Settlement, settle }
 import ./shortcuts { Comparison }
+import ./terms
 import ./valuation { Belonging }
 
 pub data Estimate {
@@ -15,7 +17,32 @@ pub data Estimate {
   old_replaced: Comparison,
 }
 
+// Every item is there, in order, and each column has the figures for its own losses.
+pub spec fn is_estimate_of(estimate: Estimate, policy: Policy, items: [Item]) -> Bool {
+  now = terms.claimed_now(estimate.belongings)
+  replaced = terms.claimed_replaced(estimate.belongings)
+  estimate.belongings.map(belonging => belonging.item) == items
+    and items.all(item => item.category < policy.categories.size)
+    and terms.is_settlement_of(estimate.now, policy, now)
+    and terms.is_settlement_of(estimate.replaced, policy, replaced)
+    and receipts.are_verdicts_on(estimate.verdicts, policy, estimate.belongings)
+    and old_terms.is_comparison_of(estimate.old_now, policy, now)
+    and old_terms.is_comparison_of(estimate.old_replaced, policy, replaced)
+}
+
+// Each of Python's answers is kept with the item, or in the column, that it was asked about.
+pub spec fn has_advisers_answers(estimate: Estimate, policy: Policy) -> Bool {
+  now = terms.claimed_now(estimate.belongings)
+  replaced = terms.claimed_replaced(estimate.belongings)
+  every belonging in estimate.belongings { valuation.was_appraised(belonging, policy) }
+    and shortcuts.was_estimated(estimate.old_now.old_payment, policy, now)
+    and shortcuts.was_estimated(estimate.old_replaced.old_payment, policy, replaced)
+}
+
 pub fn Estimate.new(policy: Policy, items: [Item]) -> Estimate {
+  claim if succeeds { is_estimate_of(result, policy, items) }
+  claim if succeeds { has_advisers_answers(result, policy) }
+
   belongings = items.map(item => valuation.appraise(policy, item))
   losses_now = valuation.losses_now(belongings)
   losses_replaced = valuation.losses_replaced(belongings)

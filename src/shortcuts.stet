@@ -83,8 +83,24 @@ NegativeEstimate is Shown {
   fn text(self) -> LogLine { "its estimate is negative" }
 }
 
+// The old estimate is Python's answer for these losses, under this policy's limits and deductible.
+pub spec fn was_estimated(old_payment: Money, policy: Policy, losses: [Loss]) -> Bool {
+  any Adviser.settle(lines, categories, deductible, overall_limit) returned answer {
+    lines == losses
+      and categories.size == policy.categories.size
+      and every at, category in policy.categories {
+        categories[at].limit == category.limit
+          and categories[at].item_limit == policy.item_limit_in(category)
+      }
+      and deductible == policy.deductible
+      and overall_limit == policy.overall_limit
+      and answer == old_payment
+  }
+}
+
 pub fn compare(policy: Policy, losses: [Loss]) -> Comparison {
   claim if succeeds { old_terms.is_comparison_of(result, policy, losses) }
+  claim if succeeds { was_estimated(result.old_payment, policy, losses) }
 
   categories = policy.categories.map(category => CategoryLimits {
     item_limit: policy.item_limit_in(category),

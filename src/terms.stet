@@ -100,6 +100,8 @@ pub spec fn are_totals_of(totals: Totals, policy: Policy, losses: [Loss]) -> Boo
 pub spec fn is_settlement_of(settled: Settlement, policy: Policy, losses: [Loss]) -> Bool {
   settled.payment.units == payment(policy, losses)
     and are_totals_of(settled.totals, policy, losses)
+    and settled.items.size == losses.size
+    and every at, counted in settled.items { counted.units == item_allowance(policy, losses[at]) }
     and settled.categories.size == policy.categories.size
     and every at, subtotal in settled.categories {
       subtotal.within_item_limits.units == category_claim(policy, losses, at)

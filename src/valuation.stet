@@ -16,12 +16,28 @@ ImpossibleValue is Shown {
 
 pub fn Belonging.of(take item: Item, worn_value: Usd) -> Belonging {
   claim succeeds == (0 <= worn_value <= (old item).cost_new)
+  claim if succeeds { result.item == old item and result.worn_value == worn_value }
 
   if not (0 <= worn_value <= item.cost_new) { fail ImpossibleValue { name: item.name } }
   Belonging { item, worn_value }
 }
 
+// The worn value is Python's answer for this item's cost and age, at its own category's rates.
+pub spec fn was_appraised(belonging: Belonging, policy: Policy) -> Bool {
+  item = belonging.item
+  category = policy.categories.get(item.category)
+  any Adviser.worn_value(cost_new, age, wear_per_year, max_wear) returned answer {
+    cost_new == item.cost_new
+      and age == item.age
+      and wear_per_year == category?.wear_per_year
+      and max_wear == category?.max_wear
+      and answer == belonging.worn_value
+  }
+}
+
 pub fn appraise(policy: Policy, item: Item) -> Belonging {
+  claim if succeeds { result.item == item and was_appraised(result, policy) }
+
   category = policy.categories[item.category]
   worn_value =
     Adviser.worn_value(item.cost_new, item.age, category.wear_per_year, category.max_wear)
