@@ -2,9 +2,9 @@
 import cli
 import io
 import system
-import ./estimate { Estimate }
-import ./inventory
-import ./policy
+import ./estimate { Estimate, is_estimate_of }
+import ./inventory { Item }
+import ./policy { Policy }
 import ./report
 
 // Estimates what a household contents policy will pay, now and after replacement.
@@ -18,12 +18,40 @@ Options is cli.Cli { policy as "POLICY", inventory as "INVENTORY" }
 data Failure { message: LogLine }
 
 fn read(file: cli.File) -> Text {
+  claim if succeeds { io.read_text(path: file.path()) returned result }
+
   io.read_text(file.path()) catch e {
     fail Failure { message: "{system.unquoted_line(e.unquoted())}" }
   }
 }
 
+spec fn is_policy_in(file: cli.File, cover: Policy) -> Bool {
+  any read(opened) returned text {
+    opened == file and policy.parse(text) returns parsed and parsed == cover
+  }
+}
+
+spec fn is_inventory_in(file: cli.File, cover: Policy, items: [Item]) -> Bool {
+  any read(opened) returned text {
+    opened == file and inventory.parse(text, cover) returns parsed and parsed == items
+  }
+}
+
 fn run(options: Options) {
+  // All that's printed is the report of a proved estimate for the two files.
+  claim before io.write_stdout(printed) {
+    any Estimate.new(cover, items) returned shown {
+      is_policy_in(options.policy, cover)
+        and is_inventory_in(options.inventory, cover, items)
+        and is_estimate_of(shown, cover, items)
+        and printed == report.render(cover, shown).bytes
+    }
+  }
+
+  claim io.write_stdout.calls.size <= 1
+  claim if succeeds { io.write_stdout returned _ }
+  claim never uses Stdout except [io.write_stdout]
+
   policy_text = read(options.policy)
   cover = policy.parse(policy_text) catch e { fail Failure { message: "{options.policy}: {e}" } }
 
