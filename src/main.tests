@@ -64,6 +64,19 @@ test "a deductible that the limits absorb is explained" {
     """)
 }
 
+test "the report says where the deductible is taken" {
+  absorbed = "Amounts over the limits that follow count toward it, so less may show above.\n"
+  (placement, words) = each(
+    ("before_item_limits", "before the item limits.\n{absorbed}"),
+    ("before_category_limits", "before the category limits.\n{absorbed}"),
+    ("before_overall_limit", "before the overall limit.\n{absorbed}"),
+    ("after_limits", "after all the limits.\n"),
+  )
+
+  expect run_on(policy_file.replace("after_limits", placement), header + rows) == 0
+  expect printed().contains("\nThe deductible of 500.00 is taken once, {words}\n")
+}
+
 test "the shortcuts that mattered lead from the old estimate to the new one" {
   expect run_on(policy_file, header + rows) == 0
   expect printed().contains("""
@@ -100,6 +113,45 @@ test "the largest release is listed first, and a submitted receipt isn't listed"
     """)
 }
 
+test "receipts that release the same amount keep the inventory's order" {
+  tied = "Desk,furniture,400,5,,\nBed,furniture,400,5,,\nSofa,furniture,900,5,,\n"
+    + "Table,furniture,400,5,,\n"
+
+  expect run_on(policy_file, header + tied) == 0
+  expect printed().contains("""
+    USEFUL RECEIPTS  Releases  Receipt
+    Sofa               450.00  not bought yet
+    Desk               200.00  not bought yet
+    Bed                200.00  not bought yet
+    Table              200.00  not bought yet
+    """)
+}
+
+test "a single receipt that would add nothing is still listed" {
+  expect run_on(policy_file, header + "Ring,jewelry,1600,2,,\n") == 0
+  expect printed().contains("""
+    No receipt would raise the payment by itself.
+
+    RECEIPTS THAT WOULD ADD NOTHING NOW  Why
+    Ring                                 the item is at its limit
+
+    CATEGORIES
+    """)
+}
+
+test "an item is marked as cut once its submitted receipt takes it over its limit" {
+  rings = "Sent,jewelry,1600,10,1200,yes\nKept,jewelry,1600,10,1200,no\n"
+    + "Exact,jewelry,1600,10,1000,yes\n"
+
+  expect run_on(policy_file, header + rings) == 0
+  expect printed().contains("""
+    ITEMS  Category  Cost new  Worn value       Now   After replacement
+    Sent   Jewelry   1,600.00      800.00  1,000.00*           1,000.00*
+    Kept   Jewelry   1,600.00      800.00    800.00            1,000.00*
+    Exact  Jewelry   1,600.00      800.00  1,000.00            1,000.00
+    """)
+}
+
 test "receipts that only help together aren't marked useful, but their total is shown" {
   expect run_on(policy_file, header + "Chair,furniture,300,5,,\n".repeat(2)) == 0
   expect printed().contains("""
@@ -111,6 +163,17 @@ test "receipts that only help together aren't marked useful, but their total is 
 test "an item's name can't take over the terminal" {
   expect run_on(policy_file, header + "\"So\u{1b}[2J\nfa\",furniture,3000,4,,\n") == 0
   expect printed().contains("So\u{fffd}[2J\u{fffd}fa")
+}
+
+test "something else in the old module gets its own line" {
+  Adviser.settle.answer_next(1250)
+  expect run_on(policy_file, header + "Sofa,furniture,3000,4,,\n") == 0
+  expect printed().contains("""
+    OLD SHORTCUTS                          Now  After replacement
+    Old estimate                      1,250.00           2,500.00
+    Something else in the old module    +50.00               0.00
+    Expected payment                  1,300.00           2,500.00
+    """)
 }
 
 test "a mistake in the policy names its file and field" {
