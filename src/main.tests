@@ -1,5 +1,6 @@
 import system { FakeDisk, FakeEnv, FakeLog, FakeStdout }
 import ./adviser { Adviser }
+import ./model
 
 const header = "item,category,cost_new,age_years,receipt,submitted\n"
 
@@ -23,6 +24,11 @@ fn run_on(policy_text: Str, inventory_text: Str) -> u8 {
 }
 
 fn printed() -> Text { Stdout.out.utf8_lossy() }
+
+test "the whole report is the one that a plain model gives" (drawn: model.Case) {
+  expect run_on(drawn.policy_file(), drawn.inventory_file()) == 0
+  expect model.with_bars(printed()) == drawn.report()
+}
 
 test "the report follows the money from the belongings to the payment" {
   expect run_on(policy_file, header + rows) == 0

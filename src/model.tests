@@ -1,0 +1,320 @@
+// A plain model of the whole command, from README.md and NOTES.md. It writes the two files for a
+// drawn case, and works out the report that they should give. It uses nothing from the program, and
+// counts in cents and hundredths.
+
+// Steps often tie with each other or with a limit, and half of one ends in half a cent.
+pub type Amount = steps(Steps) | cents(Cents)
+pub type Steps = Int where 0 <= it <= 8
+pub type Cents = Int where 0 <= it <= 300_000
+
+pub type Percent = none_worn | an_eighth | half | hundredths(Hundredths)
+pub type Age = whole(Steps) | hundredths(Hundredths)
+pub type Hundredths = Int where 0 <= it <= 10_000
+pub type Position = Int where 0 <= it <= 2
+
+fn Amount.units(self) -> Int {
+  match self {
+    :steps(count) => count * 25_025
+    :cents(count) => count
+  }
+}
+
+fn Percent.units(self) -> Int {
+  match self {
+    :none_worn => 0
+    :an_eighth => 1250
+    :half => 5000
+    :hundredths(count) => count
+  }
+}
+
+fn Age.units(self) -> Int {
+  match self {
+    :whole(years) => years * 100
+    :hundredths(count) => count
+  }
+}
+
+pub table Stage          | words: Str {
+  before_item_limits     | "before the item limits"
+  before_category_limits | "before the category limits"
+  before_overall_limit   | "before the overall limit"
+  after_limits           | "after all the limits"
+}
+
+pub data Group { item_limit: Amount?, limit: Amount?, wear_per_year: Percent, max_wear: Percent? }
+
+pub type Paper = not_bought | in_hand(Amount) | submitted(Amount)
+pub data Thing { group: Position, cost: Amount, age: Age, paper: Paper }
+
+pub data Case {
+  half_overall_limit: Amount,
+  twice_deductible: Amount,
+  stage: Stage,
+  item_limit: Amount?,
+  groups: [Group; 3],
+  things: List<Thing>,
+}
+
+fn Case.overall_limit(self) -> Int { @half_overall_limit.units() * 2 }
+fn Case.deductible(self) -> Int { @twice_deductible.units() / 2 }
+
+const group_names = ["Furniture", "Jewelry", "Art"]
+
+fn plain(units: Int) -> Text { "{units / 100}.{(units % 100).zero_pad(2)}" }
+
+fn field(name: Str, units: Int?) -> Text {
+  if units is some(given) { "\"{name}\": {plain(given)}, " } else { "" }
+}
+
+pub fn Case.policy_file(self) -> Text {
+  categories = List.filled_by(@groups.size, at => {
+    group = @groups[at]
+    `{`
+      + field("item_limit", group.item_limit?.units())
+      + field("limit", group.limit?.units())
+      + field("wear_per_year", group.wear_per_year.units())
+      + field("max_wear", group.max_wear?.units())
+      + "\"name\": \"{group_names[at]}\"}"
+  })
+
+  `{`
+    + field("overall_limit", @overall_limit())
+    + field("deductible", @deductible())
+    + field("item_limit", @item_limit?.units())
+    + "\"deductible_applies\": \"{@stage.name}\", \"categories\": [{categories.join(", ")}]}"
+}
+
+// Names count down, so that sorting by them isn't the same as keeping the inventory's order.
+fn Case.name(self, at: Int) -> Text { "Thing {@things.size - at}" }
+
+pub fn Case.inventory_file(self) -> Text {
+  var text = "item,category,cost_new,age_years,receipt,submitted\n"
+  for at, thing in @things {
+    receipt = match thing.paper {
+      :not_bought => ","
+      :in_hand(spent) => "{plain(spent.units())},no"
+      :submitted(spent) => "{plain(spent.units())},yes"
+    }
+
+    text.add("{@name(at)},{group_names[thing.group]},")
+    text.add("{plain(thing.cost.units())},{plain(thing.age.units())},{receipt}\n")
+  }
+
+  text
+}
+
+fn Case.worn_value(self, thing: Thing) -> Int {
+  group = @groups[thing.group]
+  most = (group.max_wear?.units() else 10_000) * 100
+  millionths_left = 1_000_000 - min(thing.age.units() * group.wear_per_year.units(), most)
+  (thing.cost.units() * millionths_left + 500_000) / 1_000_000
+}
+
+// What each thing counts for, if these outstanding receipts are submitted too.
+fn Case.values(self, is_sent: fn(Int) -> Bool) -> List<Int> {
+  List.filled_by(@things.size, at => {
+    thing = @things[at]
+    spent = match thing.paper {
+      :not_bought => if is_sent(at) { thing.cost.units() } else { 0 }
+      :in_hand(price) => if is_sent(at) { price.units() } else { 0 }
+      :submitted(price) => price.units()
+    }
+
+    spent.clamp(@worn_value(thing), thing.cost.units())
+  })
+}
+
+fn within(cents: Int, limit: Amount?) -> Int { min(cents, limit?.units() else cents) }
+
+data Column {
+  values: List<Int>,
+  counted: List<Int>,  // each thing, after its item limits
+  claimed: [Int; 3],   // each group, before and after its limit
+  allowed: [Int; 3],
+  cuts: [Int; 3],  // what the item, category and overall limits took off
+  borne: Int,      // how much of the deductible the limits didn't absorb
+  payment: Int,
+}
+
+fn Case.column(self, take values: List<Int>) -> Column {
+  var counted = List<Int>(), claimed = [0; 3], allowed = [0; 3]
+  for at, thing in @things {
+    amount = within(within(values[at], @item_limit), @groups[thing.group].item_limit)
+    counted.push(amount)
+    claimed[thing.group] += amount
+    allowed[thing.group] = within(claimed[thing.group], @groups[thing.group].limit)
+  }
+
+  covered = min(allowed.sum(), @overall_limit())
+  cuts = [values.sum() - counted.sum(), counted.sum() - allowed.sum(), allowed.sum() - covered]
+  borne = (@deductible() - cuts[Int(@stage)..].sum()).clamp(0, covered)
+  Column { values, counted, claimed, allowed, cuts, borne, payment: covered - borne }
+}
+
+const shortcuts = [
+  "Took the deductible from first items only",
+  "Took a deductible in every category",
+  "Gave each item the whole category limit",
+  "Ignored where the deductible applies",
+]
+
+// Goes down the list as the old module does, but with the first `mended` shortcuts put right.
+fn Case.old_payment(self, column: Column, mended: Int) -> Int {
+  if mended == shortcuts.size { return column.payment }
+
+  var total = 0, used = [0; 3], deductibles = [@deductible(); 3]
+  for at, thing in @things {
+    amount =
+      within(used[thing.group] + column.counted[at], @groups[thing.group].limit) - used[thing.group]
+    if mended >= 3 { used[thing.group] += amount }
+
+    edit left = deductibles[if mended >= 2 { 0 } else { thing.group }]
+    taken = min(amount, left)
+    left = if mended >= 1 { left - taken } else { 0 }
+    total += amount - taken
+  }
+
+  min(total, @overall_limit())
+}
+
+fn money(cents: Int) -> Text {
+  sign = if cents < 0 { "-" } else { "" }
+  "{sign}{(cents.abs() / 100).with_commas()}.{(cents.abs() % 100).zero_pad(2)}"
+}
+
+fn change(cents: Int) -> Text {
+  if cents > 0 { "+{money(cents)}" } else { money(cents) }
+}
+
+fn starred(after: Int, before: Int) -> Text {
+  if after == before { money(after) } else { "{money(after)}*" }
+}
+
+fn row(label: Str, columns: [Column], cell: fn(Column) -> Text) -> Text {
+  "{label} | {cell(columns[0])} | {cell(columns[1])}\n"
+}
+
+fn Case.payment_part(self, columns: [Column]) -> Text {
+  var text = "PAYMENT | Now | After replacement\n"
+  text += row("Value of the belongings", columns, column => money(column.values.sum()))
+  for at, limits in ["item limits", "category limits", "the overall limit"] {
+    text += row("Over {limits}", columns, column => money(-column.cuts[at]))
+  }
+
+  text += row("Deductible", columns, column => money(-column.borne))
+  text += row("Expected payment", columns, column => money(column.payment))
+  text += "\nThe deductible of {money(@deductible())} is taken once, {@stage.words}.\n"
+  if @stage == :after_limits { return text }
+  text + "Amounts over the limits that follow count toward it, so less may show above.\n"
+}
+
+fn Case.share(self, column: Column, shortcut: Int) -> Int {
+  @old_payment(column, shortcut + 1) - @old_payment(column, shortcut)
+}
+
+fn Case.shortcuts_part(self, columns: [Column]) -> Text {
+  var changes = ""
+  for at, words in shortcuts {
+    if columns.all(column => @share(column, at) == 0) { continue }
+    changes += row(words, columns, column => change(@share(column, at)))
+  }
+
+  if changes == "" {
+    return "The old estimate was the same. No shortcut changed it.\n"
+  }
+
+  "OLD SHORTCUTS | Now | After replacement\n"
+    + row("Old estimate", columns, column => money(@old_payment(column, 0)))
+    + changes
+    + row("Expected payment", columns, column => money(column.payment))
+    + "\nEach amount is the change from undoing that shortcut, after those above it.\n"
+}
+
+fn Case.reason(self, at: Int, now: Column, sent: Column) -> Str {
+  thing = @things[at]
+  if now.values[at] == thing.cost.units() { return "no wear was held back" }
+  if sent.values[at] == now.values[at] { return "it's for no more than the worn value" }
+  if sent.payment == 0 and sent.borne > 0 {
+    return "the deductible would still take the whole claim"
+  }
+
+  if sent.counted[at] == now.counted[at] { return "the item is at its limit" }
+  if sent.allowed == now.allowed { return "its category is at its limit" }
+  "the claim is at the overall limit"
+}
+
+fn Case.receipts_part(self, now: Column, replaced: Column) -> Text {
+  var useful = List<(Int, Int, Text)>(), useless = ""
+  for at, thing in @things {
+    if thing.paper is :submitted(_) { continue }
+    sent = @column(@values(other => other == at))
+    gain = sent.payment - now.payment
+    if gain == 0 {
+      useless += "{@name(at)} | {@reason(at, now, sent)}\n"
+    } else {
+      status = if thing.paper is :not_bought { "not bought yet" } else { "in hand" }
+      useful.push((-gain, at, "{@name(at)} | {money(gain)} | {status}\n"))
+    }
+  }
+
+  var text = if useful.is_empty() {
+    "No receipt would raise the payment by itself.\n"
+  } else {
+    "USEFUL RECEIPTS | Releases | Receipt\n"
+      + useful.sorted().map(entry => entry.2).join("")
+      + "\nEach amount is for that receipt alone.\n"
+  }
+
+  if replaced.payment != now.payment {
+    together = money(replaced.payment - now.payment)
+    text += "All the outstanding receipts together release {together}.\n"
+  }
+
+  if useless == "" {
+    text
+  } else {
+    "{text}\nRECEIPTS THAT WOULD ADD NOTHING NOW | Why\n{useless}"
+  }
+}
+
+fn Case.details_part(self, columns: [Column]) -> Text {
+  var text = "CATEGORIES | Limit | Now | After replacement\n"
+  for at, group in @groups {
+    label = "{group_names[at]} | {group.limit.map(limit => money(limit.units())) else "none"}"
+    text += row(label, columns, column => starred(column.allowed[at], column.claimed[at]))
+  }
+
+  text += "\nITEMS | Category | Cost new | Worn value | Now | After replacement\n"
+  for at, thing in @things {
+    values = "{money(thing.cost.units())} | {money(@worn_value(thing))}"
+    label = "{@name(at)} | {group_names[thing.group]} | {values}"
+    text += row(label, columns, column => starred(column.counted[at], column.values[at]))
+  }
+
+  text
+    + "\n* Cut to its limit. An item's amount is before its category's limit and the deductible.\n"
+}
+
+// The report, with a bar in place of the padding between cells.
+pub fn Case.report(self) -> Text {
+  columns = [@column(@values(_ => false)), @column(@values(_ => true))]
+  parts = [
+    @payment_part(columns),
+    @shortcuts_part(columns),
+    @receipts_part(columns[0], columns[1]),
+    @details_part(columns),
+  ]
+
+  parts.join("\n")
+}
+
+pub fn with_bars(report: Str) -> Text {
+  var text = ""
+  for line in report.lines() {
+    cells = line.split_text("  ").filter(cell => cell != "").map(cell => cell.trim_start())
+    text += "{cells.join(" | ")}\n"
+  }
+
+  text
+}
