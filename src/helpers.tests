@@ -4,59 +4,69 @@ import ./policy { Category, Money, Placement, Policy, Usd }
 import ./settlement { Loss }
 import ./valuation { Belonging }
 
-pub type Dollars = Int where 0 <= it <= 8
+pub type Coins = Int where 0 <= it <= 8
 pub type OneOfThree = Int where 0 <= it <= 2
 
-pub data SmallLimits { item: Dollars?, total: Dollars? }
+// Every amount in a drawn case is a number of one kind of coin.
+pub table Coin | worth: Usd {
+  dollar       | 1
+  cent         | 0.01
+  odd          | 0.37
+  large        | 123_456.79
+}
+
+pub fn Coin.times(self, count: Coins?) -> Money? { @worth * (try count) }
+
+pub data SmallLimits { item: Coins?, total: Coins? }
 
 pub data SmallPolicy {
-  overall_limit: Dollars,
-  deductible: Dollars,
+  coin: Coin,
+  overall_limit: Coins,
+  deductible: Coins,
   placement: Placement,
-  item_limit: Dollars?,
+  item_limit: Coins?,
   categories: [SmallLimits; 3],
 }
 
-pub fn money(dollars: Dollars?) -> Money? { Usd(try dollars) }
-
 pub fn SmallPolicy.policy(self) -> Policy {
   Policy {
-    overall_limit: Usd(@overall_limit * 3),
-    deductible: Usd(@deductible),
+    overall_limit: @coin.worth * @overall_limit * 3,
+    deductible: @coin.worth * @deductible,
     deductible_applies: @placement,
-    item_limit: money(@item_limit),
+    item_limit: @coin.times(@item_limit),
     categories: List.filled_by(3, at => Category {
       name: "category {at}",
-      item_limit: money(@categories[at].item),
-      limit: money(@categories[at].total),
+      item_limit: @coin.times(@categories[at].item),
+      limit: @coin.times(@categories[at].total),
       wear_per_year: 10,
     }),
   }
 }
 
-pub fn small_losses(lines: [(OneOfThree, Dollars)]) -> List<Loss> {
-  lines.map(((category, dollars)) => Loss { category, amount: Usd(dollars) })
+pub fn SmallPolicy.losses(self, lines: [(OneOfThree, Coins)]) -> List<Loss> {
+  lines.map(((category, coins)) => Loss { category, amount: @coin.worth * coins })
 }
 
 pub data SmallItem {
   category: OneOfThree,
-  worn: Dollars,
-  wear: Dollars,
-  spent: Dollars?,
+  worn: Coins,
+  wear: Coins,
+  spent: Coins?,
   is_submitted: Bool,
 }
 
-pub fn SmallItem.belonging(self) -> Belonging {
-  cost_new = Usd(@worn + @wear)
+pub fn SmallItem.belonging(self, coin: Coin) -> Belonging {
+  cost_new = coin.worth * (@worn + @wear)
   receipt: Receipt = if @is_submitted {
-    :submitted(money(@spent) else cost_new)
-  } else if money(@spent) is some(spent) {
+    :submitted(coin.times(@spent) else cost_new)
+  } else if coin.times(@spent) is some(spent) {
     :in_hand(spent)
   } else {
     :not_bought
   }
 
-  Belonging.of(Item { name: "item", category: @category, cost_new, age: 1, receipt }, Usd(@worn))
+  item = Item { name: "item", category: @category, cost_new, age: 1, receipt }
+  Belonging.of(item, coin.worth * @worn)
 }
 
 pub const furniture = 0

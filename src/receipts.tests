@@ -41,8 +41,8 @@ test "a receipt for an item at its limit helps if its excess absorbs the deducti
   expect verdicts(household(:before_category_limits), ring) == [:no_gain(:item_limit)]
 }
 
-fn settle_now(policy: Policy, items: [SmallItem]) -> Settlement {
-  settlement.settle(policy, losses_now(items.map(item => item.belonging())))
+fn settle_now(small: SmallPolicy, items: [SmallItem]) -> Settlement {
+  settlement.settle(small.policy(), losses_now(items.map(item => item.belonging(small.coin))))
 }
 
 test "each verdict is borne out by submitting the receipt" (
@@ -50,14 +50,14 @@ test "each verdict is borne out by submitting the receipt" (
   items: [SmallItem],
 ) {
   policy = small.policy()
-  before = settle_now(policy, items)
-  for at, verdict in verdicts(policy, items.map(item => item.belonging())) {
+  before = settle_now(small, items)
+  for at, verdict in verdicts(policy, items.map(item => item.belonging(small.coin))) {
     item = items[at]
     expect (verdict is none) == item.is_submitted
 
     var changed = copy items
     changed[at].is_submitted = true
-    after = settle_now(policy, changed)
+    after = settle_now(small, changed)
     match verdict else continue {
       :useful(gain) => expect gain > 0 and after.payment == before.payment + gain
       :no_gain(reason) => {

@@ -1,4 +1,4 @@
-import ./helpers { Dollars, OneOfThree, SmallPolicy, furniture, household, jewelry, loss }
+import ./helpers { Coins, OneOfThree, SmallPolicy, furniture, household, jewelry, loss }
 import ./policy { Placement }
 
 test "an empty claim, or one within the deductible, pays nothing" {
@@ -32,8 +32,8 @@ test "the limits after the deductible absorb it" {
 }
 
 // A model with no formula. It passes the losses through each limit in turn, and tries every way to
-// take the deductible from them, a dollar at a time.
-type Step = item_limits | category_limits | overall_limit | take_a_dollar
+// take the deductible from them, a coin at a time.
+type Step = item_limits | category_limits | overall_limit | take_a_coin(Usd)
 
 fn use_up(edit losses: List<Loss>, limit: Money?, is_covered: fn(Loss) -> Bool) {
   var room = limit else return
@@ -56,12 +56,12 @@ fn best_payment(policy: Policy, take losses: List<Loss>, steps: [Step]) -> Usd {
       use_up(edit losses, category.limit, line => line.category == at)
     }
     :overall_limit => use_up(edit losses, policy.overall_limit, _ => true)
-    :take_a_dollar => {
+    :take_a_coin(worth) => {
       var best = Usd(0)
       for at in 0..losses.size {
         if losses[at].amount == 0 { continue }
         var poorer = losses
-        poorer[at].amount -= 1
+        poorer[at].amount -= worth
         best = max(best, best_payment(policy, poorer, steps[1..]))
       }
 
@@ -74,11 +74,13 @@ fn best_payment(policy: Policy, take losses: List<Loss>, steps: [Step]) -> Usd {
 
 test "the payment is the best that the policy's steps allow" (
   small: SmallPolicy,
-  lines: [(OneOfThree, Dollars); 3],
+  lines: [(OneOfThree, Coins); 3],
 ) {
   var steps: List<Step> = [:item_limits, :category_limits, :overall_limit]
-  for _ in 0..small.deductible { steps.insert(Int(small.placement), :take_a_dollar) }
+  for _ in 0..small.deductible {
+    steps.insert(Int(small.placement), :take_a_coin(small.coin.worth))
+  }
 
-  losses = helpers.small_losses(lines)
+  losses = small.losses(lines)
   expect settle(small.policy(), losses).payment == best_payment(small.policy(), losses, steps)
 }

@@ -1,4 +1,4 @@
-import ./helpers { Dollars, OneOfThree, SmallPolicy, furniture, household, jewelry, loss }
+import ./helpers { Coins, OneOfThree, SmallPolicy, furniture, household, jewelry, loss }
 
 // Returns the old estimate, and the shortcuts that changed it.
 fn changes(policy: Policy, losses: [Loss]) -> (Usd, List<(Shortcut, Usd)>) {
@@ -33,9 +33,9 @@ test "the deductible was in the same place for every policy" {
 
 test "the known shortcuts account for all that the old module does" (
   small: SmallPolicy,
-  lines: [(OneOfThree, Dollars)],
+  lines: [(OneOfThree, Coins)],
 ) {
-  expect compare(small.policy(), helpers.small_losses(lines)).change(:unknown) == 0
+  expect compare(small.policy(), small.losses(lines)).change(:unknown) == 0
 }
 
 test "a change to the old module isn't blamed on a known shortcut" {
