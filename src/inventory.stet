@@ -63,8 +63,24 @@ fn Row.to_item(self, policy: Policy) -> Item {
   Item { name: @item, category, cost_new: @cost_new, age: @age_years, receipt }
 }
 
+const filler = ascii_set(", \t\r")
+
+// The reader skips an empty line, but would refuse one with a stray space or comma for having the
+// wrong number of cells. So those are emptied, which keeps the numbers of the lines after them.
+fn without_filler_lines(text: Str) -> Text {
+  var kept = "", is_in_quotes = false
+  for line in text.split('\n') {
+    if is_in_quotes or not line.trim_chars(filler).is_empty() { kept.add(line) }
+    kept.push('\n')
+    if line.count("\"") % 2 == 1 { is_in_quotes = not is_in_quotes }
+  }
+
+  kept
+}
+
 pub fn parse(text: Str, policy: Policy) -> List<Item> {
-  var reader = csv.named_reader(text, ',')
+  lines = without_filler_lines(text)
+  var reader = csv.named_reader(lines, ',')
   reader.rename_columns(name => name.trim().lower_ascii())
   for column in csv.column_names<Row>() {
     if not reader.names.has(column) { fail Mistake { line: 1, problem: :missing_column(column) } }

@@ -28,6 +28,23 @@ test "a spreadsheet's extra columns, spaces and empty rows are accepted" {
     == [Item { name: "Desk", category: furniture, cost_new: 300, age: 1, receipt: :submitted(280) }]
 }
 
+test "an empty row is ignored, however many cells it has" {
+  empty = each("", "  ", "\t\r", ",,", " , ", ",,,,,", ",,,,,,,,", `"","","","","",""`)
+  desk = "Desk,furniture,300,1,,\n"
+  expect parse_rows("{empty}\n{desk}{empty}\n{desk}{empty}") == parse_rows(desk + desk)
+  expect parse_rows("{empty}\nRing,jewelry,900,1,,yes\n") fails Mistake { line: 3, .. }
+}
+
+test "a line inside quotes is never taken for an empty row" {
+  items = parse_rows("\"55\"\" set\n , \nof two\",furniture,300,1,,\n , \n")
+  expect items.map(item => item.name) == ["55\" set\n , \nof two"]
+}
+
+test "a row that isn't empty needs a cell for each column" {
+  row = each("Desk,furniture,300,1", "Desk,furniture,1,300,1,,", ",,x")
+  expect parse_rows(row) fails csv.ParseError { line: 2, kind: :wrong_cell_count }
+}
+
 test "a mistake is refused with its line" {
   (row, problem) = each(
     ("Ring,jewellery,900,1,,", Problem.unknown_category("jewellery")),
