@@ -28,6 +28,11 @@ test "a spreadsheet's extra columns, spaces and empty rows are accepted" {
     == [Item { name: "Desk", category: furniture, cost_new: 300, age: 1, receipt: :submitted(280) }]
 }
 
+test "the columns may be in any order" {
+  sheet = "submitted,receipt,age_years,cost_new,category,item\nyes,280,1,300,furniture,Desk\n"
+  expect parse(sheet, household()) == parse_rows("Desk,furniture,300,1,280,yes\n")
+}
+
 test "an empty row is ignored, however many cells it has" {
   empty = each("", "  ", "\t\r", ",,", " , ", ",,,,,", ",,,,,,,,", `"","","","","",""`)
   desk = "Desk,furniture,300,1,,\n"

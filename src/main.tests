@@ -187,9 +187,42 @@ test "a mistake in the policy names its file and field" {
   expect Log.lines == [`fire-claim: policy.json: "categories[1].limit": can't be negative`]
 }
 
+test "a category that's listed twice is named" {
+  expect run_on(policy_file.replace("Jewelry", "FURNITURE"), header) == 1 and printed() == ""
+  expect Log.lines == ["fire-claim: policy.json: the category FURNITURE is listed twice"]
+}
+
 test "a mistake in the inventory names its file and line" {
-  expect run_on(policy_file, header + rows + "Bike,sports,300,1,,\n") == 1 and printed() == ""
-  expect Log.lines == ["fire-claim: lost.csv: line 5: the policy has no category named sports"]
+  (row, message) = each(
+    ("Bike,sports,300,1,,", "the policy has no category named sports"),
+    ("Bed,furniture,300,1,300,maybe", "submitted must be yes, no or blank, and not maybe"),
+    ("Bed,furniture,300,1,,yes", "a submitted receipt needs its amount"),
+    ("Bed,furniture,92233720368542258.08,1,,", "the costs are too large to add up"),
+  )
+
+  expect run_on(policy_file, "{header}{rows}{row}\n") == 1 and printed() == ""
+  expect Log.lines == ["fire-claim: lost.csv: line 5: {message}"]
+}
+
+test "a missing column is named" {
+  expect run_on(policy_file, header.replace("age_years", "age")) == 1 and printed() == ""
+  expect Log.lines == ["fire-claim: lost.csv: line 1: there's no column named age_years"]
+}
+
+test "the largest total that's accepted is settled to the cent" {
+  most = "92233720368547758.07"
+  placement = each(policy.Placement.all)
+  unlimited = policy_file.replace("4000", most).replace("after_limits", placement.name)
+  costly = "Hall,furniture,92233720368547758.06,5,,\nPin,jewelry,0.01,0,{most},yes\n"
+  expect run_on(unlimited, header + costly) == 0
+  expect model.with_bars(printed())
+    .contains("Expected payment | 46,116,860,184,273,379.04 | 92,233,720,368,547,258.07\n")
+  expect printed().contains("Hall             46,116,860,184,273,879.03  not bought yet\n")
+}
+
+test "a wrong command line exits with 2" {
+  Env.arguments = ["policy.json"]
+  expect main() == 2 and printed() == ""
 }
 
 test "a missing file is reported" {
@@ -204,4 +237,10 @@ test "nothing is printed if the adviser's module goes wrong" {
   expect Log.lines == [
     "fire-claim: the adviser's module failed: its value for Sofa isn't between zero and the cost new",
   ]
+}
+
+test "nothing is printed if the old estimate is negative" {
+  Adviser.settle.answer_next(-0.01)
+  expect run_on(policy_file, header + rows) == 1 and printed() == ""
+  expect Log.lines == ["fire-claim: the adviser's module failed: its estimate is negative"]
 }

@@ -24,3 +24,11 @@ for order in cat tac; do
   test "$(payments report)" = "204,500.00 504,500.00"
   test "$(grep -c 'not bought yet$' report)" = 50000
 done
+
+# A report that can't be written is a failure.
+if [ -w /dev/full ]; then
+  status=0
+  "$PROGRAM" "$sample/policy.json" "$sample/inventory.csv" > /dev/full 2> errors || status=$?
+  test "$status" = 1
+  grep -q '^fire-claim: the report is incomplete' errors
+fi
