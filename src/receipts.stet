@@ -125,8 +125,9 @@ proof fn one_loss_changes(policy: Policy, losses: [Loss], at: Size, loss: Loss) 
     == terms.category_allowance(policy, changed, loss.category)
       - terms.category_allowance(policy, losses, loss.category)
 
-  // No other category changes, so each sum over the categories differs in just one term.
   spec categories = range_list(0, policy.categories.size)
+
+  // No other category changes, so each sum over the categories differs in just one term.
   prove every other in categories {
     terms.category_claim(policy, changed, other)
       == terms.category_claim(policy, losses, other) + if other == loss.category { rise } else { 0 }
