@@ -70,6 +70,13 @@ fn run(options: Options) {
 }
 
 fn main() -> u8 {
+  claim before run(options) {
+    any cli.read<Options>(_, _, _, _, _) returned given { given == options }
+  }
+
+  claim run.calls.size <= 1
+  claim never uses Stdout except [run, cli.read, cli.report]  // cli prints the help.
+
   options = cli.read<Options>("fire-claim") catch e { return cli.report(e) }
   run(options) catch failure { return io.report(1, "fire-claim: {failure.message}") }
   0
