@@ -27,9 +27,12 @@
 - Where the policy and a category both have an item limit, the lower one holds.
 - Category names match in any case. One that's unknown, or listed twice in the policy, is refused.
 - An unknown field in the policy is refused, since a misspelled limit would be no limit.
-- The inventory needs all six columns, in any order and case. Other columns and empty rows are
-  ignored, and two rows with the same name are two items.
+- The inventory needs all six columns, in any order and case. Other columns are ignored, and two
+  rows with the same name are two items.
+- A row of nothing but spaces and commas is ignored. Any other needs a cell for each column.
 - An inventory whose costs add up to more than 2^63 - 1 cents is refused.
 - Useful receipts are listed with the largest release first, and ties in the inventory's order.
+- A receipt that adds nothing gets the first reason that stops it: no wear held back, too little
+  spent, the deductible, the item's limit, its category's, and then the overall one.
 - Shortcuts are undone in the order printed, and one that changed neither payment isn't listed.
 - The old estimate, unlike the new one, can change with the order of the inventory.

@@ -60,25 +60,61 @@ but no more than its cost new and no less than its worn value. An item that isn'
 expected to be replaced at its cost new.
 
 ## What's proved
-These hold of the settlement, for every policy and every list of valued belongings.
-- The payment is exactly what the policy's limits and deductible give, as src/terms.stet states them.
+These hold for every policy and inventory, and whatever worn values Python gives. They're about the
+figures that the report is made from. src/terms.stet and src/old_terms.stet state the rules, apart
+from the code.
+
+**Payments**
+- An item counts for the amount that's described above, for each kind of receipt. That's never less
+  than its worn value or more than its cost new.
+- The payment is exactly what the policy's limits and deductible give.
 - No item counts for more than its item limits, and no category for more than its limit or its
   items. The payment is no more than the categories allow, or than the overall limit.
 - The deductible is taken once: it never costs the family more than its amount, and a family that's
   paid anything bears at least that much of the loss.
-- Reordering the belongings changes neither the payment now nor the one after replacement.
+- Reordering the valued belongings changes neither the payment now nor the one after replacement.
 - Replacing them never lowers the payment.
-- An outstanding receipt is marked useful exactly when submitting it alone would raise the payment,
-  and the amount given is that rise.
-- The old estimate and the changes that are put down to shortcuts add up to the new payment.
+
+**Receipts**
+- An outstanding receipt is marked useful exactly when submitting it alone would raise the payment.
+- Marking one receipt as submitted raises the payment now by just the amount given, or by nothing if
+  it wasn't marked useful. Marking them all gives the payment after replacement. Both suppose the
+  same worn values, and that anything not yet bought is bought at its cost new.
+- The reason given for a receipt that adds nothing is true of it.
+
+**Shortcuts**
+- Each shortcut's share is the change in the payment from undoing it, after those above it. The old
+  estimate and the shares add up to the new payment.
+- Undoing the extra deductibles never lowers the payment. Undoing the first-item deductible or the
+  category limit for each item never raises it. Moving the deductible is worth at most its amount.
+- A shortcut gets no share if the policy gave it nothing to get wrong: no deductible, one category,
+  no category limits, or the old module's own placement, `before_overall_limit`.
+
+**From the files to the report**
+- The estimate has every item that was read, in order, and has the figures above, each in its own
+  column.
+- Each worn value is Python's answer for that item's cost and age and its category's rates. Each old
+  estimate is Python's answer for that column's losses and the policy's limits and deductible.
+- Apart from help, all that goes to standard output is one report of that estimate, for the two
+  files that were named.
+
+The proofs stop at reading the text of the files, at the Python, and at laying out the report. They
+say what a run gives if it succeeds, and not that it does.
 
 ## What's checked as it runs
-Nothing is proved of the Python. The command stops if it values an item below zero or above its cost
-new, or gives a negative estimate. If the old settlement does anything that the four known shortcuts
-don't explain, the report gives that its own line.
+The command stops if Python values an item below zero or above its cost new, or gives a negative
+estimate. If the old settlement does anything that the four known shortcuts don't explain, the
+report gives that its own line. A sum that overflowed would stop the command too, though an
+inventory whose costs are too large to add up is refused first.
 
 ## What's only tested
-Reading the files, the wear, what an item counts for with and without its receipt, the reason given
-for a receipt that adds nothing, each shortcut's share of the gap, and putting the results into the
-report. The settlement is also compared with a model that tries every way to take the deductible.
-The built program is run on 100,000 items, which takes about a second.
+- Reading the files: that valid ones are accepted and read rightly, and that mistakes are refused.
+- The Python: the wear, and that the four shortcuts explain all of the old estimate.
+- Which reason is given for a receipt when several are true.
+- The report: its words, order and marks, putting each figure in its cell, and the differences that
+  it works out, such as what each kind of limit cut.
+
+src/model.tests is a plain model of the whole command. For drawn policies and inventories, in cents,
+it writes the two files, and every cell and sentence of the report has to match its own. The
+settlement is also compared with a model that tries every way to take the deductible. The built
+program is run on 100,000 items, which takes from one to a few seconds.
