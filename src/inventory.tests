@@ -40,6 +40,25 @@ test "an empty row is ignored, however many cells it has" {
   expect parse_rows("{empty}\nRing,jewelry,900,1,,yes\n") fails Mistake { line: 3, .. }
 }
 
+test "an empty row is ignored above the header, and if its cells are quoted" {
+  header = "item,category,cost_new,age_years,receipt,submitted\r\n"
+  desk = "Desk,furniture,300,1,,\r\n"
+  start = each("\u{feff},,,,,\r\n{header}", "\"\",\"\"\r\n{header}", "{header}\"\",\"\"\r\n")
+  expect parse(start + desk, household()) == parse_rows(desk)
+}
+
+test "other columns are ignored even if they have the same name" {
+  sheet = "photo,item,category,cost_new,age_years,receipt,submitted,{each("photo", "Photo")}\n"
+    + "a.jpg,Desk,furniture,300,1,,,b.jpg\n"
+
+  expect parse(sheet, household()) == parse_rows("Desk,furniture,300,1,,\n")
+}
+
+test "a column that's used can't be there twice" {
+  sheet = "item,category,cost_new,age_years,receipt,submitted,{each("cost_new", " Cost_New")}\n"
+  expect parse(sheet, household()) fails csv.ParseError { line: 1, kind: :duplicate_column }
+}
+
 test "a line inside quotes is never taken for an empty row" {
   items = parse_rows("\"55\"\" set\n , \nof two\",furniture,300,1,,\n , \n")
   expect items.map(item => item.name) == ["55\" set\n , \nof two"]
@@ -79,4 +98,9 @@ test "a misspelled column is refused, even with no rows" {
   header = "item,category,cost_new,age_years,reciept,submitted\n"
   expect parse(header, household()) fails Mistake { line: 1, problem: :missing_column("receipt") }
   expect parse("", household()) fails Mistake { line: 1, problem: :missing_column("item") }
+}
+
+test "a missing column is reported on the header's own line" {
+  sheet = "\n,,,\nitem,category,cost_new,age,receipt,submitted\n"
+  expect parse(sheet, household()) fails Mistake { line: 3, problem: :missing_column("age_years") }
 }
