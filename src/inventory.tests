@@ -1,8 +1,9 @@
 import ./helpers { furniture, household, jewelry }
+import ./sheets { Layout }
 
-fn parse_rows(rows: Str) -> List<Item> {
-  parse("item,category,cost_new,age_years,receipt,submitted\n{rows}", household())
-}
+const heading = "item,category,cost_new,age_years,receipt,submitted"
+
+fn parse_rows(rows: Str) -> List<Item> { parse("{heading}\n{rows}", household()) }
 
 test "an inventory is read" {
   items = parse_rows("\"Sofa, blue\",furniture,1200.50,2.5,,\nRing,JEWELRY,900,0,850,no\n")
@@ -103,4 +104,36 @@ test "a misspelled column is refused, even with no rows" {
 test "a missing column is reported on the header's own line" {
   sheet = "\n,,,\nitem,category,cost_new,age,receipt,submitted\n"
   expect parse(sheet, household()) fails Mistake { line: 3, problem: :missing_column("age_years") }
+}
+
+const desk_row = "Desk,furniture,300.25,1.5,280,yes"
+
+test "a sheet's layout never changes the items that are read" (layout: Layout) {
+  sheet = layout.sheet([heading, desk_row, "Ring,jewelry,900,0,,", desk_row])
+  desk = Item {
+    name: "Desk",
+    category: furniture,
+    cost_new: 300.25,
+    age: 1.5,
+    receipt: :submitted(280),
+  }
+
+  ring = Item { name: "Ring", category: jewelry, cost_new: 900, age: 0, receipt: :not_bought }
+  expect parse(sheet.text, household()) == [desk, ring, desk]
+}
+
+test "a mistake is reported on its own line, whatever the layout" (layout: Layout) {
+  in_header = layout.sheet([heading.replace("age_years", "age"), desk_row])
+  header_line = in_header.lines[0]
+  expect parse(in_header.text, household()) fails Mistake {
+    line: header_line,
+    problem: :missing_column("age_years"),
+  }
+
+  in_row = layout.sheet([heading, desk_row, "Bike,sports,300,1,,"])
+  row_line = in_row.lines[2]
+  expect parse(in_row.text, household()) fails Mistake {
+    line: row_line,
+    problem: :unknown_category("sports"),
+  }
 }
