@@ -16,23 +16,15 @@ pub data Item {
   receipt: Receipt,
 }
 
-type Name = Text where not it.is_empty(), "can't be blank"
-
-data Row {
-  item: Name,
-  category: Name,
-  cost_new: Money,
-  age_years: Age,
-  receipt: Money?,
-  submitted: Text,
-}
-
-Row is csv.Csv
+pub type Column = item | category | cost_new | age_years | receipt | submitted
 
 pub data Mistake { line: Size, problem: Problem }
 
 pub type Problem =
   | missing_column(Text)
+  | blank(Column)
+  | not_a_number(Column)
+  | negative(Column)
   | unknown_category(Text)
   | not_yes_or_no(Text)
   | submitted_without_amount
@@ -42,6 +34,9 @@ Mistake is Shown {
   fn text(self) -> LogLine {
     problem: LogLine = match @problem {
       :missing_column(name) => "there's no column named {name}"
+      :blank(column) => "{column} can't be blank"
+      :not_a_number(column) => "{column} must be a plain number with at most two decimal places"
+      :negative(column) => "{column} can't be negative"
       :unknown_category(name) => "the policy has no category named {name}"
       :not_yes_or_no(word) => "submitted must be yes, no or blank, and not {word}"
       :submitted_without_amount => "a submitted receipt needs its amount"
@@ -52,49 +47,80 @@ Mistake is Shown {
   }
 }
 
+// `positions` has the place of each Column among the cells.
+data Row { cells: [Text], positions: [Size] }
+
+fn Row.cell(self, column: Column) -> Str { @cells[@positions[Int(column)]].trim() }
+
+fn Row.required(self, column: Column) -> Str {
+  if @cell(column) == "" { fail Problem.blank(column) }
+  @cell(column)
+}
+
+fn Row.number<D: Decimal>(self, column: Column) -> D {
+  number = D.read(@required(column)) else fail Problem.not_a_number(column)
+  if number.units < 0 { fail Problem.negative(column) }
+  number
+}
+
+fn Row.receipt(self) -> Receipt {
+  spent: Money? = if @cell(:receipt) == "" { none } else { @number<Usd>(:receipt) }
+  match @cell(:submitted).lower_ascii() {
+    "yes" => :submitted(spent else fail Problem.submitted_without_amount)
+    "no" | "" => if spent is some(amount) { :in_hand(amount) } else { :not_bought }
+    else => fail Problem.not_yes_or_no(@cell(:submitted))
+  }
+}
+
 fn Row.to_item(self, policy: Policy) -> Item {
-  category = policy.find_category(@category) else fail Problem.unknown_category(@category)
-  receipt: Receipt = match @submitted.lower_ascii() {
-    "yes" => :submitted(@receipt else fail Problem.submitted_without_amount)
-    "no" | "" => if @receipt is some(spent) { :in_hand(spent) } else { :not_bought }
-    else => fail Problem.not_yes_or_no(@submitted)
+  category = @required(:category)
+  Item {
+    name: @required(:item),
+    category: policy.find_category(category) else fail Problem.unknown_category(category),
+    cost_new: @number<Usd>(:cost_new),
+    age: @number<Years>(:age_years),
+    receipt: @receipt(),
   }
-
-  Item { name: @item, category, cost_new: @cost_new, age: @age_years, receipt }
 }
 
-const filler = ascii_set(", \t\r")
-
-// The reader skips an empty line, but would refuse one with a stray space or comma for having the
-// wrong number of cells. So those are emptied, which keeps the numbers of the lines after them.
-fn without_filler_lines(text: Str) -> Text {
-  var kept = "", is_in_quotes = false
-  for line in text.split('\n') {
-    if is_in_quotes or not line.trim_chars(filler).is_empty() { kept.add(line) }
-    kept.push('\n')
-    if line.count("\"") % 2 == 1 { is_in_quotes = not is_in_quotes }
+// Moves to the next row that isn't empty, and returns whether there is one.
+fn next_row(edit reader: csv.Reader) -> Bool {
+  while reader.next() {
+    if not reader.row.all(cell => cell.is_blank()) { return true }
   }
 
-  kept
+  false
 }
 
+fn find_columns(header: [Text], line: Size) -> List<Size> {
+  names = header.map(name => name.trim().lower_ascii())
+  Column.all.map(column => {
+    if names.count(name => name == column.name) > 1 {
+      fail csv.ParseError { line, kind: :duplicate_column }
+    }
+
+    names.find(column.name) else fail Mistake { line, problem: :missing_column(column.name) }
+  })
+}
+
+// csv.named_reader won't do here, since it would take an empty row for the header, and refuse a
+// short empty row or two unused columns with the same name.
 pub fn parse(text: Str, policy: Policy) -> List<Item> {
-  lines = without_filler_lines(text)
-  var reader = csv.named_reader(lines, ',')
-  reader.rename_columns(name => name.trim().lower_ascii())
-  for column in csv.column_names<Row>() {
-    if not reader.names.has(column) { fail Mistake { line: 1, problem: :missing_column(column) } }
-  }
+  var reader = csv.reader(text.trim_end(), ',')  // A last, empty row may end in a lone CR.
+  if not next_row(edit reader) { fail Mistake { line: 1, problem: :missing_column("item") } }
+  width = reader.row.size
+  positions = find_columns(reader.row, reader.line)
 
   var items = List<Item>(), total = Usd(0)
-  while reader.next() {
-    if reader.row.all(cell => cell.is_blank()) { continue }
+  while next_row(edit reader) {
     line = reader.line
-    row = reader.decode<Row>(csv.RecordOptions { trim_cells: true })
-    items.push(row.to_item(policy) catch problem { fail Mistake { line, problem } })
+    if reader.row.size != width { fail csv.ParseError { line, kind: :wrong_cell_count } }
+    row = Row { cells: reader.row, positions }
+    item = row.to_item(policy) catch problem { fail Mistake { line, problem } }
 
     // No later sum is more than this one, so none of them can overflow.
-    total = total.checked_add(row.cost_new) else fail Mistake { line, problem: :total_too_large }
+    total = total.checked_add(item.cost_new) else fail Mistake { line, problem: :total_too_large }
+    items.push(item)
   }
 
   items

@@ -42,7 +42,7 @@ test "an empty row is ignored, however many cells it has" {
 }
 
 test "an empty row is ignored above the header, and if its cells are quoted" {
-  header = "item,category,cost_new,age_years,receipt,submitted\r\n"
+  header = "{heading}\r\n"
   desk = "Desk,furniture,300,1,,\r\n"
   start = each("\u{feff},,,,,\r\n{header}", "\"\",\"\"\r\n{header}", "{header}\"\",\"\"\r\n")
   expect parse(start + desk, household()) == parse_rows(desk)
@@ -56,7 +56,7 @@ test "other columns are ignored even if they have the same name" {
 }
 
 test "a column that's used can't be there twice" {
-  sheet = "item,category,cost_new,age_years,receipt,submitted,{each("cost_new", " Cost_New")}\n"
+  sheet = "{heading},{each("cost_new", " Cost_New")}\n"
   expect parse(sheet, household()) fails csv.ParseError { line: 1, kind: :duplicate_column }
 }
 
@@ -82,17 +82,19 @@ test "a mistake is refused with its line" {
 }
 
 test "a cell that doesn't fit its column is refused" {
-  row = each(
-    ",jewelry,900,1,,",
-    "Ring,jewelry,,1,,",
-    "Ring,jewelry,-900,1,,",
-    "Ring,jewelry,9.999,1,,",
-    "Ring,jewelry,900,,,",
-    "Ring,jewelry,900,-1,,",
-    "Ring,jewelry,900,1,-5,",
+  (row, problem) = each(
+    (",jewelry,900,1,,", Problem.blank(:item)),
+    ("Ring, ,900,1,,", Problem.blank(:category)),
+    ("Ring,jewelry,,1,,", Problem.blank(:cost_new)),
+    ("Ring,jewelry,-900,1,,", Problem.negative(:cost_new)),
+    ("Ring,jewelry,9.999,1,,", Problem.not_a_number(:cost_new)),
+    ("Ring,jewelry,900,,,", Problem.blank(:age_years)),
+    ("Ring,jewelry,900,-1,,", Problem.negative(:age_years)),
+    ("Ring,jewelry,900,1,-5,", Problem.negative(:receipt)),
+    ("Ring,jewelry,900,1,lost,", Problem.not_a_number(:receipt)),
   )
 
-  expect parse_rows(row) fails csv.RecordError { line: 2, .. }
+  expect parse_rows(row) fails Mistake { line: 2, problem }
 }
 
 test "a misspelled column is refused, even with no rows" {

@@ -194,6 +194,9 @@ test "a category that's listed twice is named" {
 
 test "a mistake in the inventory names its file and line" {
   (row, message) = each(
+    (",furniture,300,1,,", "item can't be blank"),
+    ("Bed,furniture,$300,1,,", "cost_new must be a plain number with at most two decimal places"),
+    ("Bed,furniture,300,-1,,", "age_years can't be negative"),
     ("Bike,sports,300,1,,", "the policy has no category named sports"),
     ("Bed,furniture,300,1,300,maybe", "submitted must be yes, no or blank, and not maybe"),
     ("Bed,furniture,300,1,,yes", "a submitted receipt needs its amount"),

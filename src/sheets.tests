@@ -12,11 +12,11 @@ pub table Blank | cell: Str {
 pub data EmptyRow { blank: Blank, commas: Few }
 
 // A column that the command doesn't use.
-pub table Other | heading: Str     | cell: Str {
-  photo         | "Photo"          | "1.jpg"
-  unnamed       | ""               | ""
-  note          | "note"           | "red, with a 5\" scratch"
-  wrapped       | "Date\nbought"   | "May,\n , \nor June"
+pub table Other | heading: Str   | cell: Str {
+  photo         | "Photo"        | "1.jpg"
+  unnamed       | ""             | ""
+  note          | "note"         | "red, with a 5\" scratch"
+  wrapped       | "Date\nbought" | "May,\n , \nor June"
 }
 
 pub data Layout {
@@ -25,7 +25,7 @@ pub data Layout {
   quotes_every_cell: Bool,
   ends_last_line: Bool,
   other_columns: [Other?; 3],
-  column_order: u8,             // a seed
+  column_order: u8,                   // a seed
   empty_rows: List<(Few, EmptyRow)>,  // each goes above that row, where the header is row 0
 }
 
@@ -33,7 +33,8 @@ pub data Layout {
 pub data Sheet { text: Text, lines: List<Int> }
 
 fn Layout.written(self, cell: Str) -> Text {
-  is_plain = not @quotes_every_cell and not cell.has(',') and not cell.has('"') and not cell.has('\n')
+  is_plain =
+    not @quotes_every_cell and not cell.has(',') and not cell.has('"') and not cell.has('\n')
   if is_plain { cell } else { "\"{cell.replace("\"", "\"\"")}\"" }
 }
 
