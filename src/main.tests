@@ -207,6 +207,21 @@ test "a mistake in the inventory names its file and line" {
   expect Log.lines == ["fire-claim: lost.csv: line 5: {message}"]
 }
 
+test "a point between thousands isn't taken for a decimal point in the inventory" {
+  expect run_on(policy_file, header + "Sofa,furniture,3.000,4,,\n") == 1 and printed() == ""
+  expect Log.lines == [
+    "fire-claim: lost.csv: line 2: cost_new must be a plain number with at most two decimal places",
+  ]
+}
+
+test "a point between thousands isn't taken for a decimal point in the policy" {
+  expect run_on(policy_file.replace("1500", "1.500"), header + rows) == 1 and printed() == ""
+  expect Log.lines == [
+    `fire-claim: policy.json: "categories[1].limit": must be a plain number with at most two`
+      + " decimal places",
+  ]
+}
+
 test "a missing column is named" {
   expect run_on(policy_file, header.replace("age_years", "age")) == 1 and printed() == ""
   expect Log.lines == ["fire-claim: lost.csv: line 1: there's no column named age_years"]
