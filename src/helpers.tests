@@ -101,3 +101,26 @@ pub fn belonging(
 ) -> Belonging {
   Belonging.of(Item { name: "item", category, cost_new, age: 1, receipt }, worn_value)
 }
+
+// A way to write a number below 100, which would suit any field of either file.
+pub type Whole = Int where 0 <= it <= 99
+pub type Digit = Int where 0 <= it <= 9
+pub type Zeros = Int where 0 <= it <= 4
+pub type Digits = List<Digit> where it.size <= 3
+
+pub data Spelling { whole: Whole, digits: Digits, zeros: Zeros, has_exponent: Bool }
+
+fn Spelling.places(self) -> Text {
+  @digits.map(digit => "{digit}").join("") + "0".repeat(@zeros)
+}
+
+pub fn Spelling.text(self) -> Text {
+  point = if @places() == "" { "" } else { "." }
+  "{@whole}{point}{@places()}{if @has_exponent { "e0" } else { "" }}"
+}
+
+// Returns none if README.md doesn't allow this spelling.
+pub fn Spelling.hundredths(self) -> Int? {
+  if @has_exponent or @places().size > 2 { return none }
+  @whole * 100 + (@digits.get(0) else 0) * 10 + (@digits.get(1) else 0)
+}

@@ -1,4 +1,4 @@
-import ./helpers { furniture, household, jewelry }
+import ./helpers { Spelling, furniture, household, jewelry }
 import ./sheets { Layout }
 
 const heading = "item,category,cost_new,age_years,receipt,submitted"
@@ -137,5 +137,24 @@ test "a mistake is reported on its own line, whatever the layout" (layout: Layou
   expect parse(in_row.text, household()) fails Mistake {
     line: row_line,
     problem: :unknown_category("sports"),
+  }
+}
+
+test "a number is read if it's plain, with at most two places, and otherwise refused" (
+  spelling: Spelling,
+) {
+  for column in [Column.cost_new, :age_years, :receipt] {
+    var cells: List<Text> = ["Ring", "jewelry", "1", "1", "1", "no"]
+    cells[Int(column)] = spelling.text()
+    row = cells.join(",")
+    if spelling.hundredths() is some(hundredths) {
+      [item] = parse_rows(row) else panic("there's one row")
+      :in_hand(spent) = item.receipt else panic("it has a receipt")
+      var expected = [100; 3]
+      expected[Int(column) - Int(Column.cost_new)] = hundredths
+      expect [item.cost_new.units, item.age.units, spent.units] == expected
+    } else {
+      expect parse_rows(row) fails Mistake { line: 2, problem: :not_a_number(column) }
+    }
   }
 }

@@ -1,3 +1,5 @@
+import ./helpers { Spelling }
+
 fn with_categories(categories: Str) -> Text {
   `{"overall_limit": 20000, "deductible": 500.50, "deductible_applies": "after_limits",`
     + ` "item_limit": 2500, "categories": [`
@@ -53,4 +55,40 @@ test "a mistake in a policy is refused" {
 
   source = with_categories("{jewelry}, {clothing}")
   expect parse(source.replace(right, wrong)) fails json.Error { .. }
+}
+
+const every_number = `{"overall_limit": #0, "deductible": #1, "item_limit": #2,`
+  + ` "deductible_applies": "after_limits", "categories": [{"name": "Art 1.500", "limit": #3,`
+  + ` "item_limit": #4, "wear_per_year": #5, "max_wear": #6}]}`
+
+fn numbers_in(policy: Policy) -> [Int?; 7] {
+  category = policy.categories[0]
+  [
+    policy.overall_limit.units,
+    policy.deductible.units,
+    policy.item_limit?.units,
+    category.limit?.units,
+    category.item_limit?.units,
+    category.wear_per_year.units,
+    category.max_wear.units,
+  ]
+}
+
+test "a number is read if it's plain, with at most two places, and otherwise refused" (
+  spelling: Spelling,
+  is_quoted: Bool,
+) {
+  written = if is_quoted { json.quote(spelling.text()) } else { spelling.text() }
+  for field in 0..7 {
+    var source = every_number.replace("#{field}", written)
+    for other in 0..7 { source = source.replace("#{other}", "1") }
+
+    if spelling.hundredths() is some(hundredths) {
+      var expected: [Int?; 7] = [100; 7]
+      expected[field] = hundredths
+      expect numbers_in(parse(source)) == expected
+    } else {
+      expect parse(source) fails json.Error { .. }
+    }
+  }
 }
