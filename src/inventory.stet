@@ -1,5 +1,6 @@
 // The family's list of lost belongings, and the CSV file that gives it.
 import csv
+import ./numbers
 import ./policy { Money, Policy, Usd }
 
 pub type Years = Decimal(2)
@@ -58,7 +59,9 @@ fn Row.required(self, column: Column) -> Str {
 }
 
 fn Row.number<D: Decimal>(self, column: Column) -> D {
-  number = D.read(@required(column)) else fail Problem.not_a_number(column)
+  written = @required(column)
+  if not numbers.is_plain(written) { fail Problem.not_a_number(column) }
+  number = D.read(written) else fail Problem.not_a_number(column)
   if number.units < 0 { fail Problem.negative(column) }
   number
 }

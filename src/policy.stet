@@ -1,6 +1,7 @@
 // A policy's limits, deductible and wear rates, and the file that gives them.
 import json { Json }
 import unicode
+import ./numbers
 
 pub type Usd = Decimal(2)
 pub type Money = Usd where it >= 0, "can't be negative"
@@ -41,9 +42,28 @@ RepeatedCategory is Shown {
   fn text(self) -> LogLine { "the category {@name} is listed twice" }
 }
 
+// The decoder takes a number in quotes too, so every field counts as one unless it's listed here.
+const fields_of_words = ["deductible_applies", "name"]
+
+fn check_numbers(node: json.Node) {
+  match node.value() {
+    :number(written) | :text(written) => if not numbers.is_plain(written) {
+      fail node.error("must be a plain number with at most two decimal places")
+    }
+    :list(items) => for item in items { check_numbers(item) }
+    :object(members) => for member in members {
+      // With member.value, a message would have * in place of the field's name.
+      if not fields_of_words.has(member.name) { check_numbers(node.at(member.name)) }
+    }
+    :missing | :null | :bool(_) | :raw => {}
+  }
+}
+
 // An unknown field is refused, since a misspelled limit would otherwise be no limit.
 pub fn parse(source: [u8]) -> Policy {
   policy = json.decode_strict<Policy>(source)
+  check_numbers(json.parse(source).root())
+
   var seen = Set<Text>()
   for category in policy.categories {
     if not seen.add(unicode.name_key(category.name)) {
