@@ -222,6 +222,18 @@ test "a point between thousands isn't taken for a decimal point in the policy" {
   ]
 }
 
+test "ditto marks can't hide the rows between them" {
+  noted = header.replace("\n", ",room\n")
+    + "Sofa,furniture,3000,4,,,Lounge\nChair,furniture,400,4,,,\"\n"
+    + "Piano,furniture,2000,1,,,\"\n"
+
+  expect run_on(policy_file, noted) == 1 and printed() == ""
+  expect Log.lines == [
+    "fire-claim: lost.csv: line 3: a quote joins this row to a later one (remove a stray quote, or"
+      + " put the cell on one line)",
+  ]
+}
+
 test "a missing column is named" {
   expect run_on(policy_file, header.replace("age_years", "age")) == 1 and printed() == ""
   expect Log.lines == ["fire-claim: lost.csv: line 1: there's no column named age_years"]
