@@ -158,3 +158,16 @@ test "a number is read if it's plain, with at most two places, and otherwise ref
     }
   }
 }
+
+test "stray quotes never lose a belonging without a word" {
+  var rows = List.filled_by(4, at => {
+    "Hall,Chair,furniture,{at + 1},1,,,worn".split(',').map(cell => "{cell}")
+  })
+
+  // Each of two goes in any row's room, name or note.
+  for _ in 0..2 { rows[each(0..4)][each(0, 1, 7)] = each(`"`, `"Big`, `32"`) }
+
+  sheet = "room,{heading},note\n" + rows.map(cells => cells.join(",")).join("\n")
+  items = parse(sheet, household()) catch _ { return }
+  expect items.map(item => item.cost_new) == [1, 2, 3, 4]
+}
