@@ -23,6 +23,7 @@ pub data Mistake { line: Size, problem: Problem }
 
 pub type Problem =
   | missing_column(Text)
+  | joined_rows
   | blank(Column)
   | not_a_number(Column)
   | negative(Column)
@@ -35,6 +36,8 @@ Mistake is Shown {
   fn text(self) -> LogLine {
     problem: LogLine = match @problem {
       :missing_column(name) => "there's no column named {name}"
+      :joined_rows =>
+        "a quote joins this row to a later one (remove a stray quote, or put the cell on one line)"
       :blank(column) => "{column} can't be blank"
       :not_a_number(column) => "{column} must be a plain number with at most two decimal places"
       :negative(column) => "{column} can't be negative"
@@ -86,10 +89,18 @@ fn Row.to_item(self, policy: Policy) -> Item {
   }
 }
 
+// Two stray quotes, such as ditto marks, make one cell of all the rows between them. A cell may
+// really have line breaks, but then it's rare for two of its row's lines to have a row's commas.
+fn has_joined_rows(cells: [Text]) -> Bool {
+  cells.join(",").lines().count(line => line.count(",") >= cells.size - 1) > 1
+}
+
 // Moves to the next row that isn't empty, and returns whether there is one.
 fn next_row(edit reader: csv.Reader) -> Bool {
   while reader.next() {
-    if not reader.row.all(cell => cell.is_blank()) { return true }
+    if reader.row.all(cell => cell.is_blank()) { continue }
+    if has_joined_rows(reader.row) { fail Mistake { line: reader.line, problem: :joined_rows } }
+    return true
   }
 
   false

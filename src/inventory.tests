@@ -164,10 +164,32 @@ test "stray quotes never lose a belonging without a word" {
     "Hall,Chair,furniture,{at + 1},1,,,worn".split(',').map(cell => "{cell}")
   })
 
-  // Each of two goes in any row's room, name or note.
-  for _ in 0..2 { rows[each(0..4)][each(0, 1, 7)] = each(`"`, `"Big`, `32"`) }
+  // Each of two goes in any row's room, name or note. The last kind is quoted properly.
+  for _ in 0..2 {
+    rows[each(0..4)][each(0, 1, 7)] = each(`"`, `"Big`, `32"`, "\"Big,\nred\"")
+  }
+
+  has_stray_quote = rows.any(cells => cells.any(cell => cell.count("\"") == 1))
 
   sheet = "room,{heading},note\n" + rows.map(cells => cells.join(",")).join("\n")
-  items = parse(sheet, household()) catch _ { return }
+  items = parse(sheet, household()) catch _ {
+    expect has_stray_quote
+    return
+  }
+
   expect items.map(item => item.cost_new) == [1, 2, 3, 4]
+}
+
+test "a stray quote can't join the first row to the header" {
+  sheet = "{heading},\"note\n{desk_row},32\"\n{desk_row},\n"
+  expect parse(sheet, household()) fails Mistake { line: 1, problem: :joined_rows }
+}
+
+test "a cell's second line is only taken for a row if it has a row's commas" {
+  start = "{heading},note\n{desk_row},\"In it:\n"
+  expect parse(start + "a, b, c, d, e, f\"", household()) == parse_rows(desk_row)
+  expect parse(start + "a, b, c, d, e, f, g\"", household()) fails Mistake {
+    line: 2,
+    problem: :joined_rows,
+  }
 }
