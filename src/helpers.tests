@@ -108,7 +108,12 @@ pub type Digit = Int where 0 <= it <= 9
 pub type Zeros = Int where 0 <= it <= 4
 pub type Digits = List<Digit> where it.size <= 3
 
-pub data Spelling { whole: Whole, digits: Digits, zeros: Zeros, has_exponent: Bool }
+pub table Exponent | text: Str {
+  small_e          | "e0"
+  capital_e        | "E0"
+}
+
+pub data Spelling { whole: Whole, digits: Digits, zeros: Zeros, exponent: Exponent? }
 
 fn Spelling.places(self) -> Text {
   @digits.map(digit => "{digit}").join("") + "0".repeat(@zeros)
@@ -116,11 +121,11 @@ fn Spelling.places(self) -> Text {
 
 pub fn Spelling.text(self) -> Text {
   point = if @places() == "" { "" } else { "." }
-  "{@whole}{point}{@places()}{if @has_exponent { "e0" } else { "" }}"
+  "{@whole}{point}{@places()}{@exponent?.text else ""}"
 }
 
 // Returns none if README.md doesn't allow this spelling.
 pub fn Spelling.hundredths(self) -> Int? {
-  if @has_exponent or @places().size > 2 { return none }
+  if @exponent is not none or @places().size > 2 { return none }
   @whole * 100 + (@digits.get(0) else 0) * 10 + (@digits.get(1) else 0)
 }

@@ -2,6 +2,7 @@ import ./helpers { Spelling, furniture, household, jewelry }
 import ./sheets { Layout }
 
 const heading = "item,category,cost_new,age_years,receipt,submitted"
+const desk_row = "Desk,furniture,300.25,1.5,280,yes"
 
 fn parse_rows(rows: Str) -> List<Item> { parse("{heading}\n{rows}", household()) }
 
@@ -107,8 +108,6 @@ test "a missing column is reported on the header's own line" {
   sheet = "\n,,,\nitem,category,cost_new,age,receipt,submitted\n"
   expect parse(sheet, household()) fails Mistake { line: 3, problem: :missing_column("age_years") }
 }
-
-const desk_row = "Desk,furniture,300.25,1.5,280,yes"
 
 test "a sheet's layout never changes the items that are read" (layout: Layout) {
   sheet = layout.sheet([heading, desk_row, "Ring,jewelry,900,0,,", desk_row])

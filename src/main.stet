@@ -77,7 +77,10 @@ fn main() -> u8 {
   claim run.calls.size <= 1
 
   // Given two files, it exits with 0 if the whole report was written, and otherwise with 1.
-  claim if cli.read<Options> returned _ { result == if run returned _ { 0 } else { 1 } }
+  claim if cli.read<Options> returned _ {
+    result == if run returned _ { 0 } else { 1 }
+  }
+
   claim never uses Stdout except [run, cli.read, cli.report]  // cli prints the help.
 
   options = cli.read<Options>("fire-claim") catch e { return cli.report(e) }
