@@ -8,7 +8,8 @@ That module, adviser/contents.py, still values each item for its age. The comman
 settlement, and runs the old one to compare.
 
 ## Running it
-Building needs Python 3.11 or later and a C compiler. Keep tmp/main.foreign beside the program.
+Building needs Python 3.11 or later and a C compiler. Keep tmp/main.foreign beside the program. It
+has a copy of the adviser's module, so build again after changing that.
 
     stet build
     tmp/main sample/policy.json sample/inventory.csv
@@ -28,7 +29,8 @@ Here's part of what that prints:
     Television         500.00  not bought yet
 
 It exits with 1 if a file can't be read or has a mistake, and with 2 for a wrong command line.
-Numbers in both files are plain, with at most two decimal places, as in `1200.50`.
+Numbers in both files are plain, with at most two decimal places, as in `1200.50`. So `1,200`,
+`1.200` and `1.2e3` are refused.
 
 ### The policy, in JSON
 | Field | Meaning |
@@ -97,6 +99,7 @@ from the code.
   estimate is Python's answer for that column's losses and the policy's limits and deductible.
 - Apart from help, all that goes to standard output is one report of that estimate, for the two
   files that were named.
+- Given two files, the command returns 0 if that report was written, and otherwise 1.
 
 The proofs stop at reading the text of the files, at the Python, and at laying out the report. They
 say what a run gives if it succeeds, and not that it does.
@@ -109,6 +112,8 @@ inventory whose costs are too large to add up is refused first.
 
 ## What's only tested
 - Reading the files: that valid ones are accepted and read rightly, and that mistakes are refused.
+  The tests draw the inventory's layout and each number's spelling, and try pairs of stray quotes.
+  So it's only tested that every row becomes an item, wherever it is in the list.
 - The Python: the wear, and that the four shortcuts explain all of the old estimate.
 - Which reason is given for a receipt when several are true.
 - The report: its words, order and marks, putting each figure in its cell, and the differences that
