@@ -1,23 +1,6 @@
 # Notes
 
 ## Open questions about the spec
-- **What does a receipt prove?** It's taken to be the receipt for a replacement, which releases the
-  wear that was held back. It isn't proof that the family owned the lost item.
-- **Is a receipt useful if it only helps along with others?** While the deductible takes the whole
-  claim, several receipts may raise the payment though none does alone. None is then marked useful,
-  as the spec's words ask, and the report says what they'd release together.
-- **What does a deductible that's placed before a limit come off?** It's taken from the amount that
-  the limit then cuts, so a loss over that limit absorbs it. That's the reading which doesn't depend
-  on the order of the inventory, and it's the best one for the family.
-- **Which shortcuts did the old module take?** No module was supplied, so adviser/contents.py was
-  written first to stand for it. Its wear rates come from the policy file.
-- **Should the old estimate count receipts?** It's the old settlement of each column's losses, so
-  that the gap is only the shortcuts'. But the old module's own `estimate` knows only worn values.
-  Once a receipt is submitted, a family won't see the figure that they were first given: 7,652.00
-  for the sample, where the report has 7,950.00. That figure could have a line of its own.
-- **Can a receipt be useful before the thing is bought?** It's listed as useful, for a purchase at
-  the cost new, though the report doesn't say that price. A cheaper one may release less, and the
-  sample's sofa releases nothing at 1,080.00 or below. Such items could be listed apart.
 - **Can a row stand for several things?** Each row is one item, and a `quantity` column is ignored
   like any other, so six chairs count as one. It could be refused, or multiply the row.
 - **Is any age too great?** None is refused, so a year such as 2019 in `age_years` quietly gets the
@@ -31,8 +14,22 @@
 5. Replacing our belongings never lowers our payment, and nothing is valued above its cost new.
 6. The changes that are put down to old shortcuts add up to the gap between the old estimate and
    the new one.
+7. Every line of our list that isn't empty or the header is one belonging in the report, or the list
+   is refused.
+8. The figure that the old module first gave us can always be found: it's on its own line, or else
+   it's the old estimate for Now.
 
 ## Other rules
+The owner has settled these four readings of the spec:
+- A receipt is for a replacement, and releases the wear that was held back. It isn't proof that the
+  family owned the lost item.
+- A receipt that only helps along with others isn't marked useful. The report says what they'd
+  release together.
+- A deductible that's placed before a limit comes off the amount that the limit then cuts, so what
+  later limits cut counts toward it.
+- adviser/contents.py stands for the old module. Its wear rates come from the policy file.
+
+And the rest:
 - "Now" is all that's due so far, submitted receipts included. Money already paid isn't subtracted.
 - A worn value is rounded to the nearest cent, and half a cent rounds up. Nothing else is rounded.
 - Where the policy and a category both have an item limit, the lower one holds.
@@ -46,7 +43,10 @@
   of a whole row, since stray quotes, such as ditto marks, would otherwise hide the rows between.
 - An inventory whose costs add up to more than 2^63 - 1 cents is refused.
 - Useful receipts are listed with the largest release first, and ties in the inventory's order.
+- A useful receipt for something that isn't bought yet says "if bought for" its cost new.
 - A receipt that adds nothing gets the first reason that stops it: no wear held back, too little
   spent, the deductible, the item's limit, its category's, and then the overall one.
 - Shortcuts are undone in the order printed, and one that changed neither payment isn't listed.
 - The old estimate, unlike the new one, can change with the order of the inventory.
+- The old estimate for Now counts submitted receipts. What the old module gives with every item at
+  its worn value gets a line of its own, only when it differs from that, with or without the table.
