@@ -274,3 +274,34 @@ test "nothing is printed if the old estimate is negative" {
   expect run_on(policy_file, header + rows) == 1 and printed() == ""
   expect Log.lines == ["fire-claim: the adviser's module failed: its estimate is negative"]
 }
+
+const sample_policy: Str = embed "../sample/policy.json"
+
+fn with_column(name: Str) -> Text { header.replace("\n", ",{name}\n") }
+
+test "a row is one line, so a quote can't hide another row" {
+  (sheet, line) = each(
+    (
+      with_column("room")
+        + "Sofa,Furniture,1800,5,,,\"\nTelevision,Electronics,1200,3,,\"\n"
+        + "Laptop,Electronics,1500,2,,,den\n",
+      2,
+    ),
+    (
+      with_column("room,\"note")
+        + "Sofa,Furniture,1800,5,,,den,grey\nTelevision,Electronics,1200,3,,,\",55 inch\n",
+      1,
+    ),
+    (
+      with_column("note")
+        + "Television,Electronics,1200,3,,,\nSofa,Furniture,1800,5,,,\"grey\nthree seats\"\n",
+      3,
+    ),
+  )
+
+  expect run_on(sample_policy, sheet) == 1 and printed() == ""
+  expect Log.lines == [
+    "fire-claim: lost.csv: line {line}: a quote isn't closed on this line (remove a stray quote, or"
+      + " put the cell on one line)",
+  ]
+}
