@@ -192,3 +192,89 @@ test "a cell's second line is only taken for a row if it has a row's commas" {
     problem: :joined_rows,
   }
 }
+
+// What someone may type in the first or last column, neither of which is used.
+table Remark | text: Str           | is_sound: Bool {
+  nothing    | ""                  | true
+  word       | "den"               | true
+  quoted     | `"a 32"" set, red"` | true
+  ditto      | `"`                 | false
+  opening    | `"Big`              | false
+  inches     | `32"`               | false
+}
+
+type Slip = lacks_a_cell | has_an_extra_cell
+
+// The header is typed in the same way.
+data Typed { first: Remark, last: Remark, slip: Slip?, is_empty: Bool }
+
+fn Typed.is_sound(self) -> Bool { @first.is_sound and @last.is_sound and @slip is none }
+
+fn Typed.line(self, cells: Str) -> Text {
+  middle = match @slip {
+    none => "{cells}"
+    some(:lacks_a_cell) => "{cells.cut_last(',').0}"
+    some(:has_an_extra_cell) => "{cells},"
+  }
+
+  "{@first.text},{middle},{@last.text}\n"
+}
+
+test "every line below the header is one belonging, or the list is refused" (
+  top: Typed,
+  rows: [Typed; 3],
+) {
+  var sheet = top.line(heading), costs = List<Usd>(), is_sound = top.is_sound()
+  for at, row in rows {
+    if row.is_empty {
+      sheet += ",,\n"
+      continue
+    }
+
+    sheet += row.line("Chair,furniture,{at},1,,")
+    costs.push(Usd(1) * at)
+    is_sound = is_sound and row.is_sound()
+  }
+
+  items = parse(sheet, household()) catch _ {
+    expect not is_sound
+    return
+  }
+
+  expect items.map(item => item.cost_new) == costs
+}
+
+fn refusal(sheet: Str) -> Text {
+  _ = parse(sheet, household()) catch e { return "{e}" }
+  "accepted"
+}
+
+test "a line break in any cell is refused, on the line where its row begins" (layout: Layout) {
+  rows = ["{heading},room", "{desk_row},den", "{desk_row},hall"]
+  for at, row in rows {
+    for position in 0..7 {
+      for line_break in ["\n", "\r", "\r\n"] {
+        var cells = row.split(',').map(cell => "{cell}"), broken = rows.map(sound => "{sound}")
+        cells[position] = " {line_break}{cells[position]}"
+        broken[at] = cells.join(",")
+        sheet = layout.sheet(broken.map(text => text[..]))
+        message = refusal(sheet.text)
+        expect message.starts_with("line {sheet.lines[at]}: ") and message.contains("quote")
+      }
+    }
+  }
+}
+
+test "a line break is refused in a row that's otherwise empty" {
+  var rows: List<Text> = [heading, desk_row]
+  at = each(0..=2)
+  rows.insert(at, each("\"\n\"", "\"\r\"", ",\" \r\n\",", ",,,,,\"\n\n\"", ",\r,"))
+  message = refusal(rows.join("\n"))
+  expect message.starts_with("line {at + 1}: ") and message.contains("quote")
+}
+
+test "a stray quote is blamed on its own line, whatever comes after it" {
+  later = each("", "den", `"`, `"Big`, `"Big"`, `",3"2`, "\"\rden")
+  sheet = "{heading},room\n{desk_row},\"\n{desk_row},den\n{desk_row},{later}\n"
+  expect refusal(sheet).starts_with("line 2: a quote isn't closed")
+}

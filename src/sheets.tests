@@ -16,7 +16,7 @@ pub table Other | heading: Str   | cell: Str {
   photo         | "Photo"        | "1.jpg"
   unnamed       | ""             | ""
   note          | "note"         | "red, with a 5\" scratch"
-  wrapped       | "Date\nbought" | "May,\n , \nor June"
+  dated         | "Date, bought" | "May, , or June"
 }
 
 pub data Layout {
