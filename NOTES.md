@@ -39,8 +39,7 @@ And the rest:
   ignored, and two rows with the same name are two items.
 - A row whose cells are all blank is ignored, even above the header. Any other needs a cell for
   each column.
-- A quoted cell may have line breaks. But a row is refused if two of its lines each have the commas
-  of a whole row, since stray quotes, such as ditto marks, would otherwise hide the rows between.
+- Spaces and line endings at the very end of the inventory are ignored, even a lone carriage return.
 - An inventory whose costs add up to more than 2^63 - 1 cents is refused.
 - Useful receipts are listed with the largest release first, and ties in the inventory's order.
 - A useful receipt for something that isn't bought yet says "if bought for" its cost new.

@@ -57,6 +57,10 @@ last. So a receipt can be useful even for something that's at its limit, as the 
 | `receipt` | What was spent to replace it, or blank if it isn't bought yet |
 | `submitted` | `yes` once the insurer has that receipt, and otherwise `no` or blank |
 
+A row is one line. A cell that holds a line feed or a carriage return is refused wherever it is, even
+a real note of two lines in a column that's ignored. A file can't show whether a quote is stray, and
+a stray one would hide the rows below it.
+
 An item counts for its worn value until its receipt is submitted. Then it counts for what was spent,
 but no more than its cost new and no less than its worn value. An item that isn't bought yet is
 expected to be replaced at its cost new.

@@ -23,7 +23,8 @@ pub data Mistake { line: Size, problem: Problem }
 
 pub type Problem =
   | missing_column(Text)
-  | joined_rows
+  | open_quote
+  | carriage_return
   | blank(Column)
   | not_a_number(Column)
   | negative(Column)
@@ -36,8 +37,10 @@ Mistake is Shown {
   fn text(self) -> LogLine {
     problem: LogLine = match @problem {
       :missing_column(name) => "there's no column named {name}"
-      :joined_rows =>
-        "a quote joins this row to a later one (remove a stray quote, or put the cell on one line)"
+      :open_quote =>
+        "a quote isn't closed on this line (remove a stray quote, or put the cell on one line)"
+      :carriage_return =>
+        "no cell can hold a carriage return, even in quotes (a line has to end in LF or CRLF)"
       :blank(column) => "{column} can't be blank"
       :not_a_number(column) => "{column} must be a plain number with at most two decimal places"
       :negative(column) => "{column} can't be negative"
@@ -52,9 +55,11 @@ Mistake is Shown {
 }
 
 // `positions` has the place of each Column among the cells.
-data Row { cells: [Text], positions: [Size] }
+data Header { width: Size, positions: List<Size> }
 
-fn Row.cell(self, column: Column) -> Str { @cells[@positions[Int(column)]].trim() }
+data Row { cells: [Text], header: read Header }
+
+fn Row.cell(self, column: Column) -> Str { @cells[@header.positions[Int(column)]].trim() }
 
 fn Row.required(self, column: Column) -> Str {
   if @cell(column) == "" { fail Problem.blank(column) }
@@ -89,47 +94,46 @@ fn Row.to_item(self, policy: Policy) -> Item {
   }
 }
 
-// Two stray quotes, such as ditto marks, make one cell of all the rows between them. A cell may
-// really have line breaks, but then it's rare for two of its row's lines to have a row's commas.
-fn has_joined_rows(cells: [Text]) -> Bool {
-  cells.join(",").lines().count(line => line.count(",") >= cells.size - 1) > 1
-}
+// A row is one line. Each is read by itself, so that a stray quote, such as a ditto mark, can't
+// make one cell of the rows below it.
+fn split_cells(written: Str, line: Size) -> List<Text> {
+  if written.has('\r') { fail Mistake { line, problem: :carriage_return } }
 
-// Moves to the next row that isn't empty, and returns whether there is one.
-fn next_row(edit reader: csv.Reader) -> Bool {
-  while reader.next() {
-    if reader.row.all(cell => cell.is_blank()) { continue }
-    if has_joined_rows(reader.row) { fail Mistake { line: reader.line, problem: :joined_rows } }
-    return true
+  var reader = csv.reader_with_blank_lines(written, ',')
+  _ = reader.next() catch e {
+    if e.kind is :unclosed_quote { fail Mistake { line, problem: :open_quote } }
+    fail csv.ParseError { line, kind: e.kind }
   }
 
-  false
+  reader.row
 }
 
-fn find_columns(header: [Text], line: Size) -> List<Size> {
-  names = header.map(name => name.trim().lower_ascii())
-  Column.all.map(column => {
+fn read_header(cells: [Text], line: Size) -> Header {
+  names = cells.map(name => name.trim().lower_ascii())
+  positions: List<Size> = Column.all.map(column => {
     if names.count(name => name == column.name) > 1 {
       fail csv.ParseError { line, kind: :duplicate_column }
     }
 
     names.find(column.name) else fail Mistake { line, problem: :missing_column(column.name) }
   })
+
+  Header { width: cells.size, positions }
 }
 
-// csv.named_reader won't do here, since it would take an empty row for the header, and refuse a
-// short empty row or two unused columns with the same name.
 pub fn parse(text: Str, policy: Policy) -> List<Item> {
-  var reader = csv.reader(text.trim_end(), ',')  // A last, empty row may end in a lone CR.
-  if not next_row(edit reader) { fail Mistake { line: 1, problem: :missing_column("item") } }
-  width = reader.row.size
-  positions = find_columns(reader.row, reader.line)
+  var found: Header? = none, items = List<Item>(), total = Usd(0)
+  for at, written in text.trim_end().lines() {  // The last line may end in a lone CR.
+    line = at + 1
+    cells = split_cells(written, line)
+    if cells.all(cell => cell.is_blank()) { continue }
+    header = found else {
+      found = read_header(cells, line)
+      continue
+    }
 
-  var items = List<Item>(), total = Usd(0)
-  while next_row(edit reader) {
-    line = reader.line
-    if reader.row.size != width { fail csv.ParseError { line, kind: :wrong_cell_count } }
-    row = Row { cells: reader.row, positions }
+    if cells.size != header.width { fail csv.ParseError { line, kind: :wrong_cell_count } }
+    row = Row { cells, header }
     item = row.to_item(policy) catch problem { fail Mistake { line, problem } }
 
     // No later sum is more than this one, so none of them can overflow.
@@ -137,5 +141,6 @@ pub fn parse(text: Str, policy: Policy) -> List<Item> {
     items.push(item)
   }
 
+  if found is none { fail Mistake { line: 1, problem: :missing_column("item") } }
   items
 }

@@ -61,9 +61,9 @@ test "a column that's used can't be there twice" {
   expect parse(sheet, household()) fails csv.ParseError { line: 1, kind: :duplicate_column }
 }
 
-test "a line inside quotes is never taken for an empty row" {
-  items = parse_rows("\"55\"\" set\n , \nof two\",furniture,300,1,,\n , \n")
-  expect items.map(item => item.name) == ["55\" set\n , \nof two"]
+test "quoted cells may hold commas and doubled quotes" {
+  items = parse_rows("\"55\"\" set , of two\",furniture,300,1,,\n , \n")
+  expect items.map(item => item.name) == ["55\" set , of two"]
 }
 
 test "a row that isn't empty needs a cell for each column" {
@@ -165,7 +165,7 @@ test "stray quotes never lose a belonging without a word" {
 
   // Each of two goes in any row's room, name or note. The last kind is quoted properly.
   for _ in 0..2 {
-    rows[each(0..4)][each(0, 1, 7)] = each(`"`, `"Big`, `32"`, "\"Big,\nred\"")
+    rows[each(0..4)][each(0, 1, 7)] = each(`"`, `"Big`, `32"`, `"Big, red"`)
   }
 
   has_stray_quote = rows.any(cells => cells.any(cell => cell.count("\"") == 1))
@@ -181,16 +181,19 @@ test "stray quotes never lose a belonging without a word" {
 
 test "a stray quote can't join the first row to the header" {
   sheet = "{heading},\"note\n{desk_row},32\"\n{desk_row},\n"
-  expect parse(sheet, household()) fails Mistake { line: 1, problem: :joined_rows }
+  expect parse(sheet, household()) fails Mistake { line: 1, problem: :open_quote }
 }
 
-test "a cell's second line is only taken for a row if it has a row's commas" {
-  start = "{heading},note\n{desk_row},\"In it:\n"
-  expect parse(start + "a, b, c, d, e, f\"", household()) == parse_rows(desk_row)
-  expect parse(start + "a, b, c, d, e, f, g\"", household()) fails Mistake {
-    line: 2,
-    problem: :joined_rows,
-  }
+test "a cell's second line is refused, however few commas it has" {
+  sheet = "{heading},note\n{desk_row},\"In it:\n{each("a", " , ", "a, b, c, d, e, f, g")}\""
+  expect parse(sheet, household()) fails Mistake { line: 2, problem: :open_quote }
+}
+
+test "a quote that's out of place is reported on its own line" {
+  (room, kind) =
+    each((`32"`, csv.ErrorKind.bare_quote), (`"Big"den`, csv.ErrorKind.text_after_quote))
+  sheet = "{heading},room\n\n{desk_row},{room}\n"
+  expect parse(sheet, household()) fails csv.ParseError { line: 3, kind }
 }
 
 // What someone may type in the first or last column, neither of which is used.

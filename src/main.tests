@@ -167,7 +167,7 @@ test "receipts that only help together aren't marked useful, but their total is 
 }
 
 test "an item's name can't take over the terminal" {
-  expect run_on(policy_file, header + "\"So\u{1b}[2J\nfa\",furniture,3000,4,,\n") == 0
+  expect run_on(policy_file, header + "\"So\u{1b}[2J\tfa\",furniture,3000,4,,\n") == 0
   expect printed().contains("So\u{fffd}[2J\u{fffd}fa")
 }
 
@@ -198,6 +198,10 @@ test "a mistake in the inventory names its file and line" {
     ("Bed,furniture,$300,1,,", "cost_new must be a plain number with at most two decimal places"),
     ("Bed,furniture,300,-1,,", "age_years can't be negative"),
     ("Bike,sports,300,1,,", "the policy has no category named sports"),
+    (
+      "Bed\rBike,furniture,300,1,,",
+      "no cell can hold a carriage return, even in quotes (a line has to end in LF or CRLF)",
+    ),
     ("Bed,furniture,300,1,300,maybe", "submitted must be yes, no or blank, and not maybe"),
     ("Bed,furniture,300,1,,yes", "a submitted receipt needs its amount"),
     ("Bed,furniture,92233720368542258.08,1,,", "the costs are too large to add up"),
@@ -229,7 +233,7 @@ test "ditto marks can't hide the rows between them" {
 
   expect run_on(policy_file, noted) == 1 and printed() == ""
   expect Log.lines == [
-    "fire-claim: lost.csv: line 3: a quote joins this row to a later one (remove a stray quote, or"
+    "fire-claim: lost.csv: line 3: a quote isn't closed on this line (remove a stray quote, or"
       + " put the cell on one line)",
   ]
 }
