@@ -309,3 +309,11 @@ test "a row is one line, so a quote can't hide another row" {
       + " put the cell on one line)",
   ]
 }
+
+test "a year isn't taken for an age" {
+  sheet = header + "Television,Electronics,1200,3,,\nSofa,Furniture,1800,2019,,\n"
+  expect run_on(sample_policy, sheet) == 1 and printed() == ""
+  expect Log.lines == [
+    "fire-claim: lost.csv: line 3: age_years must be below 1000, since it's an age and not a year",
+  ]
+}
