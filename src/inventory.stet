@@ -4,7 +4,7 @@ import ./numbers
 import ./policy { Money, Policy, Usd }
 
 pub type Years = Decimal(2)
-pub type Age = Years where it >= 0, "can't be negative"
+pub type Age = Years where 0 <= it < 1000  // Anything more is a year, such as 2019.
 
 // The receipt for an item's replacement, with what was spent on it.
 pub type Receipt = not_bought | in_hand(Money) | submitted(Money)

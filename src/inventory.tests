@@ -158,6 +158,19 @@ test "a number is read if it's plain, with at most two places, and otherwise ref
   }
 }
 
+type Hundredths = Int where 0 <= it <= 300_000
+
+test "an age is read if it's below 1000, and otherwise refused" (drawn: Hundredths) {
+  for hundredths in [drawn, 99_999, 100_000, Int.max_value()] {
+    row = "Desk,furniture,300,{Years.units(hundredths)},,"
+    if hundredths < 100_000 {
+      expect parse_rows(row).map(item => item.age.units) == [hundredths]
+    } else {
+      expect refusal("{heading}\n{row}").starts_with("line 2: age_years must be below 1000")
+    }
+  }
+}
+
 test "stray quotes never lose a belonging without a word" {
   var rows = List.filled_by(4, at => {
     "Hall,Chair,furniture,{at + 1},1,,,worn".split(',').map(cell => "{cell}")
