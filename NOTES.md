@@ -3,8 +3,6 @@
 ## Open questions about the spec
 - **Can a row stand for several things?** Each row is one item, and a `quantity` column is ignored
   like any other, so six chairs count as one. It could be refused, or multiply the row.
-- **Is any age too great?** None is refused, so a year such as 2019 in `age_years` quietly gets the
-  most wear.
 
 ## Rules that must always hold
 1. No payment exceeds any limit that covers it: an item's, its category's or the overall one.

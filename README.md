@@ -53,7 +53,7 @@ last. So a receipt can be useful even for something that's at its limit, as the 
 | `item` | Its name. Each row is one item, with one item limit |
 | `category` | One of the policy's categories |
 | `cost_new` | What a like replacement costs today |
-| `age_years` | Its age at the fire |
+| `age_years` | Its age at the fire. 1000 or more is refused, since that's a year and not an age |
 | `receipt` | What was spent to replace it, or blank if it isn't bought yet |
 | `submitted` | `yes` once the insurer has that receipt, and otherwise `no` or blank |
 

@@ -28,6 +28,7 @@ pub type Problem =
   | blank(Column)
   | not_a_number(Column)
   | negative(Column)
+  | year_for_age
   | unknown_category(Text)
   | not_yes_or_no(Text)
   | submitted_without_amount
@@ -44,6 +45,7 @@ Mistake is Shown {
       :blank(column) => "{column} can't be blank"
       :not_a_number(column) => "{column} must be a plain number with at most two decimal places"
       :negative(column) => "{column} can't be negative"
+      :year_for_age => "age_years must be below 1000, since it's an age and not a year"
       :unknown_category(name) => "the policy has no category named {name}"
       :not_yes_or_no(word) => "submitted must be yes, no or blank, and not {word}"
       :submitted_without_amount => "a submitted receipt needs its amount"
@@ -89,7 +91,7 @@ fn Row.to_item(self, policy: Policy) -> Item {
     name: @required(:item),
     category: policy.find_category(category) else fail Problem.unknown_category(category),
     cost_new: @number<Usd>(:cost_new),
-    age: @number<Years>(:age_years),
+    age: Age.of(@number<Years>(:age_years)) else fail Problem.year_for_age,
     receipt: @receipt(),
   }
 }
