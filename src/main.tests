@@ -317,3 +317,10 @@ test "a year isn't taken for an age" {
     "fire-claim: lost.csv: line 3: age_years must be below 1000, since it's an age and not a year",
   ]
 }
+
+test "six chairs don't count as one" {
+  sheet = with_column("Quantity") + "Table,Furniture,900,2,,,1\nChairs,Furniture,200,2,,,6\n"
+  expect run_on(sample_policy, sheet) == 1 and printed() == ""
+  expect Log.lines
+    == ["fire-claim: lost.csv: line 3: a quantity must be 1 or blank (give each thing its own row)"]
+}
