@@ -294,3 +294,43 @@ test "a stray quote is blamed on its own line, whatever comes after it" {
   sheet = "{heading},room\n{desk_row},\"\n{desk_row},den\n{desk_row},{later}\n"
   expect refusal(sheet).starts_with("line 2: a quote isn't closed")
 }
+
+table Label | name: Str       | is_quantity: Bool {
+  lower     | "quantity"      | true
+  capital   | "Quantity"      | true
+  short     | "qty"           | true
+  shouted   | "QTY"           | true
+  padded    | " qUANTITY "    | true
+  pasted    | "Qty\u{a0}"     | true
+  longer    | "quantity left" | false
+  room      | "room"          | false
+}
+
+table Count    | cell: Str | is_one_thing: Bool {
+  blank        | ""        | true
+  spaces       | " \t"     | true
+  one          | "1"       | true
+  padded       | " 1 "     | true
+  pasted       | "1\u{a0}" | true
+  six          | "6"       | false
+  eleven       | "11"      | false
+  zero         | "0"       | false
+  leading_zero | "01"      | false
+  decimal      | "1.0"     | false
+  signed       | "+1"      | false
+  words        | "1 pair"  | false
+}
+
+test "a row is read just when each of its quantities is 1 or blank" (
+  layout: Layout,
+  columns: [(Label, Count); 3],
+) {
+  names = columns.map(((label, _)) => label.name).join(",")
+  counts = columns.map(((_, count)) => count.cell).join(",")
+  sheet = layout.sheet(["{heading},{names}", "{desk_row},1,,1", "{desk_row},{counts}"])
+  if columns.all(((label, count)) => count.is_one_thing or not label.is_quantity) {
+    expect parse(sheet.text, household()) == parse_rows("{desk_row}\n{desk_row}")
+  } else {
+    expect refusal(sheet.text).starts_with("line {sheet.lines[2]}: a quantity must be 1 or blank")
+  }
+}
