@@ -1,8 +1,7 @@
 # Notes
 
 ## Open questions about the spec
-- **Can a row stand for several things?** Each row is one item, and a `quantity` column is ignored
-  like any other, so six chairs count as one. It could be refused, or multiply the row.
+None.
 
 ## Rules that must always hold
 1. No payment exceeds any limit that covers it: an item's, its category's or the overall one.
@@ -34,7 +33,7 @@ And the rest:
 - Category names match in any case. One that's unknown, or listed twice in the policy, is refused.
 - An unknown field in the policy is refused, since a misspelled limit would be no limit.
 - The inventory needs each of its six columns once, in any order and case. Other columns are
-  ignored, and two rows with the same name are two items.
+  ignored, apart from quantities, and two rows with the same name are two items.
 - A row whose cells are all blank is ignored, even above the header. Any other needs a cell for
   each column.
 - Spaces and line endings at the very end of the inventory are ignored, even a lone carriage return.

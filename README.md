@@ -56,6 +56,7 @@ last. So a receipt can be useful even for something that's at its limit, as the 
 | `age_years` | Its age at the fire. 1000 or more is refused, since that's a year and not an age |
 | `receipt` | What was spent to replace it, or blank if it isn't bought yet |
 | `submitted` | `yes` once the insurer has that receipt, and otherwise `no` or blank |
+| `quantity` or `qty` | Optional. Every such cell must be `1` or blank, so give each thing its own row |
 
 A row is one line. A cell that holds a line feed or a carriage return is refused wherever it is, even
 a real note of two lines in a column that's ignored. A file can't show whether a quote is stray, and

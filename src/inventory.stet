@@ -1,5 +1,6 @@
 // The family's list of lost belongings, and the CSV file that gives it.
 import csv
+import unicode
 import ./numbers
 import ./policy { Money, Policy, Usd }
 
@@ -32,6 +33,7 @@ pub type Problem =
   | unknown_category(Text)
   | not_yes_or_no(Text)
   | submitted_without_amount
+  | not_one_thing
   | total_too_large
 
 Mistake is Shown {
@@ -49,6 +51,7 @@ Mistake is Shown {
       :unknown_category(name) => "the policy has no category named {name}"
       :not_yes_or_no(word) => "submitted must be yes, no or blank, and not {word}"
       :submitted_without_amount => "a submitted receipt needs its amount"
+      :not_one_thing => "a quantity must be 1 or blank (give each thing its own row)"
       :total_too_large => "the costs are too large to add up"
     }
 
@@ -56,8 +59,11 @@ Mistake is Shown {
   }
 }
 
-// `positions` has the place of each Column among the cells.
-data Header { width: Size, positions: List<Size> }
+data Header {
+  width: Size,
+  positions: List<Size>,   // the place of each Column among the cells
+  quantities: List<Size>,  // the places of any columns that count a row's things
+}
 
 data Row { cells: [Text], header: read Header }
 
@@ -85,7 +91,11 @@ fn Row.receipt(self) -> Receipt {
   }
 }
 
+fn is_one_thing(quantity: Str) -> Bool { quantity.is_blank() or unicode.trim(quantity) == "1" }
+
 fn Row.to_item(self, policy: Policy) -> Item {
+  if @header.quantities.any(at => not is_one_thing(@cells[at])) { fail Problem.not_one_thing }
+
   category = @required(:category)
   Item {
     name: @required(:item),
@@ -120,7 +130,13 @@ fn read_header(cells: [Text], line: Size) -> Header {
     names.find(column.name) else fail Mistake { line, problem: :missing_column(column.name) }
   })
 
-  Header { width: cells.size, positions }
+  // Nothing is said if one of these is missed, so even a no-break space around its name is allowed.
+  var quantities = List<Size>()
+  for at, name in names {
+    if unicode.trim(name) is "quantity" | "qty" { quantities.push(at) }
+  }
+
+  Header { width: cells.size, positions, quantities }
 }
 
 pub fn parse(text: Str, policy: Policy) -> List<Item> {
