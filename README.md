@@ -25,8 +25,8 @@ Here's part of what that prints:
     Expected payment                            9,190.00          10,770.00
 
     USEFUL RECEIPTS  Releases  Receipt
-    Sofa               720.00  not bought yet
-    Television         500.00  not bought yet
+    Sofa               720.00  if bought for 1,800.00
+    Television         500.00  if bought for 1,200.00
 
 It exits with 1 if a file can't be read or has a mistake, and with 2 for a wrong command line.
 Numbers in both files are plain, with at most two decimal places, as in `1200.50`. So `1,200`,

@@ -106,7 +106,7 @@ test "the largest release is listed first, and a submitted receipt isn't listed"
   expect run_on(policy_file, header + more + rows) == 0
   expect printed().contains("""
     USEFUL RECEIPTS  Releases  Receipt
-    Sofa               550.00  not bought yet
+    Sofa               550.00  if bought for 3,000.00
     Stool               40.00  in hand
 
     Each amount is for that receipt alone.
@@ -126,10 +126,10 @@ test "receipts that release the same amount keep the inventory's order" {
   expect run_on(policy_file, header + tied) == 0
   expect printed().contains("""
     USEFUL RECEIPTS  Releases  Receipt
-    Sofa               450.00  not bought yet
-    Desk               200.00  not bought yet
-    Bed                200.00  not bought yet
-    Table              200.00  not bought yet
+    Sofa               450.00  if bought for 900.00
+    Desk               200.00  if bought for 400.00
+    Bed                200.00  if bought for 400.00
+    Table              200.00  if bought for 400.00
     """)
 }
 
@@ -251,7 +251,9 @@ test "the largest total that's accepted is settled to the cent" {
   expect run_on(unlimited, header + costly) == 0
   expect model.with_bars(printed())
     .contains("Expected payment | 46,116,860,184,273,379.04 | 92,233,720,368,547,258.07\n")
-  expect printed().contains("Hall             46,116,860,184,273,879.03  not bought yet\n")
+  expect printed().contains(
+    "Hall             46,116,860,184,273,879.03  if bought for 92,233,720,368,547,758.06\n"
+  )
 }
 
 test "a wrong command line exits with 2" {
@@ -323,4 +325,56 @@ test "six chairs don't count as one" {
   expect run_on(sample_policy, sheet) == 1 and printed() == ""
   expect Log.lines
     == ["fire-claim: lost.csv: line 3: a quantity must be 1 or blank (give each thing its own row)"]
+}
+
+test "a useful receipt gives its price, in a list with the greatest age and quantities of 1" {
+  sheet = """
+    item,category,cost_new,age_years,receipt,submitted,QTY
+    "Chest, oak",Furniture,2000,999.99,,, 1 
+    Lamp,Furniture,100,5,50,yes,
+    Laptop,Electronics,1500,2,1450,no,1
+
+    """
+
+  expect run_on(sample_policy, sheet) == 0
+  expect printed() == """
+    PAYMENT                       Now  After replacement
+    Value of the belongings  1,710.00           3,510.00
+    Over item limits             0.00               0.00
+    Over category limits         0.00               0.00
+    Over the overall limit       0.00               0.00
+    Deductible                -500.00            -500.00
+    Expected payment         1,210.00           3,010.00
+
+    The deductible of 500.00 is taken once, before the category limits.
+    Amounts over the limits that follow count toward it, so less may show above.
+
+    OLD SHORTCUTS                             Now  After replacement
+    Old estimate                           710.00           2,510.00
+    Took a deductible in every category   +500.00            +500.00
+    Expected payment                     1,210.00           3,010.00
+
+    Each amount is the change from undoing that shortcut, after those above it.
+
+    USEFUL RECEIPTS  Releases  Receipt
+    Chest, oak       1,400.00  if bought for 2,000.00
+    Laptop             400.00  in hand
+
+    Each amount is for that receipt alone.
+    All the outstanding receipts together release 1,800.00.
+
+    CATEGORIES      Limit       Now   After replacement
+    Furniture        none    660.00            2,060.00
+    Electronics  3,000.00  1,050.00            1,450.00
+    Jewelry      1,500.00      0.00                0.00
+    Clothing         none      0.00                0.00
+
+    ITEMS       Category     Cost new  Worn value       Now   After replacement
+    Chest, oak  Furniture    2,000.00      600.00    600.00            2,000.00
+    Lamp        Furniture      100.00       60.00     60.00               60.00
+    Laptop      Electronics  1,500.00    1,050.00  1,050.00            1,450.00
+
+    * Cut to its limit. An item's amount is before its category's limit and the deductible.
+
+    """
 }

@@ -253,7 +253,8 @@ fn Case.receipts_part(self, now: Column, replaced: Column) -> Text {
     if gain == 0 {
       useless += "{@name(at)} | {@reason(at, now, sent)}\n"
     } else {
-      status = if thing.paper is :not_bought { "not bought yet" } else { "in hand" }
+      price = money(thing.cost.units())
+      status = if thing.paper is :not_bought { "if bought for {price}" } else { "in hand" }
       useful.push((-gain, at, "{@name(at)} | {money(gain)} | {status}\n"))
     }
   }

@@ -72,7 +72,7 @@ fn shortcuts_section(estimate: Estimate) -> Text {
 
 fn receipt_status(belonging: Belonging) -> Text {
   match belonging.item.receipt {
-    :not_bought => "not bought yet"
+    :not_bought => "if bought for {shown(belonging.item.cost_new)}"
     :in_hand(_) => "in hand"
     :submitted(_) => "submitted"
   }

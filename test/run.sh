@@ -22,7 +22,7 @@ for order in cat tac; do
   { head -n 1 "$sample/inventory.csv"; $order rows; } > long.csv
   "$PROGRAM" policy.json long.csv > report
   test "$(payments report)" = "204,500.00 504,500.00"
-  test "$(grep -c 'not bought yet$' report)" = 50000
+  test "$(grep -c 'if bought for 10.00$' report)" = 50000
 done
 
 # A report that can't be written is a failure.
