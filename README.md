@@ -24,6 +24,9 @@ Here's part of what that prints:
     Ignored where the deductible applies         +310.00            +500.00
     Expected payment                            9,190.00          10,770.00
 
+    Each amount is the change from undoing that shortcut, after those above it.
+    Before any receipt was submitted, the old estimate was 7,652.00.
+
     USEFUL RECEIPTS  Releases  Receipt
     Sofa               720.00  if bought for 1,800.00
     Television         500.00  if bought for 1,200.00

@@ -1,7 +1,7 @@
 // Everything that the report shows, worked out for one family.
 import ./inventory { Item }
 import ./old_terms
-import ./policy { Policy }
+import ./policy { Money, Policy }
 import ./receipts { Verdict }
 import ./settlement { Settlement, settle }
 import ./shortcuts { Comparison }
@@ -15,6 +15,7 @@ pub data Estimate {
   verdicts: List<Verdict?>,
   old_now: Comparison,
   old_replaced: Comparison,
+  old_first: Money,  // what the old module gives with every item at its worn value
 }
 
 // Every item is there, in order, and each column has the figures for its own losses.
@@ -37,6 +38,7 @@ pub spec fn has_advisers_answers(estimate: Estimate, policy: Policy) -> Bool {
   every belonging in estimate.belongings { valuation.was_appraised(belonging, policy) }
     and shortcuts.was_estimated(estimate.old_now.old_payment, policy, now)
     and shortcuts.was_estimated(estimate.old_replaced.old_payment, policy, replaced)
+    and shortcuts.was_estimated(estimate.old_first, policy, terms.claimed_worn(estimate.belongings))
 }
 
 pub fn Estimate.new(policy: Policy, items: [Item]) -> Estimate {
@@ -47,12 +49,24 @@ pub fn Estimate.new(policy: Policy, items: [Item]) -> Estimate {
   losses_now = valuation.losses_now(belongings)
   losses_replaced = valuation.losses_replaced(belongings)
   verdicts = receipts.verdicts(policy, belongings)
+  old_now = shortcuts.compare(policy, losses_now)
+  old_replaced = shortcuts.compare(policy, losses_replaced)
+
+  // Python isn't asked the same question twice, since that's slow for a long list.
+  losses_worn = valuation.losses_worn(belongings)
+  old_first = if losses_worn == losses_now {
+    old_now.old_payment
+  } else {
+    shortcuts.old_estimate(policy, losses_worn)
+  }
+
   Estimate {
     belongings,
     now: settle(policy, losses_now),
     replaced: settle(policy, losses_replaced),
     verdicts,
-    old_now: shortcuts.compare(policy, losses_now),
-    old_replaced: shortcuts.compare(policy, losses_replaced),
+    old_now,
+    old_replaced,
+    old_first,
   }
 }

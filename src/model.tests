@@ -231,6 +231,12 @@ fn Case.shortcuts_part(self, columns: [Column]) -> Text {
     + "\nEach amount is the change from undoing that shortcut, after those above it.\n"
 }
 
+fn Case.first_figure_part(self, now: Column) -> Text {
+  first = @old_payment(@column(@things.map(thing => @worn_value(thing))), 0)
+  if first == @old_payment(now, 0) { return "" }
+  "Before any receipt was submitted, the old estimate was {money(first)}.\n"
+}
+
 fn Case.reason(self, at: Int, now: Column, sent: Column) -> Str {
   thing = @things[at]
   if now.values[at] == thing.cost.units() { return "no wear was held back" }
@@ -302,7 +308,7 @@ pub fn Case.report(self) -> Text {
   columns = [@column(@values(_ => false)), @column(@values(_ => true))]
   parts = [
     @payment_part(columns),
-    @shortcuts_part(columns),
+    @shortcuts_part(columns) + @first_figure_part(columns[0]),
     @receipts_part(columns[0], columns[1]),
     @details_part(columns),
   ]

@@ -70,6 +70,12 @@ fn shortcuts_section(estimate: Estimate) -> Text {
     + "\nEach amount is the change from undoing that shortcut, after those above it.\n"
 }
 
+// A family was first given the old module's figure for worn values alone.
+fn first_figure_line(estimate: Estimate) -> Text {
+  if estimate.old_first == estimate.old_now.old_payment { return "" }
+  "Before any receipt was submitted, the old estimate was {shown(estimate.old_first)}.\n"
+}
+
 fn receipt_status(belonging: Belonging) -> Text {
   match belonging.item.receipt {
     :not_bought => "if bought for {shown(belonging.item.cost_new)}"
@@ -153,7 +159,7 @@ fn items_section(policy: Policy, estimate: Estimate) -> Text {
 pub fn render(policy: Policy, estimate: Estimate) -> Text {
   sections = [
     payment_section(policy, estimate),
-    shortcuts_section(estimate),
+    shortcuts_section(estimate) + first_figure_line(estimate),
     receipts_section(estimate),
     categories_section(policy, estimate),
     items_section(policy, estimate),

@@ -96,9 +96,8 @@ pub spec fn was_estimated(old_payment: Money, policy: Policy, losses: [Loss]) ->
   }
 }
 
-pub fn compare(policy: Policy, losses: [Loss]) -> Comparison {
-  claim if succeeds { old_terms.is_comparison_of(result, policy, losses) }
-  claim if succeeds { was_estimated(result.old_payment, policy, losses) }
+pub fn old_estimate(policy: Policy, losses: [Loss]) -> Money {
+  claim if succeeds { was_estimated(result, policy, losses) }
 
   categories = policy.categories.map(category => CategoryLimits {
     item_limit: policy.item_limit_in(category),
@@ -107,5 +106,12 @@ pub fn compare(policy: Policy, losses: [Loss]) -> Comparison {
 
   old_payment = Adviser.settle(losses, categories, policy.deductible, policy.overall_limit)
   if old_payment < 0 { fail NegativeEstimate {} }
-  explain(policy, losses, old_payment)
+  old_payment
+}
+
+pub fn compare(policy: Policy, losses: [Loss]) -> Comparison {
+  claim if succeeds { old_terms.is_comparison_of(result, policy, losses) }
+  claim if succeeds { was_estimated(result.old_payment, policy, losses) }
+
+  explain(policy, losses, old_estimate(policy, losses))
 }

@@ -33,6 +33,13 @@ pub spec fn loss_replaced(belonging: Belonging) -> Loss {
   Loss { category: belonging.item.category, amount: value_replaced(belonging) }
 }
 
+pub spec fn claimed_worn(belongings: [Belonging]) -> [Loss] {
+  belongings.map(belonging => Loss {
+    category: belonging.item.category,
+    amount: belonging.worn_value,
+  })
+}
+
 pub spec fn claimed_now(belongings: [Belonging]) -> [Loss] {
   belongings.map(belonging => loss_now(belonging))
 }

@@ -72,6 +72,16 @@ pub fn Belonging.loss_replaced(self) -> Loss {
   Loss { category: @item.category, amount: @replaced_value() }
 }
 
+// The losses as they stood before any receipt was submitted.
+pub fn losses_worn(belongings: [Belonging]) -> List<Loss> {
+  claim result == terms.claimed_worn(belongings)
+
+  belongings.map(belonging => Loss {
+    category: belonging.item.category,
+    amount: belonging.worn_value,
+  })
+}
+
 pub fn losses_now(belongings: [Belonging]) -> List<Loss> {
   claim result == terms.claimed_now(belongings)
 
