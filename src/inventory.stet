@@ -109,6 +109,10 @@ fn Row.to_item(self, policy: Policy) -> Item {
 // A row is one line. Each is read by itself, so that a stray quote, such as a ditto mark, can't
 // make one cell of the rows below it.
 fn split_cells(written: Str, line: Size) -> List<Text> {
+  claim if succeeds {
+    result.all(cell => cell.is_blank()) == is_empty_line(written)
+  }
+
   if written.has('\r') { fail Mistake { line, problem: :carriage_return } }
 
   var reader = csv.reader_with_blank_lines(written, ',')
@@ -139,9 +143,23 @@ fn read_header(cells: [Text], line: Size) -> Header {
   Header { width: cells.size, positions, quantities }
 }
 
+spec fn is_empty_line(written: Str) -> Bool {
+  every cell in csv.cells_of(written, ',') {
+    every n in utf8_chars(cell) { is_blank_char(n) }
+  }
+}
+
 pub fn parse(text: Str, policy: Policy) -> List<Item> {
+  // There's an item for each line that isn't empty, apart from the header.
+  claim if succeeds {
+    result.size + 1 == text.trim_end().lines().count(written => not is_empty_line(written))
+  }
+
   var found: Header? = none, items = List<Item>(), total = Usd(0)
   for at, written in text.trim_end().lines() {  // The last line may end in a lone CR.
+    invariant items.size + Int(found is not none)
+      == text.trim_end().lines()[..at].count(above => not is_empty_line(above))
+
     line = at + 1
     cells = split_cells(written, line)
     if cells.all(cell => cell.is_blank()) { continue }
