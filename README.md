@@ -101,16 +101,19 @@ from the code.
   no category limits, or the old module's own placement, `before_overall_limit`.
 
 **From the files to the report**
+- An inventory that's accepted gives just as many items as it has lines that aren't empty, apart
+  from the header. A line is empty if all its cells are blank.
 - The estimate has every item that was read, in order, and has the figures above, each in its own
   column.
 - Each worn value is Python's answer for that item's cost and age and its category's rates. Each old
   estimate is Python's answer for that column's losses and the policy's limits and deductible.
+  The figure from before any receipt is its answer with every item at its worn value.
 - Apart from help, all that goes to standard output is one report of that estimate, for the two
   files that were named.
 - Given two files, the command returns 0 if that report was written, and otherwise 1.
 
-The proofs stop at reading the text of the files, at the Python, and at laying out the report. They
-say what a run gives if it succeeds, and not that it does.
+The proofs stop at what each line and field of the files says, at the Python, and at laying out the
+report. They say what a run gives if it succeeds, and not that it does.
 
 ## What's checked as it runs
 The command stops if Python values an item below zero or above its cost new, or gives a negative
@@ -120,12 +123,14 @@ inventory whose costs are too large to add up is refused first.
 
 ## What's only tested
 - Reading the files: that valid ones are accepted and read rightly, and that mistakes are refused.
-  The tests draw the inventory's layout and each number's spelling, and try pairs of stray quotes.
-  So it's only tested that every row becomes an item, wherever it is in the list.
-- The Python: the wear, and that the four shortcuts explain all of the old estimate.
+  The tests draw the inventory's layout, each number's spelling, ages, quantities and stray quotes,
+  and put a line break in every cell. So it's only tested that each item is what its own line says.
+- The Python: the wear, that the four shortcuts explain all of the old estimate, and that the figure
+  from before any receipt is the one that the old module's own `estimate` gives.
 - Which reason is given for a receipt when several are true.
 - The report: its words, order and marks, putting each figure in its cell, and the differences that
-  it works out, such as what each kind of limit cut.
+  it works out, such as what each kind of limit cut. That includes when the figure from before any
+  receipt gets its line, and the price beside a useful receipt.
 
 src/model.tests is a plain model of the whole command. For drawn policies and inventories, in cents,
 it writes the two files, and every cell and sentence of the report has to match its own. The

@@ -134,7 +134,7 @@ fn read_header(cells: [Text], line: Size) -> Header {
     names.find(column.name) else fail Mistake { line, problem: :missing_column(column.name) }
   })
 
-  // Nothing is said if one of these is missed, so even a no-break space around its name is allowed.
+  // Missing one of these would give no error, so even no-break spaces are trimmed from its name.
   var quantities = List<Size>()
   for at, name in names {
     if unicode.trim(name) is "quantity" | "qty" { quantities.push(at) }
