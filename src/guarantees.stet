@@ -5,7 +5,7 @@ import ./receipts
 import ./settlement { Loss, settle }
 import ./shortcuts { Comparison }
 import ./terms
-import ./valuation { Belonging, losses_now, losses_replaced }
+import ./valuation { Belonging, Thing, losses_now, losses_replaced }
 
 // Each level is paid no more than its own limit, and no more than the level inside it allows.
 pub proof fn no_limit_is_exceeded(policy: Policy, losses: [Loss]) {
@@ -79,36 +79,34 @@ pub proof fn replacing_never_lowers_the_payment(policy: Policy, belongings: [Bel
 
 // `after` is `before` once the family has handed in its receipt. Something that wasn't bought yet
 // is bought at its cost new. This says nothing of what either of them counts for.
-spec fn has_receipt_submitted(before: Belonging, after: Belonging) -> Bool {
-  price = match before.item.receipt {
-    :not_bought => before.item.cost_new
+spec fn has_receipt_submitted(before: Thing, after: Thing) -> Bool {
+  price = match before.receipt {
+    :not_bought => before.cost_new
     :in_hand(spent) | :submitted(spent) => spent
   }
 
-  after.item.receipt == :submitted(price)
-    and after.item.category == before.item.category
-    and after.item.cost_new == before.item.cost_new
-    and after.worn_value == before.worn_value
+  after == Thing { ..before, receipt: :submitted(price) }
 }
 
 // A family that submits one receipt, and runs the command again, gets just what it was promised.
+// They may write the row's things again in any rows that they like.
 pub proof fn a_receipt_releases_what_was_promised(
   policy: Policy,
   belongings: [Belonging],
   at: Size,
-  submitted: Belonging,
+  rewritten: [Belonging],
 ) {
   require belongings.all(belonging => belonging.item.category < policy.categories.size)
-  require at < belongings.size, has_receipt_submitted(belongings[at], submitted)
+  require at < belongings.size, terms.all_things(rewritten).size == belongings[at].item.quantity
+  require every position, thing in terms.things_in(belongings[at]) {
+    has_receipt_submitted(thing, terms.all_things(rewritten)[position])
+  }
 
-  spec later = belongings.with_item_at(at, submitted)
+  spec later = belongings[..at] + rewritten + belongings[at + 1..]
   spec verdict = receipts.verdicts(policy, belongings)[at]
   spec promised = if verdict is some(:useful(gain)) { gain.units } else { 0 }
-  claim settle(policy, losses_now(later)).payment.units
+  claim terms.payment(policy, terms.claimed_now(later))
     == settle(policy, losses_now(belongings)).payment.units + promised
-
-  prove terms.claimed_now(later)
-    == terms.claimed_now(belongings).with_item_at(at, terms.loss_replaced(belongings[at]))
 }
 
 // And one that submits them all gets the payment that was shown for after replacement.
@@ -118,8 +116,11 @@ pub proof fn all_receipts_release_the_rest(
   later: [Belonging],
 ) {
   require belongings.all(belonging => belonging.item.category < policy.categories.size)
-  require later.size == belongings.size
-  require every at, belonging in belongings { has_receipt_submitted(belonging, later[at]) }
+  require terms.all_things(later).size == terms.all_things(belongings).size
+  require every at, thing in terms.all_things(belongings) {
+    has_receipt_submitted(thing, terms.all_things(later)[at])
+  }
+
   claim settle(policy, losses_now(later)).payment
     == settle(policy, losses_replaced(belongings)).payment
 

@@ -1,5 +1,5 @@
 // Small policies and claims for generated tests. The amounts are few, so that they often tie.
-import ./inventory { Item, Receipt }
+import ./inventory { Item, Quantity, Receipt }
 import ./policy { Category, Money, Placement, Policy, Usd }
 import ./settlement { Loss }
 import ./valuation { Belonging }
@@ -98,8 +98,9 @@ pub fn belonging(
   worn_value: Money,
   cost_new: Money,
   receipt: Receipt = :not_bought,
+  quantity: Quantity = 1,
 ) -> Belonging {
-  Belonging.of(Item { name: "item", category, cost_new, age: 1, receipt }, worn_value)
+  Belonging.of(Item { name: "item", category, cost_new, age: 1, receipt, quantity }, worn_value)
 }
 
 // A way to write a number below 100, which would suit any field of either file.

@@ -3,19 +3,41 @@ import csv
 import unicode
 import ./numbers
 import ./policy { Money, Policy, Usd }
+import ./terms
 
 pub type Years = Decimal(2)
 pub type Age = Years where 0 <= it < 1000  // Anything more is a year, such as 2019.
 
+pub type Quantity = Int where 1 <= it <= 9999
+
 // The receipt for an item's replacement, with what was spent on it.
 pub type Receipt = not_bought | in_hand(Money) | submitted(Money)
 
+// One row of the list. Its cost and age are for one thing, and its receipt is the total spent.
 pub data Item {
   name: Text,
   category: Size,  // a position in the policy's list
   cost_new: Money,
   age: Age,
   receipt: Receipt,
+  quantity: Quantity = 1,
+}
+
+// A receipt is shared evenly, and any cents left over go one each to the first things.
+fn share(spent: Money, among: Quantity, at: Size) -> Money {
+  Usd.units(spent.units / among + Int(at < spent.units % among))
+}
+
+// The receipt that one of the row's things would have on a row of its own.
+pub fn Item.receipt_of(self, at: Size) -> Receipt {
+  require at < @quantity
+  claim result == terms.receipt_of(self, at)
+
+  match @receipt {
+    :not_bought => :not_bought
+    :in_hand(spent) => :in_hand(share(spent, @quantity, at))
+    :submitted(spent) => :submitted(share(spent, @quantity, at))
+  }
 }
 
 pub type Column = item | category | cost_new | age_years | receipt | submitted

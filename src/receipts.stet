@@ -15,17 +15,20 @@ pub table Obstacle  | wording: Str {
   overall_limit     | "the claim is at the overall limit"
 }
 
-// Only one item and one category change, so today's totals are adjusted instead of settling the
+// Only one row and one category change, so today's totals are adjusted instead of settling the
 // whole claim again for every receipt.
 fn totals_with_receipt(policy: Policy, now: Settlement, belonging: Belonging) -> Totals {
-  before = belonging.loss_now()
-  after = belonging.loss_replaced()
-  item_rise = within_item_limit(policy, after) - within_item_limit(policy, before)
+  things = belonging.things()
+  value_rise = things.sum(thing => thing.loss_replaced().amount - thing.loss_now().amount)
+  item_rise = things.sum(thing => {
+    within_item_limit(policy, thing.loss_replaced()) - within_item_limit(policy, thing.loss_now())
+  })
 
-  subtotal = now.categories[before.category]
-  allowed = cap(subtotal.within_item_limits + item_rise, policy.categories[before.category].limit)
+  category = belonging.item.category
+  subtotal = now.categories[category]
+  allowed = cap(subtotal.within_item_limits + item_rise, policy.categories[category].limit)
   Totals {
-    value: now.totals.value + (after.amount - before.amount),
+    value: now.totals.value + value_rise,
     within_item_limits: now.totals.within_item_limits + item_rise,
     within_category_limits: now.totals.within_category_limits + (allowed - subtotal.allowed),
   }
@@ -48,9 +51,14 @@ fn judge(policy: Policy, belongings: [Belonging], now: Settlement, at: Size) -> 
   claim is_right(policy, belongings, at, result)
 
   belonging = belongings[at]
-  if belonging.is_submitted() { return none }
+  if belonging.item.receipt is :submitted(_) { return none }
 
-  proof one_loss_changes(policy, terms.claimed_now(belongings), at, belonging.loss_replaced())
+  proof one_category_changes(
+    policy,
+    terms.claimed_now(belongings),
+    claimed_with_receipt(belongings, at),
+    belonging.item.category,
+  )
   totals = totals_with_receipt(policy, now, belonging)
   gain = totals.payment(policy) - now.payment
   if gain > 0 { :useful(gain) } else { :no_gain(obstacle(policy, belonging, now.totals, totals)) }
@@ -70,12 +78,20 @@ pub spec fn are_verdicts_on(given: [Verdict?], policy: Policy, belongings: [Belo
     and every at, verdict in given { is_right(policy, belongings, at, verdict) }
 }
 
+// The whole claim, with one row's receipt in.
+pub spec fn claimed_with_receipt(belongings: [Belonging], at: Int) -> [Loss] {
+  belonging = belongings.get(at) else return []
+  terms.claimed_now(belongings[..at])
+    + terms.claimed_replaced([belonging])
+    + terms.claimed_now(belongings[at + 1..])
+}
+
 // A verdict is right if it agrees with settling the whole claim again, with that one receipt in.
 spec fn is_right(policy: Policy, belongings: [Belonging], at: Int, verdict: Verdict?) -> Bool {
   belonging = belongings.get(at) else return false
   is_outstanding = belonging.item.receipt is not :submitted(_)
   before = terms.claimed_now(belongings)
-  after = before.with_item_at(at, terms.loss_replaced(belonging))
+  after = claimed_with_receipt(belongings, at)
   rise = terms.payment(policy, after) - terms.payment(policy, before)
   match verdict {
     none => not is_outstanding
@@ -97,7 +113,9 @@ spec fn is_true(
   category = policy.categories.get(item.category) else return false
   match reason {
     :nothing_held_back => belonging.worn_value == item.cost_new
-    :spent_too_little => item.receipt is :in_hand(spent) and spent <= belonging.worn_value
+    :spent_too_little => every thing in terms.things_in(belonging) {
+      thing.receipt is :in_hand(spent) and spent <= belonging.worn_value
+    }
     :deductible => terms.payment(policy, after) == 0
       and terms.after_category_limits(policy, after) > 0
       and policy.overall_limit > 0
@@ -109,33 +127,24 @@ spec fn is_true(
   }
 }
 
-// Changing one loss moves each total by the change in that item, or in its category.
-proof fn one_loss_changes(policy: Policy, losses: [Loss], at: Size, loss: Loss) {
-  require at < losses.size,
-    losses[at].category == loss.category,
-    loss.category < policy.categories.size
-
-  spec changed = losses.with_item_at(at, loss)
-  spec rise = terms.item_allowance(policy, loss) - terms.item_allowance(policy, losses[at])
-  claim terms.value(changed) == terms.value(losses) + loss.amount.units - losses[at].amount.units
-  claim terms.category_claim(policy, changed, loss.category)
-    == terms.category_claim(policy, losses, loss.category) + rise
-  claim terms.after_item_limits(policy, changed) == terms.after_item_limits(policy, losses) + rise
-  claim terms.after_category_limits(policy, changed) - terms.after_category_limits(policy, losses)
-    == terms.category_allowance(policy, changed, loss.category)
-      - terms.category_allowance(policy, losses, loss.category)
-
-  spec categories = range_list(0, policy.categories.size)
-
-  // No other category changes, so each sum over the categories differs in just one term.
-  prove every other in categories {
-    terms.category_claim(policy, changed, other)
-      == terms.category_claim(policy, losses, other) + if other == loss.category { rise } else { 0 }
+// Changing the losses in one category moves each total by the change in that category.
+proof fn one_category_changes(policy: Policy, losses: [Loss], changed: [Loss], category: Size) {
+  require category < policy.categories.size
+  require every other in 0..policy.categories.size {
+    other == category
+      or terms.category_claim(policy, changed, other) == terms.category_claim(policy, losses, other)
   }
 
+  claim terms.after_item_limits(policy, changed) - terms.after_item_limits(policy, losses)
+    == terms.category_claim(policy, changed, category)
+      - terms.category_claim(policy, losses, category)
+  claim terms.after_category_limits(policy, changed) - terms.after_category_limits(policy, losses)
+    == terms.category_allowance(policy, changed, category)
+      - terms.category_allowance(policy, losses, category)
+
   sum_differs_at(
-    categories,
-    loss.category,
+    range_list(0, policy.categories.size),
+    category,
     other => terms.category_claim(policy, changed, other),
     other => terms.category_claim(policy, losses, other),
   )

@@ -41,6 +41,19 @@ test "a receipt for an item at its limit helps if its excess absorbs the deducti
   expect verdicts(household(:before_category_limits), ring) == [:no_gain(:item_limit)]
 }
 
+test "a row's things are submitted together, each under its own item limit" {
+  // One chair wouldn't pass the deductible.
+  expect verdicts(household(), [belonging(furniture, 100, 200, quantity: 3)]) == [:useful(100)]
+  expect verdicts(household(), [belonging(furniture, 3900, 5000, quantity: 2)]) == [:useful(200)]
+}
+
+test "a receipt is useful if just one of its shares is above the worn value" {
+  expect verdicts(household(), [belonging(furniture, 600, 1000, :in_hand(1800.01), 3)])
+    == [:useful(0.01)]
+  expect verdicts(household(), [belonging(furniture, 600, 1000, :in_hand(1800), 3)])
+    == [:no_gain(:spent_too_little)]
+}
+
 fn settle_now(small: SmallPolicy, items: [SmallItem]) -> Settlement {
   settlement.settle(small.policy(), losses_now(items.map(item => item.belonging(small.coin))))
 }

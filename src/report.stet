@@ -1,6 +1,7 @@
 // Lays out an estimate for the family to read.
 import unicode
 import ./estimate { Estimate }
+import ./inventory { Item }
 import ./policy { Policy, Usd }
 import ./settlement { Settlement }
 import ./shortcuts { Shortcut }
@@ -76,9 +77,13 @@ fn first_figure_line(estimate: Estimate) -> Text {
   "Before any receipt was submitted, the old estimate was {shown(estimate.old_first)}.\n"
 }
 
+fn name_of(item: Item) -> Text {
+  if item.quantity == 1 { item.name } else { "{item.name} ({item.quantity})" }
+}
+
 fn receipt_status(belonging: Belonging) -> Text {
   match belonging.item.receipt {
-    :not_bought => "if bought for {shown(belonging.item.cost_new)}"
+    :not_bought => "if bought for {shown(belonging.item.cost_new * belonging.item.quantity)}"
     :in_hand(_) => "in hand"
     :submitted(_) => "submitted"
   }
@@ -90,14 +95,14 @@ fn receipts_section(estimate: Estimate) -> Text {
   for at, belonging in estimate.belongings {
     match estimate.verdicts[at] else continue {
       :useful(gain) => useful.push((gain, belonging))
-      :no_gain(obstacle) => others.push([belonging.item.name, obstacle.wording])
+      :no_gain(obstacle) => others.push([name_of(belonging.item), obstacle.wording])
     }
   }
 
   useful.sort_by(((gain, _)) => -gain)
   var rows: List<List<Text>> = [["USEFUL RECEIPTS", "Releases", "Receipt"]]
   for (gain, belonging) in useful {
-    rows.push([belonging.item.name, shown(gain), receipt_status(belonging)])
+    rows.push([name_of(belonging.item), shown(gain), receipt_status(belonging)])
   }
 
   together = estimate.replaced.payment - estimate.now.payment
@@ -141,15 +146,24 @@ fn items_section(policy: Policy, estimate: Estimate) -> Text {
     ["ITEMS", "Category", "Cost new", "Worn value", "Now ", "After replacement "],
   ]
 
-  for at, belonging in estimate.belongings {
+  // A settlement has an amount for each thing, and a row's things are together there.
+  var start = 0
+  for belonging in estimate.belongings {
+    item = belonging.item
+    things = belonging.things()
+    end = start + things.size
+    now = estimate.now.items[start..end].sum()
+    replaced = estimate.replaced.items[start..end].sum()
     rows.push([
-      belonging.item.name,
-      policy.categories[belonging.item.category].name,
-      shown(belonging.item.cost_new),
-      shown(belonging.worn_value),
-      marked_if_cut(estimate.now.items[at], belonging.loss_now().amount),
-      marked_if_cut(estimate.replaced.items[at], belonging.loss_replaced().amount),
+      name_of(item),
+      policy.categories[item.category].name,
+      shown(item.cost_new * item.quantity),
+      shown(belonging.worn_value * item.quantity),
+      marked_if_cut(now, things.sum(thing => thing.loss_now().amount)),
+      marked_if_cut(replaced, things.sum(thing => thing.loss_replaced().amount)),
     ])
+
+    start = end
   }
 
   unicode.format_table(rows, [:left, :left, :right, :right, :right, :right])

@@ -1,51 +1,76 @@
 // What a policy owes, in cents, as the claims state it. None of this runs, and it shares no
 // arithmetic with the code that it judges.
-import ./policy { Money, Policy }
+import ./inventory { Item, Quantity, Receipt }
+import ./policy { Money, Policy, Usd }
 import ./settlement { Loss, Settlement, Totals }
-import ./valuation { Belonging }
+import ./valuation { Belonging, Thing }
 
-// A receipt counts for what was spent, unless that's outside the item's worn value and cost new.
-spec fn receipt_value(belonging: Belonging, spent: Money) -> Money {
-  if spent < belonging.worn_value { return belonging.worn_value }
-  if spent > belonging.item.cost_new { return belonging.item.cost_new }
-  spent
+// What the thing at this position gets, if the cents are dealt out in turn from the first.
+spec fn share(spent: Money, among: Quantity, at: Int) -> Money {
+  if not (0 <= at < among) { return 0 }
+  Usd.units((spent.units + among - 1 - at) / among)
 }
 
-pub spec fn value_now(belonging: Belonging) -> Money {
-  match belonging.item.receipt {
-    :not_bought | :in_hand(_) => belonging.worn_value
-    :submitted(spent) => receipt_value(belonging, spent)
+pub spec fn receipt_of(item: Item, at: Int) -> Receipt {
+  match item.receipt {
+    :not_bought => :not_bought
+    :in_hand(spent) => :in_hand(share(spent, item.quantity, at))
+    :submitted(spent) => :submitted(share(spent, item.quantity, at))
   }
 }
 
-pub spec fn value_replaced(belonging: Belonging) -> Money {
-  match belonging.item.receipt {
-    :not_bought => belonging.item.cost_new
-    :in_hand(spent) | :submitted(spent) => receipt_value(belonging, spent)
-  }
-}
-
-pub spec fn loss_now(belonging: Belonging) -> Loss {
-  Loss { category: belonging.item.category, amount: value_now(belonging) }
-}
-
-pub spec fn loss_replaced(belonging: Belonging) -> Loss {
-  Loss { category: belonging.item.category, amount: value_replaced(belonging) }
-}
-
-pub spec fn claimed_worn(belongings: [Belonging]) -> [Loss] {
-  belongings.map(belonging => Loss {
+pub spec fn things_in(belonging: Belonging) -> List<Thing> {
+  range_list(0, belonging.item.quantity).map(at => Thing {
     category: belonging.item.category,
-    amount: belonging.worn_value,
+    cost_new: belonging.item.cost_new,
+    worn_value: belonging.worn_value,
+    receipt: receipt_of(belonging.item, at),
   })
 }
 
+pub spec fn all_things(belongings: [Belonging]) -> [Thing] {
+  belongings.flat_map(belonging => things_in(belonging))
+}
+
+// A receipt counts for what was spent, unless that's outside the thing's worn value and cost new.
+spec fn receipt_value(thing: Thing, spent: Money) -> Money {
+  if spent < thing.worn_value { return thing.worn_value }
+  if spent > thing.cost_new { return thing.cost_new }
+  spent
+}
+
+pub spec fn value_now(thing: Thing) -> Money {
+  match thing.receipt {
+    :not_bought | :in_hand(_) => thing.worn_value
+    :submitted(spent) => receipt_value(thing, spent)
+  }
+}
+
+pub spec fn value_replaced(thing: Thing) -> Money {
+  match thing.receipt {
+    :not_bought => thing.cost_new
+    :in_hand(spent) | :submitted(spent) => receipt_value(thing, spent)
+  }
+}
+
+pub spec fn loss_now(thing: Thing) -> Loss {
+  Loss { category: thing.category, amount: value_now(thing) }
+}
+
+pub spec fn loss_replaced(thing: Thing) -> Loss {
+  Loss { category: thing.category, amount: value_replaced(thing) }
+}
+
+pub spec fn claimed_worn(belongings: [Belonging]) -> [Loss] {
+  all_things(belongings).map(thing => Loss { category: thing.category, amount: thing.worn_value })
+}
+
 pub spec fn claimed_now(belongings: [Belonging]) -> [Loss] {
-  belongings.map(belonging => loss_now(belonging))
+  all_things(belongings).map(thing => loss_now(thing))
 }
 
 pub spec fn claimed_replaced(belongings: [Belonging]) -> [Loss] {
-  belongings.map(belonging => loss_replaced(belonging))
+  all_things(belongings).map(thing => loss_replaced(thing))
 }
 
 pub spec fn reaches(cents: Int, limit: Money?) -> Bool {

@@ -1,10 +1,11 @@
-// What each item counts for, now and once its receipt is in. The wear comes from Python.
+// What each thing counts for, now and once its receipt is in. The wear comes from Python.
 import ./adviser { Adviser }
-import ./inventory { Item }
+import ./inventory { Item, Receipt }
 import ./policy { Money, Policy, Usd }
 import ./settlement { Loss }
 import ./terms
 
+// A row of the list, with the worn value of each of its things.
 pub type Belonging { pub readonly item: Item, pub readonly worn_value: Money }
   claim @worn_value <= @item.cost_new
 
@@ -44,52 +45,68 @@ pub fn appraise(policy: Policy, item: Item) -> Belonging {
   Belonging.of(item, worn_value)
 }
 
+// One of a row's things, with its share of the receipt. It has its own item limit.
+pub data Thing { category: Size, cost_new: Money, worn_value: Money, receipt: Receipt }
+  where worn_value <= cost_new
+
+pub fn Belonging.things(self) -> List<Thing> {
+  claim result == terms.things_in(self)
+
+  List.filled_by(@item.quantity, at => Thing {
+    category: @item.category,
+    cost_new: @item.cost_new,
+    worn_value: @worn_value,
+    receipt: @item.receipt_of(at),
+  })
+}
+
 // A replacement counts for what was spent, but an upgrade isn't covered, and a bargain doesn't take
 // back the worn value.
-pub fn Belonging.replaced_value(self) -> Money {
+pub fn Thing.replaced_value(self) -> Money {
   claim result == terms.value_replaced(self)
-  claim @worn_value <= result <= @item.cost_new
+  claim @worn_value <= result <= @cost_new
 
-  match @item.receipt {
-    :not_bought => @item.cost_new
-    :in_hand(spent) | :submitted(spent) => max(min(spent, @item.cost_new), @worn_value)
+  match @receipt {
+    :not_bought => @cost_new
+    :in_hand(spent) | :submitted(spent) => max(min(spent, @cost_new), @worn_value)
   }
 }
 
-pub fn Belonging.is_submitted(self) -> Bool { @item.receipt is :submitted(_) }
-
-pub fn Belonging.loss_now(self) -> Loss {
+pub fn Thing.loss_now(self) -> Loss {
   claim result == terms.loss_now(self)
-  claim @worn_value <= result.amount <= @item.cost_new
+  claim @worn_value <= result.amount <= @cost_new
 
-  amount = if @is_submitted() { @replaced_value() } else { @worn_value }
-  Loss { category: @item.category, amount }
+  amount = if @receipt is :submitted(_) { @replaced_value() } else { @worn_value }
+  Loss { category: @category, amount }
 }
 
-pub fn Belonging.loss_replaced(self) -> Loss {
+pub fn Thing.loss_replaced(self) -> Loss {
   claim result == terms.loss_replaced(self)
 
-  Loss { category: @item.category, amount: @replaced_value() }
+  Loss { category: @category, amount: @replaced_value() }
+}
+
+fn all_things(belongings: [Belonging]) -> List<Thing> {
+  claim result == terms.all_things(belongings)
+
+  belongings.flat_map(belonging => belonging.things())
 }
 
 // The losses as they stood before any receipt was submitted.
 pub fn losses_worn(belongings: [Belonging]) -> List<Loss> {
   claim result == terms.claimed_worn(belongings)
 
-  belongings.map(belonging => Loss {
-    category: belonging.item.category,
-    amount: belonging.worn_value,
-  })
+  all_things(belongings).map(thing => Loss { category: thing.category, amount: thing.worn_value })
 }
 
 pub fn losses_now(belongings: [Belonging]) -> List<Loss> {
   claim result == terms.claimed_now(belongings)
 
-  belongings.map(belonging => belonging.loss_now())
+  all_things(belongings).map(thing => thing.loss_now())
 }
 
 pub fn losses_replaced(belongings: [Belonging]) -> List<Loss> {
   claim result == terms.claimed_replaced(belongings)
 
-  belongings.map(belonging => belonging.loss_replaced())
+  all_things(belongings).map(thing => thing.loss_replaced())
 }

@@ -26,8 +26,8 @@ test "an impossible value from Python is refused" {
 }
 
 fn now_and_replaced(receipt: Receipt) -> (Usd, Usd) {
-  belonging = appraise(household(), sofa(4, receipt))
-  (belonging.loss_now().amount, belonging.loss_replaced().amount)
+  [thing] = appraise(household(), sofa(4, receipt)).things() else panic("it's one sofa")
+  (thing.loss_now().amount, thing.loss_replaced().amount)
 }
 
 test "a receipt counts once it's submitted, between the worn value and the cost new" {
@@ -36,4 +36,27 @@ test "a receipt counts once it's submitted, between the worn value and the cost 
   expect now_and_replaced(:submitted(900)) == (900, 900)
   expect now_and_replaced(:submitted(1500)) == (1000, 1000)
   expect now_and_replaced(:submitted(100)) == (600, 600)
+}
+
+test "a receipt is shared evenly, and the cents left over go to the first things" {
+  things = appraise(household(), Item { ..sofa(4, :in_hand(550)), quantity: 3 }).things()
+  expect things.map(thing => thing.receipt)
+    == [:in_hand(183.34), :in_hand(183.33), :in_hand(183.33)]
+}
+
+test "each share counts between one thing's worn value and its cost new" {
+  (spent, first, second) = each(
+    (Usd(1200.01), Usd(600.01), Usd(600)),
+    (Usd(1199.99), Usd(600), Usd(600)),
+    (Usd(2000.01), Usd(1000), Usd(1000)),
+  )
+
+  sofas = appraise(household(), Item { ..sofa(4, :submitted(spent)), quantity: 2 })
+  expect losses_now([sofas]).map(loss => loss.amount) == [first, second]
+}
+
+test "Python values a row once, however many things it has" {
+  sofas = appraise(household(), Item { ..sofa(4), quantity: 9999 })
+  expect losses_worn([sofas]) == List.filled(9999, Loss { category: furniture, amount: 600 })
+  expect Adviser.worn_value.calls.size == 1
 }
