@@ -10,6 +10,8 @@ pub type Age = Years where 0 <= it < 1000  // Anything more is a year, such as 2
 
 pub type Quantity = Int where 1 <= it <= 9999
 
+const max_grouped_things = 1_000_000  // in all the rows of two or more
+
 // The receipt for an item's replacement, with what was spent on it.
 pub type Receipt = not_bought | in_hand(Money) | submitted(Money)
 
@@ -55,7 +57,9 @@ pub type Problem =
   | unknown_category(Text)
   | not_yes_or_no(Text)
   | submitted_without_amount
-  | not_one_thing
+  | not_a_quantity
+  | quantities_differ
+  | too_many_things
   | total_too_large
 
 Mistake is Shown {
@@ -73,7 +77,10 @@ Mistake is Shown {
       :unknown_category(name) => "the policy has no category named {name}"
       :not_yes_or_no(word) => "submitted must be yes, no or blank, and not {word}"
       :submitted_without_amount => "a submitted receipt needs its amount"
-      :not_one_thing => "a quantity must be 1 or blank (give each thing its own row)"
+      :not_a_quantity => "a quantity must be a whole number from 1 to 9999, or blank"
+      :quantities_differ => "the quantity columns don't agree"
+      :too_many_things =>
+        "rows with a quantity of two or more can't hold over 1,000,000 things in all"
       :total_too_large => "the costs are too large to add up"
     }
 
@@ -113,11 +120,24 @@ fn Row.receipt(self) -> Receipt {
   }
 }
 
-fn is_one_thing(quantity: Str) -> Bool { quantity.is_blank() or unicode.trim(quantity) == "1" }
+fn read_quantity(written: Str) -> Quantity? {
+  Quantity.of(try unicode.trim(written).parse_digits(10))
+}
+
+fn Row.quantity(self) -> Quantity {
+  var agreed: Quantity? = none
+  for at in @header.quantities {
+    if @cells[at].is_blank() { continue }
+    quantity = read_quantity(@cells[at]) else fail Problem.not_a_quantity
+    if agreed is some(earlier) and earlier != quantity { fail Problem.quantities_differ }
+    agreed = quantity
+  }
+
+  agreed else 1
+}
 
 fn Row.to_item(self, policy: Policy) -> Item {
-  if @header.quantities.any(at => not is_one_thing(@cells[at])) { fail Problem.not_one_thing }
-
+  quantity = @quantity()
   category = @required(:category)
   Item {
     name: @required(:item),
@@ -125,6 +145,7 @@ fn Row.to_item(self, policy: Policy) -> Item {
     cost_new: @number<Usd>(:cost_new),
     age: Age.of(@number<Years>(:age_years)) else fail Problem.year_for_age,
     receipt: @receipt(),
+    quantity,
   }
 }
 
@@ -159,7 +180,7 @@ fn read_header(cells: [Text], line: Size) -> Header {
   // Missing one of these would give no error, so even no-break spaces are trimmed from its name.
   var quantities = List<Size>()
   for at, name in names {
-    if unicode.trim(name) is "quantity" | "qty" { quantities.push(at) }
+    if unicode.trim(name) is "quantity" | "qty" | "qty." { quantities.push(at) }
   }
 
   Header { width: cells.size, positions, quantities }
@@ -171,13 +192,17 @@ spec fn is_empty_line(written: Str) -> Bool {
   }
 }
 
+fn plus_cost(total: Usd, item: Item) -> Usd? {
+  total.checked_add(Usd.units(try item.cost_new.units.checked_mul(item.quantity)))
+}
+
 pub fn parse(text: Str, policy: Policy) -> List<Item> {
   // There's an item for each line that isn't empty, apart from the header.
   claim if succeeds {
     result.size + 1 == text.trim_end().lines().count(written => not is_empty_line(written))
   }
 
-  var found: Header? = none, items = List<Item>(), total = Usd(0)
+  var found: Header? = none, items = List<Item>(), total = Usd(0), grouped_things = 0
   for at, written in text.trim_end().lines() {  // The last line may end in a lone CR.
     invariant items.size + Int(found is not none)
       == text.trim_end().lines()[..at].count(above => not is_empty_line(above))
@@ -194,8 +219,11 @@ pub fn parse(text: Str, policy: Policy) -> List<Item> {
     row = Row { cells, header }
     item = row.to_item(policy) catch problem { fail Mistake { line, problem } }
 
+    if item.quantity > 1 { grouped_things += item.quantity }
+    if grouped_things > max_grouped_things { fail Mistake { line, problem: :too_many_things } }
+
     // No later sum is more than this one, so none of them can overflow.
-    total = total.checked_add(item.cost_new) else fail Mistake { line, problem: :total_too_large }
+    total = plus_cost(total, item) else fail Mistake { line, problem: :total_too_large }
     items.push(item)
   }
 

@@ -300,37 +300,80 @@ table Label | name: Str       | is_quantity: Bool {
   capital   | "Quantity"      | true
   short     | "qty"           | true
   shouted   | "QTY"           | true
+  dotted    | "Qty."          | true
   padded    | " qUANTITY "    | true
   pasted    | "Qty\u{a0}"     | true
   longer    | "quantity left" | false
+  count     | "count"         | false
   room      | "room"          | false
 }
 
-table Count    | cell: Str | is_one_thing: Bool {
-  blank        | ""        | true
-  spaces       | " \t"     | true
-  one          | "1"       | true
-  padded       | " 1 "     | true
-  pasted       | "1\u{a0}" | true
-  six          | "6"       | false
-  eleven       | "11"      | false
-  zero         | "0"       | false
-  leading_zero | "01"      | false
-  decimal      | "1.0"     | false
-  signed       | "+1"      | false
-  words        | "1 pair"  | false
+// A blank cell has 0 things, and one that's refused has none.
+table Count    | cell: Str              | things: Int? {
+  blank        | ""                     | 0
+  spaces       | " \t"                  | 0
+  one          | "1"                    | 1
+  padded       | " 1 "                  | 1
+  pasted       | "1\u{a0}"              | 1
+  leading_zero | "01"                   | 1
+  six          | "6"                    | 6
+  eleven       | "11"                   | 11
+  most         | "9999"                 | 9999
+  too_many     | "10000"                | none
+  huge         | "18446744073709551617" | none
+  zero         | "0"                    | none
+  decimal      | "1.0"                  | none
+  signed       | "+1"                   | none
+  negative     | "-1"                   | none
+  spaced       | "1 1"                  | none
+  arabic       | "\u{666}"              | none
+  words        | "1 pair"               | none
 }
 
-test "a row is read just when each of its quantities is 1 or blank" (
+test "a row is read just when its quantities are blank or the same whole number" (
   layout: Layout,
   columns: [(Label, Count); 3],
 ) {
   names = columns.map(((label, _)) => label.name).join(",")
   counts = columns.map(((_, count)) => count.cell).join(",")
   sheet = layout.sheet(["{heading},{names}", "{desk_row},1,,1", "{desk_row},{counts}"])
-  if columns.all(((label, count)) => count.is_one_thing or not label.is_quantity) {
-    expect parse(sheet.text, household()) == parse_rows("{desk_row}\n{desk_row}")
+  given = columns
+    .filter(((label, count)) => label.is_quantity and count.things != 0)
+    .map(((_, count)) => count.things)
+
+  if given.all(things => things is not none and things == given[0]) {
+    desk = parse_rows(desk_row)[0]
+    quantity = if given is [some(things), ..] { things } else { 1 }
+    expect parse(sheet.text, household()) == [desk, Item { ..desk, quantity }]
   } else {
-    expect refusal(sheet.text).starts_with("line {sheet.lines[2]}: a quantity must be 1 or blank")
+    message = refusal(sheet.text)
+    expect message.starts_with("line {sheet.lines[2]}: ") and message.contains("quantity")
+  }
+}
+
+test "rows of two or more hold up to 1,000,000 things, and rows of one don't count" {
+  full = "{heading},qty\n{desk_row},1\n" + "{desk_row},9999\n".repeat(100)
+  expect parse("{full}{desk_row},100\n{desk_row},1\n{desk_row},\n", household()).size == 104
+  expect parse("{full}{desk_row},101\n", household()) fails Mistake {
+    line: 103,
+    problem: :too_many_things,
+  }
+
+  expect refusal("{full}{desk_row},99\n{desk_row},2\n{desk_row},2\n")
+    == "line 104: rows with a quantity of two or more can't hold over 1,000,000 things in all"
+}
+
+test "the costs that have to add up are those of every thing" {
+  // Seven of these cost 2^63 - 1 cents.
+  halls = "{heading},qty\nHalls,furniture,13176245766935394.01,1,,,"
+  expect parse("{halls}7", household()).size == 1
+  expect parse("{halls}{each(8, 9999)}", household()) fails Mistake {
+    line: 2,
+    problem: :total_too_large,
+  }
+
+  expect parse("{halls}7\nPin,jewelry,0.01,1,,,", household()) fails Mistake {
+    line: 3,
+    problem: :total_too_large,
   }
 }

@@ -321,10 +321,48 @@ test "a year isn't taken for an age" {
 }
 
 test "six chairs don't count as one" {
-  sheet = with_column("Quantity") + "Table,Furniture,900,2,,,1\nChairs,Furniture,200,2,,,6\n"
-  expect run_on(sample_policy, sheet) == 1 and printed() == ""
-  expect Log.lines
-    == ["fire-claim: lost.csv: line 3: a quantity must be 1 or blank (give each thing its own row)"]
+  sheet = """
+    item,category,cost_new,age_years,receipt,submitted,Quantity
+    Table,Furniture,900,2,,,1
+    Chairs,Furniture,200,2,,,6
+
+    """
+
+  expect run_on(sample_policy, sheet) == 0
+  expect printed() == """
+    PAYMENT                       Now  After replacement
+    Value of the belongings  1,764.00           2,100.00
+    Over item limits             0.00               0.00
+    Over category limits         0.00               0.00
+    Over the overall limit       0.00               0.00
+    Deductible                -500.00            -500.00
+    Expected payment         1,264.00           1,600.00
+
+    The deductible of 500.00 is taken once, before the category limits.
+    Amounts over the limits that follow count toward it, so less may show above.
+
+    The old estimate was the same. No shortcut changed it.
+
+    USEFUL RECEIPTS  Releases  Receipt
+    Chairs (6)         192.00  if bought for 1,200.00
+    Table              144.00  if bought for 900.00
+
+    Each amount is for that receipt alone.
+    All the outstanding receipts together release 336.00.
+
+    CATEGORIES      Limit       Now   After replacement
+    Furniture        none  1,764.00            2,100.00
+    Electronics  3,000.00      0.00                0.00
+    Jewelry      1,500.00      0.00                0.00
+    Clothing         none      0.00                0.00
+
+    ITEMS       Category   Cost new  Worn value       Now   After replacement
+    Table       Furniture    900.00      756.00    756.00              900.00
+    Chairs (6)  Furniture  1,200.00    1,008.00  1,008.00            1,200.00
+
+    * Cut to its limit. An item's amount is before its category's limit and the deductible.
+
+    """
 }
 
 test "a useful receipt gives its price, in a list with the greatest age and quantities of 1" {
@@ -503,4 +541,79 @@ test "nothing is printed if the first figure is negative" {
   for answer in [policy.Usd(2500), 2500, -0.01] { Adviser.settle.answer_next(answer) }
   expect run_on(policy_file, header + "Sofa,furniture,3000,4,3000,yes\n") == 1 and printed() == ""
   expect Log.lines == ["fire-claim: the adviser's module failed: its estimate is negative"]
+}
+
+test "each of a row's things has its own rounding and its own item limit" {
+  sheet = """
+    item,category,cost_new,age_years,receipt,submitted,Qty.
+    Books,Furniture,12.99,2.5,,,40
+    Wardrobes,Furniture,3000,3,,, 2 
+    Laptop,Electronics,1500,2,1450,no,
+    Buttons,Clothing,0.05,0.5,,,9999
+
+    """
+
+  expect run_on(sample_policy, sheet) == 0
+  expect printed() == """
+    PAYMENT                       Now  After replacement
+    Value of the belongings  6,525.55           8,469.55
+    Over item limits             0.00          -1,000.00
+    Over category limits         0.00               0.00
+    Over the overall limit       0.00               0.00
+    Deductible                -500.00            -500.00
+    Expected payment         6,025.55           6,969.55
+
+    The deductible of 500.00 is taken once, before the category limits.
+    Amounts over the limits that follow count toward it, so less may show above.
+
+    OLD SHORTCUTS                                   Now  After replacement
+    Old estimate                               6,015.11           6,956.51
+    Took the deductible from first items only   -989.51            -986.91
+    Took a deductible in every category         +999.95            +999.95
+    Expected payment                           6,025.55           6,969.55
+
+    Each amount is the change from undoing that shortcut, after those above it.
+
+    USEFUL RECEIPTS  Releases  Receipt
+    Wardrobes (2)      440.00  if bought for 6,000.00
+    Laptop             400.00  in hand
+    Books (40)         104.00  if bought for 519.60
+
+    Each amount is for that receipt alone.
+    All the outstanding receipts together release 944.00.
+
+    RECEIPTS THAT WOULD ADD NOTHING NOW  Why
+    Buttons (9999)                       no wear was held back
+
+    CATEGORIES      Limit       Now   After replacement
+    Furniture        none  4,975.60            5,519.60
+    Electronics  3,000.00  1,050.00            1,450.00
+    Jewelry      1,500.00      0.00                0.00
+    Clothing         none    499.95              499.95
+
+    ITEMS           Category     Cost new  Worn value       Now   After replacement
+    Books (40)      Furniture      519.60      415.60    415.60              519.60
+    Wardrobes (2)   Furniture    6,000.00    4,560.00  4,560.00            5,000.00*
+    Laptop          Electronics  1,500.00    1,050.00  1,050.00            1,450.00
+    Buttons (9999)  Clothing       499.95      499.95    499.95              499.95
+
+    * Cut to its limit. An item's amount is before its category's limit and the deductible.
+
+    """
+}
+
+test "a mistake in a quantity names its file and line" {
+  (sheet, message) = each(
+    (
+      with_column("quantity") + "Curtains,Furniture,80,2,,,2.5\n",
+      "a quantity must be a whole number from 1 to 9999, or blank",
+    ),
+    (
+      with_column("quantity,qty") + "Chairs,Furniture,200,2,,,6,4\n",
+      "the quantity columns don't agree",
+    ),
+  )
+
+  expect run_on(sample_policy, sheet) == 1 and printed() == ""
+  expect Log.lines == ["fire-claim: lost.csv: line 2: {message}"]
 }
