@@ -45,7 +45,28 @@ pub table Stage          | words: Str {
 pub data Group { item_limit: Amount?, limit: Amount?, wear_per_year: Percent, max_wear: Percent? }
 
 pub type Paper = not_bought | in_hand(Amount) | submitted(Amount)
-pub data Thing { group: Position, cost: Amount, age: Age, paper: Paper }
+pub type Count = Int where 1 <= it <= 5
+
+// The paper's amount is drawn for one thing, so that shares tie too. A row adds some odd cents.
+pub data Row {
+  group: Position,
+  cost: Amount,
+  age: Age,
+  paper: Paper,
+  count: Count?,
+  odd_cents: Steps,
+}
+
+data Thing { row: Int, group: Position, cost: Amount, age: Age, paper: Paper, share: Int }
+
+fn Row.quantity(self) -> Int { @count else 1 }
+
+fn Row.spent(self) -> Int {
+  match @paper {
+    :not_bought => 0
+    :in_hand(price) | :submitted(price) => price.units() * @quantity() + @odd_cents % @quantity()
+  }
+}
 
 pub data Case {
   half_overall_limit: Amount,
@@ -53,7 +74,38 @@ pub data Case {
   stage: Stage,
   item_limit: Amount?,
   groups: [Group; 3],
-  things: List<Thing>,
+  rows: List<Row>,
+}
+
+fn Case.things(self) -> List<Thing> {
+  var things = List<Thing>()
+  for at, row in @rows {
+    var left = row.spent()
+    for waiting in reverse 1..=row.quantity() {
+      share = left.ceil_div(waiting)
+      left -= share
+      things.push(Thing {
+        row: at,
+        group: row.group,
+        cost: row.cost,
+        age: row.age,
+        paper: row.paper,
+        share,
+      })
+    }
+  }
+
+  things
+}
+
+// The positions of a row's things.
+fn Case.places(self, row: Int) -> List<Int> {
+  var places = List<Int>()
+  for at, thing in @things() {
+    if thing.row == row { places.push(at) }
+  }
+
+  places
 }
 
 fn Case.overall_limit(self) -> Int { @half_overall_limit.units() * 2 }
@@ -86,19 +138,25 @@ pub fn Case.policy_file(self) -> Text {
 }
 
 // Names count down, so that sorting by them isn't the same as keeping the inventory's order.
-fn Case.name(self, at: Int) -> Text { "Thing {@things.size - at}" }
+fn Case.name(self, at: Int) -> Text { "Thing {@rows.size - at}" }
+
+fn Case.label(self, at: Int) -> Text {
+  quantity = @rows[at].quantity()
+  @name(at) + if quantity == 1 { "" } else { " ({quantity})" }
+}
 
 pub fn Case.inventory_file(self) -> Text {
-  var text = "item,category,cost_new,age_years,receipt,submitted\n"
-  for at, thing in @things {
-    receipt = match thing.paper {
+  var text = "item,category,cost_new,age_years,receipt,submitted,quantity\n"
+  for at, row in @rows {
+    receipt = match row.paper {
       :not_bought => ","
-      :in_hand(spent) => "{plain(spent.units())},no"
-      :submitted(spent) => "{plain(spent.units())},yes"
+      :in_hand(_) => "{plain(row.spent())},no"
+      :submitted(_) => "{plain(row.spent())},yes"
     }
 
-    text.add("{@name(at)},{group_names[thing.group]},")
-    text.add("{plain(thing.cost.units())},{plain(thing.age.units())},{receipt}\n")
+    text.add("{@name(at)},{group_names[row.group]},")
+    text.add("{plain(row.cost.units())},{plain(row.age.units())},{receipt},")
+    text.add("{row.count.map(count => "{count}") else ""}\n")
   }
 
   text
@@ -113,12 +171,13 @@ fn Case.worn_value(self, thing: Thing) -> Int {
 
 // What each thing counts for, if these outstanding receipts are submitted too.
 fn Case.values(self, is_sent: fn(Int) -> Bool) -> List<Int> {
-  List.filled_by(@things.size, at => {
-    thing = @things[at]
+  things = @things()
+  List.filled_by(things.size, at => {
+    thing = things[at]
     spent = match thing.paper {
       :not_bought => if is_sent(at) { thing.cost.units() } else { 0 }
-      :in_hand(price) => if is_sent(at) { price.units() } else { 0 }
-      :submitted(price) => price.units()
+      :in_hand(_) => if is_sent(at) { thing.share } else { 0 }
+      :submitted(_) => thing.share
     }
 
     spent.clamp(@worn_value(thing), thing.cost.units())
@@ -139,7 +198,7 @@ data Column {
 
 fn Case.column(self, take values: List<Int>) -> Column {
   var counted = List<Int>(), claimed = [0; 3], allowed = [0; 3]
-  for at, thing in @things {
+  for at, thing in @things() {
     amount = within(within(values[at], @item_limit), @groups[thing.group].item_limit)
     counted.push(amount)
     claimed[thing.group] += amount
@@ -164,7 +223,7 @@ fn Case.old_payment(self, column: Column, mended: Int) -> Int {
   if mended == shortcuts.size { return column.payment }
 
   var total = 0, used = [0; 3], deductibles = [@deductible(); 3]
-  for at, thing in @things {
+  for at, thing in @things() {
     amount =
       within(used[thing.group] + column.counted[at], @groups[thing.group].limit) - used[thing.group]
     if mended >= 3 { used[thing.group] += amount }
@@ -232,36 +291,37 @@ fn Case.shortcuts_part(self, columns: [Column]) -> Text {
 }
 
 fn Case.first_figure_part(self, now: Column) -> Text {
-  first = @old_payment(@column(@things.map(thing => @worn_value(thing))), 0)
+  first = @old_payment(@column(@things().map(thing => @worn_value(thing))), 0)
   if first == @old_payment(now, 0) { return "" }
   "Before any receipt was submitted, the old estimate was {money(first)}.\n"
 }
 
-fn Case.reason(self, at: Int, now: Column, sent: Column) -> Str {
-  thing = @things[at]
-  if now.values[at] == thing.cost.units() { return "no wear was held back" }
-  if sent.values[at] == now.values[at] { return "it's for no more than the worn value" }
+fn Case.reason(self, places: [Int], now: Column, sent: Column) -> Str {
+  things = @things()
+  if places.all(at => now.values[at] == things[at].cost.units()) { return "no wear was held back" }
+  if sent.values == now.values { return "it's for no more than the worn value" }
   if sent.payment == 0 and sent.borne > 0 {
     return "the deductible would still take the whole claim"
   }
 
-  if sent.counted[at] == now.counted[at] { return "the item is at its limit" }
+  if sent.counted == now.counted { return "the item is at its limit" }
   if sent.allowed == now.allowed { return "its category is at its limit" }
   "the claim is at the overall limit"
 }
 
 fn Case.receipts_part(self, now: Column, replaced: Column) -> Text {
   var useful = List<(Int, Int, Text)>(), useless = ""
-  for at, thing in @things {
-    if thing.paper is :submitted(_) { continue }
-    sent = @column(@values(other => other == at))
+  for at, listed in @rows {
+    if listed.paper is :submitted(_) { continue }
+    places = @places(at)
+    sent = @column(@values(other => places.has(other)))
     gain = sent.payment - now.payment
     if gain == 0 {
-      useless += "{@name(at)} | {@reason(at, now, sent)}\n"
+      useless += "{@label(at)} | {@reason(places, now, sent)}\n"
     } else {
-      price = money(thing.cost.units())
-      status = if thing.paper is :not_bought { "if bought for {price}" } else { "in hand" }
-      useful.push((-gain, at, "{@name(at)} | {money(gain)} | {status}\n"))
+      price = money(places.sum(_ => listed.cost.units()))
+      status = if listed.paper is :not_bought { "if bought for {price}" } else { "in hand" }
+      useful.push((-gain, at, "{@label(at)} | {money(gain)} | {status}\n"))
     }
   }
 
@@ -293,10 +353,16 @@ fn Case.details_part(self, columns: [Column]) -> Text {
   }
 
   text += "\nITEMS | Category | Cost new | Worn value | Now | After replacement\n"
-  for at, thing in @things {
-    values = "{money(thing.cost.units())} | {money(@worn_value(thing))}"
-    label = "{@name(at)} | {group_names[thing.group]} | {values}"
-    text += row(label, columns, column => starred(column.counted[at], column.values[at]))
+  things = @things()
+  for at, listed in @rows {
+    places = @places(at)
+    cost = money(places.sum(place => things[place].cost.units()))
+    worn = money(places.sum(place => @worn_value(things[place])))
+    label = "{@label(at)} | {group_names[listed.group]} | {cost} | {worn}"
+    text += row(label, columns, column => {
+      is_cut = places.any(place => column.counted[place] < column.values[place])
+      money(places.sum(place => column.counted[place])) + if is_cut { "*" } else { "" }
+    })
   }
 
   text
