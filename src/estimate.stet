@@ -2,7 +2,7 @@
 import ./inventory { Item }
 import ./old_terms
 import ./policy { Money, Policy }
-import ./receipts { Verdict }
+import ./receipts { Verdicts }
 import ./settlement { Settlement, settle }
 import ./shortcuts { Comparison }
 import ./terms
@@ -12,7 +12,7 @@ pub data Estimate {
   belongings: List<Belonging>,
   now: Settlement,
   replaced: Settlement,
-  verdicts: List<Verdict?>,
+  verdicts: List<Verdicts>,
   old_now: Comparison,
   old_replaced: Comparison,
   old_first: Money,  // what the old module gives with every item at its worn value

@@ -1,7 +1,7 @@
 // What a family can rely on, whatever the policy and whatever was lost.
 import ./old_terms
 import ./policy { Policy }
-import ./receipts
+import ./receipts { Batch }
 import ./settlement { Loss, settle }
 import ./shortcuts { Comparison }
 import ./terms
@@ -94,16 +94,21 @@ pub proof fn a_receipt_releases_what_was_promised(
   policy: Policy,
   belongings: [Belonging],
   at: Size,
+  batch: Batch,
   rewritten: [Belonging],
 ) {
   require belongings.all(belonging => belonging.item.category < policy.categories.size)
   require at < belongings.size, terms.all_things(rewritten).size == belongings[at].item.quantity
   require every position, thing in terms.things_in(belongings[at]) {
-    has_receipt_submitted(thing, terms.all_things(rewritten)[position])
+    if receipts.is_in(thing, batch) {
+      has_receipt_submitted(thing, terms.all_things(rewritten)[position])
+    } else {
+      thing == terms.all_things(rewritten)[position]
+    }
   }
 
   spec later = belongings[..at] + rewritten + belongings[at + 1..]
-  spec verdict = receipts.verdicts(policy, belongings)[at]
+  spec verdict = receipts.verdicts(policy, belongings)[at].on(batch)
   spec promised = if verdict is some(:useful(gain)) { gain.units } else { 0 }
   claim terms.payment(policy, terms.claimed_now(later))
     == settle(policy, losses_now(belongings)).payment.units + promised

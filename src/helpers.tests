@@ -53,6 +53,8 @@ pub data SmallItem {
   wear: Coins,
   spent: Coins?,
   is_submitted: Bool,
+  more_bought: OneOfThree,  // besides the row's first thing
+  more_lost: OneOfThree,    // that aren't bought
 }
 
 pub fn SmallItem.belonging(self, coin: Coin) -> Belonging {
@@ -65,7 +67,16 @@ pub fn SmallItem.belonging(self, coin: Coin) -> Belonging {
     :not_bought
   }
 
-  item = Item { name: "item", category: @category, cost_new, age: 1, receipt }
+  item = Item {
+    name: "item",
+    category: @category,
+    cost_new,
+    age: 1,
+    receipt,
+    quantity: 1 + @more_bought + @more_lost,
+    receipt_covers: if receipt is :not_bought { none } else { 1 + @more_bought },
+  }
+
   Belonging.of(item, coin.worth * @worn)
 }
 
@@ -99,8 +110,10 @@ pub fn belonging(
   cost_new: Money,
   receipt: Receipt = :not_bought,
   quantity: Quantity = 1,
+  receipt_covers: Quantity? = none,
 ) -> Belonging {
-  Belonging.of(Item { name: "item", category, cost_new, age: 1, receipt, quantity }, worn_value)
+  item = Item { name: "item", category, cost_new, age: 1, receipt, quantity, receipt_covers }
+  Belonging.of(item, worn_value)
 }
 
 // A way to write a number below 100, which would suit any field of either file.

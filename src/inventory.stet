@@ -23,6 +23,12 @@ pub data Item {
   age: Age,
   receipt: Receipt,
   quantity: Quantity = 1,
+  receipt_covers: Quantity? = none,  // none if a receipt is for all the things
+} where (receipt_covers else quantity) <= quantity
+
+// How many of the things have been replaced. They come first in the row.
+pub fn Item.bought(self) -> Size {
+  if @receipt is :not_bought { 0 } else { @receipt_covers else @quantity }
 }
 
 // A receipt is shared evenly, and any cents left over go one each to the first things.
@@ -35,10 +41,11 @@ pub fn Item.receipt_of(self, at: Size) -> Receipt {
   require at < @quantity
   claim result == terms.receipt_of(self, at)
 
+  if at >= @bought() { return :not_bought }
   match @receipt {
     :not_bought => :not_bought
-    :in_hand(spent) => :in_hand(share(spent, @quantity, at))
-    :submitted(spent) => :submitted(share(spent, @quantity, at))
+    :in_hand(spent) => :in_hand(share(spent, @bought(), at))
+    :submitted(spent) => :submitted(share(spent, @bought(), at))
   }
 }
 

@@ -1,10 +1,36 @@
 // Works out what each outstanding receipt would add to today's payment.
+import ./inventory { Item }
 import ./policy { Policy, Usd }
 import ./settlement { Loss, Settlement, Totals, cap, within_item_limit }
 import ./terms
-import ./valuation { Belonging, losses_now }
+import ./valuation { Belonging, Thing, losses_now }
+
+// A row has up to two outstanding receipts, each for a batch of its things. They're listed in this
+// order.
+pub type Batch = in_hand | not_bought
+
+pub fn Batch.count_in(self, item: Item) -> Size {
+  match self {
+    :in_hand => if item.receipt is :in_hand(_) { item.bought() } else { 0 }
+    :not_bought => item.quantity - item.bought()
+  }
+}
+
+fn Batch.has(self, thing: Thing) -> Bool {
+  (self, thing.receipt) is (:in_hand, :in_hand(_)) | (:not_bought, :not_bought)
+}
 
 pub type Verdict = useful(Usd) | no_gain(Obstacle)
+
+// A batch with no things has no verdict.
+pub data Verdicts { in_hand: Verdict? = none, not_bought: Verdict? = none }
+
+pub fn Verdicts.on(self, batch: Batch) -> Verdict? {
+  match batch {
+    :in_hand => @in_hand
+    :not_bought => @not_bought
+  }
+}
 
 pub table Obstacle  | wording: Str {
   nothing_held_back | "no wear was held back"
@@ -17,8 +43,13 @@ pub table Obstacle  | wording: Str {
 
 // Only one row and one category change, so today's totals are adjusted instead of settling the
 // whole claim again for every receipt.
-fn totals_with_receipt(policy: Policy, now: Settlement, belonging: Belonging) -> Totals {
-  things = belonging.things()
+fn totals_with_receipt(
+  policy: Policy,
+  now: Settlement,
+  belonging: Belonging,
+  batch: Batch,
+) -> Totals {
+  things = belonging.things().filter(thing => batch.has(thing))
   value_rise = things.sum(thing => thing.loss_replaced().amount - thing.loss_now().amount)
   item_rise = things.sum(thing => {
     within_item_limit(policy, thing.loss_replaced()) - within_item_limit(policy, thing.loss_now())
@@ -45,59 +76,89 @@ fn obstacle(policy: Policy, belonging: Belonging, before: Totals, after: Totals)
   :overall_limit
 }
 
-fn judge(policy: Policy, belongings: [Belonging], now: Settlement, at: Size) -> Verdict? {
+fn judge(
+  policy: Policy,
+  belongings: [Belonging],
+  now: Settlement,
+  at: Size,
+  batch: Batch,
+) -> Verdict? {
   proved require at < belongings.size and belongings[at].item.category < policy.categories.size
   proved require terms.is_settlement_of(now, policy, terms.claimed_now(belongings))
-  claim is_right(policy, belongings, at, result)
+  claim is_right(policy, belongings, at, batch, result)
 
   belonging = belongings[at]
-  if belonging.item.receipt is :submitted(_) { return none }
+  if batch.count_in(belonging.item) == 0 { return none }
 
   proof one_category_changes(
     policy,
     terms.claimed_now(belongings),
-    claimed_with_receipt(belongings, at),
+    claimed_with_receipt(belongings, at, batch),
     belonging.item.category,
   )
-  totals = totals_with_receipt(policy, now, belonging)
+  totals = totals_with_receipt(policy, now, belonging, batch)
   gain = totals.payment(policy) - now.payment
   if gain > 0 { :useful(gain) } else { :no_gain(obstacle(policy, belonging, now.totals, totals)) }
 }
 
-// Returns a verdict on each belonging's receipt by itself, or none if it's already submitted.
-pub fn verdicts(policy: Policy, belongings: [Belonging]) -> List<Verdict?> {
+// Returns the verdicts on each row's outstanding receipts, each by itself.
+pub fn verdicts(policy: Policy, belongings: [Belonging]) -> List<Verdicts> {
   require belongings.all(belonging => belonging.item.category < policy.categories.size)
   claim are_verdicts_on(result, policy, belongings)
 
   now = settlement.settle(policy, losses_now(belongings))
-  List.filled_by(belongings.size, at => judge(policy, belongings, now, at))
+  List.filled_by(belongings.size, at => Verdicts {
+    in_hand: judge(policy, belongings, now, at, :in_hand),
+    not_bought: judge(policy, belongings, now, at, :not_bought),
+  })
 }
 
-pub spec fn are_verdicts_on(given: [Verdict?], policy: Policy, belongings: [Belonging]) -> Bool {
-  given.size == belongings.size
-    and every at, verdict in given { is_right(policy, belongings, at, verdict) }
+pub spec fn are_verdicts_on(given: [Verdicts], policy: Policy, belongings: [Belonging]) -> Bool {
+  given.size == belongings.size and every at, row in given {
+    is_right(policy, belongings, at, :in_hand, row.in_hand)
+      and is_right(policy, belongings, at, :not_bought, row.not_bought)
+  }
 }
 
-// The whole claim, with one row's receipt in.
-pub spec fn claimed_with_receipt(belongings: [Belonging], at: Int) -> [Loss] {
+pub spec fn is_in(thing: Thing, batch: Batch) -> Bool {
+  match batch {
+    :in_hand => thing.receipt is :in_hand(_)
+    :not_bought => thing.receipt is :not_bought
+  }
+}
+
+spec fn row_with_receipt(belonging: Belonging, batch: Batch) -> [Loss] {
+  terms.things_in(belonging).map(thing => {
+    if is_in(thing, batch) { terms.loss_replaced(thing) } else { terms.loss_now(thing) }
+  })
+}
+
+// The whole claim, with one receipt in for all of its things.
+pub spec fn claimed_with_receipt(belongings: [Belonging], at: Int, batch: Batch) -> [Loss] {
   belonging = belongings.get(at) else return []
   terms.claimed_now(belongings[..at])
-    + terms.claimed_replaced([belonging])
+    + row_with_receipt(belonging, batch)
     + terms.claimed_now(belongings[at + 1..])
 }
 
 // A verdict is right if it agrees with settling the whole claim again, with that one receipt in.
-spec fn is_right(policy: Policy, belongings: [Belonging], at: Int, verdict: Verdict?) -> Bool {
+spec fn is_right(
+  policy: Policy,
+  belongings: [Belonging],
+  at: Int,
+  batch: Batch,
+  verdict: Verdict?,
+) -> Bool {
   belonging = belongings.get(at) else return false
-  is_outstanding = belonging.item.receipt is not :submitted(_)
+  is_outstanding = terms.things_in(belonging).any(thing => is_in(thing, batch))
   before = terms.claimed_now(belongings)
-  after = claimed_with_receipt(belongings, at)
+  after = claimed_with_receipt(belongings, at, batch)
   rise = terms.payment(policy, after) - terms.payment(policy, before)
   match verdict {
     none => not is_outstanding
     some(:useful(gain)) => is_outstanding and rise > 0 and rise == gain.units
     some(:no_gain(reason)) =>
-      is_outstanding and rise == 0 and is_true(reason, policy, belonging, before, after)
+      is_outstanding and rise == 0 and is_true(reason, policy, belonging, batch, before, after)
   }
 }
 
@@ -106,6 +167,7 @@ spec fn is_true(
   reason: Obstacle,
   policy: Policy,
   belonging: Belonging,
+  batch: Batch,
   before: [Loss],
   after: [Loss],
 ) -> Bool {
@@ -114,7 +176,9 @@ spec fn is_true(
   match reason {
     :nothing_held_back => belonging.worn_value == item.cost_new
     :spent_too_little => every thing in terms.things_in(belonging) {
-      thing.receipt is :in_hand(spent) and spent <= belonging.worn_value
+      if is_in(thing, batch) {
+        thing.receipt is :in_hand(spent) and spent <= thing.worn_value
+      }
     }
     :deductible => terms.payment(policy, after) == 0
       and terms.after_category_limits(policy, after) > 0

@@ -1,4 +1,13 @@
 import ./helpers { SmallItem, SmallPolicy, belonging, furniture, household, jewelry }
+import ./inventory { Receipt }
+
+// For rows that have at most one outstanding receipt.
+fn only_verdicts(policy: Policy, belongings: [Belonging]) -> List<Verdict?> {
+  verdicts(policy, belongings).map(row => {
+    expect row.in_hand is none or row.not_bought is none
+    row.in_hand else row.not_bought
+  })
+}
 
 test "a receipt releases the wear, as far as the limits leave room" {
   belongings = [
@@ -9,7 +18,7 @@ test "a receipt releases the wear, as far as the limits leave room" {
     belonging(furniture, 600, 1000, :submitted(1000)),
   ]
 
-  expect verdicts(household(), belongings)
+  expect only_verdicts(household(), belongings)
     == [:useful(400), :useful(100), :useful(50), :useful(50), none]
 }
 
@@ -23,7 +32,7 @@ test "a receipt that gains nothing says why" {
     belonging(furniture, 3300, 4000),
   ]
 
-  expect verdicts(household(), belongings) == [
+  expect only_verdicts(household(), belongings) == [
     :no_gain(:nothing_held_back),
     :no_gain(:spent_too_little),
     :no_gain(:item_limit),
@@ -32,30 +41,59 @@ test "a receipt that gains nothing says why" {
     :no_gain(:overall_limit),
   ]
 
-  expect verdicts(household(), [belonging(furniture, 100, 500)]) == [:no_gain(:deductible)]
+  expect only_verdicts(household(), [belonging(furniture, 100, 500)]) == [:no_gain(:deductible)]
 }
 
 test "a receipt for an item at its limit helps if its excess absorbs the deductible" {
   ring = [belonging(jewelry, 1100, 2000)]
-  expect verdicts(household(:before_item_limits), ring) == [:useful(400)]
-  expect verdicts(household(:before_category_limits), ring) == [:no_gain(:item_limit)]
+  expect only_verdicts(household(:before_item_limits), ring) == [:useful(400)]
+  expect only_verdicts(household(:before_category_limits), ring) == [:no_gain(:item_limit)]
 }
 
 test "a row's things are submitted together, each under its own item limit" {
   // One chair wouldn't pass the deductible.
-  expect verdicts(household(), [belonging(furniture, 100, 200, quantity: 3)]) == [:useful(100)]
-  expect verdicts(household(), [belonging(furniture, 3900, 5000, quantity: 2)]) == [:useful(200)]
+  expect only_verdicts(household(), [belonging(furniture, 100, 200, quantity: 3)]) == [:useful(100)]
+  expect only_verdicts(household(), [belonging(furniture, 3900, 5000, quantity: 2)])
+    == [:useful(200)]
 }
 
 test "a receipt is useful if just one of its shares is above the worn value" {
-  expect verdicts(household(), [belonging(furniture, 600, 1000, :in_hand(1800.01), 3)])
+  expect only_verdicts(household(), [belonging(furniture, 600, 1000, :in_hand(1800.01), 3)])
     == [:useful(0.01)]
-  expect verdicts(household(), [belonging(furniture, 600, 1000, :in_hand(1800), 3)])
+  expect only_verdicts(household(), [belonging(furniture, 600, 1000, :in_hand(1800), 3)])
     == [:no_gain(:spent_too_little)]
 }
 
-fn settle_now(small: SmallPolicy, items: [SmallItem]) -> Settlement {
-  settlement.settle(small.policy(), losses_now(items.map(item => item.belonging(small.coin))))
+test "a row's two receipts are each judged alone" {
+  chairs = [belonging(furniture, 168, 200, :in_hand(380), 6, 2)]
+  expect verdicts(household(), chairs)
+    == [Verdicts { in_hand: :useful(44), not_bought: :useful(128) }]
+
+  // Either would fill the category.
+  rings = [belonging(jewelry, 700, 1000, :in_hand(1000), 2, 1)]
+  expect verdicts(household(), rings)
+    == [Verdicts { in_hand: :useful(100), not_bought: :useful(100) }]
+
+  sent = [belonging(furniture, 168, 200, :submitted(380), 6, 2)]
+  expect verdicts(household(), sent) == [Verdicts { not_bought: :useful(128) }]
+}
+
+// The rows that a family writes once they've submitted one of this row's receipts.
+fn with_receipt_submitted(row: Belonging, batch: Batch) -> List<Belonging> {
+  item = row.item
+  bought = if item.receipt is :not_bought { 0 } else { item.receipt_covers else item.quantity }
+  rest = item.quantity - bought
+  var items = List<Item>()
+  if batch is :in_hand {
+    :in_hand(spent) = item.receipt else panic("there's no receipt in hand")
+    items.push(Item { ..item, receipt: :submitted(spent) })
+  } else {
+    if bought > 0 { items.push(Item { ..item, quantity: bought }) }
+    receipt = Receipt.submitted(item.cost_new * rest)
+    items.push(Item { ..item, receipt, quantity: rest, receipt_covers: none })
+  }
+
+  items.map(written => Belonging.of(written, row.worn_value))
 }
 
 test "each verdict is borne out by submitting the receipt" (
@@ -63,26 +101,34 @@ test "each verdict is borne out by submitting the receipt" (
   items: [SmallItem],
 ) {
   policy = small.policy()
-  before = settle_now(small, items)
-  for at, verdict in verdicts(policy, items.map(item => item.belonging(small.coin))) {
+  rows = items.map(item => item.belonging(small.coin))
+  before = settlement.settle(policy, losses_now(rows))
+  for at, judged in verdicts(policy, rows) {
     item = items[at]
-    expect (verdict is none) == item.is_submitted
+    expect (judged.in_hand is none) == (item.is_submitted or item.spent is none)
+    expect (judged.not_bought is none)
+      == (item.more_lost == 0 and (item.is_submitted or item.spent is not none))
 
-    var changed = copy items
-    changed[at].is_submitted = true
-    after = settle_now(small, changed)
-    match verdict else continue {
-      :useful(gain) => expect gain > 0 and after.payment == before.payment + gain
-      :no_gain(reason) => {
-        expect after.payment == before.payment
-        category = policy.categories[item.category]
-        expect match reason {
-          :nothing_held_back => item.wear == 0
-          :spent_too_little => item.spent is some(spent) and spent <= item.worn
-          :deductible => after.payment == 0 and policy.deductible > 0
-          :item_limit => before.items[at] == policy.item_limit_in(category)
-          :category_limit => before.categories[item.category].allowed == category.limit
-          :overall_limit => before.totals.within_category_limits >= policy.overall_limit
+    first_thing = rows[..at].sum(row => Int(row.item.quantity))
+    for batch in Batch.all {
+      verdict = judged.on(batch) else continue
+      later = rows[..at] + with_receipt_submitted(rows[at], batch) + rows[at + 1..]
+      after = settlement.settle(policy, losses_now(later))
+      match verdict {
+        :useful(gain) => expect gain > 0 and after.payment == before.payment + gain
+        :no_gain(reason) => {
+          expect after.payment == before.payment
+          category = policy.categories[item.category]
+          expect match reason {
+            :nothing_held_back => item.wear == 0
+            :spent_too_little => batch is :in_hand
+              and item.spent is some(spent)
+              and spent <= item.worn * (1 + item.more_bought)
+            :deductible => after.payment == 0 and policy.deductible > 0
+            :item_limit => before.items[first_thing] == policy.item_limit_in(category)
+            :category_limit => before.categories[item.category].allowed == category.limit
+            :overall_limit => before.totals.within_category_limits >= policy.overall_limit
+          }
         }
       }
     }

@@ -3,9 +3,9 @@ import unicode
 import ./estimate { Estimate }
 import ./inventory { Item }
 import ./policy { Policy, Usd }
+import ./receipts { Batch }
 import ./settlement { Settlement }
 import ./shortcuts { Shortcut }
-import ./valuation { Belonging }
 
 fn shown(amount: Usd) -> Text { amount.text().with_commas() }
 
@@ -77,36 +77,41 @@ fn first_figure_line(estimate: Estimate) -> Text {
   "Before any receipt was submitted, the old estimate was {shown(estimate.old_first)}.\n"
 }
 
-fn name_of(item: Item) -> Text {
-  if item.quantity == 1 { item.name } else { "{item.name} ({item.quantity})" }
+// Names `count` of a row's things.
+fn name_of(item: Item, count: Size) -> Text {
+  if item.quantity == 1 { return item.name }
+  if count == item.quantity { return "{item.name} ({count})" }
+  "{item.name} ({count} of {item.quantity})"
 }
 
-fn receipt_status(belonging: Belonging) -> Text {
-  match belonging.item.receipt {
-    :not_bought => "if bought for {shown(belonging.item.cost_new * belonging.item.quantity)}"
-    :in_hand(_) => "in hand"
-    :submitted(_) => "submitted"
+fn receipt_status(item: Item, batch: Batch) -> Text {
+  match batch {
+    :in_hand => "in hand"
+    :not_bought => "if bought for {shown(item.cost_new * batch.count_in(item))}"
   }
 }
 
 fn receipts_section(estimate: Estimate) -> Text {
-  var useful = List<(Usd, Belonging)>()
+  var useful = List<(Usd, List<Text>)>()
   var others: List<List<Text>> = [["RECEIPTS THAT WOULD ADD NOTHING NOW", "Why"]]
   for at, belonging in estimate.belongings {
-    match estimate.verdicts[at] else continue {
-      :useful(gain) => useful.push((gain, belonging))
-      :no_gain(obstacle) => others.push([name_of(belonging.item), obstacle.wording])
+    item = belonging.item
+    for batch in Batch.all {
+      verdict = estimate.verdicts[at].on(batch) else continue
+      name = name_of(item, batch.count_in(item))
+      match verdict {
+        :useful(gain) => useful.push((gain, [name, shown(gain), receipt_status(item, batch)]))
+        :no_gain(obstacle) => others.push([name, obstacle.wording])
+      }
     }
   }
 
   useful.sort_by(((gain, _)) => -gain)
   var rows: List<List<Text>> = [["USEFUL RECEIPTS", "Releases", "Receipt"]]
-  for (gain, belonging) in useful {
-    rows.push([name_of(belonging.item), shown(gain), receipt_status(belonging)])
-  }
+  for (_, cells) in take useful { rows.push(cells) }
 
   together = estimate.replaced.payment - estimate.now.payment
-  var text = if useful.is_empty() {
+  var text = if rows.size == 1 {
     "No receipt would raise the payment by itself.\n"
   } else {
     unicode.format_table(rows, [:left, :right]) + "\nEach amount is for that receipt alone.\n"
@@ -155,7 +160,7 @@ fn items_section(policy: Policy, estimate: Estimate) -> Text {
     now = estimate.now.items[start..end].sum()
     replaced = estimate.replaced.items[start..end].sum()
     rows.push([
-      name_of(item),
+      name_of(item, item.quantity),
       policy.categories[item.category].name,
       shown(item.cost_new * item.quantity),
       shown(belonging.worn_value * item.quantity),

@@ -12,10 +12,11 @@ spec fn share(spent: Money, among: Quantity, at: Int) -> Money {
 }
 
 pub spec fn receipt_of(item: Item, at: Int) -> Receipt {
+  covered = item.receipt_covers else item.quantity
   match item.receipt {
-    :not_bought => :not_bought
-    :in_hand(spent) => :in_hand(share(spent, item.quantity, at))
-    :submitted(spent) => :submitted(share(spent, item.quantity, at))
+    :in_hand(spent) if at < covered => :in_hand(share(spent, covered, at))
+    :submitted(spent) if at < covered => :submitted(share(spent, covered, at))
+    else => :not_bought
   }
 }
 

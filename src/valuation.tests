@@ -60,3 +60,9 @@ test "Python values a row once, however many things it has" {
   expect losses_worn([sofas]) == List.filled(9999, Loss { category: furniture, amount: 600 })
   expect Adviser.worn_value.calls.size == 1
 }
+
+test "the receipt's things come first, and the rest aren't bought yet" {
+  item = Item { ..sofa(4, :submitted(1800.01)), quantity: 3, receipt_covers: 2 }
+  expect appraise(household(), item).things().map(thing => thing.receipt)
+    == [:submitted(900.01), :submitted(900), :not_bought]
+}
