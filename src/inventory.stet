@@ -67,6 +67,9 @@ pub type Problem =
   | not_a_quantity
   | quantities_differ
   | too_many_things
+  | covers_twice
+  | covers_out_of_range
+  | covers_without_receipt
   | total_too_large
 
 Mistake is Shown {
@@ -88,6 +91,10 @@ Mistake is Shown {
       :quantities_differ => "the quantity columns don't agree"
       :too_many_things =>
         "rows with a quantity of two or more can't hold over 1,000,000 things in all"
+      :covers_twice => "there's more than one column named receipt_covers"
+      :covers_out_of_range =>
+        "receipt_covers must be a whole number from 1 to the row's quantity, or blank"
+      :covers_without_receipt => "receipt_covers must be blank if there's no receipt"
       :total_too_large => "the costs are too large to add up"
     }
 
@@ -99,6 +106,7 @@ data Header {
   width: Size,
   positions: List<Size>,   // the place of each Column among the cells
   quantities: List<Size>,  // the places of any columns that count a row's things
+  receipt_covers: Size?,
 }
 
 data Row { cells: [Text], header: read Header }
@@ -143,6 +151,15 @@ fn Row.quantity(self) -> Quantity {
   agreed else 1
 }
 
+fn Row.receipt_covers(self, quantity: Quantity) -> Quantity? {
+  written = @cells[try @header.receipt_covers]
+  if written.is_blank() { return none }
+  if @cell(:receipt) == "" { fail Problem.covers_without_receipt }
+  covers = read_quantity(written) else fail Problem.covers_out_of_range
+  if covers > quantity { fail Problem.covers_out_of_range }
+  covers
+}
+
 fn Row.to_item(self, policy: Policy) -> Item {
   quantity = @quantity()
   category = @required(:category)
@@ -153,6 +170,7 @@ fn Row.to_item(self, policy: Policy) -> Item {
     age: Age.of(@number<Years>(:age_years)) else fail Problem.year_for_age,
     receipt: @receipt(),
     quantity,
+    receipt_covers: @receipt_covers(quantity),
   }
 }
 
@@ -185,12 +203,17 @@ fn read_header(cells: [Text], line: Size) -> Header {
   })
 
   // Missing one of these would give no error, so even no-break spaces are trimmed from its name.
-  var quantities = List<Size>()
+  var quantities = List<Size>(), receipt_covers: Size? = none
   for at, name in names {
-    if unicode.trim(name) is "quantity" | "qty" | "qty." { quantities.push(at) }
+    match unicode.trim(name) {
+      "quantity" | "qty" | "qty." => quantities.push(at)
+      "receipt_covers" if receipt_covers is none => receipt_covers = at
+      "receipt_covers" => fail Mistake { line, problem: :covers_twice }
+      else => {}
+    }
   }
 
-  Header { width: cells.size, positions, quantities }
+  Header { width: cells.size, positions, quantities, receipt_covers }
 }
 
 spec fn is_empty_line(written: Str) -> Bool {

@@ -351,6 +351,37 @@ test "a row is read just when its quantities are blank or the same whole number"
   }
 }
 
+test "receipt_covers is read just when it's blank, or counts things that a receipt bought" (
+  layout: Layout,
+) {
+  name = each("receipt_covers", " Receipt_COVERS\u{a0}")
+  receipt = each(",", "280,", "0,no", "280,yes")
+  count = each(Count.all)
+  row = "Desks,furniture,300,1,{receipt},6,{count.cell}"
+  sheet = layout.sheet(["{heading},qty,{name}", row])
+  if count.things is some(things) and (things == 0 or (things <= 6 and receipt != ",")) {
+    [item] = parse(sheet.text, household()) else panic("there's one row")
+    expect item.quantity == 6
+    expect item.bought() == if receipt == "," { 0 } else if things == 0 { 6 } else { things }
+  } else {
+    expect refusal(sheet.text).starts_with("line {sheet.lines[1]}: receipt_covers must be")
+  }
+}
+
+test "receipt_covers can only be 1 in a list with no quantities" {
+  top = "{heading},receipt_covers\n"
+  expect parse("{top}{desk_row},1", household()).map(item => item.bought()) == [1]
+  expect parse("{top}{desk_row},2", household()) fails Mistake {
+    line: 2,
+    problem: :covers_out_of_range,
+  }
+}
+
+test "receipt_covers can't be there twice, even with no rows" {
+  expect refusal("\n{heading},receipt_covers,Receipt_Covers\n")
+    == "line 2: there's more than one column named receipt_covers"
+}
+
 test "rows of two or more hold up to 1,000,000 things, and rows of one don't count" {
   full = "{heading},qty\n{desk_row},1\n" + "{desk_row},9999\n".repeat(100)
   expect parse("{full}{desk_row},100\n{desk_row},1\n{desk_row},\n", household()).size == 104

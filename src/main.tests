@@ -617,3 +617,176 @@ test "a mistake in a quantity names its file and line" {
   expect run_on(sample_policy, sheet) == 1 and printed() == ""
   expect Log.lines == ["fire-claim: lost.csv: line 2: {message}"]
 }
+
+test "a row has a line for its receipt in hand, and one for the rest" {
+  sheet = """
+    item,category,cost_new,age_years,receipt,submitted,quantity,receipt_covers
+    Table,Furniture,900,2,,,1,
+    Chairs,Furniture,200,2,380,no,6,2
+
+    """
+
+  expect run_on(sample_policy, sheet) == 0
+  expect printed() == """
+    PAYMENT                       Now  After replacement
+    Value of the belongings  1,764.00           2,080.00
+    Over item limits             0.00               0.00
+    Over category limits         0.00               0.00
+    Over the overall limit       0.00               0.00
+    Deductible                -500.00            -500.00
+    Expected payment         1,264.00           1,580.00
+
+    The deductible of 500.00 is taken once, before the category limits.
+    Amounts over the limits that follow count toward it, so less may show above.
+
+    The old estimate was the same. No shortcut changed it.
+
+    USEFUL RECEIPTS  Releases  Receipt
+    Table              144.00  if bought for 900.00
+    Chairs (4 of 6)    128.00  if bought for 800.00
+    Chairs (2 of 6)     44.00  in hand
+
+    Each amount is for that receipt alone.
+    All the outstanding receipts together release 316.00.
+
+    CATEGORIES      Limit       Now   After replacement
+    Furniture        none  1,764.00            2,080.00
+    Electronics  3,000.00      0.00                0.00
+    Jewelry      1,500.00      0.00                0.00
+    Clothing         none      0.00                0.00
+
+    ITEMS       Category   Cost new  Worn value       Now   After replacement
+    Table       Furniture    900.00      756.00    756.00              900.00
+    Chairs (6)  Furniture  1,200.00    1,008.00  1,008.00            1,180.00
+
+    * Cut to its limit. An item's amount is before its category's limit and the deductible.
+
+    """
+}
+
+const tools_policy =
+  `{"overall_limit": 10000, "deductible": 100, "deductible_applies": "after_limits",`
+    + `"categories": [{"name": "Furniture", "wear_per_year": 10},`
+    + `{"name": "Tools", "limit": 1000, "item_limit": 300, "wear_per_year": 10}]}`
+
+test "a submitted receipt is for its own things, and one in hand wins a tie" {
+  sheet = """
+    item,category,cost_new,age_years,receipt,submitted,Receipt_Covers,Quantity
+    Chairs,Furniture,200,5,550,yes,3,6
+    Stools,Furniture,80,5,400,yes,,4
+    Lamps,Furniture,50,4,100,no,2,4
+
+    """
+
+  expect run_on(tools_policy, sheet) == 0
+  expect printed() == """
+    PAYMENT                       Now  After replacement
+    Value of the belongings  1,290.00           1,670.00
+    Over item limits             0.00               0.00
+    Over category limits         0.00               0.00
+    Over the overall limit       0.00               0.00
+    Deductible                -100.00            -100.00
+    Expected payment         1,190.00           1,570.00
+
+    The deductible of 100.00 is taken once, after all the limits.
+
+    The old estimate was the same. No shortcut changed it.
+    Before any receipt was submitted, the old estimate was 780.00.
+
+    USEFUL RECEIPTS  Releases  Receipt
+    Chairs (3 of 6)    300.00  if bought for 600.00
+    Lamps (2 of 4)      40.00  in hand
+    Lamps (2 of 4)      40.00  if bought for 100.00
+
+    Each amount is for that receipt alone.
+    All the outstanding receipts together release 380.00.
+
+    CATEGORIES     Limit       Now   After replacement
+    Furniture       none  1,290.00            1,670.00
+    Tools       1,000.00      0.00                0.00
+
+    ITEMS       Category   Cost new  Worn value     Now   After replacement
+    Chairs (6)  Furniture  1,200.00      600.00  850.00            1,150.00
+    Stools (4)  Furniture    320.00      160.00  320.00              320.00
+    Lamps (4)   Furniture    200.00      120.00  120.00              200.00
+
+    * Cut to its limit. An item's amount is before its category's limit and the deductible.
+
+    """
+}
+
+test "each of a row's receipts gets its own reason" {
+  sheet = """
+    item,category,cost_new,age_years,receipt,submitted,qty,receipt_covers,quantity
+    Saws,Tools,500,2,900,no,3,2,3
+    Drills,Tools,150,5,,,4,,
+    Shelves,Furniture,100,5,140,no,5,3,5
+    Cushions,Furniture,20,0,,,,,8
+
+    """
+
+  expect run_on(tools_policy, sheet) == 0
+  expect printed() == """
+    PAYMENT                       Now  After replacement
+    Value of the belongings  1,910.00           2,510.00
+    Over item limits          -300.00            -500.00
+    Over category limits      -200.00            -500.00
+    Over the overall limit       0.00               0.00
+    Deductible                -100.00            -100.00
+    Expected payment         1,310.00           1,410.00
+
+    The deductible of 100.00 is taken once, after all the limits.
+
+    OLD SHORTCUTS                                   Now  After replacement
+    Old estimate                               1,460.00           1,860.00
+    Took the deductible from first items only    -50.00             -50.00
+    Took a deductible in every category         +100.00            +100.00
+    Gave each item the whole category limit     -200.00            -500.00
+    Expected payment                           1,310.00           1,410.00
+
+    Each amount is the change from undoing that shortcut, after those above it.
+
+    USEFUL RECEIPTS   Releases  Receipt
+    Shelves (2 of 5)    100.00  if bought for 200.00
+
+    Each amount is for that receipt alone.
+    All the outstanding receipts together release 100.00.
+
+    RECEIPTS THAT WOULD ADD NOTHING NOW  Why
+    Saws (2 of 3)                        the item is at its limit
+    Saws (1 of 3)                        the item is at its limit
+    Drills (4)                           its category is at its limit
+    Shelves (3 of 5)                     it's for no more than the worn value
+    Cushions (8)                         no wear was held back
+
+    CATEGORIES     Limit       Now   After replacement
+    Furniture       none    410.00              510.00
+    Tools       1,000.00  1,000.00*           1,000.00*
+
+    ITEMS         Category   Cost new  Worn value     Now   After replacement
+    Saws (3)      Tools      1,500.00    1,200.00  900.00*             900.00*
+    Drills (4)    Tools        600.00      300.00  300.00              600.00
+    Shelves (5)   Furniture    500.00      250.00  250.00              350.00
+    Cushions (8)  Furniture    160.00      160.00  160.00              160.00
+
+    * Cut to its limit. An item's amount is before its category's limit and the deductible.
+
+    """
+}
+
+test "a mistake in receipt_covers names its file and line" {
+  (listed, message) = each(
+    (
+      "Table,Furniture,900,2,850,no,,1\nChairs,Furniture,200,2,1330,no,6,7\n",
+      "line 3: receipt_covers must be a whole number from 1 to the row's quantity, or blank",
+    ),
+    (
+      "Chairs,Furniture,200,2,,,6,2\n",
+      "line 2: receipt_covers must be blank if there's no receipt",
+    ),
+  )
+
+  expect run_on(sample_policy, with_column("quantity,receipt_covers") + listed) == 1
+    and printed() == ""
+  expect Log.lines == ["fire-claim: lost.csv: {message}"]
+}
