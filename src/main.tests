@@ -30,6 +30,21 @@ test "the whole report is the one that a plain model gives" (drawn: model.Case) 
   expect model.with_bars(printed()) == drawn.report()
 }
 
+// The report, apart from the lines that name rows.
+fn figures(policy_text: Str, inventory_text: Str) -> List<Text> {
+  Stdout.out.clear()
+  expect run_on(policy_text, inventory_text) == 0
+  report = printed()
+  above_receipts = report.cut_text("USEFUL RECEIPTS").0.cut_text("No receipt would").0
+  categories = report.cut_text("CATEGORIES").1 else panic("every report has them")
+  [above_receipts, categories.cut_text("ITEMS").0]
+}
+
+test "a row of several has the figures of its things written out one to a row" (drawn: model.Case) {
+  expect figures(drawn.policy_file(), drawn.inventory_file())
+    == figures(drawn.policy_file(), drawn.written_out_file())
+}
+
 test "the report follows the money from the belongings to the payment" {
   expect run_on(policy_file, header + rows) == 0
   expect printed().starts_with("""

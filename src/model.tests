@@ -54,6 +54,7 @@ pub data Row {
   age: Age,
   paper: Paper,
   count: Count?,
+  covers: Count?,  // only written if it suits the row
   odd_cents: Steps,
 }
 
@@ -61,10 +62,19 @@ data Thing { row: Int, group: Position, cost: Amount, age: Age, paper: Paper, sh
 
 fn Row.quantity(self) -> Int { @count else 1 }
 
+fn Row.receipt_covers(self) -> Int? {
+  covers = try @covers
+  if @paper is :not_bought or covers > @quantity() { none } else { covers }
+}
+
+fn Row.bought(self) -> Int {
+  if @paper is :not_bought { 0 } else { @receipt_covers() else @quantity() }
+}
+
 fn Row.spent(self) -> Int {
   match @paper {
     :not_bought => 0
-    :in_hand(price) | :submitted(price) => price.units() * @quantity() + @odd_cents % @quantity()
+    :in_hand(price) | :submitted(price) => price.units() * @bought() + @odd_cents % @bought()
   }
 }
 
@@ -81,15 +91,16 @@ fn Case.things(self) -> List<Thing> {
   var things = List<Thing>()
   for at, row in @rows {
     var left = row.spent()
-    for waiting in reverse 1..=row.quantity() {
-      share = left.ceil_div(waiting)
+    for done in 0..row.quantity() {
+      waiting = row.bought() - done
+      share = if waiting > 0 { left.ceil_div(waiting) } else { 0 }
       left -= share
       things.push(Thing {
         row: at,
         group: row.group,
         cost: row.cost,
         age: row.age,
-        paper: row.paper,
+        paper: if waiting > 0 { row.paper } else { :not_bought },
         share,
       })
     }
@@ -140,23 +151,41 @@ pub fn Case.policy_file(self) -> Text {
 // Names count down, so that sorting by them isn't the same as keeping the inventory's order.
 fn Case.name(self, at: Int) -> Text { "Thing {@rows.size - at}" }
 
-fn Case.label(self, at: Int) -> Text {
+fn Case.label(self, at: Int, count: Int) -> Text {
   quantity = @rows[at].quantity()
-  @name(at) + if quantity == 1 { "" } else { " ({quantity})" }
+  some_of = if count < quantity { "{count} of " } else { "" }
+  @name(at) + if quantity == 1 { "" } else { " ({some_of}{quantity})" }
 }
 
-pub fn Case.inventory_file(self) -> Text {
-  var text = "item,category,cost_new,age_years,receipt,submitted,quantity\n"
-  for at, row in @rows {
-    receipt = match row.paper {
-      :not_bought => ","
-      :in_hand(_) => "{plain(row.spent())},no"
-      :submitted(_) => "{plain(row.spent())},yes"
-    }
+const heading = "item,category,cost_new,age_years,receipt,submitted"
 
-    text.add("{@name(at)},{group_names[row.group]},")
-    text.add("{plain(row.cost.units())},{plain(row.age.units())},{receipt},")
-    text.add("{row.count.map(count => "{count}") else ""}\n")
+fn cells(group: Position, cost: Amount, age: Age, paper: Paper, spent: Int) -> Text {
+  receipt = match paper {
+    :not_bought => ","
+    :in_hand(_) => "{plain(spent)},no"
+    :submitted(_) => "{plain(spent)},yes"
+  }
+
+  "{group_names[group]},{plain(cost.units())},{plain(age.units())},{receipt}"
+}
+
+fn or_blank(count: Int?) -> Text { count.map(given => "{given}") else "" }
+
+pub fn Case.inventory_file(self) -> Text {
+  var text = "{heading},quantity,receipt_covers\n"
+  for at, row in @rows {
+    text.add("{@name(at)},{cells(row.group, row.cost, row.age, row.paper, row.spent())},")
+    text.add("{or_blank(row.count)},{or_blank(row.receipt_covers())}\n")
+  }
+
+  text
+}
+
+// The same things, one to a row.
+pub fn Case.written_out_file(self) -> Text {
+  var text = "{heading}\n"
+  for thing in @things() {
+    text.add("Thing,{cells(thing.group, thing.cost, thing.age, thing.paper, thing.share)}\n")
   }
 
   text
@@ -311,17 +340,21 @@ fn Case.reason(self, places: [Int], now: Column, sent: Column) -> Str {
 
 fn Case.receipts_part(self, now: Column, replaced: Column) -> Text {
   var useful = List<(Int, Int, Text)>(), useless = ""
-  for at, listed in @rows {
-    if listed.paper is :submitted(_) { continue }
-    places = @places(at)
-    sent = @column(@values(other => places.has(other)))
-    gain = sent.payment - now.payment
-    if gain == 0 {
-      useless += "{@label(at)} | {@reason(places, now, sent)}\n"
-    } else {
-      price = money(places.sum(_ => listed.cost.units()))
-      status = if listed.paper is :not_bought { "if bought for {price}" } else { "in hand" }
-      useful.push((-gain, at, "{@label(at)} | {money(gain)} | {status}\n"))
+  things = @things()
+  for at in 0..@rows.size {
+    in_hand = @places(at).filter(place => things[place].paper is :in_hand(_))
+    not_bought = @places(at).filter(place => things[place].paper is :not_bought)
+    price = money(not_bought.sum(place => things[place].cost.units()))
+    for (places, status) in [(in_hand, Text("in hand")), (not_bought, "if bought for {price}")] {
+      if places.is_empty() { continue }
+      sent = @column(@values(other => places.has(other)))
+      gain = sent.payment - now.payment
+      label = @label(at, places.size)
+      if gain == 0 {
+        useless += "{label} | {@reason(places, now, sent)}\n"
+      } else {
+        useful.push((-gain, places[0], "{label} | {money(gain)} | {status}\n"))
+      }
     }
   }
 
@@ -358,7 +391,7 @@ fn Case.details_part(self, columns: [Column]) -> Text {
     places = @places(at)
     cost = money(places.sum(place => things[place].cost.units()))
     worn = money(places.sum(place => @worn_value(things[place])))
-    label = "{@label(at)} | {group_names[listed.group]} | {cost} | {worn}"
+    label = "{@label(at, places.size)} | {group_names[listed.group]} | {cost} | {worn}"
     text += row(label, columns, column => {
       is_cut = places.any(place => column.counted[place] < column.values[place])
       money(places.sum(place => column.counted[place])) + if is_cut { "*" } else { "" }
