@@ -59,6 +59,36 @@ pub proof fn order_never_matters(policy: Policy, listed: [Belonging], reordered:
   claim settle(policy, losses_now(listed)).payment == settle(policy, losses_now(reordered)).payment
   claim settle(policy, losses_replaced(listed)).payment
     == settle(policy, losses_replaced(reordered)).payment
+
+  things_keep_their_categories(policy, listed)
+  things_keep_their_categories(policy, reordered)
+  things_are_reordered(listed, reordered)
+}
+
+proof fn things_keep_their_categories(policy: Policy, belongings: [Belonging]) {
+  require belongings.all(belonging => belonging.item.category < policy.categories.size)
+  claim terms.all_things(belongings).all(thing => thing.category < policy.categories.size)
+}
+
+proof fn things_are_reordered(listed: [Belonging], reordered: [Belonging]) {
+  require is_permutation(listed, reordered)
+  claim is_permutation(terms.all_things(listed), terms.all_things(reordered))
+
+  prove every thing: Thing {
+    terms.all_things(listed).count_of(thing) == terms.all_things(reordered).count_of(thing)
+  } by {
+    things_are_counted_by_row(listed, thing)
+    things_are_counted_by_row(reordered, thing)
+  }
+}
+
+proof fn things_are_counted_by_row(belongings: [Belonging], thing: Thing) {
+  claim terms.all_things(belongings).count_of(thing)
+    == belongings.sum(belonging => terms.things_in(belonging).count_of(thing))
+
+  if not belongings.is_empty() {
+    things_are_counted_by_row(belongings[..belongings.size - 1], thing)
+  }
 }
 
 pub proof fn replacing_never_lowers_the_payment(policy: Policy, belongings: [Belonging]) {
@@ -96,6 +126,7 @@ pub proof fn a_receipt_releases_what_was_promised(
   at: Size,
   batch: Batch,
   rewritten: [Belonging],
+  later: [Belonging],
 ) {
   require belongings.all(belonging => belonging.item.category < policy.categories.size)
   require at < belongings.size, terms.all_things(rewritten).size == belongings[at].item.quantity
@@ -107,11 +138,20 @@ pub proof fn a_receipt_releases_what_was_promised(
     }
   }
 
-  spec later = belongings[..at] + rewritten + belongings[at + 1..]
+  require later == belongings[..at] + rewritten + belongings[at + 1..]
+
   spec verdict = receipts.verdicts(policy, belongings)[at].on(batch)
   spec promised = if verdict is some(:useful(gain)) { gain.units } else { 0 }
-  claim terms.payment(policy, terms.claimed_now(later))
+  claim settle(policy, losses_now(later)).payment.units
     == settle(policy, losses_now(belongings)).payment.units + promised
+
+  things_keep_their_categories(policy, belongings)
+  terms.rows_join(belongings[..at], rewritten, belongings[at + 1..])
+  terms.rows_join(belongings[..at], [belongings[at]], belongings[at + 1..])
+  prove belongings == belongings[..at] + [belongings[at]] + belongings[at + 1..]
+  prove terms.claimed_now(rewritten)
+    == receipts.with_receipt(terms.things_in(belongings[at]), batch)
+  prove terms.claimed_now(later) == receipts.claimed_with_receipt(belongings, at, batch)
 }
 
 // And one that submits them all gets the payment that was shown for after replacement.
@@ -129,6 +169,7 @@ pub proof fn all_receipts_release_the_rest(
   claim settle(policy, losses_now(later)).payment
     == settle(policy, losses_replaced(belongings)).payment
 
+  things_keep_their_categories(policy, belongings)
   prove terms.claimed_now(later) == terms.claimed_replaced(belongings)
 }
 

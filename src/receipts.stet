@@ -49,18 +49,22 @@ fn totals_with_receipt(
   belonging: Belonging,
   batch: Batch,
 ) -> Totals {
+  claim result.value.units == now.totals.value.units + value_rise(terms.things_in(belonging), batch)
+  claim result.within_item_limits.units
+    == now.totals.within_item_limits.units + item_rise(policy, terms.things_in(belonging), batch)
+
   things = belonging.things().filter(thing => batch.has(thing))
-  value_rise = things.sum(thing => thing.loss_replaced().amount - thing.loss_now().amount)
-  item_rise = things.sum(thing => {
+  more_value = things.sum(thing => thing.loss_replaced().amount - thing.loss_now().amount)
+  more_counted = things.sum(thing => {
     within_item_limit(policy, thing.loss_replaced()) - within_item_limit(policy, thing.loss_now())
   })
 
   category = belonging.item.category
   subtotal = now.categories[category]
-  allowed = cap(subtotal.within_item_limits + item_rise, policy.categories[category].limit)
+  allowed = cap(subtotal.within_item_limits + more_counted, policy.categories[category].limit)
   Totals {
-    value: now.totals.value + value_rise,
-    within_item_limits: now.totals.within_item_limits + item_rise,
+    value: now.totals.value + more_value,
+    within_item_limits: now.totals.within_item_limits + more_counted,
     within_category_limits: now.totals.within_category_limits + (allowed - subtotal.allowed),
   }
 }
@@ -88,14 +92,11 @@ fn judge(
   claim is_right(policy, belongings, at, batch, result)
 
   belonging = belongings[at]
+  proof batch_is_counted(belonging, batch)
   if batch.count_in(belonging.item) == 0 { return none }
 
-  proof one_category_changes(
-    policy,
-    terms.claimed_now(belongings),
-    claimed_with_receipt(belongings, at, batch),
-    belonging.item.category,
-  )
+  proof one_batch_changes(policy, belongings, at, batch)
+  proof why_nothing_rises(policy, belonging, batch)
   totals = totals_with_receipt(policy, now, belonging, batch)
   gain = totals.payment(policy) - now.payment
   if gain > 0 { :useful(gain) } else { :no_gain(obstacle(policy, belonging, now.totals, totals)) }
@@ -127,8 +128,8 @@ pub spec fn is_in(thing: Thing, batch: Batch) -> Bool {
   }
 }
 
-spec fn row_with_receipt(belonging: Belonging, batch: Batch) -> [Loss] {
-  terms.things_in(belonging).map(thing => {
+pub spec fn with_receipt(things: [Thing], batch: Batch) -> [Loss] {
+  things.map(thing => {
     if is_in(thing, batch) { terms.loss_replaced(thing) } else { terms.loss_now(thing) }
   })
 }
@@ -137,7 +138,7 @@ spec fn row_with_receipt(belonging: Belonging, batch: Batch) -> [Loss] {
 pub spec fn claimed_with_receipt(belongings: [Belonging], at: Int, batch: Batch) -> [Loss] {
   belonging = belongings.get(at) else return []
   terms.claimed_now(belongings[..at])
-    + row_with_receipt(belonging, batch)
+    + with_receipt(terms.things_in(belonging), batch)
     + terms.claimed_now(belongings[at + 1..])
 }
 
@@ -189,6 +190,102 @@ spec fn is_true(
       terms.reaches(terms.category_claim(policy, before, item.category), category.limit)
     :overall_limit => terms.after_category_limits(policy, before) >= policy.overall_limit.units
   }
+}
+
+spec fn value_rise(things: [Thing], batch: Batch) -> Int {
+  things.sum(thing => {
+    if is_in(thing, batch) {
+      terms.value_replaced(thing).units - terms.value_now(thing).units
+    } else {
+      0
+    }
+  })
+}
+
+spec fn item_rise(policy: Policy, things: [Thing], batch: Batch) -> Int {
+  things.sum(thing => {
+    if is_in(thing, batch) {
+      terms.item_allowance(policy, terms.loss_replaced(thing))
+        - terms.item_allowance(policy, terms.loss_now(thing))
+    } else {
+      0
+    }
+  })
+}
+
+proof fn batch_is_counted(belonging: Belonging, batch: Batch) {
+  spec things = terms.things_in(belonging)
+  claim (batch.count_in(belonging.item) > 0) == things.any(thing => is_in(thing, batch))
+
+  prove if batch.count_in(belonging.item) > 0 {
+    is_in(things[0], batch) or is_in(things[things.size - 1], batch)
+  }
+}
+
+// A receipt moves each total by the change in its things, or in their category.
+proof fn one_batch_changes(policy: Policy, belongings: [Belonging], at: Size, batch: Batch) {
+  require at < belongings.size, belongings[at].item.category < policy.categories.size
+
+  spec belonging = belongings[at]
+  spec category = belonging.item.category
+  spec losses = terms.claimed_now(belongings)
+  spec changed = claimed_with_receipt(belongings, at, batch)
+  spec rise = item_rise(policy, terms.things_in(belonging), batch)
+  claim terms.value(changed) == terms.value(losses) + value_rise(terms.things_in(belonging), batch)
+  claim terms.category_claim(policy, changed, category)
+    == terms.category_claim(policy, losses, category) + rise
+  claim terms.after_item_limits(policy, changed) == terms.after_item_limits(policy, losses) + rise
+  claim terms.after_category_limits(policy, changed) - terms.after_category_limits(policy, losses)
+    == terms.category_allowance(policy, changed, category)
+      - terms.category_allowance(policy, losses, category)
+
+  terms.rows_join(belongings[..at], [belonging], belongings[at + 1..])
+  prove belongings == belongings[..at] + [belonging] + belongings[at + 1..]
+  prove losses
+    == terms.claimed_now(belongings[..at])
+      + terms.things_in(belonging).map(thing => terms.loss_now(thing))
+      + terms.claimed_now(belongings[at + 1..])
+  spec things = terms.things_in(belonging)
+  batch_rises(policy, things, batch, category, category)
+  prove every other in 0..policy.categories.size {
+    terms.category_claim(policy, changed, other)
+      == terms.category_claim(policy, losses, other) + if other == category { rise } else { 0 }
+  } by {
+    batch_rises(policy, things, batch, category, other)
+  }
+
+  one_category_changes(policy, losses, changed, category)
+}
+
+// Things that are all in one category change no other's claim.
+proof fn batch_rises(policy: Policy, things: [Thing], batch: Batch, category: Int, other: Int) {
+  require every thing in things { thing.category == category }
+
+  spec losses = things.map(thing => terms.loss_now(thing))
+  spec changed = with_receipt(things, batch)
+  spec rise = if other == category { item_rise(policy, things, batch) } else { 0 }
+  claim terms.value(changed) == terms.value(losses) + value_rise(things, batch)
+  claim terms.category_claim(policy, changed, other)
+    == terms.category_claim(policy, losses, other) + rise
+
+  if not things.is_empty() {
+    batch_rises(policy, things[..things.size - 1], batch, category, other)
+  }
+}
+
+// If a receipt raises no value, or none within the item limits, that's so for each of its things.
+proof fn why_nothing_rises(policy: Policy, belonging: Belonging, batch: Batch) {
+  require belonging.item.category < policy.categories.size
+
+  spec things = terms.things_in(belonging)
+  spec value = value_rise(things, batch)
+  spec counted = item_rise(policy, things, batch)
+  claim 0 <= counted <= value
+  claim if value == 0 and belonging.worn_value != belonging.item.cost_new {
+    is_true(:spent_too_little, policy, belonging, batch, [], [])
+  }
+
+  claim if value > 0 and counted == 0 { is_true(:item_limit, policy, belonging, batch, [], []) }
 }
 
 // Changing the losses in one category moves each total by the change in that category.
