@@ -1,11 +1,12 @@
 // What a family can rely on, whatever the policy and whatever was lost.
+import ./inventory { Receipt }
 import ./old_terms
 import ./policy { Policy }
 import ./receipts { Batch }
 import ./settlement { Loss, settle }
 import ./shortcuts { Comparison }
 import ./terms
-import ./valuation { Belonging, Thing, losses_now, losses_replaced }
+import ./valuation { Belonging, Thing, losses_now, losses_replaced, losses_worn }
 
 // Each level is paid no more than its own limit, and no more than the level inside it allows.
 pub proof fn no_limit_is_exceeded(policy: Policy, losses: [Loss]) {
@@ -105,6 +106,64 @@ pub proof fn replacing_never_lowers_the_payment(policy: Policy, belongings: [Bel
   prove terms.value(now) <= terms.value(replaced)
   prove terms.after_item_limits(policy, now) <= terms.after_item_limits(policy, replaced)
   prove terms.after_category_limits(policy, now) <= terms.after_category_limits(policy, replaced)
+}
+
+// Every payment, old estimate, shortcut and category amount comes from these three lists of losses,
+// and they're the same if each thing is written on its own row.
+pub proof fn a_row_counts_as_its_things(grouped: [Belonging], singles: [Belonging]) {
+  require singles.size == terms.all_things(grouped).size
+  require every at, thing in terms.all_things(grouped) { is_row_for(singles[at], thing) }
+  claim losses_worn(grouped) == losses_worn(singles)
+  claim losses_now(grouped) == losses_now(singles)
+  claim losses_replaced(grouped) == losses_replaced(singles)
+
+  one_thing_to_a_row(singles, terms.all_things(grouped))
+}
+
+spec fn is_row_for(row: Belonging, thing: Thing) -> Bool {
+  row.item.quantity == 1
+    and row.item.category == thing.category
+    and row.item.cost_new == thing.cost_new
+    and row.worn_value == thing.worn_value
+    and row.item.receipt == thing.receipt
+}
+
+proof fn one_thing_to_a_row(rows: [Belonging], things: [Thing]) {
+  require rows.size == things.size, every at, thing in things { is_row_for(rows[at], thing) }
+  claim terms.all_things(rows) == things
+
+  if not rows.is_empty() {
+    spec last = rows.size - 1
+    one_thing_to_a_row(rows[..last], things[..last])
+    prove terms.things_in(rows[last]) == [things[last]]
+  }
+}
+
+spec fn cents_spent(receipt: Receipt) -> Int {
+  match receipt {
+    :not_bought => 0
+    :in_hand(spent) | :submitted(spent) => spent.units
+  }
+}
+
+// Sharing a receipt neither loses a cent nor makes one up.
+pub proof fn shares_add_up_to_the_receipt(belonging: Belonging) {
+  spec things = belonging.things()
+  claim things.size == belonging.item.quantity
+  claim things.sum(thing => cents_spent(thing.receipt)) == cents_spent(belonging.item.receipt)
+
+  first_shares_add_up(belonging, belonging.item.quantity)
+}
+
+proof fn first_shares_add_up(belonging: Belonging, count: Size) {
+  require count <= belonging.item.quantity
+
+  spec spent = cents_spent(belonging.item.receipt)
+  spec among = belonging.item.receipt_covers else belonging.item.quantity
+  claim terms.things_in(belonging)[..count].sum(thing => cents_spent(thing.receipt))
+    == min(count, among) * (spent / among) + min(count, spent % among)
+
+  if count > 0 { first_shares_add_up(belonging, count - 1) }
 }
 
 // `after` is `before` once the family has handed in its receipt. Something that wasn't bought yet

@@ -232,6 +232,14 @@ pub fn parse(text: Str, policy: Policy) -> List<Item> {
     result.size + 1 == text.trim_end().lines().count(written => not is_empty_line(written))
   }
 
+  claim if succeeds {
+    result.sum(item => if item.quantity > 1 { item.quantity } else { 0 }) <= 1_000_000
+  }
+
+  claim if succeeds {
+    result.sum(item => item.cost_new.units * item.quantity) <= Int.max_value()
+  }
+
   var found: Header? = none, items = List<Item>(), total = Usd(0), grouped_things = 0
   for at, written in text.trim_end().lines() {  // The last line may end in a lone CR.
     invariant items.size + Int(found is not none)
