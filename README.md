@@ -53,21 +53,59 @@ last. So a receipt can be useful even for something that's at its limit, as the 
 ### The inventory, in CSV
 | Column | Meaning |
 |-|-|
-| `item` | Its name. Each row is one item, with one item limit |
+| `item` | Its name |
 | `category` | One of the policy's categories |
-| `cost_new` | What a like replacement costs today |
+| `cost_new` | What a like replacement for one thing costs today |
 | `age_years` | Its age at the fire. 1000 or more is refused, since that's a year and not an age |
-| `receipt` | What was spent to replace it, or blank if it isn't bought yet |
+| `receipt` | The total spent on replacements, or blank if none is bought yet |
 | `submitted` | `yes` once the insurer has that receipt, and otherwise `no` or blank |
-| `quantity` or `qty` | Optional. Every such cell must be `1` or blank, so give each thing its own row |
+| `quantity`, `qty` or `qty.` | Optional: how many things the row stands for. Blank means 1 |
+| `receipt_covers` | Optional: how many of them the receipt bought. Blank means all of them |
 
 A row is one line. A cell that holds a line feed or a carriage return is refused wherever it is, even
 a real note of two lines in a column that's ignored. A file can't show whether a quote is stray, and
 a stray one would hide the rows below it.
 
-An item counts for its worn value until its receipt is submitted. Then it counts for what was spent,
-but no more than its cost new and no less than its worn value. An item that isn't bought yet is
+A thing counts for its worn value until its receipt is submitted. Then it counts for what was spent,
+but no more than its cost new and no less than its worn value. A thing that isn't bought yet is
 expected to be replaced at its cost new.
+
+### Several things on a row
+In sample/several.csv, two of six chairs have been replaced, for 380.00 in all:
+
+    item,category,cost_new,age_years,receipt,submitted,quantity,receipt_covers
+    Table,Furniture,900,2,,,1,
+    Chairs,Furniture,200,2,380,no,6,2
+
+Run it with:
+
+    tmp/main sample/policy.json sample/several.csv
+
+The chairs have one line for the receipt in hand, and one for the four that aren't bought yet:
+
+    USEFUL RECEIPTS  Releases  Receipt
+    Table              144.00  if bought for 900.00
+    Chairs (4 of 6)    128.00  if bought for 800.00
+    Chairs (2 of 6)     44.00  in hand
+
+Further down, they have one line of totals:
+
+    ITEMS       Category   Cost new  Worn value       Now   After replacement
+    Table       Furniture    900.00      756.00    756.00              900.00
+    Chairs (6)  Furniture  1,200.00    1,008.00  1,008.00            1,180.00
+
+- A quantity is a whole number from 1 to 9999, in digits only. If there are several such columns, a
+  row's cells that aren't blank must agree.
+- A count under any other column name, such as `count` or `number`, is ignored, so that row is one
+  thing.
+- Rows of two or more may hold 1,000,000 things in all. Rows of one don't count toward that.
+- Each thing's worn value is rounded by itself, and each has its own item limit.
+- `receipt_covers` is written like a quantity. It can't be more than the row's, must be blank if
+  there's no receipt, and can only have one column. `submitted` is about those things alone.
+- A receipt is shared evenly among its things, and any cents left over go one each to the first. So
+  550.00 for three is 183.34, 183.33 and 183.33.
+- A row holds one receipt. Split a row with several receipts into a row for each. If the other four
+  chairs are bought later, write one row of 2 and one of 4.
 
 ## What's proved
 These hold for every policy and inventory, and whatever worn values Python gives. They're about the
@@ -75,21 +113,27 @@ figures that the report is made from. src/terms.stet and src/old_terms.stet stat
 from the code.
 
 **Payments**
-- An item counts for the amount that's described above, for each kind of receipt. That's never less
+- A thing counts for the amount that's described above, for each kind of receipt. That's never less
   than its worn value or more than its cost new.
+- A receipt is shared as described above, and its shares add up to just what was spent.
+- A row of several gives the same losses, in the same order, as its things written out one to a row
+  with the same worn values. The payments, old estimates, shortcuts and category amounts all come
+  from those losses.
 - The payment is exactly what the policy's limits and deductible give.
-- No item counts for more than its item limits, and no category for more than its limit or its
-  items. The payment is no more than the categories allow, or than the overall limit.
+- No thing counts for more than its item limits, and no category for more than its limit or its
+  things. The payment is no more than the categories allow, or than the overall limit.
 - The deductible is taken once: it never costs the family more than its amount, and a family that's
   paid anything bears at least that much of the loss.
-- Reordering the valued belongings changes neither the payment now nor the one after replacement.
+- Reordering the valued rows changes neither the payment now nor the one after replacement.
 - Replacing them never lowers the payment.
 
 **Receipts**
-- An outstanding receipt is marked useful exactly when submitting it alone would raise the payment.
+- A row's receipt in hand is judged, and so is one for all its things that aren't bought yet. Each is
+  marked useful exactly when submitting it alone, for all its things, would raise the payment.
 - Marking one receipt as submitted raises the payment now by just the amount given, or by nothing if
   it wasn't marked useful. Marking them all gives the payment after replacement. Both suppose the
-  same worn values, and that anything not yet bought is bought at its cost new.
+  same worn values, that each thing keeps its share of a receipt in hand, and that anything not yet
+  bought is bought at its cost new.
 - The reason given for a receipt that adds nothing is true of it.
 
 **Shortcuts**
@@ -101,13 +145,15 @@ from the code.
   no category limits, or the old module's own placement, `before_overall_limit`.
 
 **From the files to the report**
-- An inventory that's accepted gives just as many items as it has lines that aren't empty, apart
+- An inventory that's accepted gives just as many rows as it has lines that aren't empty, apart
   from the header. A line is empty if all its cells are blank.
-- The estimate has every item that was read, in order, and has the figures above, each in its own
+- Its rows of two or more hold at most 1,000,000 things, and the costs of all its things add up to at
+  most 2^63 - 1 cents.
+- The estimate has every row that was read, in order, and has the figures above, each in its own
   column.
-- Each worn value is Python's answer for that item's cost and age and its category's rates. Each old
+- Each worn value is Python's answer for that row's cost and age and its category's rates. Each old
   estimate is Python's answer for that column's losses and the policy's limits and deductible.
-  The figure from before any receipt is its answer with every item at its worn value.
+  The figure from before any receipt is its answer with every thing at its worn value.
 - Apart from help, all that goes to standard output is one report of that estimate, for the two
   files that were named.
 - Given two files, the command returns 0 if that report was written, and otherwise 1.
@@ -124,15 +170,18 @@ inventory whose costs are too large to add up is refused first.
 ## What's only tested
 - Reading the files: that valid ones are accepted and read rightly, and that mistakes are refused.
   The tests draw the inventory's layout, each number's spelling, ages, quantities and stray quotes,
-  and put a line break in every cell. So it's only tested that each item is what its own line says.
+  put a line break in every cell, and try `receipt_covers` with each kind of receipt. So it's only
+  tested that each row is what its own line says.
 - The Python: the wear, that the four shortcuts explain all of the old estimate, and that the figure
   from before any receipt is the one that the old module's own `estimate` gives.
 - Which reason is given for a receipt when several are true.
 - The report: its words, order and marks, putting each figure in its cell, and the differences that
   it works out, such as what each kind of limit cut. That includes when the figure from before any
-  receipt gets its line, and the price beside a useful receipt.
+  receipt gets its line, the price beside a useful receipt, the counts in a name such as
+  `Chairs (2 of 6)`, and a row's totals and stars under ITEMS.
 
 src/model.tests is a plain model of the whole command. For drawn policies and inventories, in cents,
-it writes the two files, and every cell and sentence of the report has to match its own. The
-settlement is also compared with a model that tries every way to take the deductible. The built
-program is run on 100,000 items, which takes from one to a few seconds.
+it writes the two files, and every cell and sentence of the report has to match its own. Its
+rows are also written out one thing to a row, which has to give the same figures. The settlement is
+compared with a model that tries every way to take the deductible. The built program is run on
+100,000 rows of one, and on 1,000,000 things in rows of several. Each takes a few seconds at most.

@@ -805,3 +805,18 @@ test "a mistake in receipt_covers names its file and line" {
     and printed() == ""
   expect Log.lines == ["fire-claim: lost.csv: {message}"]
 }
+
+const readme: Str = embed "../README.md"
+const sample_several: Str = embed "../sample/several.csv"
+
+test "README.md's example of several things runs as shown" {
+  section = readme.cut_text("### Several things on a row").1 else panic("it has that section")
+  blocks = section.cut_text("\n## ").0.split_text("\n\n").filter(block => block.starts_with("    "))
+  [sheet, command, receipts, items] = blocks.map(block => {
+    block.lines().map(line => "{line.trim_start()}\n").join("")
+  }) else panic("it shows the file, the command and two tables")
+
+  expect sheet == sample_several and command == "tmp/main sample/policy.json sample/several.csv\n"
+  expect run_on(sample_policy, sheet) == 0
+  expect printed().contains(receipts) and printed().contains(items)
+}
