@@ -1,5 +1,5 @@
 #!/bin/sh
-# Runs the built program, $PROGRAM, on the sample and on a very long inventory.
+# Runs the built program, $PROGRAM, on the sample and on very long inventories.
 set -eu
 sample="$(dirname "$0")/../sample"
 
@@ -24,6 +24,28 @@ for order in cat tac; do
   test "$(payments report)" = "204,500.00 504,500.00"
   test "$(grep -c 'if bought for 10.00$' report)" = 50000
 done
+
+# The most things that rows of several may hold, and one more on a row of its own. Each is worth 6.00
+# now. Every large row has a receipt in hand for 5,000 things at 9.00, with 7 cents over.
+sed 's/20000/100000000/' "$sample/policy.json" > policy.json
+{
+  head -n 1 "$sample/several.csv"
+  awk 'BEGIN { for (n = 0; n < 100; n++) print "Books " n ",Furniture,10,5,45000.07,no,9999,5000" }'
+  echo "Cups,Furniture,10,5,,,100,"
+  echo "Jug,Furniture,10,5,,,1,"
+} > most.csv
+
+"$PROGRAM" policy.json most.csv > report
+test "$(payments report)" = "5,999,506.00 9,499,517.00"
+test "$(grep -c '(5000 of 9999)  *15,000.07  in hand$' report)" = 100
+test "$(grep -c '(4999 of 9999)  *19,996.00  if bought for 49,990.00$' report)" = 100
+
+echo "Bowls,Furniture,10,5,,,2," >> most.csv
+status=0
+"$PROGRAM" policy.json most.csv > report 2> errors || status=$?
+test "$status" = 1
+test ! -s report
+grep -q '^fire-claim: most.csv: line 104: .*quantity' errors
 
 # A report that can't be written is a failure.
 if [ -w /dev/full ]; then
