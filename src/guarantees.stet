@@ -78,6 +78,7 @@ proof fn things_are_reordered(listed: [Belonging], reordered: [Belonging]) {
   prove every thing: Thing {
     terms.all_things(listed).count_of(thing) == terms.all_things(reordered).count_of(thing)
   } by {
+    // Both counts are sums over the same rows.
     things_are_counted_by_row(listed, thing)
     things_are_counted_by_row(reordered, thing)
   }

@@ -240,7 +240,6 @@ proof fn one_batch_changes(policy: Policy, belongings: [Belonging], at: Size, ba
       - terms.category_allowance(policy, losses, category)
 
   terms.rows_join(belongings[..at], [belonging], belongings[at + 1..])
-  prove belongings == belongings[..at] + [belonging] + belongings[at + 1..]
   prove losses
     == terms.claimed_now(belongings[..at])
       + terms.things_in(belonging).map(thing => terms.loss_now(thing))

@@ -77,9 +77,6 @@ pub spec fn claimed_replaced(belongings: [Belonging]) -> [Loss] {
 pub proof fn rows_join(above: [Belonging], rows: [Belonging], below: [Belonging]) {
   claim claimed_now(above + rows + below)
     == claimed_now(above) + claimed_now(rows) + claimed_now(below)
-
-  flat_map_join(above, rows, belonging => things_in(belonging))
-  flat_map_join(above + rows, below, belonging => things_in(belonging))
 }
 
 pub spec fn reaches(cents: Int, limit: Money?) -> Bool {
