@@ -7,8 +7,8 @@ None.
 1. No payment exceeds any limit that covers it: an item's, its category's or the overall one.
 2. The deductible is taken only once, at the place where the policy puts it.
 3. The order of the inventory never changes the total.
-4. Submitting one line's receipt, for all its things and nothing else, raises our payment by just the
-   amount shown, or by nothing if it isn't marked useful. A useful one always raises it.
+4. Submitting one line's receipt, for all its things and nothing else, raises our payment by just
+   the amount shown, or by nothing if it isn't marked useful. A useful one always raises it.
 5. Replacing our belongings never lowers our payment, and nothing is valued above its cost new.
 6. The changes that are put down to old shortcuts add up to the gap between the old estimate and
    the new one.
@@ -36,7 +36,8 @@ And the rest:
 - Category names match in any case. One that's unknown, or listed twice in the policy, is refused.
 - An unknown field in the policy is refused, since a misspelled limit would be no limit.
 - The inventory needs each of its six columns once, in any order and case. Other columns are
-  ignored, apart from quantities and `receipt_covers`, and two rows with the same name are two items.
+  ignored, apart from quantities and `receipt_covers`, and two rows with the same name are two
+  items.
 - A quantity or a `receipt_covers` may have leading zeros, so `06` agrees with `6`. No-break spaces
   around one, or around its column's name, count as spaces.
 - A row whose cells are all blank is ignored, even above the header. Any other needs a cell for
@@ -44,8 +45,8 @@ And the rest:
 - Spaces and line endings at the very end of the inventory are ignored, even a lone carriage return.
 - An inventory whose costs, counting every thing, add up to more than 2^63 - 1 cents is refused.
 - A row's amounts under ITEMS are totals, starred if any of its things was cut.
-- Useful receipts are listed with the largest release first. Ties, and receipts that add nothing, are
-  in the inventory's order, with a row's receipt in hand before its other one.
+- Useful receipts are listed with the largest release first. Ties, and receipts that add nothing,
+  are in the inventory's order, with a row's receipt in hand before its other one.
 - A useful receipt for things that aren't bought yet says "if bought for" the cost new of them all.
 - A receipt that adds nothing gets the first reason that stops it: no wear held back, too little
   spent, the deductible, the item's limit, its category's, and then the overall one.

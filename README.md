@@ -128,8 +128,8 @@ from the code.
 - Replacing them never lowers the payment.
 
 **Receipts**
-- A row's receipt in hand is judged, and so is one for all its things that aren't bought yet. Each is
-  marked useful exactly when submitting it alone, for all its things, would raise the payment.
+- A row's receipt in hand is judged, and so is one for all its things that aren't bought yet. Each
+  is marked useful exactly when submitting it alone, for all its things, would raise the payment.
 - Marking one receipt as submitted raises the payment now by just the amount given, or by nothing if
   it wasn't marked useful. Marking them all gives the payment after replacement. Both suppose the
   same worn values, that each thing keeps its share of a receipt in hand, and that anything not yet
@@ -147,8 +147,8 @@ from the code.
 **From the files to the report**
 - An inventory that's accepted gives just as many rows as it has lines that aren't empty, apart
   from the header. A line is empty if all its cells are blank.
-- Its rows of two or more hold at most 1,000,000 things, and the costs of all its things add up to at
-  most 2^63 - 1 cents.
+- Its rows of two or more hold at most 1,000,000 things, and the costs of all its things add up to
+  at most 2^63 - 1 cents.
 - The estimate has every row that was read, in order, and has the figures above, each in its own
   column.
 - Each worn value is Python's answer for that row's cost and age and its category's rates. Each old
