@@ -4,6 +4,8 @@
 None.
 
 ## Rules that must always hold
+Our payment is what's still to come: the total for the claim, less what's already been paid.
+
 1. No payment exceeds any limit that covers it: an item's, its category's or the overall one.
 2. The deductible is taken only once, at the place where the policy puts it.
 3. The order of the inventory never changes the total.
@@ -11,13 +13,16 @@ None.
    the amount shown, or by nothing if it isn't marked useful. A useful one always raises it.
 5. Replacing our belongings never lowers our payment, and nothing is valued above its cost new.
 6. The changes that are put down to old shortcuts add up to the gap between the old estimate and
-   the new one.
+   the new total for the claim.
 7. Every line of our list that isn't empty or the header is one line under ITEMS, or the list is
    refused.
 8. The figure that the old module first gave us can always be found: it's on its own line, or else
    it's the old estimate for Now.
 9. A row of several things gives us the same payments, old estimates, shortcuts and category amounts
    as those things written out one to a row.
+10. In each column, what's taken off as already paid and the expected payment add up to the payment
+    that we'd be shown without `--paid`.
+11. No more is taken off than was paid, and no payment is below zero.
 
 ## Other rules
 The owner has settled these four readings of the spec:
@@ -30,7 +35,10 @@ The owner has settled these four readings of the spec:
 - adviser/contents.py stands for the old module. Its wear rates come from the policy file.
 
 And the rest:
-- "Now" is all that's due so far, submitted receipts included. Money already paid isn't subtracted.
+- The total for "Now" is all that's due so far, submitted receipts included. Money already paid is
+  only subtracted if `--paid` gives it.
+- If more was paid than the total for Now, a receipt has to make that up before it releases
+  anything, and so do all the receipts together (rule 4).
 - Each thing's worn value is rounded to the nearest cent, and half a cent rounds up.
 - Where the policy and a category both have an item limit, the lower one holds.
 - Category names match in any case. One that's unknown, or listed twice in the policy, is refused.
@@ -49,7 +57,8 @@ And the rest:
   are in the inventory's order, with a row's receipt in hand before its other one.
 - A useful receipt for things that aren't bought yet says "if bought for" the cost new of them all.
 - A receipt that adds nothing gets the first reason that stops it: no wear held back, too little
-  spent, the deductible, the item's limit, its category's, and then the overall one.
+  spent, the deductible, the item's limit, its category's, the overall one, and then what's already
+  been paid.
 - Shortcuts are undone in the order printed, and one that changed neither payment isn't listed.
 - The old estimate, unlike the new one, can change with the order of the inventory. It sees every
   thing separately, and within a row the receipt's things come first.
