@@ -26,7 +26,7 @@ pub spec fn is_estimate_of(estimate: Estimate, policy: Policy, items: [Item]) ->
     and items.all(item => item.category < policy.categories.size)
     and terms.is_settlement_of(estimate.now, policy, now)
     and terms.is_settlement_of(estimate.replaced, policy, replaced)
-    and receipts.are_verdicts_on(estimate.verdicts, policy, estimate.belongings)
+    and receipts.are_verdicts_on(estimate.verdicts, policy, estimate.belongings, 0)
     and old_terms.is_comparison_of(estimate.old_now, policy, now)
     and old_terms.is_comparison_of(estimate.old_replaced, policy, replaced)
 }
@@ -48,7 +48,7 @@ pub fn Estimate.new(policy: Policy, items: [Item]) -> Estimate {
   belongings = items.map(item => valuation.appraise(policy, item))
   losses_now = valuation.losses_now(belongings)
   losses_replaced = valuation.losses_replaced(belongings)
-  verdicts = receipts.verdicts(policy, belongings)
+  verdicts = receipts.verdicts(policy, belongings, paid: 0)
   old_now = shortcuts.compare(policy, losses_now)
   old_replaced = shortcuts.compare(policy, losses_replaced)
 

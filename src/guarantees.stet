@@ -1,9 +1,9 @@
 // What a family can rely on, whatever the policy and whatever was lost.
 import ./inventory { Receipt }
 import ./old_terms
-import ./policy { Policy }
+import ./policy { Money, Policy }
 import ./receipts { Batch }
-import ./settlement { Loss, settle }
+import ./settlement { Loss, settle, still_to_come }
 import ./shortcuts { Comparison }
 import ./terms
 import ./valuation { Belonging, Thing, losses_now, losses_replaced, losses_worn }
@@ -183,6 +183,7 @@ spec fn has_receipt_submitted(before: Thing, after: Thing) -> Bool {
 pub proof fn a_receipt_releases_what_was_promised(
   policy: Policy,
   belongings: [Belonging],
+  paid: Money,
   at: Size,
   batch: Batch,
   rewritten: [Belonging],
@@ -200,10 +201,10 @@ pub proof fn a_receipt_releases_what_was_promised(
 
   require later == belongings[..at] + rewritten + belongings[at + 1..]
 
-  spec verdict = receipts.verdicts(policy, belongings)[at].on(batch)
+  spec verdict = receipts.verdicts(policy, belongings, paid)[at].on(batch)
   spec promised = if verdict is some(:useful(gain)) { gain.units } else { 0 }
-  claim settle(policy, losses_now(later)).payment.units
-    == settle(policy, losses_now(belongings)).payment.units + promised
+  claim still_to_come(settle(policy, losses_now(later)).payment, paid).units
+    == still_to_come(settle(policy, losses_now(belongings)).payment, paid).units + promised
 
   things_keep_their_categories(policy, belongings)
   terms.rows_join(belongings[..at], rewritten, belongings[at + 1..])

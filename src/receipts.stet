@@ -1,7 +1,7 @@
-// Works out what each outstanding receipt would add to today's payment.
+// Works out what each outstanding receipt would add to the payment that's still to come today.
 import ./inventory { Item }
-import ./policy { Policy, Usd }
-import ./settlement { Loss, Settlement, Totals, cap, within_item_limit }
+import ./policy { Money, Policy, Usd }
+import ./settlement { Loss, Settlement, Totals, cap, still_to_come, within_item_limit }
 import ./terms
 import ./valuation { Belonging, Thing, losses_now }
 
@@ -39,6 +39,7 @@ pub table Obstacle  | wording: Str {
   item_limit        | "the item is at its limit"
   category_limit    | "its category is at its limit"
   overall_limit     | "the claim is at the overall limit"
+  already_paid      | "what's already been paid covers it"
 }
 
 // Only one row and one category change, so today's totals are adjusted instead of settling the
@@ -77,19 +78,21 @@ fn obstacle(policy: Policy, belonging: Belonging, before: Totals, after: Totals)
   if after.payment(policy) == 0 and after.within_all_limits(policy) > 0 { return :deductible }
   if after.within_item_limits == before.within_item_limits { return :item_limit }
   if after.within_category_limits == before.within_category_limits { return :category_limit }
-  :overall_limit
+  if after.payment(policy) == before.payment(policy) { return :overall_limit }
+  :already_paid
 }
 
 fn judge(
   policy: Policy,
   belongings: [Belonging],
+  paid: Money,
   now: Settlement,
   at: Size,
   batch: Batch,
 ) -> Verdict? {
   proved require at < belongings.size and belongings[at].item.category < policy.categories.size
   proved require terms.is_settlement_of(now, policy, terms.claimed_now(belongings))
-  claim is_right(policy, belongings, at, batch, result)
+  claim is_right(policy, belongings, paid, at, batch, result)
 
   belonging = belongings[at]
   proof batch_is_counted(belonging, batch)
@@ -98,26 +101,31 @@ fn judge(
   proof one_batch_changes(policy, belongings, at, batch)
   proof why_nothing_rises(policy, belonging, batch)
   totals = totals_with_receipt(policy, now, belonging, batch)
-  gain = totals.payment(policy) - now.payment
+  gain = still_to_come(totals.payment(policy), paid) - still_to_come(now.payment, paid)
   if gain > 0 { :useful(gain) } else { :no_gain(obstacle(policy, belonging, now.totals, totals)) }
 }
 
 // Returns the verdicts on each row's outstanding receipts, each by itself.
-pub fn verdicts(policy: Policy, belongings: [Belonging]) -> List<Verdicts> {
+pub fn verdicts(policy: Policy, belongings: [Belonging], paid: Money) -> List<Verdicts> {
   require belongings.all(belonging => belonging.item.category < policy.categories.size)
-  claim are_verdicts_on(result, policy, belongings)
+  claim are_verdicts_on(result, policy, belongings, paid)
 
   now = settlement.settle(policy, losses_now(belongings))
   List.filled_by(belongings.size, at => Verdicts {
-    in_hand: judge(policy, belongings, now, at, :in_hand),
-    not_bought: judge(policy, belongings, now, at, :not_bought),
+    in_hand: judge(policy, belongings, paid, now, at, :in_hand),
+    not_bought: judge(policy, belongings, paid, now, at, :not_bought),
   })
 }
 
-pub spec fn are_verdicts_on(given: [Verdicts], policy: Policy, belongings: [Belonging]) -> Bool {
+pub spec fn are_verdicts_on(
+  given: [Verdicts],
+  policy: Policy,
+  belongings: [Belonging],
+  paid: Money,
+) -> Bool {
   given.size == belongings.size and every at, row in given {
-    is_right(policy, belongings, at, :in_hand, row.in_hand)
-      and is_right(policy, belongings, at, :not_bought, row.not_bought)
+    is_right(policy, belongings, paid, at, :in_hand, row.in_hand)
+      and is_right(policy, belongings, paid, at, :not_bought, row.not_bought)
   }
 }
 
@@ -146,6 +154,7 @@ pub spec fn claimed_with_receipt(belongings: [Belonging], at: Int, batch: Batch)
 spec fn is_right(
   policy: Policy,
   belongings: [Belonging],
+  paid: Money,
   at: Int,
   batch: Batch,
   verdict: Verdict?,
@@ -154,12 +163,13 @@ spec fn is_right(
   is_outstanding = terms.things_in(belonging).any(thing => is_in(thing, batch))
   before = terms.claimed_now(belongings)
   after = claimed_with_receipt(belongings, at, batch)
-  rise = terms.payment(policy, after) - terms.payment(policy, before)
+  rise = terms.to_come(policy, after, paid) - terms.to_come(policy, before, paid)
   match verdict {
     none => not is_outstanding
     some(:useful(gain)) => is_outstanding and rise > 0 and rise == gain.units
-    some(:no_gain(reason)) =>
-      is_outstanding and rise == 0 and is_true(reason, policy, belonging, batch, before, after)
+    some(:no_gain(reason)) => is_outstanding
+      and rise == 0
+      and is_true(reason, policy, paid, belonging, batch, before, after)
   }
 }
 
@@ -167,6 +177,7 @@ spec fn is_right(
 spec fn is_true(
   reason: Obstacle,
   policy: Policy,
+  paid: Money,
   belonging: Belonging,
   batch: Batch,
   before: [Loss],
@@ -189,6 +200,7 @@ spec fn is_true(
     :category_limit =>
       terms.reaches(terms.category_claim(policy, before, item.category), category.limit)
     :overall_limit => terms.after_category_limits(policy, before) >= policy.overall_limit.units
+    :already_paid => terms.payment(policy, before) < terms.payment(policy, after) <= paid.units
   }
 }
 
@@ -281,10 +293,10 @@ proof fn why_nothing_rises(policy: Policy, belonging: Belonging, batch: Batch) {
   spec counted = item_rise(policy, things, batch)
   claim 0 <= counted <= value
   claim if value == 0 and belonging.worn_value != belonging.item.cost_new {
-    is_true(:spent_too_little, policy, belonging, batch, [], [])
+    is_true(:spent_too_little, policy, 0, belonging, batch, [], [])
   }
 
-  claim if value > 0 and counted == 0 { is_true(:item_limit, policy, belonging, batch, [], []) }
+  claim if value > 0 and counted == 0 { is_true(:item_limit, policy, 0, belonging, batch, [], []) }
 }
 
 // Changing the losses in one category moves each total by the change in that category.

@@ -1,9 +1,9 @@
-import ./helpers { SmallItem, SmallPolicy, belonging, furniture, household, jewelry }
+import ./helpers { Coins, SmallItem, SmallPolicy, belonging, furniture, household, jewelry }
 import ./inventory { Receipt }
 
 // For rows that have at most one outstanding receipt.
-fn only_verdicts(policy: Policy, belongings: [Belonging]) -> List<Verdict?> {
-  verdicts(policy, belongings).map(row => {
+fn only_verdicts(policy: Policy, belongings: [Belonging], paid: Money = 0) -> List<Verdict?> {
+  verdicts(policy, belongings, paid).map(row => {
     expect row.in_hand is none or row.not_bought is none
     row.in_hand else row.not_bought
   })
@@ -66,16 +66,30 @@ test "a receipt is useful if just one of its shares is above the worn value" {
 
 test "a row's two receipts are each judged alone" {
   chairs = [belonging(furniture, 168, 200, :in_hand(380), 6, 2)]
-  expect verdicts(household(), chairs)
+  expect verdicts(household(), chairs, paid: 0)
     == [Verdicts { in_hand: :useful(44), not_bought: :useful(128) }]
 
   // Either would fill the category.
   rings = [belonging(jewelry, 700, 1000, :in_hand(1000), 2, 1)]
-  expect verdicts(household(), rings)
+  expect verdicts(household(), rings, paid: 0)
     == [Verdicts { in_hand: :useful(100), not_bought: :useful(100) }]
 
   sent = [belonging(furniture, 168, 200, :submitted(380), 6, 2)]
-  expect verdicts(household(), sent) == [Verdicts { not_bought: :useful(128) }]
+  expect verdicts(household(), sent, paid: 0) == [Verdicts { not_bought: :useful(128) }]
+}
+
+test "a receipt has to make up an overpayment before it releases anything" {
+  // The total is 1,100 now, and 1,500 with the first receipt.
+  belongings = [belonging(furniture, 600, 1000), belonging(jewelry, 1000, 1200)]
+  (paid, verdict) = each(
+    (Usd(1100), Verdict.useful(400)),
+    (1100.01, :useful(399.99)),
+    (1499.99, :useful(0.01)),
+    (1500, :no_gain(:already_paid)),
+    (9000, :no_gain(:already_paid)),
+  )
+
+  expect only_verdicts(household(), belongings, paid) == [verdict, :no_gain(:item_limit)]
 }
 
 // The rows that a family writes once they've submitted one of this row's receipts.
@@ -99,11 +113,16 @@ fn with_receipt_submitted(row: Belonging, batch: Batch) -> List<Belonging> {
 test "each verdict is borne out by submitting the receipt" (
   small: SmallPolicy,
   items: [SmallItem],
+  near_total: Coins?,
 ) {
   policy = small.policy()
   rows = items.map(item => item.belonging(small.coin))
   before = settlement.settle(policy, losses_now(rows))
-  for at, judged in verdicts(policy, rows) {
+
+  // Either nothing has been paid, or a few coins more or less than the total.
+  paid = near_total.map(coins => max(before.payment + small.coin.worth * (coins - 2), 0)) else 0
+  due_before = max(before.payment - paid, 0)
+  for at, judged in verdicts(policy, rows, paid) {
     item = items[at]
     expect (judged.in_hand is none) == (item.is_submitted or item.spent is none)
     expect (judged.not_bought is none)
@@ -114,10 +133,12 @@ test "each verdict is borne out by submitting the receipt" (
       verdict = judged.on(batch) else continue
       later = rows[..at] + with_receipt_submitted(rows[at], batch) + rows[at + 1..]
       after = settlement.settle(policy, losses_now(later))
+      due_after = max(after.payment - paid, 0)
       match verdict {
-        :useful(gain) => expect gain > 0 and after.payment == before.payment + gain
+        :useful(gain) => expect gain > 0 and due_after == due_before + gain
         :no_gain(reason) => {
-          expect after.payment == before.payment
+          expect due_after == due_before
+          expect (after.payment == before.payment) == (reason is not :already_paid)
           category = policy.categories[item.category]
           expect match reason {
             :nothing_held_back => item.wear == 0
@@ -128,6 +149,7 @@ test "each verdict is borne out by submitting the receipt" (
             :item_limit => before.items[first_thing] == policy.item_limit_in(category)
             :category_limit => before.categories[item.category].allowed == category.limit
             :overall_limit => before.totals.within_category_limits >= policy.overall_limit
+            :already_paid => after.payment <= paid
           }
         }
       }

@@ -41,6 +41,11 @@ pub fn Totals.payment(self, policy: Policy) -> Money {
   max(min(at_deductible - policy.deductible, covered), 0)
 }
 
+// What the insurer has already paid comes off last, as far as there's anything to take it from.
+pub fn taken_off(total: Money, paid: Money) -> Money { min(paid, total) }
+
+pub fn still_to_come(total: Money, paid: Money) -> Money { total - taken_off(total, paid) }
+
 fn subtotal(policy: Policy, losses: [Loss], category: Size) -> Subtotal {
   require category < policy.categories.size
   claim result.within_item_limits.units == terms.category_claim(policy, losses, category)

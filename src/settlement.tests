@@ -31,6 +31,13 @@ test "the limits after the deductible absorb it" {
   expect settle(household(:after_limits), losses).payment == 9500
 }
 
+test "what's been paid comes off as far as the total goes" {
+  (paid, taken, left) =
+    each((Usd(0), Usd(0), Usd(700)), (699.99, 699.99, 0.01), (700, 700, 0), (700.01, 700, 0))
+
+  expect taken_off(700, paid) == taken and still_to_come(700, paid) == left
+}
+
 // A model with no formula. It passes the losses through each limit in turn, and tries every way to
 // take the deductible from them, a coin at a time.
 type Step = item_limits | category_limits | overall_limit | take_a_coin(Usd)

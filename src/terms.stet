@@ -129,6 +129,10 @@ pub spec fn payment(policy: Policy, losses: [Loss]) -> Int {
   max(owed, 0)
 }
 
+pub spec fn to_come(policy: Policy, losses: [Loss], paid: Money) -> Int {
+  max(payment(policy, losses) - paid.units, 0)
+}
+
 pub spec fn are_totals_of(totals: Totals, policy: Policy, losses: [Loss]) -> Bool {
   totals.value.units == value(losses)
     and totals.within_item_limits.units == after_item_limits(policy, losses)
