@@ -10,6 +10,7 @@ import ./valuation { Belonging }
 
 pub data Estimate {
   belongings: List<Belonging>,
+  paid: Money,  // by the insurer so far. The settlements and old estimates are for the whole claim.
   now: Settlement,
   replaced: Settlement,
   verdicts: List<Verdicts>,
@@ -19,14 +20,15 @@ pub data Estimate {
 }
 
 // Every item is there, in order, and each column has the figures for its own losses.
-pub spec fn is_estimate_of(estimate: Estimate, policy: Policy, items: [Item]) -> Bool {
+pub spec fn is_estimate_of(estimate: Estimate, policy: Policy, items: [Item], paid: Money) -> Bool {
   now = terms.claimed_now(estimate.belongings)
   replaced = terms.claimed_replaced(estimate.belongings)
   estimate.belongings.map(belonging => belonging.item) == items
+    and estimate.paid == paid
     and items.all(item => item.category < policy.categories.size)
     and terms.is_settlement_of(estimate.now, policy, now)
     and terms.is_settlement_of(estimate.replaced, policy, replaced)
-    and receipts.are_verdicts_on(estimate.verdicts, policy, estimate.belongings, 0)
+    and receipts.are_verdicts_on(estimate.verdicts, policy, estimate.belongings, paid)
     and old_terms.is_comparison_of(estimate.old_now, policy, now)
     and old_terms.is_comparison_of(estimate.old_replaced, policy, replaced)
 }
@@ -41,14 +43,14 @@ pub spec fn has_advisers_answers(estimate: Estimate, policy: Policy) -> Bool {
     and shortcuts.was_estimated(estimate.old_first, policy, terms.claimed_worn(estimate.belongings))
 }
 
-pub fn Estimate.new(policy: Policy, items: [Item]) -> Estimate {
-  claim if succeeds { is_estimate_of(result, policy, items) }
+pub fn Estimate.new(policy: Policy, items: [Item], paid: Money) -> Estimate {
+  claim if succeeds { is_estimate_of(result, policy, items, paid) }
   claim if succeeds { has_advisers_answers(result, policy) }
 
   belongings = items.map(item => valuation.appraise(policy, item))
   losses_now = valuation.losses_now(belongings)
   losses_replaced = valuation.losses_replaced(belongings)
-  verdicts = receipts.verdicts(policy, belongings, paid: 0)
+  verdicts = receipts.verdicts(policy, belongings, paid)
   old_now = shortcuts.compare(policy, losses_now)
   old_replaced = shortcuts.compare(policy, losses_replaced)
 
@@ -62,6 +64,7 @@ pub fn Estimate.new(policy: Policy, items: [Item]) -> Estimate {
 
   Estimate {
     belongings,
+    paid,
     now: settle(policy, losses_now),
     replaced: settle(policy, losses_replaced),
     verdicts,

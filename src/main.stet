@@ -1,19 +1,39 @@
-// fire-claim POLICY INVENTORY
+// fire-claim [--paid AMOUNT] POLICY INVENTORY
 import cli
 import io
 import system
 import ./estimate { Estimate, is_estimate_of }
 import ./inventory { Item }
-import ./policy { Policy }
+import ./numbers
+import ./policy { Money, Policy, Usd }
 import ./report
+
+// Money that's written as it is in the two files.
+data Amount { value: Money }
+
+Amount is Shown {
+  fn text(self) -> Text { @value.text() }
+}
+
+Amount is FromText {
+  misfit = "must be a plain number with at most two decimal places, and not negative"
+
+  fn read(text: Str) -> Amount? {
+    if not numbers.is_plain(text) { return none }
+    Amount { value: try Money.of(try Usd.read(text)) }
+  }
+}
 
 // Estimates what a household contents policy will pay, now and after replacement.
 data Options {
-  policy: cli.File,     // the policy's limits, deductible and wear rates, as JSON
-  inventory: cli.File,  // the lost belongings, as CSV
+  policy: cli.File,                    // the policy's limits, deductible and wear rates, as JSON
+  inventory: cli.File,                 // the lost belongings, as CSV
+  paid: Amount = Amount { value: 0 },  // all that the insurer has paid on this claim so far
 }
 
-Options is cli.Cli { policy as "POLICY", inventory as "INVENTORY" }
+Options is cli.Cli {
+  policy as "POLICY", inventory as "INVENTORY", paid as "--paid AMOUNT"
+}
 
 data Failure { message: LogLine }
 
@@ -38,12 +58,12 @@ spec fn is_inventory_in(file: cli.File, cover: Policy, items: [Item]) -> Bool {
 }
 
 fn run(options: Options) {
-  // All that's printed is the report of a proved estimate for the two files.
+  // All that's printed is the report of a proved estimate for the two files and the amount paid.
   claim before io.write_stdout(printed) {
-    any Estimate.new(cover, items) returned shown {
+    any Estimate.new(cover, items, _) returned shown {
       is_policy_in(options.policy, cover)
         and is_inventory_in(options.inventory, cover, items)
-        and is_estimate_of(shown, cover, items)
+        and is_estimate_of(shown, cover, items, options.paid.value)
         and printed == report.render(cover, shown).bytes
     }
   }
@@ -60,13 +80,22 @@ fn run(options: Options) {
     fail Failure { message: "{options.inventory}: {e}" }
   }
 
-  estimate = Estimate(cover, items) catch e {
+  estimate = Estimate(cover, items, options.paid.value) catch e {
     fail Failure { message: "the adviser's module failed: {e}" }
   }
 
   io.write_stdout(report.render(cover, estimate)) catch e {
     fail Failure { message: "the report is incomplete: {e}" }
   }
+}
+
+// If the amount is forgotten, or has a space in it, cli only notices the wrong number of files.
+fn explained(take mistake: cli.Error) -> cli.Error {
+  if mistake.reason is :too_few | :too_many and Env.args().any(word => word == "--paid") {
+    return cli.invalid("fire-claim", "expected one amount after --paid, as well as the two files")
+  }
+
+  mistake
 }
 
 fn main() -> u8 {
@@ -83,7 +112,10 @@ fn main() -> u8 {
 
   claim never uses Stdout except [run, cli.read, cli.report]  // cli prints the help.
 
-  options = cli.read<Options>("fire-claim") catch e { return cli.report(e) }
+  options = cli.read<Options>("fire-claim", reject_repeats: true) catch e {
+    return cli.report(explained(e))
+  }
+
   run(options) catch failure { return io.report(1, "fire-claim: {failure.message}") }
   0
 }

@@ -4,7 +4,7 @@ import ./estimate { Estimate }
 import ./inventory { Item }
 import ./policy { Policy, Usd }
 import ./receipts { Batch }
-import ./settlement { Settlement }
+import ./settlement { Settlement, still_to_come, taken_off }
 import ./shortcuts { Shortcut }
 
 fn shown(amount: Usd) -> Text { amount.text().with_commas() }
@@ -17,8 +17,14 @@ fn both(label: Str, estimate: Estimate, cell: fn(Settlement) -> Text) -> List<Te
   [label, cell(estimate.now), cell(estimate.replaced)]
 }
 
+// The whole claim is only the payment to expect if none of it has been paid.
+fn total_row(estimate: Estimate) -> List<Text> {
+  label = if estimate.paid == 0 { "Expected payment" } else { "Total for the claim" }
+  both(label, estimate, settled => shown(settled.payment))
+}
+
 fn payment_section(policy: Policy, estimate: Estimate) -> Text {
-  rows: List<List<Text>> = [
+  var rows: List<List<Text>> = [
     ["PAYMENT", "Now", "After replacement"],
     both("Value of the belongings", estimate, settled => shown(settled.totals.value)),
     both("Over item limits", estimate, settled => {
@@ -33,14 +39,26 @@ fn payment_section(policy: Policy, estimate: Estimate) -> Text {
     both("Deductible", estimate, settled => {
       signed(settled.payment - settled.totals.within_all_limits(policy))
     }),
-    both("Expected payment", estimate, settled => shown(settled.payment)),
+    total_row(estimate),
   ]
+
+  paid = estimate.paid
+  if paid > 0 {
+    rows.append([
+      both("Already paid", estimate, settled => signed(-taken_off(settled.payment, paid))),
+      both("Expected payment", estimate, settled => shown(still_to_come(settled.payment, paid))),
+    ])
+  }
 
   var text = unicode.format_table(rows, [:left, :right, :right])
   text.add("\nThe deductible of {shown(policy.deductible)} is taken once, ")
   text.add("{policy.deductible_applies.wording}.\n")
   if policy.deductible_applies is not :after_limits {
     text.add("Amounts over the limits that follow count toward it, so less may show above.\n")
+  }
+
+  if paid > estimate.now.payment {
+    text.add("The insurer has paid {shown(paid - estimate.now.payment)} more than is due now.\n")
   }
 
   text
@@ -57,7 +75,8 @@ fn shortcuts_section(estimate: Estimate) -> Text {
   }
 
   if changes.is_empty() {
-    return "The old estimate was the same. No shortcut changed it.\n"
+    same = if estimate.paid == 0 { "the same" } else { "the same as the total" }
+    return "The old estimate was {same}. No shortcut changed it.\n"
   }
 
   var rows: List<List<Text>> = [
@@ -66,7 +85,7 @@ fn shortcuts_section(estimate: Estimate) -> Text {
   ]
 
   rows.append(changes)
-  rows.push(both("Expected payment", estimate, settled => shown(settled.payment)))
+  rows.push(total_row(estimate))
   unicode.format_table(rows, [:left, :right, :right])
     + "\nEach amount is the change from undoing that shortcut, after those above it.\n"
 }
@@ -110,7 +129,8 @@ fn receipts_section(estimate: Estimate) -> Text {
   var rows: List<List<Text>> = [["USEFUL RECEIPTS", "Releases", "Receipt"]]
   for (_, cells) in take useful { rows.push(cells) }
 
-  together = estimate.replaced.payment - estimate.now.payment
+  together = still_to_come(estimate.replaced.payment, estimate.paid)
+    - still_to_come(estimate.now.payment, estimate.paid)
   var text = if rows.size == 1 {
     "No receipt would raise the payment by itself.\n"
   } else {
