@@ -57,8 +57,8 @@ And the rest:
   are in the inventory's order, with a row's receipt in hand before its other one.
 - A useful receipt for things that aren't bought yet says "if bought for" the cost new of them all.
 - A receipt that adds nothing gets the first reason that stops it: no wear held back, too little
-  spent, the deductible, the item's limit, its category's, the overall one, and then what's already
-  been paid.
+  spent, the deductible, the item's limit, its category's, and then the overall one. But if it would
+  raise the total for the claim, the reason is "what's already been paid covers it".
 - Shortcuts are undone in the order printed, and one that changed neither payment isn't listed.
 - The old estimate, unlike the new one, can change with the order of the inventory. It sees every
   thing separately, and within a row the receipt's things come first.

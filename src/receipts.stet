@@ -71,15 +71,16 @@ fn totals_with_receipt(
 }
 
 // Says why a receipt that gains nothing gains nothing. The deductible comes before the limits,
-// since while it takes everything, even an amount over a limit may help to absorb it.
+// since while it takes everything, even an amount over a limit may help to absorb it. For the
+// same reason, no limit is blamed if the receipt raises the total.
 fn obstacle(policy: Policy, belonging: Belonging, before: Totals, after: Totals) -> Obstacle {
+  if after.payment(policy) > before.payment(policy) { return :already_paid }
   if belonging.worn_value == belonging.item.cost_new { return :nothing_held_back }
   if after.value == before.value { return :spent_too_little }
   if after.payment(policy) == 0 and after.within_all_limits(policy) > 0 { return :deductible }
   if after.within_item_limits == before.within_item_limits { return :item_limit }
   if after.within_category_limits == before.within_category_limits { return :category_limit }
-  if after.payment(policy) == before.payment(policy) { return :overall_limit }
-  :already_paid
+  :overall_limit
 }
 
 fn judge(
@@ -183,6 +184,11 @@ spec fn is_true(
   before: [Loss],
   after: [Loss],
 ) -> Bool {
+  // Nothing in the policy stops a receipt that raises the total.
+  if terms.payment(policy, after) > terms.payment(policy, before) and reason is not :already_paid {
+    return false
+  }
+
   item = belonging.item
   category = policy.categories.get(item.category) else return false
   match reason {

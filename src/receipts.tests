@@ -92,6 +92,16 @@ test "a receipt has to make up an overpayment before it releases anything" {
   expect only_verdicts(household(), belongings, paid) == [verdict, :no_gain(:item_limit)]
 }
 
+test "a limit isn't blamed for a receipt that only an overpayment stops" {
+  // Each raises the total through what's over a limit, which absorbs the deductible.
+  ring = [belonging(jewelry, 1100, 2000)]
+  expect only_verdicts(household(:before_item_limits), ring, 1000) == [:no_gain(:already_paid)]
+
+  watches = [belonging(jewelry, 800, 900, quantity: 2)]
+  expect only_verdicts(household(:before_category_limits), watches, 1300)
+    == [:no_gain(:already_paid)]
+}
+
 // The rows that a family writes once they've submitted one of this row's receipts.
 fn with_receipt_submitted(row: Belonging, batch: Batch) -> List<Belonging> {
   item = row.item
