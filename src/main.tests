@@ -1,5 +1,6 @@
 import system { FakeDisk, FakeEnv, FakeLog, FakeStdout }
 import ./adviser { Adviser }
+import ./helpers { Spelling }
 import ./model
 
 const header = "item,category,cost_new,age_years,receipt,submitted\n"
@@ -26,14 +27,15 @@ fn run_on(policy_text: Str, inventory_text: Str, command: Str = "policy.json los
 fn printed() -> Text { Stdout.out.utf8_lossy() }
 
 test "the whole report is the one that a plain model gives" (drawn: model.Case) {
-  expect run_on(drawn.policy_file(), drawn.inventory_file()) == 0
+  expect run_on(drawn.policy_file(), drawn.inventory_file(), "policy.json lost.csv{drawn.option()}")
+    == 0
   expect model.with_bars(printed()) == drawn.report()
 }
 
 // The report, apart from the lines that name rows.
-fn figures(policy_text: Str, inventory_text: Str) -> List<Text> {
+fn figures(drawn: model.Case, inventory_text: Str) -> List<Text> {
   Stdout.out.clear()
-  expect run_on(policy_text, inventory_text) == 0
+  expect run_on(drawn.policy_file(), inventory_text, "policy.json lost.csv{drawn.option()}") == 0
   report = printed()
   above_receipts = report.cut_text("USEFUL RECEIPTS").0.cut_text("No receipt would").0
   categories = report.cut_text("CATEGORIES").1 else panic("every report has them")
@@ -41,8 +43,7 @@ fn figures(policy_text: Str, inventory_text: Str) -> List<Text> {
 }
 
 test "a row of several has the figures of its things written out one to a row" (drawn: model.Case) {
-  expect figures(drawn.policy_file(), drawn.inventory_file())
-    == figures(drawn.policy_file(), drawn.written_out_file())
+  expect figures(drawn, drawn.inventory_file()) == figures(drawn, drawn.written_out_file())
 }
 
 test "the report follows the money from the belongings to the payment" {
@@ -998,6 +999,27 @@ test "an amount of 0 gives the same report as no option" {
     * Cut to its limit. An item's amount is before its category's limit and the deductible.
 
     """
+}
+
+test "receipts release only what's left once an overpayment is made up" {
+  // They'd raise the total by 144.00, 128.00 and 44.00, and it's 128.00 less than was paid.
+  expect run_on(furniture_policy, furniture_sheet, "policy.json lost.csv --paid 2392") == 0
+  expect printed().contains("""
+    USEFUL RECEIPTS  Releases  Receipt
+    Table               16.00  if bought for 900.00
+
+    Each amount is for that receipt alone.
+    All the outstanding receipts together release 188.00.
+
+    RECEIPTS THAT WOULD ADD NOTHING NOW  Why
+    Chairs (2 of 6)                      what's already been paid covers it
+    Chairs (4 of 6)                      what's already been paid covers it
+    Piano                                the item is at its limit
+    """)
+}
+
+test "the amount paid is spelled like an amount in the files" (spelling: Spelling) {
+  expect Amount.read(spelling.text())?.value.units == spelling.hundredths()
 }
 
 test "a wrong amount paid, or a second one, is a wrong command line" {

@@ -78,6 +78,9 @@ fn Row.spent(self) -> Int {
   }
 }
 
+// What's been paid is often near the total for Now, where a cent changes the report.
+pub type Paid = amount(Amount) | past_the_total(Amount) | a_cent_short | a_cent_over
+
 pub data Case {
   half_overall_limit: Amount,
   twice_deductible: Amount,
@@ -85,6 +88,7 @@ pub data Case {
   item_limit: Amount?,
   groups: [Group; 3],
   rows: List<Row>,
+  paid: Paid?,
 }
 
 fn Case.things(self) -> List<Thing> {
@@ -222,7 +226,7 @@ data Column {
   allowed: [Int; 3],
   cuts: [Int; 3],  // what the item, category and overall limits took off
   borne: Int,      // how much of the deductible the limits didn't absorb
-  payment: Int,
+  payment: Int,    // for the whole claim
 }
 
 fn Case.column(self, take values: List<Int>) -> Column {
@@ -239,6 +243,23 @@ fn Case.column(self, take values: List<Int>) -> Column {
   borne = (@deductible() - cuts[Int(@stage)..].sum()).clamp(0, covered)
   Column { values, counted, claimed, allowed, cuts, borne, payment: covered - borne }
 }
+
+fn Case.paid_cents(self) -> Int {
+  total = @column(@values(_ => false)).payment
+  match @paid {
+    none => 0
+    some(:amount(given)) => given.units()
+    some(:past_the_total(extra)) => total + extra.units() / 7
+    some(:a_cent_short) => max(total - 1, 0)
+    some(:a_cent_over) => total + 1
+  }
+}
+
+pub fn Case.option(self) -> Text {
+  if @paid is none { "" } else { " --paid {plain(@paid_cents())}" }
+}
+
+fn Case.to_come(self, column: Column) -> Int { max(column.payment - @paid_cents(), 0) }
 
 const shortcuts = [
   "Took the deductible from first items only",
@@ -291,10 +312,20 @@ fn Case.payment_part(self, columns: [Column]) -> Text {
   }
 
   text += row("Deductible", columns, column => money(-column.borne))
-  text += row("Expected payment", columns, column => money(column.payment))
+  if @paid_cents() != 0 {
+    text += row("Total for the claim", columns, column => money(column.payment))
+    text += row("Already paid", columns, column => money(@to_come(column) - column.payment))
+  }
+
+  text += row("Expected payment", columns, column => money(@to_come(column)))
   text += "\nThe deductible of {money(@deductible())} is taken once, {@stage.words}.\n"
-  if @stage == :after_limits { return text }
-  text + "Amounts over the limits that follow count toward it, so less may show above.\n"
+  if @stage != :after_limits {
+    text += "Amounts over the limits that follow count toward it, so less may show above.\n"
+  }
+
+  over = @paid_cents() - columns[0].payment
+  if over <= 0 { return text }
+  text + "The insurer has paid {money(over)} more than is due now.\n"
 }
 
 fn Case.share(self, column: Column, shortcut: Int) -> Int {
@@ -308,14 +339,20 @@ fn Case.shortcuts_part(self, columns: [Column]) -> Text {
     changes += row(words, columns, column => change(@share(column, at)))
   }
 
+  is_paid = @paid_cents() != 0
   if changes == "" {
+    if is_paid {
+      return "The old estimate was the same as the total. No shortcut changed it.\n"
+    }
+
     return "The old estimate was the same. No shortcut changed it.\n"
   }
 
+  last = if is_paid { "Total for the claim" } else { "Expected payment" }
   "OLD SHORTCUTS | Now | After replacement\n"
     + row("Old estimate", columns, column => money(@old_payment(column, 0)))
     + changes
-    + row("Expected payment", columns, column => money(column.payment))
+    + row(last, columns, column => money(column.payment))
     + "\nEach amount is the change from undoing that shortcut, after those above it.\n"
 }
 
@@ -326,6 +363,8 @@ fn Case.first_figure_part(self, now: Column) -> Text {
 }
 
 fn Case.reason(self, places: [Int], now: Column, sent: Column) -> Str {
+  if sent.payment != now.payment { return "what's already been paid covers it" }
+
   things = @things()
   if places.all(at => now.values[at] == things[at].cost.units()) { return "no wear was held back" }
   if sent.values == now.values { return "it's for no more than the worn value" }
@@ -348,7 +387,7 @@ fn Case.receipts_part(self, now: Column, replaced: Column) -> Text {
     for (places, status) in [(in_hand, Text("in hand")), (not_bought, "if bought for {price}")] {
       if places.is_empty() { continue }
       sent = @column(@values(other => places.has(other)))
-      gain = sent.payment - now.payment
+      gain = @to_come(sent) - @to_come(now)
       label = @label(at, places.size)
       if gain == 0 {
         useless += "{label} | {@reason(places, now, sent)}\n"
@@ -366,8 +405,8 @@ fn Case.receipts_part(self, now: Column, replaced: Column) -> Text {
       + "\nEach amount is for that receipt alone.\n"
   }
 
-  if replaced.payment != now.payment {
-    together = money(replaced.payment - now.payment)
+  if @to_come(replaced) != @to_come(now) {
+    together = money(@to_come(replaced) - @to_come(now))
     text += "All the outstanding receipts together release {together}.\n"
   }
 
