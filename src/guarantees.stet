@@ -3,7 +3,7 @@ import ./inventory { Receipt }
 import ./old_terms
 import ./policy { Money, Policy }
 import ./receipts { Batch }
-import ./settlement { Loss, settle, still_to_come }
+import ./settlement { Loss, settle, still_to_come, taken_off }
 import ./shortcuts { Comparison }
 import ./terms
 import ./valuation { Belonging, Thing, losses_now, losses_replaced, losses_worn }
@@ -54,6 +54,20 @@ proof fn limits_only_cut(policy: Policy, losses: [Loss], count: Size) {
   if count > 0 { limits_only_cut(policy, losses, count - 1) }
 }
 
+// A family isn't promised money that they've had, or docked money that they haven't.
+pub proof fn what_was_paid_comes_off_last(policy: Policy, losses: [Loss], paid: Money) {
+  require losses.all(loss => loss.category < policy.categories.size)
+
+  spec total = settle(policy, losses).payment
+  spec taken = taken_off(total, paid).units
+  spec expected = still_to_come(total, paid).units
+  claim taken + expected == terms.payment(policy, losses)
+  claim 0 <= taken <= paid.units and expected >= 0
+
+  // They only have something to come once all that they've had is taken off.
+  claim expected == 0 or taken == paid.units
+}
+
 pub proof fn order_never_matters(policy: Policy, listed: [Belonging], reordered: [Belonging]) {
   require listed.all(belonging => belonging.item.category < policy.categories.size)
   require is_permutation(listed, reordered)
@@ -93,10 +107,16 @@ proof fn things_are_counted_by_row(belongings: [Belonging], thing: Thing) {
   }
 }
 
-pub proof fn replacing_never_lowers_the_payment(policy: Policy, belongings: [Belonging]) {
+pub proof fn replacing_never_lowers_the_payment(
+  policy: Policy,
+  belongings: [Belonging],
+  paid: Money,
+) {
   require belongings.all(belonging => belonging.item.category < policy.categories.size)
   claim settle(policy, losses_now(belongings)).payment
     <= settle(policy, losses_replaced(belongings)).payment
+  claim still_to_come(settle(policy, losses_now(belongings)).payment, paid)
+    <= still_to_come(settle(policy, losses_replaced(belongings)).payment, paid)
 
   spec now = losses_now(belongings)
   spec replaced = losses_replaced(belongings)
