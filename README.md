@@ -35,6 +35,36 @@ It exits with 1 if a file can't be read or has a mistake, and with 2 for a wrong
 Numbers in both files are plain, with at most two decimal places, as in `1200.50`. So `1,200`,
 `1.200` and `1.2e3` are refused.
 
+### What's already been paid
+`--paid AMOUNT`, before or after the two files, is all that the insurer has paid on this claim so
+far. It's written like an amount in the files, can't be negative, and can only be given once.
+
+    tmp/main sample/policy.json sample/inventory.csv --paid 5000
+
+It comes off last, after the limits and the deductible. So the expected payment is what's still to
+come, and the PAYMENT table ends like this:
+
+    Deductible                 -190.00               0.00
+    Total for the claim       9,190.00          10,770.00
+    Already paid             -5,000.00          -5,000.00
+    Expected payment          4,190.00           5,770.00
+
+A payment is never below zero, so a column takes off no more than its total. If more was paid than
+the total for Now, the report says how much more, and a receipt has to make that up before it
+releases anything:
+
+    tmp/main sample/policy.json sample/inventory.csv --paid 9600
+
+That's 410.00 more than is due now, so the sofa releases 310.00 in place of 720.00:
+
+    USEFUL RECEIPTS  Releases  Receipt
+    Sofa               310.00  if bought for 1,800.00
+    Television          90.00  if bought for 1,200.00
+    Camera              10.00  if bought for 1,400.00
+
+The old estimates, shortcuts, categories and items are still for the whole claim. An amount of 0 is
+the same as leaving the option out.
+
 ### The policy, in JSON
 | Field | Meaning |
 |-|-|
@@ -108,38 +138,42 @@ Further down, they have one line of totals:
   chairs are bought later, write one row of 2 and one of 4.
 
 ## What's proved
-These hold for every policy and inventory, and whatever worn values Python gives. They're about the
-figures that the report is made from. src/terms.stet and src/old_terms.stet state the rules, apart
-from the code.
+These hold for every policy, inventory and amount paid, and whatever worn values Python gives.
+They're about the figures that the report is made from. src/terms.stet and src/old_terms.stet state
+the rules, apart from the code. The total is for the whole claim, and the payment is what's still to
+come of it.
 
 **Payments**
 - A thing counts for the amount that's described above, for each kind of receipt. That's never less
   than its worn value or more than its cost new.
 - A receipt is shared as described above, and its shares add up to just what was spent.
 - A row of several gives the same losses, in the same order, as its things written out one to a row
-  with the same worn values. The payments, old estimates, shortcuts and category amounts all come
+  with the same worn values. The totals, old estimates, shortcuts and category amounts all come
   from those losses.
-- The payment is exactly what the policy's limits and deductible give.
+- The total is exactly what the policy's limits and deductible give.
+- What's taken off as already paid and the payment add up to the total. No more is taken off than
+  was paid, and no payment is below zero. If there's any payment, all that was paid was taken off.
 - No thing counts for more than its item limits, and no category for more than its limit or its
-  things. The payment is no more than the categories allow, or than the overall limit.
-- The deductible is taken once: it never costs the family more than its amount, and a family that's
-  paid anything bears at least that much of the loss.
-- Reordering the valued rows changes neither the payment now nor the one after replacement.
-- Replacing them never lowers the payment.
+  things. The total is no more than the categories allow, or than the overall limit.
+- The deductible is taken once: it never costs the family more than its amount, and a family whose
+  total isn't zero bears at least that much of the loss.
+- Reordering the valued rows changes neither the total now nor the one after replacement.
+- Replacing them never lowers the total or the payment.
 
 **Receipts**
 - A row's receipt in hand is judged, and so is one for all its things that aren't bought yet. Each
   is marked useful exactly when submitting it alone, for all its things, would raise the payment.
 - Marking one receipt as submitted raises the payment now by just the amount given, or by nothing if
-  it wasn't marked useful. Marking them all gives the payment after replacement. Both suppose the
-  same worn values, that each thing keeps its share of a receipt in hand, and that anything not yet
-  bought is bought at its cost new.
-- The reason given for a receipt that adds nothing is true of it.
+  it wasn't marked useful. Marking them all gives the total after replacement. Both suppose the
+  same worn values and amount paid, that each thing keeps its share of a receipt in hand, and that
+  anything not yet bought is bought at its cost new.
+- The reason given for a receipt that adds nothing is true of it. It's what's already been paid
+  exactly when the receipt would raise the total.
 
 **Shortcuts**
-- Each shortcut's share is the change in the payment from undoing it, after those above it. The old
-  estimate and the shares add up to the new payment.
-- Undoing the extra deductibles never lowers the payment. Undoing the first-item deductible or the
+- Each shortcut's share is the change in the total from undoing it, after those above it. The old
+  estimate and the shares add up to the new total.
+- Undoing the extra deductibles never lowers the total. Undoing the first-item deductible or the
   category limit for each item never raises it. Moving the deductible is worth at most its amount.
 - A shortcut gets no share if the policy gave it nothing to get wrong: no deductible, one category,
   no category limits, or the old module's own placement, `before_overall_limit`.
@@ -155,11 +189,11 @@ from the code.
   estimate is Python's answer for that column's losses and the policy's limits and deductible.
   The figure from before any receipt is its answer with every thing at its worn value.
 - Apart from help, all that goes to standard output is one report of that estimate, for the two
-  files that were named.
-- Given two files, the command returns 0 if that report was written, and otherwise 1.
+  files that were named and the amount that was read from `--paid`.
+- Given a valid command line, the command returns 0 if that report was written, and otherwise 1.
 
-The proofs stop at what each line and field of the files says, at the Python, and at laying out the
-report. They say what a run gives if it succeeds, and not that it does.
+The proofs stop at what the command line and each line and field of the files say, at the Python,
+and at laying out the report. They say what a run gives if it succeeds, and not that it does.
 
 ## What's checked as it runs
 The command stops if Python values an item below zero or above its cost new, or gives a negative
@@ -172,16 +206,19 @@ inventory whose costs are too large to add up is refused first.
   The tests draw the inventory's layout, each number's spelling, ages, quantities and stray quotes,
   put a line break in every cell, and try `receipt_covers` with each kind of receipt. So it's only
   tested that each row is what its own line says.
+- Reading `--paid`, and refusing a wrong amount or a second one.
 - The Python: the wear, that the four shortcuts explain all of the old estimate, and that the figure
   from before any receipt is the one that the old module's own `estimate` gives.
 - Which reason is given for a receipt when several are true.
 - The report: its words, order and marks, putting each figure in its cell, and the differences that
-  it works out, such as what each kind of limit cut. That includes when the figure from before any
-  receipt gets its line, the price beside a useful receipt, the counts in a name such as
-  `Chairs (2 of 6)`, and a row's totals and stars under ITEMS.
+  it works out, such as what each kind of limit cut, how much was overpaid and what the receipts
+  release together. That includes giving each column's total and the amount paid to the proved
+  subtraction, when the figure from before any receipt gets its line, the price beside a useful
+  receipt, the counts in a name such as `Chairs (2 of 6)`, and a row's totals and stars under ITEMS.
 
-src/model.tests is a plain model of the whole command. For drawn policies and inventories, in cents,
-it writes the two files, and every cell and sentence of the report has to match its own. Its
-rows are also written out one thing to a row, which has to give the same figures. The settlement is
-compared with a model that tries every way to take the deductible. The built program is run on
-100,000 rows of one, and on 1,000,000 things in rows of several. Each takes a few seconds at most.
+src/model.tests is a plain model of the whole command. For drawn policies, inventories and amounts
+paid, in cents, it writes the two files, and every cell and sentence of the report has to match its
+own. Its rows are also written out one thing to a row, which has to give the same figures. The
+settlement is compared with a model that tries every way to take the deductible. The built program
+is run on 100,000 rows of one, and on 1,000,000 things in rows of several. Each takes a few seconds
+at most.

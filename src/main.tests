@@ -1045,12 +1045,25 @@ test "a wrong amount paid, or a second one, is a wrong command line" {
 const readme: Str = embed "../README.md"
 const sample_several: Str = embed "../sample/several.csv"
 
+// The indented blocks under one of README.md's headings.
+fn examples_under(heading: Str) -> List<Text> {
+  section = readme.cut_text("### {heading}").1 else panic("it has that section")
+  blocks = section.cut_text("\n##").0.split_text("\n\n").filter(block => block.starts_with("    "))
+  blocks.map(block => block.lines().map(line => "{line.trim_start()}\n").join(""))
+}
+
+test "README.md's examples of what's been paid run as shown" {
+  blocks = examples_under("What's already been paid")
+  [command, shown] = blocks[each(0, 2)..].first_items(2) else panic("it shows two commands")
+  Fs.files["sample/policy.json"] = copy sample_policy.bytes
+  Fs.files["sample/inventory.csv"] = copy sample_inventory.bytes
+  Env.arguments = command.trim_prefix("tmp/main").words().map(word => Text(word))
+  expect main() == 0 and printed().contains(shown)
+}
+
 test "README.md's example of several things runs as shown" {
-  section = readme.cut_text("### Several things on a row").1 else panic("it has that section")
-  blocks = section.cut_text("\n## ").0.split_text("\n\n").filter(block => block.starts_with("    "))
-  [sheet, command, receipts, items] = blocks.map(block => {
-    block.lines().map(line => "{line.trim_start()}\n").join("")
-  }) else panic("it shows the file, the command and two tables")
+  [sheet, command, receipts, items] = examples_under("Several things on a row")
+    else panic("it shows the file, the command and two tables")
 
   expect sheet == sample_several and command == "tmp/main sample/policy.json sample/several.csv\n"
   expect run_on(sample_policy, sheet) == 0
