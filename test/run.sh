@@ -9,6 +9,8 @@ payments() { awk '/^Expected payment/ { print $3, $4; exit }' "$1"; }
 test "$(payments report)" = "9,190.00 10,770.00"
 grep -q '^Old estimate  *7,950.00  *10,220.00$' report
 
+"$PROGRAM" --help | grep -q '^  --paid AMOUNT  *all that the insurer has paid'
+
 # 25,000 items in each category. Furniture and Clothing have no category limit, so they bring 6.00
 # and 2.00 an item now, and 10.00 each after replacement. The others stop at 3,000.00 and 1,500.00,
 # and their excess absorbs the deductible.
@@ -39,6 +41,13 @@ sed 's/20000/100000000/' "$sample/policy.json" > policy.json
 test "$(payments report)" = "5,999,506.00 9,499,517.00"
 test "$(grep -c '(5000 of 9999)  *15,000.07  in hand$' report)" = 100
 test "$(grep -c '(4999 of 9999)  *19,996.00  if bought for 49,990.00$' report)" = 100
+
+# With 16,000.00 too much paid, only the receipts for 4,999 things release anything alone.
+"$PROGRAM" --paid 6015506 policy.json most.csv > report
+test "$(payments report)" = "0.00 3,484,011.00"
+grep -q '^The insurer has paid 16,000.00 more than is due now.$' report
+test "$(grep -c '(4999 of 9999)  *3,996.00  if bought for 49,990.00$' report)" = 100
+test "$(grep -c 'already been paid covers it$' report)" = 102
 
 echo "Bowls,Furniture,10,5,,,2," >> most.csv
 status=0
