@@ -190,7 +190,7 @@ come of it.
   The figure from before any receipt is its answer with every thing at its worn value.
 - Apart from help, all that goes to standard output is one report of that estimate, for the two
   files that were named and the amount that was read from `--paid`.
-- Given a valid command line, the command returns 0 if that report was written, and otherwise 1.
+- Given two files and no wrong option, it returns 0 if that report was written, and otherwise 1.
 
 The proofs stop at what the command line and each line and field of the files say, at the Python,
 and at laying out the report. They say what a run gives if it succeeds, and not that it does.
