@@ -138,41 +138,50 @@ Further down, they have one line of totals:
   chairs are bought later, write one row of 2 and one of 4.
 
 ## What's proved
-These hold for every policy, inventory and amount paid, and whatever worn values Python gives.
-They're about the figures that the report is made from. src/terms.stet and src/old_terms.stet state
-the rules, apart from the code. The total is for the whole claim, and the payment is what's still to
-come of it.
+These hold for every policy, inventory and amount paid, and whatever worn values Python gives. A
+rule that compares two runs supposes that Python gives a thing the same worn value in both. The
+total is for the whole claim, and the payment is what's still to come of it.
+
+The proofs cover the sums. Reading the files and `--paid`, the Python, and laying out the report are
+only tested, apart from the last group below. The proofs also say what a run gives if it succeeds,
+and not that it does. src/terms.stet and src/old_terms.stet state the rules, apart from the code.
 
 **Payments**
 - A thing counts for the amount that's described above, for each kind of receipt. That's never less
   than its worn value or more than its cost new.
 - A receipt is shared as described above, and its shares add up to just what was spent.
-- A row of several gives the same losses, in the same order, as its things written out one to a row
-  with the same worn values. The totals, old estimates, shortcuts and category amounts all come
-  from those losses.
+- A row of several counts just as its things would if they were written out one to a row. The
+  totals, old estimates, shortcuts and category amounts are worked out from the same list of values.
 - The total is exactly what the policy's limits and deductible give.
 - What's taken off as already paid and the payment add up to the total. No more is taken off than
   was paid, and no payment is below zero. If there's any payment, all that was paid was taken off.
+  That's proved of the subtraction. It's only tested that the "Already paid" and "Expected payment"
+  lines apply it to the right total and amount.
 - No thing counts for more than its item limits, and no category for more than its limit or its
   things. The total is no more than the categories allow, or than the overall limit.
 - The deductible is taken once: it never costs the family more than its amount, and a family whose
   total isn't zero bears at least that much of the loss.
-- Reordering the valued rows changes neither the total now nor the one after replacement.
-- Replacing them never lowers the total or the payment.
+- Reordering the rows changes neither the total now nor the one after replacement.
+- The total and the payment after replacement are never lower than those now.
 
 **Receipts**
 - A row's receipt in hand is judged, and so is one for all its things that aren't bought yet. Each
   is marked useful exactly when submitting it alone, for all its things, would raise the payment.
 - Marking one receipt as submitted raises the payment now by just the amount given, or by nothing if
-  it wasn't marked useful. Marking them all gives the total after replacement. Both suppose the
-  same worn values and amount paid, that each thing keeps its share of a receipt in hand, and that
+  it wasn't marked useful. Marking them all gives the total after replacement. Both suppose that
+  nothing more has been paid, that each thing keeps its share of a receipt in hand, and that
   anything not yet bought is bought at its cost new.
-- The reason given for a receipt that adds nothing is true of it. It's what's already been paid
-  exactly when the receipt would raise the total.
+- The reason given for a receipt that adds nothing is true of it. If the receipt would raise the
+  total but not the payment, the reason is always "what's already been paid covers it".
 
 **Shortcuts**
-- Each shortcut's share is the change in the total from undoing it, after those above it. The old
-  estimate and the shares add up to the new total.
+
+These are proved of the four shortcuts as src/old_terms.stet describes them. It's only tested that
+the old module really works that way.
+
+- Each shortcut's share is the change in the total from undoing it, after those above it.
+- The old estimate and the shares add up to the new total, counting any remainder that the report
+  shows as "Something else in the old module".
 - Undoing the extra deductibles never lowers the total. Undoing the first-item deductible or the
   category limit for each item never raises it. Moving the deductible is worth at most its amount.
 - A shortcut gets no share if the policy gave it nothing to get wrong: no deductible, one category,
@@ -183,17 +192,15 @@ come of it.
   from the header. A line is empty if all its cells are blank.
 - Its rows of two or more hold at most 1,000,000 things, and the costs of all its things add up to
   at most 2^63 - 1 cents.
-- The estimate has every row that was read, in order, and has the figures above, each in its own
-  column.
+- The report is made from every row that was read, in order. It's given the right totals, category
+  and item amounts and shortcuts for each column, and the right judgment on each receipt.
 - Each worn value is Python's answer for that row's cost and age and its category's rates. Each old
-  estimate is Python's answer for that column's losses and the policy's limits and deductible.
+  estimate is Python's answer for that column's values and the policy's limits and deductible.
   The figure from before any receipt is its answer with every thing at its worn value.
-- Apart from help, all that goes to standard output is one report of that estimate, for the two
+- Apart from help, all that goes to standard output is one report of those figures, for the two
   files that were named and the amount that was read from `--paid`.
-- Given two files and no wrong option, it returns 0 if that report was written, and otherwise 1.
-
-The proofs stop at what the command line and each line and field of the files say, at the Python,
-and at laying out the report. They say what a run gives if it succeeds, and not that it does.
+- Given two files and no wrong option, it exits with 0 if that report was written, and otherwise
+  with 1. A crash isn't covered, and nor is a missing main.foreign, which exits with 2.
 
 ## What's checked as it runs
 The command stops if Python values an item below zero or above its cost new, or gives a negative
