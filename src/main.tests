@@ -1,3 +1,4 @@
+import random
 import system { FakeDisk, FakeEnv, FakeLog, FakeStdout }
 import ./adviser { Adviser }
 import ./helpers { Spelling }
@@ -32,11 +33,12 @@ test "the whole report is the one that a plain model gives" (drawn: model.Case) 
   expect model.with_bars(printed()) == drawn.report()
 }
 
-// The report, apart from the lines that name rows.
+// The report, apart from the lines that name rows or columns.
 fn figures(drawn: model.Case, inventory_text: Str) -> List<Text> {
   Stdout.out.clear()
   expect run_on(drawn.policy_file(), inventory_text, "policy.json lost.csv{drawn.option()}") == 0
-  report = printed()
+  whole = printed()
+  report = whole.cut_text("PAYMENT").1 else panic("every report has one")
   above_receipts = report.cut_text("USEFUL RECEIPTS").0.cut_text("No receipt would").0
   categories = report.cut_text("CATEGORIES").1 else panic("every report has them")
   [above_receipts, categories.cut_text("ITEMS").0]
@@ -1091,6 +1093,49 @@ test "a column that's ignored is named, unless its cells are all blank" {
     * Cut to its limit. An item's amount is before its category's limit and the deductible.
 
     """
+}
+
+const headings = [
+  "",
+  "note",
+  "Quantity",
+  "qty.",
+  "Qty:",
+  "quantity lost",
+  "\u{feff}qty",
+  "receipt_covers",
+  "receipt covers",
+  "receipts",
+  "item\u{a0}",
+  "cost",
+]
+
+test "nonsense in any cell is refused or shown, or else its column is named" (seed: u8) {
+  var rng = random.new(seed)
+  var columns = List<List<Text>>()
+  for at, name in header.trim().split(',').list() {
+    cell = ["Desk", "furniture", "300", "1", "280", "no"][at]
+    columns.push([name, cell, cell])
+  }
+
+  var unused = copy headings[..]
+  rng.shuffle(edit unused)
+  for name in unused[..3] { columns.push([name, "", ""]) }
+  rng.shuffle(edit columns)
+
+  row = 1 + rng.below(2)
+  at = rng.below(columns.size)
+  columns[at][row] = "??"
+  sheet = List.filled_by(3, line => columns.map(cells => cells[line]).join(",")).join("\n")
+  if run_on(policy_file, "\n{sheet}") == 1 {
+    expect Log.lines[0].starts_with("fire-claim: lost.csv: line {row + 2}: ")
+  } else if columns[at][0] == "item" {
+    expect printed().contains("\n??  ")
+  } else {
+    expect printed().lines().any(line => {
+      line == "Column {at + 1} was ignored." or line.starts_with("Column {at + 1}, ")
+    })
+  }
 }
 
 const readme: Str = embed "../README.md"

@@ -81,6 +81,25 @@ fn Row.spent(self) -> Int {
 // What's been paid is often near the total for Now, where a cent changes the report.
 pub type Paid = amount(Amount) | past_the_total(Amount) | a_cent_short | a_cent_over
 
+pub table Heading | written: Str     | shown: Str? {
+  quantity_lost   | "Quantity lost"  | "Quantity lost"
+  spaced          | "receipt covers" | "receipt covers"
+  padded          | " Room\u{a0}"    | "Room"
+  unsafe          | "a\u{1b}[2J\tb"  | "a\u{fffd}[2J\u{fffd}b"
+  unnamed         | ""               | none
+  invisible       | " \u{200b}"      | none
+}
+
+pub table Remark | cell: Str   | is_blank: Bool {
+  word           | "den"       | false
+  zero           | "0"         | false
+  spaces         | " \t\u{a0}" | true
+  quoted         | `""`        | true
+}
+
+// A column that the command doesn't use. Its cells are empty, apart from some in the first rows.
+pub data Other { heading: Heading, remarks: [Remark?; 3] }
+
 pub data Case {
   half_overall_limit: Amount,
   twice_deductible: Amount,
@@ -89,6 +108,7 @@ pub data Case {
   groups: [Group; 3],
   rows: List<Row>,
   paid: Paid?,
+  others: [Other?; 3],  // one before the command's own columns, and two after them
 }
 
 fn Case.things(self) -> List<Thing> {
@@ -175,11 +195,23 @@ fn cells(group: Position, cost: Amount, age: Age, paper: Paper, spent: Int) -> T
 
 fn or_blank(count: Int?) -> Text { count.map(given => "{given}") else "" }
 
+fn Case.with_others(self, own: Str, cell: fn(Other) -> Text) -> Text {
+  var line = Text(own)
+  for at, slot in @others {
+    other = slot else continue
+    line = if at == 0 { "{cell(other)},{line}" } else { "{line},{cell(other)}" }
+  }
+
+  line + "\n"
+}
+
 pub fn Case.inventory_file(self) -> Text {
-  var text = "{heading},quantity,receipt_covers\n"
+  var text = @with_others("{heading},quantity,receipt_covers", other => other.heading.written)
   for at, row in @rows {
-    text.add("{@name(at)},{cells(row.group, row.cost, row.age, row.paper, row.spent())},")
-    text.add("{or_blank(row.count)},{or_blank(row.receipt_covers())}\n")
+    own = "{@name(at)},{cells(row.group, row.cost, row.age, row.paper, row.spent())},"
+      + "{or_blank(row.count)},{or_blank(row.receipt_covers())}"
+
+    text += @with_others(own, other => if at < 3 { other.remarks[at]?.cell else "" } else { "" })
   }
 
   text
@@ -302,6 +334,20 @@ fn starred(after: Int, before: Int) -> Text {
 
 fn row(label: Str, columns: [Column], cell: fn(Column) -> Text) -> Text {
   "{label} | {cell(columns[0])} | {cell(columns[1])}\n"
+}
+
+fn Case.checks_part(self) -> Text {
+  var text = "", column = 0
+  for at, slot in @others {
+    if at == 1 { column += 8 }
+    other = slot else continue
+    column += 1
+    if other.remarks.first_items(@rows.size).all(remark => remark?.is_blank else true) { continue }
+    name = other.heading.shown.map(shown => ", \"{shown}\",") else ""
+    text += "Column {column}{name} was ignored.\n"
+  }
+
+  if text == "" { "" } else { "PLEASE CHECK\n{text}\n" }
 }
 
 fn Case.payment_part(self, columns: [Column]) -> Text {
@@ -451,7 +497,7 @@ pub fn Case.report(self) -> Text {
     @details_part(columns),
   ]
 
-  parts.join("\n")
+  @checks_part() + parts.join("\n")
 }
 
 pub fn with_bars(report: Str) -> Text {
