@@ -23,6 +23,7 @@ Our payment is what's still to come: the total for the claim, less what's alread
 10. In each column, what's taken off as already paid and the expected payment add up to the payment
     that we'd be shown without `--paid`.
 11. No more is taken off than was paid, and no payment is below zero.
+12. Every cell of our rows that isn't blank is read, or the report names its column as ignored.
 
 ## Other rules
 The owner has settled these four readings of the spec:
@@ -48,6 +49,8 @@ And the rest:
   items.
 - A quantity or a `receipt_covers` may have leading zeros, so `06` agrees with `6`. No-break spaces
   around one, or around its column's name, count as spaces.
+- No-break spaces are trimmed from an ignored column's name too. A name or a cell is blank if it has
+  only spaces, even no-break or zero-width ones.
 - A row whose cells are all blank is ignored, even above the header. Any other needs a cell for
   each column.
 - Spaces and line endings at the very end of the inventory are ignored, even a lone carriage return.

@@ -127,7 +127,7 @@ Further down, they have one line of totals:
 - A quantity is a whole number from 1 to 9999, in digits only. If there are several such columns, a
   row's cells that aren't blank must agree.
 - A count under any other column name, such as `count` or `number`, is ignored, so that row is one
-  thing.
+  thing. The report names that column under PLEASE CHECK.
 - Rows of two or more may hold 1,000,000 things in all. Rows of one don't count toward that.
 - Each thing's worn value is rounded by itself, and each has its own item limit.
 - `receipt_covers` is written like a quantity. It can't be more than the row's, must be blank if
@@ -136,6 +136,14 @@ Further down, they have one line of totals:
   550.00 for three is 183.34, 183.33 and 183.33.
 - A row holds one receipt. Split a row with several receipts into a row for each. If the other four
   chairs are bought later, write one row of 2 and one of 4.
+
+### Please check
+Some things in the files may be mistakes, or may be meant. The figures take them as written, and the
+report opens by saying how it read them, under the heading PLEASE CHECK. With none, there's no
+heading. The exit code is still 0.
+
+- Each ignored column that has a cell that isn't blank is listed, left to right, counting from 1. One
+  with a blank name has only its number.
 
 ## What's proved
 These hold for every policy, inventory and amount paid, and whatever worn values Python gives. A

@@ -1,5 +1,5 @@
 // Everything that the report shows, worked out for one family.
-import ./inventory { Item }
+import ./inventory { IgnoredColumn, Inventory }
 import ./old_terms
 import ./policy { Money, Policy }
 import ./receipts { Verdicts }
@@ -10,6 +10,7 @@ import ./valuation { Belonging }
 
 pub data Estimate {
   belongings: List<Belonging>,
+  ignored: List<IgnoredColumn>,
   paid: Money,  // by the insurer so far. The settlements and old estimates are for the whole claim.
   now: Settlement,
   replaced: Settlement,
@@ -20,12 +21,18 @@ pub data Estimate {
 }
 
 // Every item is there, in order, and each column has the figures for its own losses.
-pub spec fn is_estimate_of(estimate: Estimate, policy: Policy, items: [Item], paid: Money) -> Bool {
+pub spec fn is_estimate_of(
+  estimate: Estimate,
+  policy: Policy,
+  listed: Inventory,
+  paid: Money,
+) -> Bool {
   now = terms.claimed_now(estimate.belongings)
   replaced = terms.claimed_replaced(estimate.belongings)
-  estimate.belongings.map(belonging => belonging.item) == items
+  estimate.belongings.map(belonging => belonging.item) == listed.items
+    and estimate.ignored == listed.ignored
     and estimate.paid == paid
-    and items.all(item => item.category < policy.categories.size)
+    and listed.items.all(item => item.category < policy.categories.size)
     and terms.is_settlement_of(estimate.now, policy, now)
     and terms.is_settlement_of(estimate.replaced, policy, replaced)
     and receipts.are_verdicts_on(estimate.verdicts, policy, estimate.belongings, paid)
@@ -43,11 +50,11 @@ pub spec fn has_advisers_answers(estimate: Estimate, policy: Policy) -> Bool {
     and shortcuts.was_estimated(estimate.old_first, policy, terms.claimed_worn(estimate.belongings))
 }
 
-pub fn Estimate.new(policy: Policy, items: [Item], paid: Money) -> Estimate {
-  claim if succeeds { is_estimate_of(result, policy, items, paid) }
+pub fn Estimate.new(policy: Policy, listed: Inventory, paid: Money) -> Estimate {
+  claim if succeeds { is_estimate_of(result, policy, listed, paid) }
   claim if succeeds { has_advisers_answers(result, policy) }
 
-  belongings = items.map(item => valuation.appraise(policy, item))
+  belongings = listed.items.map(item => valuation.appraise(policy, item))
   losses_now = valuation.losses_now(belongings)
   losses_replaced = valuation.losses_replaced(belongings)
   verdicts = receipts.verdicts(policy, belongings, paid)
@@ -64,6 +71,7 @@ pub fn Estimate.new(policy: Policy, items: [Item], paid: Money) -> Estimate {
 
   Estimate {
     belongings,
+    ignored: listed.ignored,
     paid,
     now: settle(policy, losses_now),
     replaced: settle(policy, losses_replaced),

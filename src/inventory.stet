@@ -51,6 +51,11 @@ pub fn Item.receipt_of(self, at: Size) -> Receipt {
 
 pub type Column = item | category | cost_new | age_years | receipt | submitted
 
+// A column that isn't read, though it has a cell that isn't blank. Columns count from 1.
+pub data IgnoredColumn { number: Size, name: Text }
+
+pub data Inventory { items: List<Item>, ignored: List<IgnoredColumn> }
+
 pub data Mistake { line: Size, problem: Problem }
 
 pub type Problem =
@@ -107,7 +112,10 @@ data Header {
   positions: List<Size>,   // the place of each Column among the cells
   quantities: List<Size>,  // the places of any columns that count a row's things
   receipt_covers: Size?,
+  others: List<OtherColumn>,
 }
+
+data OtherColumn { at: Size, name: Text, is_filled: Bool = false }
 
 data Row { cells: [Text], header: read Header }
 
@@ -203,17 +211,30 @@ fn read_header(cells: [Text], line: Size) -> Header {
   })
 
   // Missing one of these would give no error, so even no-break spaces are trimmed from its name.
-  var quantities = List<Size>(), receipt_covers: Size? = none
+  var quantities = List<Size>(), receipt_covers: Size? = none, others = List<OtherColumn>()
   for at, name in names {
     match unicode.trim(name) {
       "quantity" | "qty" | "qty." => quantities.push(at)
       "receipt_covers" if receipt_covers is none => receipt_covers = at
       "receipt_covers" => fail Mistake { line, problem: :covers_twice }
-      else => {}
+      else => if not positions.has(at) {
+        others.push(OtherColumn { at, name: unicode.trim(cells[at]) })
+      }
     }
   }
 
-  Header { width: cells.size, positions, quantities, receipt_covers }
+  Header { width: cells.size, positions, quantities, receipt_covers, others }
+}
+
+fn Header.note_filled(edit self, cells: [Text]) {
+  for edit other in @others {
+    if not cells[other.at].is_blank() { other.is_filled = true }
+  }
+}
+
+fn Header.ignored(self) -> List<IgnoredColumn> {
+  filled = @others.filter(other => other.is_filled)
+  filled.map(other => IgnoredColumn { number: other.at + 1, name: other.name })
 }
 
 spec fn is_empty_line(written: Str) -> Bool {
@@ -226,18 +247,18 @@ fn plus_cost(total: Usd, item: Item) -> Usd? {
   total.checked_add(Usd.units(try item.cost_new.units.checked_mul(item.quantity)))
 }
 
-pub fn parse(text: Str, policy: Policy) -> List<Item> {
+pub fn parse(text: Str, policy: Policy) -> Inventory {
   // There's an item for each line that isn't empty, apart from the header.
   claim if succeeds {
-    result.size + 1 == text.trim_end().lines().count(written => not is_empty_line(written))
+    result.items.size + 1 == text.trim_end().lines().count(written => not is_empty_line(written))
   }
 
   claim if succeeds {
-    result.sum(item => if item.quantity > 1 { item.quantity } else { 0 }) <= 1_000_000
+    result.items.sum(item => if item.quantity > 1 { item.quantity } else { 0 }) <= 1_000_000
   }
 
   claim if succeeds {
-    result.sum(item => item.cost_new.units * item.quantity) <= Int.max_value()
+    result.items.sum(item => item.cost_new.units * item.quantity) <= Int.max_value()
   }
 
   var found: Header? = none, items = List<Item>(), total = Usd(0), grouped_things = 0
@@ -248,12 +269,13 @@ pub fn parse(text: Str, policy: Policy) -> List<Item> {
     line = at + 1
     cells = split_cells(written, line)
     if cells.all(cell => cell.is_blank()) { continue }
-    header = found else {
+    edit header = found else {
       found = read_header(cells, line)
       continue
     }
 
     if cells.size != header.width { fail csv.ParseError { line, kind: :wrong_cell_count } }
+    header.note_filled(cells)
     row = Row { cells, header }
     item = row.to_item(policy) catch problem { fail Mistake { line, problem } }
 
@@ -265,6 +287,6 @@ pub fn parse(text: Str, policy: Policy) -> List<Item> {
     items.push(item)
   }
 
-  if found is none { fail Mistake { line: 1, problem: :missing_column("item") } }
-  items
+  header = found else fail Mistake { line: 1, problem: :missing_column("item") }
+  Inventory { items, ignored: header.ignored() }
 }

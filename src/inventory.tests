@@ -4,7 +4,8 @@ import ./sheets { Layout }
 const heading = "item,category,cost_new,age_years,receipt,submitted"
 const desk_row = "Desk,furniture,300.25,1.5,280,yes"
 
-fn parse_rows(rows: Str) -> List<Item> { parse("{heading}\n{rows}", household()) }
+fn items_in(sheet: Str) -> List<Item> { parse(sheet, household()).items }
+fn parse_rows(rows: Str) -> List<Item> { items_in("{heading}\n{rows}") }
 
 test "an inventory is read" {
   items = parse_rows("\"Sofa, blue\",furniture,1200.50,2.5,,\nRing,JEWELRY,900,0,850,no\n")
@@ -26,13 +27,13 @@ test "a spreadsheet's extra columns, spaces and empty rows are accepted" {
   sheet = "\u{feff}Room,Item,Category,Cost_New,Age_Years,Receipt,Submitted\r\n,,,,,,\r\n"
     + "Hall, Desk , Furniture , 300 ,1,280,Yes\r\n"
 
-  expect parse(sheet, household())
+  expect items_in(sheet)
     == [Item { name: "Desk", category: furniture, cost_new: 300, age: 1, receipt: :submitted(280) }]
 }
 
 test "the columns may be in any order" {
   sheet = "submitted,receipt,age_years,cost_new,category,item\nyes,280,1,300,furniture,Desk\n"
-  expect parse(sheet, household()) == parse_rows("Desk,furniture,300,1,280,yes\n")
+  expect items_in(sheet) == parse_rows("Desk,furniture,300,1,280,yes\n")
 }
 
 test "an empty row is ignored, however many cells it has" {
@@ -46,14 +47,14 @@ test "an empty row is ignored above the header, and if its cells are quoted" {
   header = "{heading}\r\n"
   desk = "Desk,furniture,300,1,,\r\n"
   start = each("\u{feff},,,,,\r\n{header}", "\"\",\"\"\r\n{header}", "{header}\"\",\"\"\r\n")
-  expect parse(start + desk, household()) == parse_rows(desk)
+  expect items_in(start + desk) == parse_rows(desk)
 }
 
 test "other columns are ignored even if they have the same name" {
   sheet = "photo,item,category,cost_new,age_years,receipt,submitted,{each("photo", "Photo")}\n"
     + "a.jpg,Desk,furniture,300,1,,,b.jpg\n"
 
-  expect parse(sheet, household()) == parse_rows("Desk,furniture,300,1,,\n")
+  expect items_in(sheet) == parse_rows("Desk,furniture,300,1,,\n")
 }
 
 test "a column that's used can't be there twice" {
@@ -120,7 +121,7 @@ test "a sheet's layout never changes the items that are read" (layout: Layout) {
   }
 
   ring = Item { name: "Ring", category: jewelry, cost_new: 900, age: 0, receipt: :not_bought }
-  expect parse(sheet.text, household()) == [desk, ring, desk]
+  expect items_in(sheet.text) == [desk, ring, desk]
 }
 
 test "a mistake is reported on its own line, whatever the layout" (layout: Layout) {
@@ -184,7 +185,7 @@ test "stray quotes never lose a belonging without a word" {
   has_stray_quote = rows.any(cells => cells.any(cell => cell.count("\"") == 1))
 
   sheet = "room,{heading},note\n" + rows.map(cells => cells.join(",")).join("\n")
-  items = parse(sheet, household()) catch _ {
+  items = items_in(sheet) catch _ {
     expect has_stray_quote
     return
   }
@@ -252,7 +253,7 @@ test "every line below the header is one belonging, or the list is refused" (
     is_sound = is_sound and row.is_sound()
   }
 
-  items = parse(sheet, household()) catch _ {
+  items = items_in(sheet) catch _ {
     expect not is_sound
     return
   }
@@ -344,7 +345,7 @@ test "a row is read just when its quantities are blank or the same whole number"
   if given.all(things => things is not none and things == given[0]) {
     desk = parse_rows(desk_row)[0]
     quantity = if given is [some(things), ..] { things } else { 1 }
-    expect parse(sheet.text, household()) == [desk, Item { ..desk, quantity }]
+    expect items_in(sheet.text) == [desk, Item { ..desk, quantity }]
   } else {
     message = refusal(sheet.text)
     expect message.starts_with("line {sheet.lines[2]}: ") and message.contains("quantity")
@@ -360,7 +361,7 @@ test "receipt_covers is read just when it's blank, or counts things that a recei
   row = "Desks,furniture,300,1,{receipt},6,{count.cell}"
   sheet = layout.sheet(["{heading},qty,{name}", row])
   if count.things is some(things) and (things == 0 or (things <= 6 and receipt != ",")) {
-    [item] = parse(sheet.text, household()) else panic("there's one row")
+    [item] = items_in(sheet.text) else panic("there's one row")
     expect item.quantity == 6
     expect item.bought() == if receipt == "," { 0 } else if things == 0 { 6 } else { things }
   } else {
@@ -370,7 +371,7 @@ test "receipt_covers is read just when it's blank, or counts things that a recei
 
 test "receipt_covers can only be 1 in a list with no quantities" {
   top = "{heading},receipt_covers\n"
-  expect parse("{top}{desk_row},1", household()).map(item => item.bought()) == [1]
+  expect items_in("{top}{desk_row},1").map(item => item.bought()) == [1]
   expect parse("{top}{desk_row},2", household()) fails Mistake {
     line: 2,
     problem: :covers_out_of_range,
@@ -384,7 +385,7 @@ test "receipt_covers can't be there twice, even with no rows" {
 
 test "rows of two or more hold up to 1,000,000 things, and rows of one don't count" {
   full = "{heading},qty\n{desk_row},1\n" + "{desk_row},9999\n".repeat(100)
-  expect parse("{full}{desk_row},100\n{desk_row},1\n{desk_row},\n", household()).size == 104
+  expect items_in("{full}{desk_row},100\n{desk_row},1\n{desk_row},\n").size == 104
   expect parse("{full}{desk_row},101\n", household()) fails Mistake {
     line: 103,
     problem: :too_many_things,
@@ -397,7 +398,7 @@ test "rows of two or more hold up to 1,000,000 things, and rows of one don't cou
 test "the costs that have to add up are those of every thing" {
   // Seven of these cost 2^63 - 1 cents.
   halls = "{heading},qty\nHalls,furniture,13176245766935394.01,1,,,"
-  expect parse("{halls}7", household()).size == 1
+  expect items_in("{halls}7").size == 1
   expect parse("{halls}{each(8, 9999)}", household()) fails Mistake {
     line: 2,
     problem: :total_too_large,

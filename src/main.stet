@@ -3,7 +3,7 @@ import cli
 import io
 import system
 import ./estimate { Estimate, is_estimate_of }
-import ./inventory { Item }
+import ./inventory { Inventory }
 import ./numbers
 import ./policy { Money, Policy, Usd }
 import ./report
@@ -51,19 +51,19 @@ spec fn is_policy_in(file: cli.File, cover: Policy) -> Bool {
   }
 }
 
-spec fn is_inventory_in(file: cli.File, cover: Policy, items: [Item]) -> Bool {
+spec fn is_inventory_in(file: cli.File, cover: Policy, listed: Inventory) -> Bool {
   any read(opened) returned text {
-    opened == file and inventory.parse(text, cover) returns parsed and parsed == items
+    opened == file and inventory.parse(text, cover) returns parsed and parsed == listed
   }
 }
 
 fn run(options: Options) {
   // All that's printed is the report of a proved estimate for the two files and the amount paid.
   claim before io.write_stdout(printed) {
-    any Estimate.new(cover, items, _) returned shown {
+    any Estimate.new(cover, listed, _) returned shown {
       is_policy_in(options.policy, cover)
-        and is_inventory_in(options.inventory, cover, items)
-        and is_estimate_of(shown, cover, items, options.paid.value)
+        and is_inventory_in(options.inventory, cover, listed)
+        and is_estimate_of(shown, cover, listed, options.paid.value)
         and printed == report.render(cover, shown).bytes
     }
   }
@@ -76,11 +76,11 @@ fn run(options: Options) {
   cover = policy.parse(policy_text) catch e { fail Failure { message: "{options.policy}: {e}" } }
 
   inventory_text = read(options.inventory)
-  items = inventory.parse(inventory_text, cover) catch e {
+  listed = inventory.parse(inventory_text, cover) catch e {
     fail Failure { message: "{options.inventory}: {e}" }
   }
 
-  estimate = Estimate(cover, items, options.paid.value) catch e {
+  estimate = Estimate(cover, listed, options.paid.value) catch e {
     fail Failure { message: "the adviser's module failed: {e}" }
   }
 

@@ -1,7 +1,7 @@
 // Lays out an estimate for the family to read.
 import unicode
 import ./estimate { Estimate }
-import ./inventory { Item }
+import ./inventory { IgnoredColumn, Item }
 import ./policy { Policy, Usd }
 import ./receipts { Batch }
 import ./settlement { Settlement, still_to_come, taken_off }
@@ -11,6 +11,20 @@ fn shown(amount: Usd) -> Text { amount.text().with_commas() }
 
 fn signed(change: Usd) -> Text {
   if change > 0 { "+{shown(change)}" } else { shown(change) }
+}
+
+fn ignored_line(column: IgnoredColumn) -> Text {
+  if column.name.is_blank() { return "Column {column.number} was ignored." }
+  "Column {column.number}, \"{column.name}\", was ignored."
+}
+
+// Says how the files were read, wherever they may have meant something else.
+fn checks_section(estimate: Estimate) -> Text {
+  lines = estimate.ignored.map(column => ignored_line(column))
+  if lines.is_empty() { return "" }
+
+  // A table makes the names in these lines safe to show, as it does an item's.
+  "PLEASE CHECK\n{unicode.format_table(lines.map(line => [line]), [])}\n"
 }
 
 fn both(label: Str, estimate: Estimate, cell: fn(Settlement) -> Text) -> List<Text> {
@@ -204,5 +218,6 @@ pub fn render(policy: Policy, estimate: Estimate) -> Text {
     items_section(policy, estimate),
   ]
 
-  sections.join("\n").lines().map(line => "{line.trim_end()}\n").join("")
+  text = checks_section(estimate) + sections.join("\n")
+  text.lines().map(line => "{line.trim_end()}\n").join("")
 }
