@@ -1138,6 +1138,67 @@ test "nonsense in any cell is refused or shown, or else its column is named" (se
   }
 }
 
+test "a receipt of 0 means that nothing is bought yet" {
+  sheet = """
+    item,category,cost_new,age_years,receipt,submitted,qty
+    Sofa,Furniture,1800,5,0,no,
+    Chairs,Furniture,200,2,0.00,,6
+
+    """
+
+  expect run_on(sample_policy, sheet) == 0
+  expect printed() == """
+    PAYMENT                       Now  After replacement
+    Value of the belongings  2,088.00           3,000.00
+    Over item limits             0.00               0.00
+    Over category limits         0.00               0.00
+    Over the overall limit       0.00               0.00
+    Deductible                -500.00            -500.00
+    Expected payment         1,588.00           2,500.00
+
+    The deductible of 500.00 is taken once, before the category limits.
+    Amounts over the limits that follow count toward it, so less may show above.
+
+    The old estimate was the same. No shortcut changed it.
+
+    USEFUL RECEIPTS  Releases  Receipt
+    Sofa               720.00  if bought for 1,800.00
+    Chairs (6)         192.00  if bought for 1,200.00
+
+    Each amount is for that receipt alone.
+    All the outstanding receipts together release 912.00.
+
+    CATEGORIES      Limit       Now   After replacement
+    Furniture        none  2,088.00            3,000.00
+    Electronics  3,000.00      0.00                0.00
+    Jewelry      1,500.00      0.00                0.00
+    Clothing         none      0.00                0.00
+
+    ITEMS       Category   Cost new  Worn value       Now   After replacement
+    Sofa        Furniture  1,800.00    1,080.00  1,080.00            1,800.00
+    Chairs (6)  Furniture  1,200.00    1,008.00  1,008.00            1,200.00
+
+    * Cut to its limit. An item's amount is before its category's limit and the deductible.
+
+    """
+}
+
+test "a receipt that would make a thing free is refused" {
+  (listed, message) = each(
+    (
+      "Table,Furniture,900,2,0,no,\nSofa,Furniture,1800,5,0,yes,\n",
+      "line 3: a submitted receipt needs its amount",
+    ),
+    (
+      "Chairs,Furniture,200,2,0.05,no,6\n",
+      "line 2: a receipt must be at least a cent for each thing that it covers",
+    ),
+  )
+
+  expect run_on(sample_policy, with_column("quantity") + listed) == 1 and printed() == ""
+  expect Log.lines == ["fire-claim: lost.csv: {message}"]
+}
+
 const readme: Str = embed "../README.md"
 const sample_several: Str = embed "../sample/several.csv"
 
