@@ -243,6 +243,13 @@ spec fn is_empty_line(written: Str) -> Bool {
   }
 }
 
+spec fn is_free(receipt: Receipt) -> Bool {
+  match receipt {
+    :not_bought => false
+    :in_hand(spent) | :submitted(spent) => spent == 0
+  }
+}
+
 fn plus_cost(total: Usd, item: Item) -> Usd? {
   total.checked_add(Usd.units(try item.cost_new.units.checked_mul(item.quantity)))
 }
@@ -259,6 +266,13 @@ pub fn parse(text: Str, policy: Policy) -> Inventory {
 
   claim if succeeds {
     result.items.sum(item => item.cost_new.units * item.quantity) <= Int.max_value()
+  }
+
+  // No thing is taken to have been replaced for nothing.
+  claim if succeeds {
+    every item in result.items {
+      every at in 0..item.quantity { not is_free(terms.receipt_of(item, at)) }
+    }
   }
 
   var found: Header? = none, items = List<Item>(), total = Usd(0), grouped_things = 0

@@ -369,6 +369,19 @@ test "receipt_covers is read just when it's blank, or counts things that a recei
   }
 }
 
+// The items, or else the words that refuse them.
+fn outcome(sheet: Str) -> Text {
+  items = items_in(sheet) catch e { return "{e}" }
+  "{items}"
+}
+
+test "a receipt of 0 gives just what a blank one does, whatever else is on its row" {
+  zero = each("0", "0.0", "0.00", "000", ".0", "0.", "+0", "-0", "-0.00", " 0 ", `"0"`)
+  rest = "{each("", "no", "yes", "maybe")},{each("", "1", "6")},{each("", "1", "7", "x")}"
+  start = "{heading},qty,receipt_covers\nDesks,furniture,300,1"
+  expect outcome("{start},{zero},{rest}") == outcome("{start},,{rest}")
+}
+
 test "receipt_covers can only be 1 in a list with no quantities" {
   top = "{heading},receipt_covers\n"
   expect items_in("{top}{desk_row},1").map(item => item.bought()) == [1]

@@ -27,7 +27,14 @@ fn run_on(policy_text: Str, inventory_text: Str, command: Str = "policy.json los
 
 fn printed() -> Text { Stdout.out.utf8_lossy() }
 
-test "the whole report is the one that a plain model gives" (drawn: model.Case) {
+test "the whole report is the one that a plain model gives" (written: model.Case) {
+  if written.refused_line() is some(line) {
+    expect run_on(written.policy_file(), written.inventory_file()) == 1 and printed() == ""
+    expect Log.lines[0].starts_with("fire-claim: lost.csv: line {line}: ")
+    expect Log.lines[0].contains("receipt")
+  }
+
+  drawn = written.mended()
   expect run_on(drawn.policy_file(), drawn.inventory_file(), "policy.json lost.csv{drawn.option()}")
     == 0
   expect model.with_bars(printed()) == drawn.report()
@@ -44,7 +51,10 @@ fn figures(drawn: model.Case, inventory_text: Str) -> List<Text> {
   [above_receipts, categories.cut_text("ITEMS").0]
 }
 
-test "a row of several has the figures of its things written out one to a row" (drawn: model.Case) {
+test "a row of several has the figures of its things written out one to a row" (
+  written: model.Case,
+) {
+  drawn = written.mended()
   expect figures(drawn, drawn.inventory_file()) == figures(drawn, drawn.written_out_file())
 }
 

@@ -67,15 +67,22 @@ fn Row.receipt_covers(self) -> Int? {
   if @paper is :not_bought or covers > @quantity() { none } else { covers }
 }
 
-fn Row.bought(self) -> Int {
-  if @paper is :not_bought { 0 } else { @receipt_covers() else @quantity() }
-}
+fn Row.covered(self) -> Int { @receipt_covers() else @quantity() }
 
 fn Row.spent(self) -> Int {
   match @paper {
     :not_bought => 0
-    :in_hand(price) | :submitted(price) => price.units() * @bought() + @odd_cents % @bought()
+    :in_hand(price) | :submitted(price) => price.units() * @covered() + @odd_cents % @covered()
   }
+}
+
+fn Row.bought(self) -> Int {
+  if @spent() == 0 { 0 } else { @covered() }
+}
+
+fn Row.is_refused(self) -> Bool {
+  if @spent() > 0 { return @spent() < @covered() }
+  @paper is :submitted(_) or @receipt_covers() is not none
 }
 
 // What's been paid is often near the total for Now, where a cent changes the report.
@@ -109,6 +116,19 @@ pub data Case {
   rows: List<Row>,
   paid: Paid?,
   others: [Other?; 3],  // one before the command's own columns, and two after them
+}
+
+pub fn Case.refused_line(self) -> Int? { 2 + (try @rows.find_where(row => row.is_refused())) }
+
+// The same case, with a cent for each thing on any receipt that would be refused.
+pub fn Case.mended(self) -> Case {
+  var mended = self
+  for edit row in mended.rows {
+    if not row.is_refused() { continue }
+    row.paper = if row.paper is :submitted(_) { :submitted(:cents(1)) } else { :in_hand(:cents(1)) }
+  }
+
+  mended
 }
 
 fn Case.things(self) -> List<Thing> {
