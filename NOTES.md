@@ -24,6 +24,7 @@ Our payment is what's still to come: the total for the claim, less what's alread
     that we'd be shown without `--paid`.
 11. No more is taken off than was paid, and no payment is below zero.
 12. Every cell of our rows that isn't blank is read, or the report names its column as ignored.
+13. A receipt of 0 gives us just what a blank one does, and no thing's share of a receipt is 0.
 
 ## Other rules
 The owner has settled these four readings of the spec:
@@ -40,6 +41,8 @@ And the rest:
   only subtracted if `--paid` gives it.
 - If more was paid than the total for Now, a receipt has to make that up before it releases
   anything, and so do all the receipts together (rule 4).
+- A receipt of 0 still has to be a plain number. `0.00` and `-0` mean blank, but `0.000` and `$0` are
+  refused.
 - Each thing's worn value is rounded to the nearest cent, and half a cent rounds up.
 - Where the policy and a category both have an item limit, the lower one holds.
 - Category names match in any case. One that's unknown, or listed twice in the policy, is refused.

@@ -87,7 +87,7 @@ last. So a receipt can be useful even for something that's at its limit, as the 
 | `category` | One of the policy's categories |
 | `cost_new` | What a like replacement for one thing costs today |
 | `age_years` | Its age at the fire. 1000 or more is refused, since that's a year and not an age |
-| `receipt` | The total spent on replacements, or blank if none is bought yet |
+| `receipt` | The total spent on replacements, or blank or 0 if none is bought yet |
 | `submitted` | `yes` once the insurer has that receipt, and otherwise `no` or blank |
 | `quantity`, `qty` or `qty.` | Optional: how many things the row stands for. Blank means 1 |
 | `receipt_covers` | Optional: how many of them the receipt bought. Blank means all of them |
@@ -99,6 +99,9 @@ a stray one would hide the rows below it.
 A thing counts for its worn value until its receipt is submitted. Then it counts for what was spent,
 but no more than its cost new and no less than its worn value. A thing that isn't bought yet is
 expected to be replaced at its cost new.
+
+A receipt of 0 means the same as a blank one, so it's refused with `yes` or a `receipt_covers`. Any
+other is refused if it's less than a cent for each thing that it covers.
 
 ### Several things on a row
 In sample/several.csv, two of six chairs have been replaced, for 380.00 in all:

@@ -31,6 +31,13 @@ pub fn Item.bought(self) -> Size {
   if @receipt is :not_bought { 0 } else { @receipt_covers else @quantity }
 }
 
+pub fn Item.spent(self) -> Money {
+  match @receipt {
+    :not_bought => 0
+    :in_hand(amount) | :submitted(amount) => amount
+  }
+}
+
 // A receipt is shared evenly, and any cents left over go one each to the first things.
 fn share(spent: Money, among: Quantity, at: Size) -> Money {
   Usd.units(spent.units / among + Int(at < spent.units % among))
@@ -69,6 +76,7 @@ pub type Problem =
   | unknown_category(Text)
   | not_yes_or_no(Text)
   | submitted_without_amount
+  | receipt_too_small
   | not_a_quantity
   | quantities_differ
   | too_many_things
@@ -92,6 +100,7 @@ Mistake is Shown {
       :unknown_category(name) => "the policy has no category named {name}"
       :not_yes_or_no(word) => "submitted must be yes, no or blank, and not {word}"
       :submitted_without_amount => "a submitted receipt needs its amount"
+      :receipt_too_small => "a receipt must be at least a cent for each thing that it covers"
       :not_a_quantity => "a quantity must be a whole number from 1 to 9999, or blank"
       :quantities_differ => "the quantity columns don't agree"
       :too_many_things =>
@@ -134,8 +143,15 @@ fn Row.number<D: Decimal>(self, column: Column) -> D {
   number
 }
 
+// Spreadsheets put 0 for "not bought yet", so that means the same as a blank.
+fn Row.spent(self) -> Money? {
+  if @cell(:receipt) == "" { return none }
+  amount = @number<Usd>(:receipt)
+  if amount == 0 { none } else { amount }
+}
+
 fn Row.receipt(self) -> Receipt {
-  spent: Money? = if @cell(:receipt) == "" { none } else { @number<Usd>(:receipt) }
+  spent = @spent()
   match @cell(:submitted).lower_ascii() {
     "yes" => :submitted(spent else fail Problem.submitted_without_amount)
     "no" | "" => if spent is some(amount) { :in_hand(amount) } else { :not_bought }
@@ -162,7 +178,7 @@ fn Row.quantity(self) -> Quantity {
 fn Row.receipt_covers(self, quantity: Quantity) -> Quantity? {
   written = @cells[try @header.receipt_covers]
   if written.is_blank() { return none }
-  if @cell(:receipt) == "" { fail Problem.covers_without_receipt }
+  if @spent() is none { fail Problem.covers_without_receipt }
   covers = read_quantity(written) else fail Problem.covers_out_of_range
   if covers > quantity { fail Problem.covers_out_of_range }
   covers
@@ -171,7 +187,7 @@ fn Row.receipt_covers(self, quantity: Quantity) -> Quantity? {
 fn Row.to_item(self, policy: Policy) -> Item {
   quantity = @quantity()
   category = @required(:category)
-  Item {
+  item = Item {
     name: @required(:item),
     category: policy.find_category(category) else fail Problem.unknown_category(category),
     cost_new: @number<Usd>(:cost_new),
@@ -180,6 +196,9 @@ fn Row.to_item(self, policy: Policy) -> Item {
     quantity,
     receipt_covers: @receipt_covers(quantity),
   }
+
+  if item.spent().units < item.bought() { fail Problem.receipt_too_small }
+  item
 }
 
 // A row is one line. Each is read by itself, so that a stray quote, such as a ditto mark, can't

@@ -149,10 +149,11 @@ test "a number is read if it's plain, with at most two places, and otherwise ref
     row = cells.join(",")
     if spelling.hundredths() is some(hundredths) {
       [item] = parse_rows(row) else panic("there's one row")
-      :in_hand(spent) = item.receipt else panic("it has a receipt")
       var expected = [100; 3]
       expected[Int(column) - Int(Column.cost_new)] = hundredths
-      expect [item.cost_new.units, item.age.units, spent.units] == expected
+      [cost, age, spent] = expected
+      expect item.cost_new.units == cost and item.age.units == age
+      expect item.receipt == if spent == 0 { :not_bought } else { :in_hand(Usd.units(spent)) }
     } else {
       expect parse_rows(row) fails Mistake { line: 2, problem: :not_a_number(column) }
     }
@@ -356,14 +357,15 @@ test "receipt_covers is read just when it's blank, or counts things that a recei
   layout: Layout,
 ) {
   name = each("receipt_covers", " Receipt_COVERS\u{a0}")
-  receipt = each(",", "280,", "0,no", "280,yes")
+  receipt = each(",", "280,", "0,no", "0.06,no", "280,yes")
+  is_bought = receipt != "," and receipt != "0,no"
   count = each(Count.all)
   row = "Desks,furniture,300,1,{receipt},6,{count.cell}"
   sheet = layout.sheet(["{heading},qty,{name}", row])
-  if count.things is some(things) and (things == 0 or (things <= 6 and receipt != ",")) {
+  if count.things is some(things) and (things == 0 or (things <= 6 and is_bought)) {
     [item] = items_in(sheet.text) else panic("there's one row")
     expect item.quantity == 6
-    expect item.bought() == if receipt == "," { 0 } else if things == 0 { 6 } else { things }
+    expect item.bought() == if not is_bought { 0 } else if things == 0 { 6 } else { things }
   } else {
     expect refusal(sheet.text).starts_with("line {sheet.lines[1]}: receipt_covers must be")
   }
