@@ -1209,6 +1209,20 @@ test "a receipt that would make a thing free is refused" {
   expect Log.lines == ["fire-claim: lost.csv: {message}"]
 }
 
+test "wear that looks like a fraction is pointed out, and its figures stay" {
+  fractions = sample_policy.replace(`8, "max_wear": 70`, `0.08, "max_wear": 0.7`)
+  expect run_on(fractions, header + "Sofa,Furniture,1800,5,,\n") == 0
+  expect printed().starts_with("""
+    PLEASE CHECK
+    Furniture: wear_per_year is read as 0.08%, not as 8%.
+    Furniture: max_wear is read as 0.70%, not as 70%.
+
+    PAYMENT
+    """)
+
+  expect printed().contains("Expected payment         1,292.80           1,300.00\n")
+}
+
 const readme: Str = embed "../README.md"
 const sample_several: Str = embed "../sample/several.csv"
 
