@@ -1223,6 +1223,20 @@ test "wear that looks like a fraction is pointed out, and its figures stay" {
   expect printed().contains("Expected payment         1,292.80           1,300.00\n")
 }
 
+test "any whole percentage is pointed out if it's written as a fraction, and 1.01 isn't" {
+  meant = each(0..=101)
+  written = "{meant / 100}.{(meant % 100).zero_pad(2)}"
+  (field, fields) =
+    each(("wear_per_year", `"wear_per_year": #`), ("max_wear", `"wear_per_year": 5, "max_wear": #`))
+
+  // No row is in this category, and its name isn't safe to show.
+  changed = policy_file.replace(`"wear_per_year": 5`, fields.replace("#", written))
+  expect run_on(changed.replace("Jewelry", `Art\u001b[2J\n`), header) == 0
+  line = "Art\u{fffd}[2J\u{fffd}: {field} is read as {written}%, not as {meant}%."
+  checks = if meant is 0 | 101 { "" } else { "PLEASE CHECK\n{line}\n\n" }
+  expect printed().starts_with("{checks}PAYMENT")
+}
+
 const readme: Str = embed "../README.md"
 const sample_several: Str = embed "../sample/several.csv"
 

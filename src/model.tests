@@ -7,7 +7,7 @@ pub type Amount = steps(Steps) | cents(Cents)
 pub type Steps = Int where 0 <= it <= 8
 pub type Cents = Int where 0 <= it <= 300_000
 
-pub type Percent = none_worn | an_eighth | half | hundredths(Hundredths)
+pub type Percent = none_worn | an_eighth | half | fraction(Steps) | hundredths(Hundredths)
 pub type Age = whole(Steps) | hundredths(Hundredths)
 pub type Hundredths = Int where 0 <= it <= 10_000
 pub type Position = Int where 0 <= it <= 2
@@ -24,6 +24,7 @@ fn Percent.units(self) -> Int {
     :none_worn => 0
     :an_eighth => 1250
     :half => 5000
+    :fraction(eighths) => eighths * 100 / 8
     :hundredths(count) => count
   }
 }
@@ -365,6 +366,15 @@ fn Case.checks_part(self) -> Text {
     if other.remarks.first_items(@rows.size).all(remark => remark?.is_blank else true) { continue }
     name = other.heading.shown.map(shown => ", \"{shown}\",") else ""
     text += "Column {column}{name} was ignored.\n"
+  }
+
+  for at, group in @groups {
+    rates: [Percent?; 2] = [group.wear_per_year, group.max_wear]
+    for which, name in ["wear_per_year", "max_wear"] {
+      units = rates[which]?.units() else continue
+      if units is not 1..=100 { continue }
+      text += "{group_names[at]}: {name} is read as {plain(units)}%, not as {units}%.\n"
+    }
   }
 
   if text == "" { "" } else { "PLEASE CHECK\n{text}\n" }
