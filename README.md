@@ -147,6 +147,8 @@ heading. The exit code is still 0.
 
 - Each ignored column that has a cell that isn't blank is listed, left to right, counting from 1. One
   with a blank name has only its number.
+- Then each `wear_per_year` and `max_wear` that's above 0 and at most 1, since `0.08` is 0.08% and
+  not 8%. They go category by category in the policy's order, whether or not a row uses it.
 
 ## What's proved
 These hold for every policy, inventory and amount paid, and whatever worn values Python gives. A

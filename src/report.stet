@@ -2,7 +2,7 @@
 import unicode
 import ./estimate { Estimate }
 import ./inventory { IgnoredColumn, Item }
-import ./policy { Policy, Usd }
+import ./policy { Category, Percent, Policy, Usd }
 import ./receipts { Batch }
 import ./settlement { Settlement, still_to_come, taken_off }
 import ./shortcuts { Shortcut }
@@ -18,9 +18,20 @@ fn ignored_line(column: IgnoredColumn) -> Text {
   "Column {column.number}, \"{column.name}\", was ignored."
 }
 
+// A rate such as 0.08 may have been meant as 8%.
+fn fraction_line(category: Category, field: Str, rate: Percent) -> Text? {
+  if not (0 < rate <= 1) { return none }
+  "{category.name}: {field} is read as {rate}%, not as {rate.units}%."
+}
+
 // Says how the files were read, wherever they may have meant something else.
-fn checks_section(estimate: Estimate) -> Text {
-  lines = estimate.ignored.map(column => ignored_line(column))
+fn checks_section(policy: Policy, estimate: Estimate) -> Text {
+  var lines = estimate.ignored.map(column => ignored_line(column))
+  for category in policy.categories {
+    rates = [("wear_per_year", category.wear_per_year), ("max_wear", category.max_wear)]
+    lines.append(rates.filter_map(((field, rate)) => fraction_line(category, field, rate)))
+  }
+
   if lines.is_empty() { return "" }
 
   // A table makes the names in these lines safe to show, as it does an item's.
@@ -218,6 +229,6 @@ pub fn render(policy: Policy, estimate: Estimate) -> Text {
     items_section(policy, estimate),
   ]
 
-  text = checks_section(estimate) + sections.join("\n")
+  text = checks_section(policy, estimate) + sections.join("\n")
   text.lines().map(line => "{line.trim_end()}\n").join("")
 }
