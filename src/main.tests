@@ -58,6 +58,28 @@ test "a row of several has the figures of its things written out one to a row" (
   expect figures(drawn, drawn.inventory_file()) == figures(drawn, drawn.written_out_file())
 }
 
+// The cells of each line of one of the report's tables.
+fn lines_under(heading: Str) -> List<List<Text>> {
+  report = model.with_bars(printed())
+  rest = report.cut_text("\n{heading} | ").1 else return []
+  rest.cut_text("\n\n").0.lines()[1..].map(line => line.split_text(" | ").map(cell => Text(cell)))
+}
+
+fn are_distinct(names: [Text]) -> Bool { Set.of(names).size == names.size }
+
+test "no two rows or receipts in a list go by the same name" (written: model.Case) {
+  drawn = written.mended()
+  expect run_on(drawn.policy_file(), drawn.inventory_file(), "policy.json lost.csv{drawn.option()}")
+    == 0
+  expect lines_under("ITEMS").size == drawn.rows.size
+  expect are_distinct(lines_under("ITEMS").map(cells => cells[0]))
+  expect are_distinct(lines_under("RECEIPTS THAT WOULD ADD NOTHING NOW").map(cells => cells[0]))
+
+  // Here, it's the last cell that says which of a row's receipts is in hand.
+  expect are_distinct(lines_under("USEFUL RECEIPTS")
+    .map(cells => { "{cells[0]} {cells[2] == "in hand"}" }))
+}
+
 test "the report follows the money from the belongings to the payment" {
   expect run_on(policy_file, header + rows) == 0
   expect printed().starts_with("""

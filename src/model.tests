@@ -48,8 +48,16 @@ pub data Group { item_limit: Amount?, limit: Amount?, wear_per_year: Percent, ma
 pub type Paper = not_bought | in_hand(Amount) | submitted(Amount)
 pub type Count = Int where 1 <= it <= 5
 
+pub table Name | written: Str | trimmed: Str {
+  lamp         | "Lamp"       | "Lamp"
+  padded       | " Lamp\t"    | "Lamp"
+  lower        | "lamp"       | "lamp"
+}
+
 // The paper's amount is drawn for one thing, so that shares tie too. A row adds some odd cents.
 pub data Row {
+  name: Name?,  // none for one that no other row has
+  empty_lines_above: Position,
   group: Position,
   cost: Amount,
   age: Age,
@@ -119,7 +127,9 @@ pub data Case {
   others: [Other?; 3],  // one before the command's own columns, and two after them
 }
 
-pub fn Case.refused_line(self) -> Int? { 2 + (try @rows.find_where(row => row.is_refused())) }
+fn Case.line(self, at: Int) -> Int { 1 + @rows[..at + 1].sum(row => row.empty_lines_above + 1) }
+
+pub fn Case.refused_line(self) -> Int? { @line(try @rows.find_where(row => row.is_refused())) }
 
 // The same case, with a cent for each thing on any receipt that would be refused.
 pub fn Case.mended(self) -> Case {
@@ -194,12 +204,17 @@ pub fn Case.policy_file(self) -> Text {
 }
 
 // Names count down, so that sorting by them isn't the same as keeping the inventory's order.
-fn Case.name(self, at: Int) -> Text { "Thing {@rows.size - at}" }
+fn Case.name(self, at: Int) -> Text { @rows[at].name?.trimmed else "Thing {@rows.size - at}" }
 
 fn Case.label(self, at: Int, count: Int) -> Text {
   quantity = @rows[at].quantity()
   some_of = if count < quantity { "{count} of " } else { "" }
-  @name(at) + if quantity == 1 { "" } else { " ({some_of}{quantity})" }
+  label = @name(at) + if quantity == 1 { "" } else { " ({some_of}{quantity})" }
+  for other in 0..@rows.size {
+    if other != at and @name(other) == @name(at) { return "{label}, line {@line(at)}" }
+  }
+
+  label
 }
 
 const heading = "item,category,cost_new,age_years,receipt,submitted"
@@ -229,7 +244,9 @@ fn Case.with_others(self, own: Str, cell: fn(Other) -> Text) -> Text {
 pub fn Case.inventory_file(self) -> Text {
   var text = @with_others("{heading},quantity,receipt_covers", other => other.heading.written)
   for at, row in @rows {
-    own = "{@name(at)},{cells(row.group, row.cost, row.age, row.paper, row.spent())},"
+    text += "\n".repeat(row.empty_lines_above)
+    own = "{row.name?.written else @name(at)},"
+      + "{cells(row.group, row.cost, row.age, row.paper, row.spent())},"
       + "{or_blank(row.count)},{or_blank(row.receipt_covers())}"
 
     text += @with_others(own, other => if at < 3 { other.remarks[at]?.cell else "" } else { "" })
@@ -466,7 +483,8 @@ fn Case.receipts_part(self, now: Column, replaced: Column) -> Text {
       gain = @to_come(sent) - @to_come(now)
       label = @label(at, places.size)
       if gain == 0 {
-        useless += "{label} | {@reason(places, now, sent)}\n"
+        held = if status == "in hand" { ", in hand" } else { "" }
+        useless += "{label}{held} | {@reason(places, now, sent)}\n"
       } else {
         useful.push((-gain, places[0], "{label} | {money(gain)} | {status}\n"))
       }
