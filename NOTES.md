@@ -25,6 +25,8 @@ Our payment is what's still to come: the total for the claim, less what's alread
 11. No more is taken off than was paid, and no payment is below zero.
 12. Every cell of our rows that isn't blank is read, or the report names its column as ignored.
 13. A receipt of 0 gives us just what a blank one does, and no thing's share of a receipt is 0.
+14. Rows with the same name can be told apart wherever they're listed, and so can a row's two
+    receipts.
 
 ## Other rules
 The owner has settled these four readings of the spec:
@@ -58,6 +60,8 @@ And the rest:
   each column.
 - Spaces and line endings at the very end of the inventory are ignored, even a lone carriage return.
 - An inventory whose costs, counting every thing, add up to more than 2^63 - 1 cents is refused.
+- Two names that differ only in no-break spaces around them are the same name, so both get their
+  lines.
 - A row's amounts under ITEMS are totals, starred if any of its things was cut.
 - Useful receipts are listed with the largest release first. Ties, and receipts that add nothing,
   are in the inventory's order, with a row's receipt in hand before its other one.

@@ -140,6 +140,15 @@ Further down, they have one line of totals:
 - A row holds one receipt. Split a row with several receipts into a row for each. If the other four
   chairs are bought later, write one row of 2 and one of 4.
 
+### Rows with the same name
+Where rows have exactly the same trimmed name, in the same case, each has its line after its name
+and count, in both lists of receipts and under ITEMS. Lines are numbered as in a refusal: from 1,
+counting the header and empty lines. Among the receipts that would add nothing, the name of every
+one that's in hand ends with ", in hand":
+
+    Lamp, line 2
+    Rings (2 of 4), line 5, in hand
+
 ### Please check
 Some things in the files may be mistakes, or may be meant. The figures take them as written, and the
 report opens by saying how it read them, under the heading PLEASE CHECK. With none, there's no

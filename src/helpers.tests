@@ -68,6 +68,7 @@ pub fn SmallItem.belonging(self, coin: Coin) -> Belonging {
   }
 
   item = Item {
+    line: 2,
     name: "item",
     category: @category,
     cost_new,
@@ -112,7 +113,17 @@ pub fn belonging(
   quantity: Quantity = 1,
   receipt_covers: Quantity? = none,
 ) -> Belonging {
-  item = Item { name: "item", category, cost_new, age: 1, receipt, quantity, receipt_covers }
+  item = Item {
+    line: 2,
+    name: "item",
+    category,
+    cost_new,
+    age: 1,
+    receipt,
+    quantity,
+    receipt_covers,
+  }
+
   Belonging.of(item, worn_value)
 }
 

@@ -17,6 +17,7 @@ pub type Receipt = not_bought | in_hand(Money) | submitted(Money)
 
 // One row of the list. Its cost and age are for one thing, and its receipt is the total spent.
 pub data Item {
+  line: Size,  // in the file, counting from 1
   name: Text,
   category: Size,  // a position in the policy's list
   cost_new: Money,
@@ -126,7 +127,7 @@ data Header {
 
 data OtherColumn { at: Size, name: Text, is_filled: Bool = false }
 
-data Row { cells: [Text], header: read Header }
+data Row { line: Size, cells: [Text], header: read Header }
 
 fn Row.cell(self, column: Column) -> Str { @cells[@header.positions[Int(column)]].trim() }
 
@@ -188,6 +189,7 @@ fn Row.to_item(self, policy: Policy) -> Item {
   quantity = @quantity()
   category = @required(:category)
   item = Item {
+    line: @line,
     name: @required(:item),
     category: policy.find_category(category) else fail Problem.unknown_category(category),
     cost_new: @number<Usd>(:cost_new),
@@ -279,6 +281,11 @@ pub fn parse(text: Str, policy: Policy) -> Inventory {
     result.items.size + 1 == text.trim_end().lines().count(written => not is_empty_line(written))
   }
 
+  // No two items have the same line.
+  claim if succeeds {
+    every at in 1..result.items.size { result.items[at - 1].line < result.items[at].line }
+  }
+
   claim if succeeds {
     result.items.sum(item => if item.quantity > 1 { item.quantity } else { 0 }) <= 1_000_000
   }
@@ -309,7 +316,7 @@ pub fn parse(text: Str, policy: Policy) -> Inventory {
 
     if cells.size != header.width { fail csv.ParseError { line, kind: :wrong_cell_count } }
     header.note_filled(cells)
-    row = Row { cells, header }
+    row = Row { line, cells, header }
     item = row.to_item(policy) catch problem { fail Mistake { line, problem } }
 
     if item.quantity > 1 { grouped_things += item.quantity }

@@ -7,17 +7,30 @@ const desk_row = "Desk,furniture,300.25,1.5,280,yes"
 fn items_in(sheet: Str) -> List<Item> { parse(sheet, household()).items }
 fn parse_rows(rows: Str) -> List<Item> { items_in("{heading}\n{rows}") }
 
+// The item that a row gives, once for each of these lines.
+fn on_lines(row: Str, lines: [Size]) -> List<Item> {
+  lines.map(line => Item { ..parse_rows(row)[0], line })
+}
+
 test "an inventory is read" {
   items = parse_rows("\"Sofa, blue\",furniture,1200.50,2.5,,\nRing,JEWELRY,900,0,850,no\n")
   expect items == [
     Item {
+      line: 2,
       name: "Sofa, blue",
       category: furniture,
       cost_new: 1200.50,
       age: 2.5,
       receipt: :not_bought,
     },
-    Item { name: "Ring", category: jewelry, cost_new: 900, age: 0, receipt: :in_hand(850) },
+    Item {
+      line: 3,
+      name: "Ring",
+      category: jewelry,
+      cost_new: 900,
+      age: 0,
+      receipt: :in_hand(850),
+    },
   ]
 
   expect parse_rows("") == []
@@ -27,8 +40,16 @@ test "a spreadsheet's extra columns, spaces and empty rows are accepted" {
   sheet = "\u{feff}Room,Item,Category,Cost_New,Age_Years,Receipt,Submitted\r\n,,,,,,\r\n"
     + "Hall, Desk , Furniture , 300 ,1,280,Yes\r\n"
 
-  expect items_in(sheet)
-    == [Item { name: "Desk", category: furniture, cost_new: 300, age: 1, receipt: :submitted(280) }]
+  expect items_in(sheet) == [
+    Item {
+      line: 3,
+      name: "Desk",
+      category: furniture,
+      cost_new: 300,
+      age: 1,
+      receipt: :submitted(280),
+    },
+  ]
 }
 
 test "the columns may be in any order" {
@@ -39,7 +60,7 @@ test "the columns may be in any order" {
 test "an empty row is ignored, however many cells it has" {
   empty = each("", "  ", "\t\r", ",,", " , ", ",,,,,", ",,,,,,,,", `"","","","","",""`)
   desk = "Desk,furniture,300,1,,\n"
-  expect parse_rows("{empty}\n{desk}{empty}\n{desk}{empty}") == parse_rows(desk + desk)
+  expect parse_rows("{empty}\n{desk}{empty}\n{desk}{empty}") == on_lines(desk, [3, 5])
   expect parse_rows("{empty}\nRing,jewelry,900,1,,yes\n") fails Mistake { line: 3, .. }
 }
 
@@ -47,7 +68,7 @@ test "an empty row is ignored above the header, and if its cells are quoted" {
   header = "{heading}\r\n"
   desk = "Desk,furniture,300,1,,\r\n"
   start = each("\u{feff},,,,,\r\n{header}", "\"\",\"\"\r\n{header}", "{header}\"\",\"\"\r\n")
-  expect items_in(start + desk) == parse_rows(desk)
+  expect items_in(start + desk) == on_lines(desk, [3])
 }
 
 test "other columns are ignored even if they have the same name" {
@@ -113,6 +134,7 @@ test "a missing column is reported on the header's own line" {
 test "a sheet's layout never changes the items that are read" (layout: Layout) {
   sheet = layout.sheet([heading, desk_row, "Ring,jewelry,900,0,,", desk_row])
   desk = Item {
+    line: sheet.lines[1],
     name: "Desk",
     category: furniture,
     cost_new: 300.25,
@@ -120,8 +142,16 @@ test "a sheet's layout never changes the items that are read" (layout: Layout) {
     receipt: :submitted(280),
   }
 
-  ring = Item { name: "Ring", category: jewelry, cost_new: 900, age: 0, receipt: :not_bought }
-  expect items_in(sheet.text) == [desk, ring, desk]
+  ring = Item {
+    line: sheet.lines[2],
+    name: "Ring",
+    category: jewelry,
+    cost_new: 900,
+    age: 0,
+    receipt: :not_bought,
+  }
+
+  expect items_in(sheet.text) == [desk, ring, Item { ..desk, line: sheet.lines[3] }]
 }
 
 test "a mistake is reported on its own line, whatever the layout" (layout: Layout) {
@@ -344,9 +374,9 @@ test "a row is read just when its quantities are blank or the same whole number"
     .map(((_, count)) => count.things)
 
   if given.all(things => things is not none and things == given[0]) {
-    desk = parse_rows(desk_row)[0]
+    desk = Item { ..parse_rows(desk_row)[0], line: sheet.lines[1] }
     quantity = if given is [some(things), ..] { things } else { 1 }
-    expect items_in(sheet.text) == [desk, Item { ..desk, quantity }]
+    expect items_in(sheet.text) == [desk, Item { ..desk, line: sheet.lines[2], quantity }]
   } else {
     message = refusal(sheet.text)
     expect message.starts_with("line {sheet.lines[2]}: ") and message.contains("quantity")

@@ -803,10 +803,10 @@ test "each of a row's receipts gets its own reason" {
     All the outstanding receipts together release 100.00.
 
     RECEIPTS THAT WOULD ADD NOTHING NOW  Why
-    Saws (2 of 3)                        the item is at its limit
+    Saws (2 of 3), in hand               the item is at its limit
     Saws (1 of 3)                        the item is at its limit
     Drills (4)                           its category is at its limit
-    Shelves (3 of 5)                     it's for no more than the worn value
+    Shelves (3 of 5), in hand            it's for no more than the worn value
     Cushions (8)                         no wear was held back
 
     CATEGORIES     Limit       Now   After replacement
@@ -1046,7 +1046,7 @@ test "receipts release only what's left once an overpayment is made up" {
     All the outstanding receipts together release 188.00.
 
     RECEIPTS THAT WOULD ADD NOTHING NOW  Why
-    Chairs (2 of 6)                      what's already been paid covers it
+    Chairs (2 of 6), in hand             what's already been paid covers it
     Chairs (4 of 6)                      what's already been paid covers it
     Piano                                the item is at its limit
     """)
@@ -1321,6 +1321,11 @@ test "rows with the same name have their lines, and a receipt in hand says so" {
     * Cut to its limit. An item's amount is before its category's limit and the deductible.
 
     """
+}
+
+test "a no-break space around a name doesn't make it another name" {
+  expect run_on(policy_file, header + "Lamp,furniture,900,5,,\nLamp\u{a0},furniture,900,1,,\n") == 0
+  expect lines_under("ITEMS").map(cells => cells[0]) == ["Lamp, line 2", "Lamp\u{a0}, line 3"]
 }
 
 const readme: Str = embed "../README.md"

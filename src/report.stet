@@ -121,11 +121,23 @@ fn first_figure_line(estimate: Estimate) -> Text {
   "Before any receipt was submitted, the old estimate was {shown(estimate.old_first)}.\n"
 }
 
+// The names that more than one row has. A no-break space around one wouldn't tell it apart.
+fn repeated_names(estimate: Estimate) -> Set<Text> {
+  var seen = Set<Text>(), repeated = Set<Text>()
+  for belonging in estimate.belongings {
+    name = unicode.trim(belonging.item.name)
+    if not seen.add(name) { repeated.add(name) }
+  }
+
+  repeated
+}
+
 // Names `count` of a row's things.
-fn name_of(item: Item, count: Size) -> Text {
-  if item.quantity == 1 { return item.name }
-  if count == item.quantity { return "{item.name} ({count})" }
-  "{item.name} ({count} of {item.quantity})"
+fn name_of(item: Item, count: Size, repeated: Set<Text>) -> Text {
+  line = if repeated.has(unicode.trim(item.name)) { ", line {item.line}" } else { "" }
+  if item.quantity == 1 { return "{item.name}{line}" }
+  if count == item.quantity { return "{item.name} ({count}){line}" }
+  "{item.name} ({count} of {item.quantity}){line}"
 }
 
 fn receipt_status(item: Item, batch: Batch) -> Text {
@@ -135,17 +147,20 @@ fn receipt_status(item: Item, batch: Batch) -> Text {
   }
 }
 
-fn receipts_section(estimate: Estimate) -> Text {
+fn receipts_section(estimate: Estimate, repeated: Set<Text>) -> Text {
   var useful = List<(Usd, List<Text>)>()
   var others: List<List<Text>> = [["RECEIPTS THAT WOULD ADD NOTHING NOW", "Why"]]
   for at, belonging in estimate.belongings {
     item = belonging.item
     for batch in Batch.all {
       verdict = estimate.verdicts[at].on(batch) else continue
-      name = name_of(item, batch.count_in(item))
+      name = name_of(item, batch.count_in(item), repeated)
       match verdict {
         :useful(gain) => useful.push((gain, [name, shown(gain), receipt_status(item, batch)]))
-        :no_gain(obstacle) => others.push([name, obstacle.wording])
+        :no_gain(obstacle) => {
+          held = if batch is :in_hand { ", in hand" } else { "" }
+          others.push(["{name}{held}", obstacle.wording])
+        }
       }
     }
   }
@@ -191,7 +206,7 @@ fn categories_section(policy: Policy, estimate: Estimate) -> Text {
   unicode.format_table(rows, [:left, :right, :right, :right])
 }
 
-fn items_section(policy: Policy, estimate: Estimate) -> Text {
+fn items_section(policy: Policy, estimate: Estimate, repeated: Set<Text>) -> Text {
   var rows: List<List<Text>> = [
     ["ITEMS", "Category", "Cost new", "Worn value", "Now ", "After replacement "],
   ]
@@ -205,7 +220,7 @@ fn items_section(policy: Policy, estimate: Estimate) -> Text {
     now = estimate.now.items[start..end].sum()
     replaced = estimate.replaced.items[start..end].sum()
     rows.push([
-      name_of(item, item.quantity),
+      name_of(item, item.quantity, repeated),
       policy.categories[item.category].name,
       shown(item.cost_new * item.quantity),
       shown(belonging.worn_value * item.quantity),
@@ -221,12 +236,13 @@ fn items_section(policy: Policy, estimate: Estimate) -> Text {
 }
 
 pub fn render(policy: Policy, estimate: Estimate) -> Text {
+  repeated = repeated_names(estimate)
   sections = [
     payment_section(policy, estimate),
     shortcuts_section(estimate) + first_figure_line(estimate),
-    receipts_section(estimate),
+    receipts_section(estimate, repeated),
     categories_section(policy, estimate),
-    items_section(policy, estimate),
+    items_section(policy, estimate, repeated),
   ]
 
   text = checks_section(policy, estimate) + sections.join("\n")

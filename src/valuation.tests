@@ -3,7 +3,7 @@ import ./inventory { Age, Receipt }
 import ./policy { Usd }
 
 fn sofa(age: Age, receipt: Receipt = :not_bought) -> Item {
-  Item { name: "Sofa", category: furniture, cost_new: 1000, age, receipt }
+  Item { line: 2, name: "Sofa", category: furniture, cost_new: 1000, age, receipt }
 }
 
 test "the adviser's module takes off each category's wear" {
