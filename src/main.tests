@@ -777,6 +777,9 @@ test "each of a row's receipts gets its own reason" {
 
   expect run_on(tools_policy, sheet) == 0
   expect printed() == """
+    PLEASE CHECK
+    Line 4: the receipt of 140.00 is read as the total for 3 things, which cost 300.00 new.
+
     PAYMENT                       Now  After replacement
     Value of the belongings  1,910.00           2,510.00
     Over item limits          -300.00            -500.00
@@ -1326,6 +1329,179 @@ test "rows with the same name have their lines, and a receipt in hand says so" {
 test "a no-break space around a name doesn't make it another name" {
   expect run_on(policy_file, header + "Lamp,furniture,900,5,,\nLamp\u{a0},furniture,900,1,,\n") == 0
   expect lines_under("ITEMS").map(cells => cells[0]) == ["Lamp, line 2", "Lamp\u{a0}, line 3"]
+}
+
+test "a receipt that's nearer to one thing's cost is pointed out, but not one that's halfway" {
+  sheet = """
+    item,category,cost_new,age_years,receipt,submitted,quantity,receipt_covers
+    Chairs,Furniture,200,2,699.99,yes,6,
+    Stools,Furniture,200,2,700,yes,6,
+    Shelves,Furniture,100,5,149.99,no,5,2
+    Benches,Furniture,300,5,100,no,4,1
+    Hooks,Furniture,2,1,0.06,yes,6,
+
+    """
+
+  expect run_on(sample_policy, sheet) == 0
+  expect printed() == """
+    PLEASE CHECK
+    Line 2: the receipt of 699.99 is read as the total for 6 things, which cost 1,200.00 new.
+    Line 4: the receipt of 149.99 is read as the total for 2 things, which cost 200.00 new.
+    Line 6: the receipt of 0.06 is read as the total for 6 things, which cost 12.00 new.
+
+    PAYMENT                       Now  After replacement
+    Value of the belongings  3,047.04           3,557.03
+    Over item limits             0.00               0.00
+    Over category limits         0.00               0.00
+    Over the overall limit       0.00               0.00
+    Deductible                -500.00            -500.00
+    Expected payment         2,547.04           3,057.03
+
+    The deductible of 500.00 is taken once, before the category limits.
+    Amounts over the limits that follow count toward it, so less may show above.
+
+    OLD SHORTCUTS                                   Now  After replacement
+    Old estimate                               2,879.04           3,389.03
+    Took the deductible from first items only   -332.00            -332.00
+    Expected payment                           2,547.04           3,057.03
+
+    Each amount is the change from undoing that shortcut, after those above it.
+
+    USEFUL RECEIPTS   Releases  Receipt
+    Benches (3 of 4)    360.00  if bought for 900.00
+    Shelves (3 of 5)    120.00  if bought for 300.00
+    Shelves (2 of 5)     29.99  in hand
+
+    Each amount is for that receipt alone.
+    All the outstanding receipts together release 509.99.
+
+    RECEIPTS THAT WOULD ADD NOTHING NOW  Why
+    Benches (1 of 4), in hand            it's for no more than the worn value
+
+    CATEGORIES      Limit       Now   After replacement
+    Furniture        none  3,047.04            3,557.03
+    Electronics  3,000.00      0.00                0.00
+    Jewelry      1,500.00      0.00                0.00
+    Clothing         none      0.00                0.00
+
+    ITEMS        Category   Cost new  Worn value       Now   After replacement
+    Chairs (6)   Furniture  1,200.00    1,008.00  1,008.00            1,008.00
+    Stools (6)   Furniture  1,200.00    1,008.00  1,008.00            1,008.00
+    Shelves (5)  Furniture    500.00      300.00    300.00              449.99
+    Benches (4)  Furniture  1,200.00      720.00    720.00            1,080.00
+    Hooks (6)    Furniture     12.00       11.04     11.04               11.04
+
+    * Cut to its limit. An item's amount is before its category's limit and the deductible.
+
+    """
+}
+
+test "a misspelled receipt_covers is pointed out, and so is the receipt that it spoils" {
+  sheet = """
+    item,category,cost_new,age_years,receipt,submitted,quantity,receipt covers
+    Chairs,Furniture,200,2,380,no,6,2
+
+    """
+
+  expect run_on(sample_policy, sheet) == 0
+  expect printed() == """
+    PLEASE CHECK
+    Column 8, "receipt covers", was ignored.
+    Line 2: the receipt of 380.00 is read as the total for 6 things, which cost 1,200.00 new.
+
+    PAYMENT                       Now  After replacement
+    Value of the belongings  1,008.00           1,008.00
+    Over item limits             0.00               0.00
+    Over category limits         0.00               0.00
+    Over the overall limit       0.00               0.00
+    Deductible                -500.00            -500.00
+    Expected payment           508.00             508.00
+
+    The deductible of 500.00 is taken once, before the category limits.
+    Amounts over the limits that follow count toward it, so less may show above.
+
+    OLD SHORTCUTS                                  Now  After replacement
+    Old estimate                                840.00             840.00
+    Took the deductible from first items only  -332.00            -332.00
+    Expected payment                            508.00             508.00
+
+    Each amount is the change from undoing that shortcut, after those above it.
+
+    No receipt would raise the payment by itself.
+
+    RECEIPTS THAT WOULD ADD NOTHING NOW  Why
+    Chairs (6), in hand                  it's for no more than the worn value
+
+    CATEGORIES      Limit       Now   After replacement
+    Furniture        none  1,008.00            1,008.00
+    Electronics  3,000.00      0.00                0.00
+    Jewelry      1,500.00      0.00                0.00
+    Clothing         none      0.00                0.00
+
+    ITEMS       Category   Cost new  Worn value       Now   After replacement
+    Chairs (6)  Furniture  1,200.00    1,008.00  1,008.00            1,008.00
+
+    * Cut to its limit. An item's amount is before its category's limit and the deductible.
+
+    """
+}
+
+const fractions_policy =
+  `{"overall_limit": 20000, "deductible": 500, "deductible_applies": "before_category_limits",`
+    + `"categories": [{"name": "Furniture", "wear_per_year": 0.08, "max_wear": 0.7},`
+    + `{"name": "Jewelry", "wear_per_year": 1.01, "max_wear": 1},`
+    + `{"name": "Art", "wear_per_year": 0, "max_wear": 0}]}`
+
+test "the columns to check come first, then the rates, and then the receipts" {
+  sheet = """
+    item,category,cost_new,age_years,receipt,submitted,room,qty
+    Sofa,Furniture,1800,5,,,den,
+    Chairs,Furniture,200,2,200,yes,,6
+
+    """
+
+  expect run_on(fractions_policy, sheet, "policy.json lost.csv --paid 1000") == 0
+  expect printed() == """
+    PLEASE CHECK
+    Column 7, "room", was ignored.
+    Furniture: wear_per_year is read as 0.08%, not as 8%.
+    Furniture: max_wear is read as 0.70%, not as 70%.
+    Jewelry: max_wear is read as 1.00%, not as 100%.
+    Line 3: the receipt of 200.00 is read as the total for 6 things, which cost 1,200.00 new.
+
+    PAYMENT                        Now  After replacement
+    Value of the belongings   2,990.88           2,998.08
+    Over item limits              0.00               0.00
+    Over category limits          0.00               0.00
+    Over the overall limit        0.00               0.00
+    Deductible                 -500.00            -500.00
+    Total for the claim       2,490.88           2,498.08
+    Already paid             -1,000.00          -1,000.00
+    Expected payment          1,490.88           1,498.08
+
+    The deductible of 500.00 is taken once, before the category limits.
+    Amounts over the limits that follow count toward it, so less may show above.
+
+    The old estimate was the same as the total. No shortcut changed it.
+
+    USEFUL RECEIPTS  Releases  Receipt
+    Sofa                 7.20  if bought for 1,800.00
+
+    Each amount is for that receipt alone.
+    All the outstanding receipts together release 7.20.
+
+    CATEGORIES  Limit       Now   After replacement
+    Furniture    none  2,990.88            2,998.08
+    Jewelry      none      0.00                0.00
+    Art          none      0.00                0.00
+
+    ITEMS       Category   Cost new  Worn value       Now   After replacement
+    Sofa        Furniture  1,800.00    1,792.80  1,792.80            1,800.00
+    Chairs (6)  Furniture  1,200.00    1,198.08  1,198.08            1,198.08
+
+    * Cut to its limit. An item's amount is before its category's limit and the deductible.
+
+    """
 }
 
 const readme: Str = embed "../README.md"
