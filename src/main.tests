@@ -1504,6 +1504,23 @@ test "the columns to check come first, then the rates, and then the receipts" {
     """
 }
 
+type Price = Int where 0 <= it <= 1_000_000_000_000_000_000  // in cents, so that nine can add up
+
+test "a receipt is pointed out from one thing's price to just short of halfway" (extra: Price) {
+  for covered in 2..=5 {
+    cost = policy.Usd.units(10 + extra / 2 * 2)
+    halfway = policy.Usd.units(cost.units / 2 * (covered + 1))
+    most = policy.Usd.units(Int.max_value())
+    receipts = [cost, halfway - 0.01, halfway, cost * covered, most]
+    for at, spent in receipts {
+      Stdout.out.clear()
+      row = "Chairs,furniture,{cost},2,{spent},{["no", "yes"][covered % 2]},9,{covered}\n"
+      expect run_on(policy_file, with_column("qty,receipt_covers") + row) == 0
+      expect printed().starts_with(if at < 2 { "PLEASE CHECK\nLine 2: " } else { "PAYMENT" })
+    }
+  }
+}
+
 const readme: Str = embed "../README.md"
 const sample_several: Str = embed "../sample/several.csv"
 

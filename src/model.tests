@@ -394,6 +394,14 @@ fn Case.checks_part(self) -> Text {
     }
   }
 
+  for at, listed in @rows {
+    count = listed.bought()
+    one = listed.cost.units()
+    if count < 2 or 2 * listed.spent() >= one + one * count { continue }
+    text += "Line {@line(at)}: the receipt of {money(listed.spent())} is read as the total for "
+    text += "{count} things, which cost {money(one * count)} new.\n"
+  }
+
   if text == "" { "" } else { "PLEASE CHECK\n{text}\n" }
 }
 
