@@ -158,6 +158,9 @@ heading. The exit code is still 0.
   with a blank name has only its number.
 - Then each `wear_per_year` and `max_wear` that's above 0 and at most 1, since `0.08` is 0.08% and
   not 8%. They go category by category in the policy's order, whether or not a row uses it.
+- Then, in the inventory's order, each receipt that may be the price of one thing and not the total.
+  That's one, submitted or not, that covers two or more things and is nearer to the cost new of one
+  than to that of them all. Exactly halfway isn't listed.
 
 ## What's proved
 These hold for every policy, inventory and amount paid, and whatever worn values Python gives. A

@@ -24,6 +24,18 @@ fn fraction_line(category: Category, field: Str, rate: Percent) -> Text? {
   "{category.name}: {field} is read as {rate}%, not as {rate.units}%."
 }
 
+// A receipt that's nearer to the cost of one thing than of them all may be the price of each.
+fn price_of_one_line(item: Item) -> Text? {
+  count = item.bought()
+  if count < 2 { return none }
+
+  spent = item.spent()
+  all_new = item.cost_new * count
+  if (spent - item.cost_new).abs() >= (spent - all_new).abs() { return none }
+  "Line {item.line}: the receipt of {shown(spent)} is read as the total for {count} things, "
+    + "which cost {shown(all_new)} new."
+}
+
 // Says how the files were read, wherever they may have meant something else.
 fn checks_section(policy: Policy, estimate: Estimate) -> Text {
   var lines = estimate.ignored.map(column => ignored_line(column))
@@ -32,6 +44,7 @@ fn checks_section(policy: Policy, estimate: Estimate) -> Text {
     lines.append(rates.filter_map(((field, rate)) => fraction_line(category, field, rate)))
   }
 
+  lines.append(estimate.belongings.filter_map(belonging => price_of_one_line(belonging.item)))
   if lines.is_empty() { return "" }
 
   // A table makes the names in these lines safe to show, as it does an item's.
