@@ -188,14 +188,15 @@ proof fn first_shares_add_up(belonging: Belonging, count: Size) {
 }
 
 // `after` is `before` once the family has handed in its receipt. Something that wasn't bought yet
-// is bought at its cost new. This says nothing of what either of them counts for.
+// is bought at its cost new. If that's 0, it can be left as it is, since a receipt of 0 can't be
+// submitted. This says nothing of what either of them counts for.
 spec fn has_receipt_submitted(before: Thing, after: Thing) -> Bool {
   price = match before.receipt {
     :not_bought => before.cost_new
     :in_hand(spent) | :submitted(spent) => spent
   }
 
-  after == Thing { ..before, receipt: :submitted(price) }
+  after == Thing { ..before, receipt: :submitted(price) } or (price == 0 and after == before)
 }
 
 // A family that submits one receipt, and runs the command again, gets just what it was promised.
