@@ -43,8 +43,8 @@ And the rest:
   only subtracted if `--paid` gives it.
 - If more was paid than the total for Now, a receipt has to make that up before it releases
   anything, and so do all the receipts together (rule 4).
-- A receipt of 0 still has to be a plain number. `0.00` and `-0` mean blank, but `0.000` and `$0` are
-  refused.
+- A receipt of 0 still has to be a plain number. `0.00` and `-0` mean blank, but `0.000` and `$0`
+  are refused.
 - Each thing's worn value is rounded to the nearest cent, and half a cent rounds up.
 - Where the policy and a category both have an item limit, the lower one holds.
 - Category names match in any case. One that's unknown, or listed twice in the policy, is refused.

@@ -154,13 +154,46 @@ Some things in the files may be mistakes, or may be meant. The figures take them
 report opens by saying how it read them, under the heading PLEASE CHECK. With none, there's no
 heading. The exit code is still 0.
 
-- Each ignored column that has a cell that isn't blank is listed, left to right, counting from 1. One
-  with a blank name has only its number.
+- Each ignored column that has a cell that isn't blank is listed, left to right, counting from 1.
+  One with a blank name has only its number.
 - Then each `wear_per_year` and `max_wear` that's above 0 and at most 1, since `0.08` is 0.08% and
   not 8%. They go category by category in the policy's order, whether or not a row uses it.
 - Then, in the inventory's order, each receipt that may be the price of one thing and not the total.
   That's one, submitted or not, that covers two or more things and is nearer to the cost new of one
   than to that of them all. Exactly halfway isn't listed.
+
+sample/unclear.csv has two ignored columns, and one chair's price as the receipt for six:
+
+    item,category,cost_new,age_years,receipt,submitted,quantity,Room,
+    Chairs,Furniture,200,2,200,yes,6,kitchen,
+    Sofa,Furniture,1800,5,0,no,,den,grey
+
+Run it with:
+
+    tmp/main sample/policy.json sample/unclear.csv
+
+The report begins:
+
+    PLEASE CHECK
+    Column 8, "Room", was ignored.
+    Column 9 was ignored.
+    Line 2: the receipt of 200.00 is read as the total for 6 things, which cost 1,200.00 new.
+
+If Furniture's `wear_per_year` were 0.08, this would come before the last line:
+
+    Furniture: wear_per_year is read as 0.08%, not as 8%.
+
+### What it can't tell
+Each of these mistakes leaves a valid list, so the program can't tell, and the report is wrong with
+no warning. Check the lines under ITEMS against what was lost.
+
+- A row that was pasted twice counts twice, as two sofas would.
+- A file that was cut short is read as far as it goes, if it still ends in a valid row. A quantity
+  of 120 that loses its last digit is 12.
+- A thousands comma gets through in a row that's a cell short. `Sofa,Furniture,1,800,5,` is a sofa
+  that costs 1.00 and is 800 years old.
+- A set's price given as one thing's cost counts for each of them. Six chairs with a `cost_new` of
+  1200 cost 7,200.00.
 
 ## What's proved
 These hold for every policy, inventory and amount paid, and whatever worn values Python gives. A
@@ -195,7 +228,7 @@ and not that it does. src/terms.stet and src/old_terms.stet state the rules, apa
 - Marking one receipt as submitted raises the payment now by just the amount given, or by nothing if
   it wasn't marked useful. Marking them all gives the total after replacement. Both suppose that
   nothing more has been paid, that each thing keeps its share of a receipt in hand, and that
-  anything not yet bought is bought at its cost new.
+  anything not yet bought is bought at its cost new, or left as it is if that's 0.
 - The reason given for a receipt that adds nothing is true of it. If the receipt would raise the
   total but not the payment, the reason is always "what's already been paid covers it".
 
@@ -217,8 +250,11 @@ the old module really works that way.
   from the header. A line is empty if all its cells are blank.
 - Its rows of two or more hold at most 1,000,000 things, and the costs of all its things add up to
   at most 2^63 - 1 cents.
+- No thing's share of a receipt is 0. It's only tested that a receipt of 0 is read as a blank one.
+- No two rows are given the same line number. It's only tested that each has the right one.
 - The report is made from every row that was read, in order. It's given the right totals, category
-  and item amounts and shortcuts for each column, and the right judgment on each receipt.
+  and item amounts and shortcuts for each column, the right judgment on each receipt, and the
+  ignored columns that were found. Finding them is only tested.
 - Each worn value is Python's answer for that row's cost and age and its category's rates. Each old
   estimate is Python's answer for that column's values and the policy's limits and deductible.
   The figure from before any receipt is its answer with every thing at its worn value.
@@ -238,6 +274,9 @@ inventory whose costs are too large to add up is refused first.
   The tests draw the inventory's layout, each number's spelling, ages, quantities and stray quotes,
   put a line break in every cell, and try `receipt_covers` with each kind of receipt. So it's only
   tested that each row is what its own line says.
+- All that's under PLEASE CHECK. One test puts nonsense in a drawn cell, and it has to be refused or
+  shown, or its column named.
+- That rows with the same name can be told apart in each list, and so can a row's two receipts.
 - Reading `--paid`, and refusing a wrong amount or a second one.
 - The Python: the wear, that the four shortcuts explain all of the old estimate, and that the figure
   from before any receipt is the one that the old module's own `estimate` gives.
@@ -252,5 +291,5 @@ src/model.tests is a plain model of the whole command. For drawn policies, inven
 paid, in cents, it writes the two files, and every cell and sentence of the report has to match its
 own. Its rows are also written out one thing to a row, which has to give the same figures. The
 settlement is compared with a model that tries every way to take the deductible. The built program
-is run on 100,000 rows of one, and on 1,000,000 things in rows of several. Each takes a few seconds
-at most.
+is run on 100,000 rows of one, on 1,000,000 things in rows of several, and on 100,000 rows that have
+one name and a receipt to check. Each takes a few seconds at most.

@@ -1,4 +1,6 @@
 # Reviews
+The owner has since settled questions 1 to 9 below. README.md says what the program does about each,
+or that it can't tell.
 
 ## 2027-01-09, at 362afbf
 **No bug found.**

@@ -1523,6 +1523,7 @@ test "a receipt is pointed out from one thing's price to just short of halfway" 
 
 const readme: Str = embed "../README.md"
 const sample_several: Str = embed "../sample/several.csv"
+const sample_unclear: Str = embed "../sample/unclear.csv"
 
 // The indented blocks under one of README.md's headings.
 fn examples_under(heading: Str) -> List<Text> {
@@ -1547,4 +1548,16 @@ test "README.md's example of several things runs as shown" {
   expect sheet == sample_several and command == "tmp/main sample/policy.json sample/several.csv\n"
   expect run_on(sample_policy, sheet) == 0
   expect printed().contains(receipts) and printed().contains(items)
+}
+
+test "README.md's example of what to check runs as shown" {
+  [sheet, command, checks, wear] = examples_under("Please check")
+    else panic("it shows the file, the command, its lines and one more")
+
+  expect sheet == sample_unclear and command == "tmp/main sample/policy.json sample/unclear.csv\n"
+  expect run_on(sample_policy, sheet) == 0 and printed().starts_with("{checks}\nPAYMENT")
+
+  Stdout.out.clear()
+  expect run_on(sample_policy.replace(": 8,", ": 0.08,"), sheet) == 0
+  expect printed().starts_with(checks.replace("Line 2", "{wear}Line 2"))
 }

@@ -56,6 +56,19 @@ test "$status" = 1
 test ! -s report
 grep -q '^fire-claim: most.csv: line 104: .*quantity' errors
 
+# Every row has the same name, an ignored cell, and one thing's price as its receipt for ten.
+{
+  echo "$(head -n 1 "$sample/several.csv"),room"
+  awk 'BEGIN { for (n = 0; n < 100000; n++) print "Books,Furniture,10,5,10,no,10,,den" }'
+} > same.csv
+
+"$PROGRAM" policy.json same.csv > report
+test "$(payments report)" = "5,999,500.00 5,999,500.00"
+test "$(sed -n 2p report)" = 'Column 9, "room", was ignored.'
+test "$(grep -c '^Line .* of 10.00 .* 10 things, which cost 100.00 new.$' report)" = 100000
+test "$(grep -o '^Books (10), line [0-9]*, in hand' report | sort -u | wc -l)" -eq 100000
+grep -q '^Books (10), line 100001  *Furniture' report
+
 # A report that can't be written is a failure.
 if [ -w /dev/full ]; then
   status=0
