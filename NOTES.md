@@ -1,7 +1,9 @@
 # Notes
 
 ## Open questions about the spec
-None.
+- Should rows get their lines if their names differ but are shown alike? Today they don't. That
+  happens with a row of one named `Chairs (6)` beside six `Chairs`, and with names that differ only
+  in an invisible character or in how an accent was typed.
 
 ## Rules that must always hold
 Our payment is what's still to come: the total for the claim, less what's already been paid.
