@@ -56,8 +56,8 @@ And the rest:
   items.
 - A quantity or a `receipt_covers` may have leading zeros, so `06` agrees with `6`. No-break spaces
   around one, or around its column's name, count as spaces.
-- No-break spaces are trimmed from an ignored column's name too. A name or a cell is blank if it has
-  only spaces, even no-break or zero-width ones.
+- No-break spaces are trimmed from an ignored column's name too. That name, or a cell in that
+  column, is blank if it has only spaces, even no-break or zero-width ones.
 - A row whose cells are all blank is ignored, even above the header. Any other needs a cell for
   each column.
 - Spaces and line endings at the very end of the inventory are ignored, even a lone carriage return.
