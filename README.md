@@ -31,6 +31,11 @@ Here's part of what that prints:
     Sofa               720.00  if bought for 1,800.00
     Television         500.00  if bought for 1,200.00
 
+The column "Now" is all that's due so far, submitted receipts included. A receipt is for a
+replacement, and releases the wear that was held back. It isn't proof that the family owned what was
+lost. One that only helps along with others isn't marked useful, but the report says what all the
+receipts would release together.
+
 It exits with 1 if a file can't be read or has a mistake, and with 2 for a wrong command line.
 Numbers in both files are plain, with at most two decimal places, as in `1200.50`. So `1,200`,
 `1.200` and `1.2e3` are refused.
@@ -50,8 +55,8 @@ come, and the PAYMENT table ends like this:
     Expected payment          4,190.00           5,770.00
 
 A payment is never below zero, so a column takes off no more than its total. If more was paid than
-the total for Now, the report says how much more, and a receipt has to make that up before it
-releases anything:
+the total for Now, the report says how much more. A receipt has to make that up before it releases
+anything, and so do all the receipts together:
 
     tmp/main sample/policy.json sample/inventory.csv --paid 9600
 
@@ -84,7 +89,7 @@ last. So a receipt can be useful even for something that's at its limit, as the 
 | Column | Meaning |
 |-|-|
 | `item` | Its name |
-| `category` | One of the policy's categories |
+| `category` | One of the policy's categories. Any other is refused |
 | `cost_new` | What a like replacement for one thing costs today |
 | `age_years` | Its age at the fire. 1000 or more is refused, since that's a year and not an age |
 | `receipt` | The total spent on replacements, or blank or 0 if none is bought yet |
@@ -148,6 +153,10 @@ one that's in hand ends with ", in hand":
 
     Lamp, line 2
     Rings (2 of 4), line 5, in hand
+
+This has a limit: names that differ but are shown alike get no lines. That happens with a row of one
+named `Chairs (6)` beside six `Chairs`, and with names that differ only in an invisible character or
+in how an accent was typed.
 
 ### Please check
 Some things in the files may be mistakes, or may be meant. The figures take them as written, and the
