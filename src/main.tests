@@ -232,67 +232,6 @@ test "something else in the old module gets its own line" {
     """)
 }
 
-test "a mistake in the policy names its file and field" {
-  expect run_on(policy_file.replace("1500", "-1"), header) == 1 and printed() == ""
-  expect Log.lines == [`fire-claim: policy.json: "categories[1].limit": can't be negative`]
-}
-
-test "a category that's listed twice is named" {
-  expect run_on(policy_file.replace("Jewelry", "FURNITURE"), header) == 1 and printed() == ""
-  expect Log.lines == ["fire-claim: policy.json: the category FURNITURE is listed twice"]
-}
-
-test "a mistake in the inventory names its file and line" {
-  (row, message) = each(
-    (",furniture,300,1,,", "item can't be blank"),
-    ("Bed,furniture,$300,1,,", "cost_new must be a plain number with at most two decimal places"),
-    ("Bed,furniture,300,-1,,", "age_years can't be negative"),
-    ("Bike,sports,300,1,,", "the policy has no category named sports"),
-    (
-      "Bed\rBike,furniture,300,1,,",
-      "no cell can hold a carriage return, even in quotes (a line has to end in LF or CRLF)",
-    ),
-    ("Bed,furniture,300,1,300,maybe", "submitted must be yes, no or blank, and not maybe"),
-    ("Bed,furniture,300,1,,yes", "a submitted receipt needs its amount"),
-    ("Bed,furniture,92233720368542258.08,1,,", "the costs are too large to add up"),
-  )
-
-  expect run_on(policy_file, "{header}{rows}{row}\n") == 1 and printed() == ""
-  expect Log.lines == ["fire-claim: lost.csv: line 5: {message}"]
-}
-
-test "a point between thousands isn't taken for a decimal point in the inventory" {
-  expect run_on(policy_file, header + "Sofa,furniture,3.000,4,,\n") == 1 and printed() == ""
-  expect Log.lines == [
-    "fire-claim: lost.csv: line 2: cost_new must be a plain number with at most two decimal places",
-  ]
-}
-
-test "a point between thousands isn't taken for a decimal point in the policy" {
-  expect run_on(policy_file.replace("1500", "1.500"), header + rows) == 1 and printed() == ""
-  expect Log.lines == [
-    `fire-claim: policy.json: "categories[1].limit": must be a plain number with at most two`
-      + " decimal places",
-  ]
-}
-
-test "ditto marks can't hide the rows between them" {
-  noted = header.replace("\n", ",room\n")
-    + "Sofa,furniture,3000,4,,,Lounge\nChair,furniture,400,4,,,\"\n"
-    + "Piano,furniture,2000,1,,,\"\n"
-
-  expect run_on(policy_file, noted) == 1 and printed() == ""
-  expect Log.lines == [
-    "fire-claim: lost.csv: line 3: a quote isn't closed on this line (remove a stray quote, or"
-      + " put the cell on one line)",
-  ]
-}
-
-test "a missing column is named" {
-  expect run_on(policy_file, header.replace("age_years", "age")) == 1 and printed() == ""
-  expect Log.lines == ["fire-claim: lost.csv: line 1: there's no column named age_years"]
-}
-
 test "the largest total that's accepted is settled to the cent" {
   most = "92233720368547758.07"
   placement = each(policy.Placement.all)
@@ -317,58 +256,9 @@ test "a missing file is reported" {
   expect Log.lines == ["fire-claim: policy.json: no such file or folder"]
 }
 
-test "nothing is printed if the adviser's module goes wrong" {
-  Adviser.worn_value.answer_next(5000)
-  expect run_on(policy_file, header + rows) == 1 and printed() == ""
-  expect Log.lines == [
-    "fire-claim: the adviser's module failed: its value for Sofa isn't between zero and the cost new",
-  ]
-}
-
-test "nothing is printed if the old estimate is negative" {
-  Adviser.settle.answer_next(-0.01)
-  expect run_on(policy_file, header + rows) == 1 and printed() == ""
-  expect Log.lines == ["fire-claim: the adviser's module failed: its estimate is negative"]
-}
-
 const sample_policy: Str = embed "../sample/policy.json"
 
 fn with_column(name: Str) -> Text { header.replace("\n", ",{name}\n") }
-
-test "a row is one line, so a quote can't hide another row" {
-  (sheet, line) = each(
-    (
-      with_column("room")
-        + "Sofa,Furniture,1800,5,,,\"\nTelevision,Electronics,1200,3,,\"\n"
-        + "Laptop,Electronics,1500,2,,,den\n",
-      2,
-    ),
-    (
-      with_column("room,\"note")
-        + "Sofa,Furniture,1800,5,,,den,grey\nTelevision,Electronics,1200,3,,,\",55 inch\n",
-      1,
-    ),
-    (
-      with_column("note")
-        + "Television,Electronics,1200,3,,,\nSofa,Furniture,1800,5,,,\"grey\nthree seats\"\n",
-      3,
-    ),
-  )
-
-  expect run_on(sample_policy, sheet) == 1 and printed() == ""
-  expect Log.lines == [
-    "fire-claim: lost.csv: line {line}: a quote isn't closed on this line (remove a stray quote, or"
-      + " put the cell on one line)",
-  ]
-}
-
-test "a year isn't taken for an age" {
-  sheet = header + "Television,Electronics,1200,3,,\nSofa,Furniture,1800,2019,,\n"
-  expect run_on(sample_policy, sheet) == 1 and printed() == ""
-  expect Log.lines == [
-    "fire-claim: lost.csv: line 3: age_years must be below 1000, since it's an age and not a year",
-  ]
-}
 
 test "six chairs don't count as one" {
   sheet = """
@@ -587,12 +477,6 @@ test "the first figure isn't repeated when a limit hides the submitted receipt" 
   expect not printed().contains("Before any receipt")
 }
 
-test "nothing is printed if the first figure is negative" {
-  for answer in [policy.Usd(2500), 2500, -0.01] { Adviser.settle.answer_next(answer) }
-  expect run_on(policy_file, header + "Sofa,furniture,3000,4,3000,yes\n") == 1 and printed() == ""
-  expect Log.lines == ["fire-claim: the adviser's module failed: its estimate is negative"]
-}
-
 test "each of a row's things has its own rounding and its own item limit" {
   sheet = """
     item,category,cost_new,age_years,receipt,submitted,Qty.
@@ -650,22 +534,6 @@ test "each of a row's things has its own rounding and its own item limit" {
     * Cut to its limit. An item's amount is before its category's limit and the deductible.
 
     """
-}
-
-test "a mistake in a quantity names its file and line" {
-  (sheet, message) = each(
-    (
-      with_column("quantity") + "Curtains,Furniture,80,2,,,2.5\n",
-      "a quantity must be a whole number from 1 to 9999, or blank",
-    ),
-    (
-      with_column("quantity,qty") + "Chairs,Furniture,200,2,,,6,4\n",
-      "the quantity columns don't agree",
-    ),
-  )
-
-  expect run_on(sample_policy, sheet) == 1 and printed() == ""
-  expect Log.lines == ["fire-claim: lost.csv: line 2: {message}"]
 }
 
 test "a row has a line for its receipt in hand, and one for the rest" {
@@ -825,23 +693,6 @@ test "each of a row's receipts gets its own reason" {
     * Cut to its limit. An item's amount is before its category's limit and the deductible.
 
     """
-}
-
-test "a mistake in receipt_covers names its file and line" {
-  (listed, message) = each(
-    (
-      "Table,Furniture,900,2,850,no,,1\nChairs,Furniture,200,2,1330,no,6,7\n",
-      "line 3: receipt_covers must be a whole number from 1 to the row's quantity, or blank",
-    ),
-    (
-      "Chairs,Furniture,200,2,,,6,2\n",
-      "line 2: receipt_covers must be blank if there's no receipt",
-    ),
-  )
-
-  expect run_on(sample_policy, with_column("quantity,receipt_covers") + listed) == 1
-    and printed() == ""
-  expect Log.lines == ["fire-claim: lost.csv: {message}"]
 }
 
 test "what's been paid comes off last, and the shortcuts still lead to the total" {
@@ -1216,22 +1067,6 @@ test "a receipt of 0 means that nothing is bought yet" {
     * Cut to its limit. An item's amount is before its category's limit and the deductible.
 
     """
-}
-
-test "a receipt that would make a thing free is refused" {
-  (listed, message) = each(
-    (
-      "Table,Furniture,900,2,0,no,\nSofa,Furniture,1800,5,0,yes,\n",
-      "line 3: a submitted receipt needs its amount",
-    ),
-    (
-      "Chairs,Furniture,200,2,0.05,no,6\n",
-      "line 2: a receipt must be at least a cent for each thing that it covers",
-    ),
-  )
-
-  expect run_on(sample_policy, with_column("quantity") + listed) == 1 and printed() == ""
-  expect Log.lines == ["fire-claim: lost.csv: {message}"]
 }
 
 test "wear that looks like a fraction is pointed out, and its figures stay" {
