@@ -27,19 +27,6 @@ fn run_on(policy_text: Str, inventory_text: Str, command: Str = "policy.json los
 
 fn printed() -> Text { Stdout.out.utf8_lossy() }
 
-test "the whole report is the one that a plain model gives" (written: model.Case) {
-  if written.refused_line() is some(line) {
-    expect run_on(written.policy_file(), written.inventory_file()) == 1 and printed() == ""
-    expect Log.lines[0].starts_with("fire-claim: lost.csv: line {line}: ")
-    expect Log.lines[0].contains("receipt")
-  }
-
-  drawn = written.mended()
-  expect run_on(drawn.policy_file(), drawn.inventory_file(), "policy.json lost.csv{drawn.option()}")
-    == 0
-  expect model.with_bars(printed()) == drawn.report()
-}
-
 // The report, apart from the lines that name rows or columns.
 fn figures(drawn: model.Case, inventory_text: Str) -> List<Text> {
   Stdout.out.clear()

@@ -2,6 +2,9 @@
 import system { FakeDisk, FakeEnv, FakeLog, FakeStdout }
 import ../main
 
+const samples = embed "../../sample/"
+pub const recorded = embed "../../test/reports/"
+
 pub const sample_policy: Str = embed "../../sample/policy.json"
 pub const sample_inventory: Str = embed "../../sample/inventory.csv"
 
@@ -32,7 +35,7 @@ pub fn Outcome.refusal(self) -> Text {
   @errors[0].trim_prefix("fire-claim: ")
 }
 
-pub fn run_with(take disk: FakeDisk, arguments: Str) -> Outcome {
+fn run_with(take disk: FakeDisk, arguments: Str) -> Outcome {
   with Env = FakeEnv { arguments: arguments.words().map(word => Text(word)) },
       Fs, Disk = take disk,
       Log = FakeLog.new(),
@@ -40,6 +43,14 @@ pub fn run_with(take disk: FakeDisk, arguments: Str) -> Outcome {
     exit_code = main.main()
     Outcome { exit_code, printed: Stdout.out.utf8_lossy(), errors: Log.lines }
   }
+}
+
+// Runs the command as if from the top of the project, where it can read these two folders.
+pub fn run_in_project(arguments: Str) -> Outcome {
+  var disk = FakeDisk.new()
+  for (name, bytes) in samples { disk.files["sample/{name}"] = copy bytes }
+  for (name, bytes) in recorded { disk.files["test/reports/{name}"] = copy bytes }
+  run_with(disk, arguments)
 }
 
 pub fn run_on(policy: Str, inventory: Str, arguments: Str = "policy.json lost.csv") -> Outcome {
