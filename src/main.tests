@@ -1,6 +1,5 @@
 import random
 import system { FakeDisk, FakeEnv, FakeLog, FakeStdout }
-import ./adviser { Adviser }
 import ./helpers { Spelling }
 import ./model
 
@@ -67,77 +66,6 @@ test "no two rows or receipts in a list go by the same name" (written: model.Cas
     .map(cells => { "{cells[0]} {cells[2] == "in hand"}" }))
 }
 
-test "the report follows the money from the belongings to the payment" {
-  expect run_on(policy_file, header + rows) == 0
-  expect printed().starts_with("""
-    PAYMENT                       Now  After replacement
-    Value of the belongings  4,050.00           5,500.00
-    Over item limits          -440.00            -600.00
-    Over category limits      -310.00            -400.00
-    Over the overall limit       0.00            -500.00
-    Deductible                -500.00            -500.00
-    Expected payment         2,800.00           3,500.00
-
-    The deductible of 500.00 is taken once, after all the limits.
-    """)
-
-  expect printed().ends_with("""
-    CATEGORIES     Limit       Now   After replacement
-    Furniture       none  1,800.00            3,000.00
-    Jewelry     1,500.00  1,500.00*           1,500.00*
-
-    ITEMS  Category   Cost new  Worn value       Now   After replacement
-    Sofa   Furniture  3,000.00    1,800.00  1,800.00            3,000.00
-    Ring   Jewelry    1,600.00    1,440.00  1,000.00*           1,000.00*
-    Watch  Jewelry      900.00      810.00    810.00              900.00
-
-    * Cut to its limit. An item's amount is before its category's limit and the deductible.
-
-    """)
-}
-
-test "a deductible that the limits absorb is explained" {
-  expect run_on(policy_file.replace("after_limits", "before_category_limits"), header + rows) == 0
-  expect printed().contains("""
-    Deductible                -190.00               0.00
-    Expected payment         3,110.00           4,000.00
-
-    The deductible of 500.00 is taken once, before the category limits.
-    Amounts over the limits that follow count toward it, so less may show above.
-    """)
-}
-
-test "the report says where the deductible is taken" {
-  absorbed = "Amounts over the limits that follow count toward it, so less may show above.\n"
-  (placement, words) = each(
-    ("before_item_limits", "before the item limits.\n{absorbed}"),
-    ("before_category_limits", "before the category limits.\n{absorbed}"),
-    ("before_overall_limit", "before the overall limit.\n{absorbed}"),
-    ("after_limits", "after all the limits.\n"),
-  )
-
-  expect run_on(policy_file.replace("after_limits", placement), header + rows) == 0
-  expect printed().contains("\nThe deductible of 500.00 is taken once, {words}\n")
-}
-
-test "the shortcuts that mattered lead from the old estimate to the new one" {
-  expect run_on(policy_file, header + rows) == 0
-  expect printed().contains("""
-    OLD SHORTCUTS                                 Now  After replacement
-    Old estimate                             2,610.00           3,900.00
-    Took a deductible in every category       +500.00            +100.00
-    Gave each item the whole category limit   -310.00               0.00
-    Ignored where the deductible applies         0.00            -500.00
-    Expected payment                         2,800.00           3,500.00
-    """)
-}
-
-test "an empty inventory pays nothing, by either method" {
-  expect run_on(policy_file, header) == 0
-  expect printed().contains("Expected payment         0.00               0.00\n")
-  expect printed().contains("The old estimate was the same. No shortcut changed it.\n")
-}
-
 test "the largest release is listed first, and a submitted receipt isn't listed" {
   more = "Stool,furniture,100,5,90,no\nDesk,furniture,100,5,100,yes\n"
   expect run_on(policy_file, header + more + rows) == 0
@@ -182,19 +110,6 @@ test "a single receipt that would add nothing is still listed" {
     """)
 }
 
-test "an item is marked as cut once its submitted receipt takes it over its limit" {
-  rings = "Sent,jewelry,1600,10,1200,yes\nKept,jewelry,1600,10,1200,no\n"
-    + "Exact,jewelry,1600,10,1000,yes\n"
-
-  expect run_on(policy_file, header + rings) == 0
-  expect printed().contains("""
-    ITEMS  Category  Cost new  Worn value       Now   After replacement
-    Sent   Jewelry   1,600.00      800.00  1,000.00*           1,000.00*
-    Kept   Jewelry   1,600.00      800.00    800.00            1,000.00*
-    Exact  Jewelry   1,600.00      800.00  1,000.00            1,000.00
-    """)
-}
-
 test "receipts that only help together aren't marked useful, but their total is shown" {
   expect run_on(policy_file, header + "Chair,furniture,300,5,,\n".repeat(2)) == 0
   expect printed().contains("""
@@ -206,30 +121,6 @@ test "receipts that only help together aren't marked useful, but their total is 
 test "an item's name can't take over the terminal" {
   expect run_on(policy_file, header + "\"So\u{1b}[2J\tfa\",furniture,3000,4,,\n") == 0
   expect printed().contains("So\u{fffd}[2J\u{fffd}fa")
-}
-
-test "something else in the old module gets its own line" {
-  Adviser.settle.answer_next(1250)
-  expect run_on(policy_file, header + "Sofa,furniture,3000,4,,\n") == 0
-  expect printed().contains("""
-    OLD SHORTCUTS                          Now  After replacement
-    Old estimate                      1,250.00           2,500.00
-    Something else in the old module    +50.00               0.00
-    Expected payment                  1,300.00           2,500.00
-    """)
-}
-
-test "the largest total that's accepted is settled to the cent" {
-  most = "92233720368547758.07"
-  placement = each(policy.Placement.all)
-  unlimited = policy_file.replace("4000", most).replace("after_limits", placement.name)
-  costly = "Hall,furniture,92233720368547758.06,5,,\nPin,jewelry,0.01,0,{most},yes\n"
-  expect run_on(unlimited, header + costly) == 0
-  expect model.with_bars(printed())
-    .contains("Expected payment | 46,116,860,184,273,379.04 | 92,233,720,368,547,258.07\n")
-  expect printed().contains(
-    "Hall             46,116,860,184,273,879.03  if bought for 92,233,720,368,547,758.06\n"
-  )
 }
 
 test "a wrong command line exits with 2" {
@@ -345,124 +236,6 @@ test "a useful receipt gives its price, in a list with the greatest age and quan
 }
 
 const sample_inventory: Str = embed "../sample/inventory.csv"
-
-test "the sample's family can find the figure that they were first given" {
-  expect run_on(sample_policy, sample_inventory) == 0
-  expect printed() == """
-    PAYMENT                        Now  After replacement
-    Value of the belongings  12,150.00          19,320.00
-    Over item limits         -2,460.00          -7,100.00
-    Over category limits       -310.00          -1,450.00
-    Over the overall limit        0.00               0.00
-    Deductible                 -190.00               0.00
-    Expected payment          9,190.00          10,770.00
-
-    The deductible of 500.00 is taken once, before the category limits.
-    Amounts over the limits that follow count toward it, so less may show above.
-
-    OLD SHORTCUTS                                    Now  After replacement
-    Old estimate                                7,950.00          10,220.00
-    Took the deductible from first items only    -120.00               0.00
-    Took a deductible in every category        +1,360.00          +1,500.00
-    Gave each item the whole category limit      -310.00          -1,450.00
-    Ignored where the deductible applies         +310.00            +500.00
-    Expected payment                            9,190.00          10,770.00
-
-    Each amount is the change from undoing that shortcut, after those above it.
-    Before any receipt was submitted, the old estimate was 7,652.00.
-
-    USEFUL RECEIPTS  Releases  Receipt
-    Sofa               720.00  if bought for 1,800.00
-    Television         500.00  if bought for 1,200.00
-    Camera             420.00  if bought for 1,400.00
-    Laptop             400.00  in hand
-    Winter coats       360.00  if bought for 600.00
-    Watch               90.00  if bought for 900.00
-
-    Each amount is for that receipt alone.
-    All the outstanding receipts together release 1,580.00.
-
-    RECEIPTS THAT WOULD ADD NOTHING NOW  Why
-    Piano                                the item is at its limit
-    Wedding ring                         the item is at its limit
-    School shoes                         no wear was held back
-
-    CATEGORIES      Limit       Now   After replacement
-    Furniture        none  4,830.00            5,550.00
-    Electronics  3,000.00  2,690.00            3,000.00*
-    Jewelry      1,500.00  1,500.00*           1,500.00*
-    Clothing         none    360.00              720.00
-
-    ITEMS         Category     Cost new  Worn value       Now   After replacement
-    Sofa          Furniture    1,800.00    1,080.00  1,080.00            1,800.00
-    Piano         Furniture    9,000.00    4,680.00  2,500.00*           2,500.00*
-    Beds          Furniture    1,400.00      952.00  1,250.00            1,250.00
-    Laptop        Electronics  1,500.00    1,050.00  1,050.00            1,450.00
-    Television    Electronics  1,200.00      660.00    660.00            1,200.00
-    Camera        Electronics  1,400.00      980.00    980.00            1,400.00
-    Wedding ring  Jewelry      1,600.00    1,280.00  1,000.00*           1,000.00*
-    Watch         Jewelry        900.00      810.00    810.00              900.00
-    Winter coats  Clothing       600.00      240.00    240.00              600.00
-    School shoes  Clothing       120.00      120.00    120.00              120.00
-
-    * Cut to its limit. An item's amount is before its category's limit and the deductible.
-
-    """
-}
-
-test "the first figure is given when there's no table of shortcuts" {
-  plain_policy = `{"overall_limit": 10000, "deductible": 250,`
-    + `"deductible_applies": "before_overall_limit",`
-    + `"categories": [{"name": "Household", "wear_per_year": 10, "max_wear": 60}]}`
-
-  sheet = """
-    item,category,cost_new,age_years,receipt,submitted
-    Fridge,Household,1200,4,1100,yes
-    Table,Household,800.50,2.5,,
-    Kettle,Household,40,1,45,no
-
-    """
-
-  expect run_on(plain_policy, sheet) == 0
-  expect printed() == """
-    PAYMENT                       Now  After replacement
-    Value of the belongings  1,736.38           1,940.50
-    Over item limits             0.00               0.00
-    Over category limits         0.00               0.00
-    Over the overall limit       0.00               0.00
-    Deductible                -250.00            -250.00
-    Expected payment         1,486.38           1,690.50
-
-    The deductible of 250.00 is taken once, before the overall limit.
-    Amounts over the limits that follow count toward it, so less may show above.
-
-    The old estimate was the same. No shortcut changed it.
-    Before any receipt was submitted, the old estimate was 1,106.38.
-
-    USEFUL RECEIPTS  Releases  Receipt
-    Table              200.12  if bought for 800.50
-    Kettle               4.00  in hand
-
-    Each amount is for that receipt alone.
-    All the outstanding receipts together release 204.12.
-
-    CATEGORIES  Limit       Now   After replacement
-    Household    none  1,736.38            1,940.50
-
-    ITEMS   Category   Cost new  Worn value       Now   After replacement
-    Fridge  Household  1,200.00      720.00  1,100.00            1,100.00
-    Table   Household    800.50      600.38    600.38              800.50
-    Kettle  Household     40.00       36.00     36.00               40.00
-
-    * Cut to its limit. An item's amount is before its category's limit and the deductible.
-
-    """
-}
-
-test "the first figure isn't repeated when a limit hides the submitted receipt" {
-  expect run_on(policy_file, header + "Ring,jewelry,1600,2,1600,yes\n") == 0
-  expect not printed().contains("Before any receipt")
-}
 
 test "each of a row's things has its own rounding and its own item limit" {
   sheet = """

@@ -1,6 +1,7 @@
 // Runs the whole command on fake files. The other files in this folder use it, each for one topic.
 import system { FakeDisk, FakeEnv, FakeLog, FakeStdout }
 import ../main
+import ../model
 
 const samples = embed "../../sample/"
 pub const recorded = embed "../../test/reports/"
@@ -65,3 +66,12 @@ pub fn report_on(policy: Str, inventory: Str, options: Str = "") -> Text {
 }
 
 pub fn refusal_of(policy: Str, inventory: Str) -> Text { run_on(policy, inventory).refusal() }
+
+// The lines under one of the report's headings, with a bar in place of the padding between cells.
+pub fn lines_under(report: Str, heading: Str) -> List<Text> {
+  barred = model.with_bars(report)
+  block = barred.split_text("\n\n").first_where(block => block.starts_with(heading)) else return []
+  block.lines()[1..].map(line => Text(line))
+}
+
+pub fn has_line(report: Str, line: Str) -> Bool { model.with_bars(report).lines().has(line) }
