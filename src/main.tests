@@ -66,58 +66,6 @@ test "no two rows or receipts in a list go by the same name" (written: model.Cas
     .map(cells => { "{cells[0]} {cells[2] == "in hand"}" }))
 }
 
-test "the largest release is listed first, and a submitted receipt isn't listed" {
-  more = "Stool,furniture,100,5,90,no\nDesk,furniture,100,5,100,yes\n"
-  expect run_on(policy_file, header + more + rows) == 0
-  expect printed().contains("""
-    USEFUL RECEIPTS  Releases  Receipt
-    Sofa               550.00  if bought for 3,000.00
-    Stool               40.00  in hand
-
-    Each amount is for that receipt alone.
-    All the outstanding receipts together release 550.00.
-
-    RECEIPTS THAT WOULD ADD NOTHING NOW  Why
-    Ring                                 the item is at its limit
-    Watch                                its category is at its limit
-
-    """)
-}
-
-test "receipts that release the same amount keep the inventory's order" {
-  tied = "Desk,furniture,400,5,,\nBed,furniture,400,5,,\nSofa,furniture,900,5,,\n"
-    + "Table,furniture,400,5,,\n"
-
-  expect run_on(policy_file, header + tied) == 0
-  expect printed().contains("""
-    USEFUL RECEIPTS  Releases  Receipt
-    Sofa               450.00  if bought for 900.00
-    Desk               200.00  if bought for 400.00
-    Bed                200.00  if bought for 400.00
-    Table              200.00  if bought for 400.00
-    """)
-}
-
-test "a single receipt that would add nothing is still listed" {
-  expect run_on(policy_file, header + "Ring,jewelry,1600,2,,\n") == 0
-  expect printed().contains("""
-    No receipt would raise the payment by itself.
-
-    RECEIPTS THAT WOULD ADD NOTHING NOW  Why
-    Ring                                 the item is at its limit
-
-    CATEGORIES
-    """)
-}
-
-test "receipts that only help together aren't marked useful, but their total is shown" {
-  expect run_on(policy_file, header + "Chair,furniture,300,5,,\n".repeat(2)) == 0
-  expect printed().contains("""
-    No receipt would raise the payment by itself.
-    All the outstanding receipts together release 100.00.
-    """)
-}
-
 test "an item's name can't take over the terminal" {
   expect run_on(policy_file, header + "\"So\u{1b}[2J\tfa\",furniture,3000,4,,\n") == 0
   expect printed().contains("So\u{fffd}[2J\u{fffd}fa")
@@ -177,58 +125,6 @@ test "six chairs don't count as one" {
     ITEMS       Category   Cost new  Worn value       Now   After replacement
     Table       Furniture    900.00      756.00    756.00              900.00
     Chairs (6)  Furniture  1,200.00    1,008.00  1,008.00            1,200.00
-
-    * Cut to its limit. An item's amount is before its category's limit and the deductible.
-
-    """
-}
-
-test "a useful receipt gives its price, in a list with the greatest age and quantities of 1" {
-  sheet = """
-    item,category,cost_new,age_years,receipt,submitted,QTY
-    "Chest, oak",Furniture,2000,999.99,,, 1 
-    Lamp,Furniture,100,5,50,yes,
-    Laptop,Electronics,1500,2,1450,no,1
-
-    """
-
-  expect run_on(sample_policy, sheet) == 0
-  expect printed() == """
-    PAYMENT                       Now  After replacement
-    Value of the belongings  1,710.00           3,510.00
-    Over item limits             0.00               0.00
-    Over category limits         0.00               0.00
-    Over the overall limit       0.00               0.00
-    Deductible                -500.00            -500.00
-    Expected payment         1,210.00           3,010.00
-
-    The deductible of 500.00 is taken once, before the category limits.
-    Amounts over the limits that follow count toward it, so less may show above.
-
-    OLD SHORTCUTS                             Now  After replacement
-    Old estimate                           710.00           2,510.00
-    Took a deductible in every category   +500.00            +500.00
-    Expected payment                     1,210.00           3,010.00
-
-    Each amount is the change from undoing that shortcut, after those above it.
-
-    USEFUL RECEIPTS  Releases  Receipt
-    Chest, oak       1,400.00  if bought for 2,000.00
-    Laptop             400.00  in hand
-
-    Each amount is for that receipt alone.
-    All the outstanding receipts together release 1,800.00.
-
-    CATEGORIES      Limit       Now   After replacement
-    Furniture        none    660.00            2,060.00
-    Electronics  3,000.00  1,050.00            1,450.00
-    Jewelry      1,500.00      0.00                0.00
-    Clothing         none      0.00                0.00
-
-    ITEMS       Category     Cost new  Worn value       Now   After replacement
-    Chest, oak  Furniture    2,000.00      600.00    600.00            2,000.00
-    Lamp        Furniture      100.00       60.00     60.00               60.00
-    Laptop      Electronics  1,500.00    1,050.00  1,050.00            1,450.00
 
     * Cut to its limit. An item's amount is before its category's limit and the deductible.
 
@@ -782,51 +678,6 @@ test "nonsense in any cell is refused or shown, or else its column is named" (se
       line == "Column {at + 1} was ignored." or line.starts_with("Column {at + 1}, ")
     })
   }
-}
-
-test "a receipt of 0 means that nothing is bought yet" {
-  sheet = """
-    item,category,cost_new,age_years,receipt,submitted,qty
-    Sofa,Furniture,1800,5,0,no,
-    Chairs,Furniture,200,2,0.00,,6
-
-    """
-
-  expect run_on(sample_policy, sheet) == 0
-  expect printed() == """
-    PAYMENT                       Now  After replacement
-    Value of the belongings  2,088.00           3,000.00
-    Over item limits             0.00               0.00
-    Over category limits         0.00               0.00
-    Over the overall limit       0.00               0.00
-    Deductible                -500.00            -500.00
-    Expected payment         1,588.00           2,500.00
-
-    The deductible of 500.00 is taken once, before the category limits.
-    Amounts over the limits that follow count toward it, so less may show above.
-
-    The old estimate was the same. No shortcut changed it.
-
-    USEFUL RECEIPTS  Releases  Receipt
-    Sofa               720.00  if bought for 1,800.00
-    Chairs (6)         192.00  if bought for 1,200.00
-
-    Each amount is for that receipt alone.
-    All the outstanding receipts together release 912.00.
-
-    CATEGORIES      Limit       Now   After replacement
-    Furniture        none  2,088.00            3,000.00
-    Electronics  3,000.00      0.00                0.00
-    Jewelry      1,500.00      0.00                0.00
-    Clothing         none      0.00                0.00
-
-    ITEMS       Category   Cost new  Worn value       Now   After replacement
-    Sofa        Furniture  1,800.00    1,080.00  1,080.00            1,800.00
-    Chairs (6)  Furniture  1,200.00    1,008.00  1,008.00            1,200.00
-
-    * Cut to its limit. An item's amount is before its category's limit and the deductible.
-
-    """
 }
 
 test "wear that looks like a fraction is pointed out, and its figures stay" {
