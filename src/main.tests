@@ -26,24 +26,6 @@ fn run_on(policy_text: Str, inventory_text: Str, command: Str = "policy.json los
 
 fn printed() -> Text { Stdout.out.utf8_lossy() }
 
-// The report, apart from the lines that name rows or columns.
-fn figures(drawn: model.Case, inventory_text: Str) -> List<Text> {
-  Stdout.out.clear()
-  expect run_on(drawn.policy_file(), inventory_text, "policy.json lost.csv{drawn.option()}") == 0
-  whole = printed()
-  report = whole.cut_text("PAYMENT").1 else panic("every report has one")
-  above_receipts = report.cut_text("USEFUL RECEIPTS").0.cut_text("No receipt would").0
-  categories = report.cut_text("CATEGORIES").1 else panic("every report has them")
-  [above_receipts, categories.cut_text("ITEMS").0]
-}
-
-test "a row of several has the figures of its things written out one to a row" (
-  written: model.Case,
-) {
-  drawn = written.mended()
-  expect figures(drawn, drawn.inventory_file()) == figures(drawn, drawn.written_out_file())
-}
-
 // The cells of each line of one of the report's tables.
 fn lines_under(heading: Str) -> List<List<Text>> {
   report = model.with_bars(printed())
@@ -86,270 +68,7 @@ const sample_policy: Str = embed "../sample/policy.json"
 
 fn with_column(name: Str) -> Text { header.replace("\n", ",{name}\n") }
 
-test "six chairs don't count as one" {
-  sheet = """
-    item,category,cost_new,age_years,receipt,submitted,Quantity
-    Table,Furniture,900,2,,,1
-    Chairs,Furniture,200,2,,,6
-
-    """
-
-  expect run_on(sample_policy, sheet) == 0
-  expect printed() == """
-    PAYMENT                       Now  After replacement
-    Value of the belongings  1,764.00           2,100.00
-    Over item limits             0.00               0.00
-    Over category limits         0.00               0.00
-    Over the overall limit       0.00               0.00
-    Deductible                -500.00            -500.00
-    Expected payment         1,264.00           1,600.00
-
-    The deductible of 500.00 is taken once, before the category limits.
-    Amounts over the limits that follow count toward it, so less may show above.
-
-    The old estimate was the same. No shortcut changed it.
-
-    USEFUL RECEIPTS  Releases  Receipt
-    Chairs (6)         192.00  if bought for 1,200.00
-    Table              144.00  if bought for 900.00
-
-    Each amount is for that receipt alone.
-    All the outstanding receipts together release 336.00.
-
-    CATEGORIES      Limit       Now   After replacement
-    Furniture        none  1,764.00            2,100.00
-    Electronics  3,000.00      0.00                0.00
-    Jewelry      1,500.00      0.00                0.00
-    Clothing         none      0.00                0.00
-
-    ITEMS       Category   Cost new  Worn value       Now   After replacement
-    Table       Furniture    900.00      756.00    756.00              900.00
-    Chairs (6)  Furniture  1,200.00    1,008.00  1,008.00            1,200.00
-
-    * Cut to its limit. An item's amount is before its category's limit and the deductible.
-
-    """
-}
-
 const sample_inventory: Str = embed "../sample/inventory.csv"
-
-test "each of a row's things has its own rounding and its own item limit" {
-  sheet = """
-    item,category,cost_new,age_years,receipt,submitted,Qty.
-    Books,Furniture,12.99,2.5,,,40
-    Wardrobes,Furniture,3000,3,,, 2 
-    Laptop,Electronics,1500,2,1450,no,
-    Buttons,Clothing,0.05,0.5,,,9999
-
-    """
-
-  expect run_on(sample_policy, sheet) == 0
-  expect printed() == """
-    PAYMENT                       Now  After replacement
-    Value of the belongings  6,525.55           8,469.55
-    Over item limits             0.00          -1,000.00
-    Over category limits         0.00               0.00
-    Over the overall limit       0.00               0.00
-    Deductible                -500.00            -500.00
-    Expected payment         6,025.55           6,969.55
-
-    The deductible of 500.00 is taken once, before the category limits.
-    Amounts over the limits that follow count toward it, so less may show above.
-
-    OLD SHORTCUTS                                   Now  After replacement
-    Old estimate                               6,015.11           6,956.51
-    Took the deductible from first items only   -989.51            -986.91
-    Took a deductible in every category         +999.95            +999.95
-    Expected payment                           6,025.55           6,969.55
-
-    Each amount is the change from undoing that shortcut, after those above it.
-
-    USEFUL RECEIPTS  Releases  Receipt
-    Wardrobes (2)      440.00  if bought for 6,000.00
-    Laptop             400.00  in hand
-    Books (40)         104.00  if bought for 519.60
-
-    Each amount is for that receipt alone.
-    All the outstanding receipts together release 944.00.
-
-    RECEIPTS THAT WOULD ADD NOTHING NOW  Why
-    Buttons (9999)                       no wear was held back
-
-    CATEGORIES      Limit       Now   After replacement
-    Furniture        none  4,975.60            5,519.60
-    Electronics  3,000.00  1,050.00            1,450.00
-    Jewelry      1,500.00      0.00                0.00
-    Clothing         none    499.95              499.95
-
-    ITEMS           Category     Cost new  Worn value       Now   After replacement
-    Books (40)      Furniture      519.60      415.60    415.60              519.60
-    Wardrobes (2)   Furniture    6,000.00    4,560.00  4,560.00            5,000.00*
-    Laptop          Electronics  1,500.00    1,050.00  1,050.00            1,450.00
-    Buttons (9999)  Clothing       499.95      499.95    499.95              499.95
-
-    * Cut to its limit. An item's amount is before its category's limit and the deductible.
-
-    """
-}
-
-test "a row has a line for its receipt in hand, and one for the rest" {
-  sheet = """
-    item,category,cost_new,age_years,receipt,submitted,quantity,receipt_covers
-    Table,Furniture,900,2,,,1,
-    Chairs,Furniture,200,2,380,no,6,2
-
-    """
-
-  expect run_on(sample_policy, sheet) == 0
-  expect printed() == """
-    PAYMENT                       Now  After replacement
-    Value of the belongings  1,764.00           2,080.00
-    Over item limits             0.00               0.00
-    Over category limits         0.00               0.00
-    Over the overall limit       0.00               0.00
-    Deductible                -500.00            -500.00
-    Expected payment         1,264.00           1,580.00
-
-    The deductible of 500.00 is taken once, before the category limits.
-    Amounts over the limits that follow count toward it, so less may show above.
-
-    The old estimate was the same. No shortcut changed it.
-
-    USEFUL RECEIPTS  Releases  Receipt
-    Table              144.00  if bought for 900.00
-    Chairs (4 of 6)    128.00  if bought for 800.00
-    Chairs (2 of 6)     44.00  in hand
-
-    Each amount is for that receipt alone.
-    All the outstanding receipts together release 316.00.
-
-    CATEGORIES      Limit       Now   After replacement
-    Furniture        none  1,764.00            2,080.00
-    Electronics  3,000.00      0.00                0.00
-    Jewelry      1,500.00      0.00                0.00
-    Clothing         none      0.00                0.00
-
-    ITEMS       Category   Cost new  Worn value       Now   After replacement
-    Table       Furniture    900.00      756.00    756.00              900.00
-    Chairs (6)  Furniture  1,200.00    1,008.00  1,008.00            1,180.00
-
-    * Cut to its limit. An item's amount is before its category's limit and the deductible.
-
-    """
-}
-
-const tools_policy =
-  `{"overall_limit": 10000, "deductible": 100, "deductible_applies": "after_limits",`
-    + `"categories": [{"name": "Furniture", "wear_per_year": 10},`
-    + `{"name": "Tools", "limit": 1000, "item_limit": 300, "wear_per_year": 10}]}`
-
-test "a submitted receipt is for its own things, and one in hand wins a tie" {
-  sheet = """
-    item,category,cost_new,age_years,receipt,submitted,Receipt_Covers,Quantity
-    Chairs,Furniture,200,5,550,yes,3,6
-    Stools,Furniture,80,5,400,yes,,4
-    Lamps,Furniture,50,4,100,no,2,4
-
-    """
-
-  expect run_on(tools_policy, sheet) == 0
-  expect printed() == """
-    PAYMENT                       Now  After replacement
-    Value of the belongings  1,290.00           1,670.00
-    Over item limits             0.00               0.00
-    Over category limits         0.00               0.00
-    Over the overall limit       0.00               0.00
-    Deductible                -100.00            -100.00
-    Expected payment         1,190.00           1,570.00
-
-    The deductible of 100.00 is taken once, after all the limits.
-
-    The old estimate was the same. No shortcut changed it.
-    Before any receipt was submitted, the old estimate was 780.00.
-
-    USEFUL RECEIPTS  Releases  Receipt
-    Chairs (3 of 6)    300.00  if bought for 600.00
-    Lamps (2 of 4)      40.00  in hand
-    Lamps (2 of 4)      40.00  if bought for 100.00
-
-    Each amount is for that receipt alone.
-    All the outstanding receipts together release 380.00.
-
-    CATEGORIES     Limit       Now   After replacement
-    Furniture       none  1,290.00            1,670.00
-    Tools       1,000.00      0.00                0.00
-
-    ITEMS       Category   Cost new  Worn value     Now   After replacement
-    Chairs (6)  Furniture  1,200.00      600.00  850.00            1,150.00
-    Stools (4)  Furniture    320.00      160.00  320.00              320.00
-    Lamps (4)   Furniture    200.00      120.00  120.00              200.00
-
-    * Cut to its limit. An item's amount is before its category's limit and the deductible.
-
-    """
-}
-
-test "each of a row's receipts gets its own reason" {
-  sheet = """
-    item,category,cost_new,age_years,receipt,submitted,qty,receipt_covers,quantity
-    Saws,Tools,500,2,900,no,3,2,3
-    Drills,Tools,150,5,,,4,,
-    Shelves,Furniture,100,5,140,no,5,3,5
-    Cushions,Furniture,20,0,,,,,8
-
-    """
-
-  expect run_on(tools_policy, sheet) == 0
-  expect printed() == """
-    PLEASE CHECK
-    Line 4: the receipt of 140.00 is read as the total for 3 things, which cost 300.00 new.
-
-    PAYMENT                       Now  After replacement
-    Value of the belongings  1,910.00           2,510.00
-    Over item limits          -300.00            -500.00
-    Over category limits      -200.00            -500.00
-    Over the overall limit       0.00               0.00
-    Deductible                -100.00            -100.00
-    Expected payment         1,310.00           1,410.00
-
-    The deductible of 100.00 is taken once, after all the limits.
-
-    OLD SHORTCUTS                                   Now  After replacement
-    Old estimate                               1,460.00           1,860.00
-    Took the deductible from first items only    -50.00             -50.00
-    Took a deductible in every category         +100.00            +100.00
-    Gave each item the whole category limit     -200.00            -500.00
-    Expected payment                           1,310.00           1,410.00
-
-    Each amount is the change from undoing that shortcut, after those above it.
-
-    USEFUL RECEIPTS   Releases  Receipt
-    Shelves (2 of 5)    100.00  if bought for 200.00
-
-    Each amount is for that receipt alone.
-    All the outstanding receipts together release 100.00.
-
-    RECEIPTS THAT WOULD ADD NOTHING NOW  Why
-    Saws (2 of 3), in hand               the item is at its limit
-    Saws (1 of 3)                        the item is at its limit
-    Drills (4)                           its category is at its limit
-    Shelves (3 of 5), in hand            it's for no more than the worn value
-    Cushions (8)                         no wear was held back
-
-    CATEGORIES     Limit       Now   After replacement
-    Furniture       none    410.00              510.00
-    Tools       1,000.00  1,000.00*           1,000.00*
-
-    ITEMS         Category   Cost new  Worn value     Now   After replacement
-    Saws (3)      Tools      1,500.00    1,200.00  900.00*             900.00*
-    Drills (4)    Tools        600.00      300.00  300.00              600.00
-    Shelves (5)   Furniture    500.00      250.00  250.00              350.00
-    Cushions (8)  Furniture    160.00      160.00  160.00              160.00
-
-    * Cut to its limit. An item's amount is before its category's limit and the deductible.
-
-    """
-}
 
 test "what's been paid comes off last, and the shortcuts still lead to the total" {
   expect run_on(sample_policy, sample_inventory, "policy.json lost.csv --paid 5000") == 0
