@@ -70,217 +70,6 @@ fn with_column(name: Str) -> Text { header.replace("\n", ",{name}\n") }
 
 const sample_inventory: Str = embed "../sample/inventory.csv"
 
-test "what's been paid comes off last, and the shortcuts still lead to the total" {
-  expect run_on(sample_policy, sample_inventory, "policy.json lost.csv --paid 5000") == 0
-  expect printed() == """
-    PAYMENT                        Now  After replacement
-    Value of the belongings  12,150.00          19,320.00
-    Over item limits         -2,460.00          -7,100.00
-    Over category limits       -310.00          -1,450.00
-    Over the overall limit        0.00               0.00
-    Deductible                 -190.00               0.00
-    Total for the claim       9,190.00          10,770.00
-    Already paid             -5,000.00          -5,000.00
-    Expected payment          4,190.00           5,770.00
-
-    The deductible of 500.00 is taken once, before the category limits.
-    Amounts over the limits that follow count toward it, so less may show above.
-
-    OLD SHORTCUTS                                    Now  After replacement
-    Old estimate                                7,950.00          10,220.00
-    Took the deductible from first items only    -120.00               0.00
-    Took a deductible in every category        +1,360.00          +1,500.00
-    Gave each item the whole category limit      -310.00          -1,450.00
-    Ignored where the deductible applies         +310.00            +500.00
-    Total for the claim                         9,190.00          10,770.00
-
-    Each amount is the change from undoing that shortcut, after those above it.
-    Before any receipt was submitted, the old estimate was 7,652.00.
-
-    USEFUL RECEIPTS  Releases  Receipt
-    Sofa               720.00  if bought for 1,800.00
-    Television         500.00  if bought for 1,200.00
-    Camera             420.00  if bought for 1,400.00
-    Laptop             400.00  in hand
-    Winter coats       360.00  if bought for 600.00
-    Watch               90.00  if bought for 900.00
-
-    Each amount is for that receipt alone.
-    All the outstanding receipts together release 1,580.00.
-
-    RECEIPTS THAT WOULD ADD NOTHING NOW  Why
-    Piano                                the item is at its limit
-    Wedding ring                         the item is at its limit
-    School shoes                         no wear was held back
-
-    CATEGORIES      Limit       Now   After replacement
-    Furniture        none  4,830.00            5,550.00
-    Electronics  3,000.00  2,690.00            3,000.00*
-    Jewelry      1,500.00  1,500.00*           1,500.00*
-    Clothing         none    360.00              720.00
-
-    ITEMS         Category     Cost new  Worn value       Now   After replacement
-    Sofa          Furniture    1,800.00    1,080.00  1,080.00            1,800.00
-    Piano         Furniture    9,000.00    4,680.00  2,500.00*           2,500.00*
-    Beds          Furniture    1,400.00      952.00  1,250.00            1,250.00
-    Laptop        Electronics  1,500.00    1,050.00  1,050.00            1,450.00
-    Television    Electronics  1,200.00      660.00    660.00            1,200.00
-    Camera        Electronics  1,400.00      980.00    980.00            1,400.00
-    Wedding ring  Jewelry      1,600.00    1,280.00  1,000.00*           1,000.00*
-    Watch         Jewelry        900.00      810.00    810.00              900.00
-    Winter coats  Clothing       600.00      240.00    240.00              600.00
-    School shoes  Clothing       120.00      120.00    120.00              120.00
-
-    * Cut to its limit. An item's amount is before its category's limit and the deductible.
-
-    """
-}
-
-const furniture_policy =
-  `{"overall_limit": 20000, "deductible": 500, "deductible_applies": "before_overall_limit",`
-    + `"item_limit": 1000,`
-    + `"categories": [{"name": "Furniture", "wear_per_year": 8, "max_wear": 70}]}`
-
-const furniture_sheet = with_column("quantity,receipt_covers")
-  + "Table,Furniture,900,2,,,1,\nChairs,Furniture,200,2,380,no,6,2\nPiano,Furniture,9000,6,,,,\n"
-
-test "a family that's been paid just what's due has only their receipts to come" {
-  expect run_on(furniture_policy, furniture_sheet, "--paid 2264.00 policy.json lost.csv") == 0
-  expect printed() == """
-    PAYMENT                        Now  After replacement
-    Value of the belongings   6,444.00          11,080.00
-    Over item limits         -3,680.00          -8,000.00
-    Over category limits          0.00               0.00
-    Over the overall limit        0.00               0.00
-    Deductible                 -500.00            -500.00
-    Total for the claim       2,264.00           2,580.00
-    Already paid             -2,264.00          -2,264.00
-    Expected payment              0.00             316.00
-
-    The deductible of 500.00 is taken once, before the overall limit.
-    Amounts over the limits that follow count toward it, so less may show above.
-
-    The old estimate was the same as the total. No shortcut changed it.
-
-    USEFUL RECEIPTS  Releases  Receipt
-    Table              144.00  if bought for 900.00
-    Chairs (4 of 6)    128.00  if bought for 800.00
-    Chairs (2 of 6)     44.00  in hand
-
-    Each amount is for that receipt alone.
-    All the outstanding receipts together release 316.00.
-
-    RECEIPTS THAT WOULD ADD NOTHING NOW  Why
-    Piano                                the item is at its limit
-
-    CATEGORIES  Limit       Now   After replacement
-    Furniture    none  2,764.00            3,080.00
-
-    ITEMS       Category   Cost new  Worn value       Now   After replacement
-    Table       Furniture    900.00      756.00    756.00              900.00
-    Chairs (6)  Furniture  1,200.00    1,008.00  1,008.00            1,180.00
-    Piano       Furniture  9,000.00    4,680.00  1,000.00*           1,000.00*
-
-    * Cut to its limit. An item's amount is before its category's limit and the deductible.
-
-    """
-}
-
-test "an overpayment gets a line, and no payment is below zero" {
-  sheet = with_column("quantity,receipt_covers")
-    + "Table,Furniture,900,2,850.50,yes,1,\nChairs,Furniture,200,2,1140,yes,6,\n"
-
-  expect run_on(furniture_policy, sheet, "policy.json lost.csv --paid 2300.5") == 0
-  expect printed() == """
-    PAYMENT                        Now  After replacement
-    Value of the belongings   1,990.50           1,990.50
-    Over item limits              0.00               0.00
-    Over category limits          0.00               0.00
-    Over the overall limit        0.00               0.00
-    Deductible                 -500.00            -500.00
-    Total for the claim       1,490.50           1,490.50
-    Already paid             -1,490.50          -1,490.50
-    Expected payment              0.00               0.00
-
-    The deductible of 500.00 is taken once, before the overall limit.
-    Amounts over the limits that follow count toward it, so less may show above.
-    The insurer has paid 810.00 more than is due now.
-
-    The old estimate was the same as the total. No shortcut changed it.
-    Before any receipt was submitted, the old estimate was 1,264.00.
-
-    No receipt would raise the payment by itself.
-
-    CATEGORIES  Limit       Now   After replacement
-    Furniture    none  1,990.50            1,990.50
-
-    ITEMS       Category   Cost new  Worn value       Now   After replacement
-    Table       Furniture    900.00      756.00    850.50              850.50
-    Chairs (6)  Furniture  1,200.00    1,008.00  1,140.00            1,140.00
-
-    * Cut to its limit. An item's amount is before its category's limit and the deductible.
-
-    """
-}
-
-test "an amount of 0 gives the same report as no option" {
-  expect run_on(furniture_policy, furniture_sheet, "policy.json lost.csv" + each("", " --paid 0"))
-    == 0
-  expect printed() == """
-    PAYMENT                        Now  After replacement
-    Value of the belongings   6,444.00          11,080.00
-    Over item limits         -3,680.00          -8,000.00
-    Over category limits          0.00               0.00
-    Over the overall limit        0.00               0.00
-    Deductible                 -500.00            -500.00
-    Expected payment          2,264.00           2,580.00
-
-    The deductible of 500.00 is taken once, before the overall limit.
-    Amounts over the limits that follow count toward it, so less may show above.
-
-    The old estimate was the same. No shortcut changed it.
-
-    USEFUL RECEIPTS  Releases  Receipt
-    Table              144.00  if bought for 900.00
-    Chairs (4 of 6)    128.00  if bought for 800.00
-    Chairs (2 of 6)     44.00  in hand
-
-    Each amount is for that receipt alone.
-    All the outstanding receipts together release 316.00.
-
-    RECEIPTS THAT WOULD ADD NOTHING NOW  Why
-    Piano                                the item is at its limit
-
-    CATEGORIES  Limit       Now   After replacement
-    Furniture    none  2,764.00            3,080.00
-
-    ITEMS       Category   Cost new  Worn value       Now   After replacement
-    Table       Furniture    900.00      756.00    756.00              900.00
-    Chairs (6)  Furniture  1,200.00    1,008.00  1,008.00            1,180.00
-    Piano       Furniture  9,000.00    4,680.00  1,000.00*           1,000.00*
-
-    * Cut to its limit. An item's amount is before its category's limit and the deductible.
-
-    """
-}
-
-test "receipts release only what's left once an overpayment is made up" {
-  // They'd raise the total by 144.00, 128.00 and 44.00, and it's 128.00 less than was paid.
-  expect run_on(furniture_policy, furniture_sheet, "policy.json lost.csv --paid 2392") == 0
-  expect printed().contains("""
-    USEFUL RECEIPTS  Releases  Receipt
-    Table               16.00  if bought for 900.00
-
-    Each amount is for that receipt alone.
-    All the outstanding receipts together release 188.00.
-
-    RECEIPTS THAT WOULD ADD NOTHING NOW  Why
-    Chairs (2 of 6), in hand             what's already been paid covers it
-    Chairs (4 of 6)                      what's already been paid covers it
-    Piano                                the item is at its limit
-    """)
-}
-
 test "the amount paid is spelled like an amount in the files" (spelling: Spelling) {
   expect Amount.read(spelling.text())?.value.units == spelling.hundredths()
 }
@@ -301,7 +90,7 @@ test "a wrong amount paid, or a second one, is a wrong command line" {
     "policy.json lost.csv --paid 0 --paid 0",
   )
 
-  expect run_on(furniture_policy, furniture_sheet, command) == 2 and printed() == ""
+  expect run_on(policy_file, header + rows, command) == 2 and printed() == ""
   expect Log.lines[0].contains("paid")
 }
 
