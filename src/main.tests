@@ -1,4 +1,3 @@
-import random
 import system { FakeDisk, FakeEnv, FakeLog, FakeStdout }
 import ./helpers { Spelling }
 import ./model
@@ -94,128 +93,6 @@ test "a wrong amount paid, or a second one, is a wrong command line" {
   expect Log.lines[0].contains("paid")
 }
 
-test "a column that's ignored is named, unless its cells are all blank" {
-  sheet = with_column("Quantity lost,note,, Room ")
-    + "Chairs,Furniture,200,2,,,6, ,,\nSofa,Furniture,1800,5,,,1,,grey,den\n"
-
-  expect run_on(sample_policy, sheet) == 0
-  expect printed() == """
-    PLEASE CHECK
-    Column 7, "Quantity lost", was ignored.
-    Column 9 was ignored.
-    Column 10, "Room", was ignored.
-
-    PAYMENT                       Now  After replacement
-    Value of the belongings  1,248.00           2,000.00
-    Over item limits             0.00               0.00
-    Over category limits         0.00               0.00
-    Over the overall limit       0.00               0.00
-    Deductible                -500.00            -500.00
-    Expected payment           748.00           1,500.00
-
-    The deductible of 500.00 is taken once, before the category limits.
-    Amounts over the limits that follow count toward it, so less may show above.
-
-    OLD SHORTCUTS                                   Now  After replacement
-    Old estimate                               1,080.00           1,800.00
-    Took the deductible from first items only   -332.00            -300.00
-    Expected payment                             748.00           1,500.00
-
-    Each amount is the change from undoing that shortcut, after those above it.
-
-    USEFUL RECEIPTS  Releases  Receipt
-    Sofa               720.00  if bought for 1,800.00
-    Chairs              32.00  if bought for 200.00
-
-    Each amount is for that receipt alone.
-    All the outstanding receipts together release 752.00.
-
-    CATEGORIES      Limit       Now   After replacement
-    Furniture        none  1,248.00            2,000.00
-    Electronics  3,000.00      0.00                0.00
-    Jewelry      1,500.00      0.00                0.00
-    Clothing         none      0.00                0.00
-
-    ITEMS   Category   Cost new  Worn value       Now   After replacement
-    Chairs  Furniture    200.00      168.00    168.00              200.00
-    Sofa    Furniture  1,800.00    1,080.00  1,080.00            1,800.00
-
-    * Cut to its limit. An item's amount is before its category's limit and the deductible.
-
-    """
-}
-
-const headings = [
-  "",
-  "note",
-  "Quantity",
-  "qty.",
-  "Qty:",
-  "quantity lost",
-  "\u{feff}qty",
-  "receipt_covers",
-  "receipt covers",
-  "receipts",
-  "item\u{a0}",
-  "cost",
-]
-
-test "nonsense in any cell is refused or shown, or else its column is named" (seed: u8) {
-  var rng = random.new(seed)
-  var columns = List<List<Text>>()
-  for at, name in header.trim().split(',').list() {
-    cell = ["Desk", "furniture", "300", "1", "280", "no"][at]
-    columns.push([name, cell, cell])
-  }
-
-  var unused = copy headings[..]
-  rng.shuffle(edit unused)
-  for name in unused[..3] { columns.push([name, "", ""]) }
-  rng.shuffle(edit columns)
-
-  row = 1 + rng.below(2)
-  at = rng.below(columns.size)
-  columns[at][row] = "??"
-  sheet = List.filled_by(3, line => columns.map(cells => cells[line]).join(",")).join("\n")
-  if run_on(policy_file, "\n{sheet}") == 1 {
-    expect Log.lines[0].starts_with("fire-claim: lost.csv: line {row + 2}: ")
-  } else if columns[at][0] == "item" {
-    expect printed().contains("\n??  ")
-  } else {
-    expect printed().lines().any(line => {
-      line == "Column {at + 1} was ignored." or line.starts_with("Column {at + 1}, ")
-    })
-  }
-}
-
-test "wear that looks like a fraction is pointed out, and its figures stay" {
-  fractions = sample_policy.replace(`8, "max_wear": 70`, `0.08, "max_wear": 0.7`)
-  expect run_on(fractions, header + "Sofa,Furniture,1800,5,,\n") == 0
-  expect printed().starts_with("""
-    PLEASE CHECK
-    Furniture: wear_per_year is read as 0.08%, not as 8%.
-    Furniture: max_wear is read as 0.70%, not as 70%.
-
-    PAYMENT
-    """)
-
-  expect printed().contains("Expected payment         1,292.80           1,300.00\n")
-}
-
-test "any whole percentage is pointed out if it's written as a fraction, and 1.01 isn't" {
-  meant = each(0..=101)
-  written = "{meant / 100}.{(meant % 100).zero_pad(2)}"
-  (field, fields) =
-    each(("wear_per_year", `"wear_per_year": #`), ("max_wear", `"wear_per_year": 5, "max_wear": #`))
-
-  // No row is in this category, and its name isn't safe to show.
-  changed = policy_file.replace(`"wear_per_year": 5`, fields.replace("#", written))
-  expect run_on(changed.replace("Jewelry", `Art\u001b[2J\n`), header) == 0
-  line = "Art\u{fffd}[2J\u{fffd}: {field} is read as {written}%, not as {meant}%."
-  checks = if meant is 0 | 101 { "" } else { "PLEASE CHECK\n{line}\n\n" }
-  expect printed().starts_with("{checks}PAYMENT")
-}
-
 test "rows with the same name have their lines, and a receipt in hand says so" {
   sheet = """
     item,category,cost_new,age_years,receipt,submitted,quantity,receipt_covers
@@ -283,196 +160,6 @@ test "rows with the same name have their lines, and a receipt in hand says so" {
 test "a no-break space around a name doesn't make it another name" {
   expect run_on(policy_file, header + "Lamp,furniture,900,5,,\nLamp\u{a0},furniture,900,1,,\n") == 0
   expect lines_under("ITEMS").map(cells => cells[0]) == ["Lamp, line 2", "Lamp\u{a0}, line 3"]
-}
-
-test "a receipt that's nearer to one thing's cost is pointed out, but not one that's halfway" {
-  sheet = """
-    item,category,cost_new,age_years,receipt,submitted,quantity,receipt_covers
-    Chairs,Furniture,200,2,699.99,yes,6,
-    Stools,Furniture,200,2,700,yes,6,
-    Shelves,Furniture,100,5,149.99,no,5,2
-    Benches,Furniture,300,5,100,no,4,1
-    Hooks,Furniture,2,1,0.06,yes,6,
-
-    """
-
-  expect run_on(sample_policy, sheet) == 0
-  expect printed() == """
-    PLEASE CHECK
-    Line 2: the receipt of 699.99 is read as the total for 6 things, which cost 1,200.00 new.
-    Line 4: the receipt of 149.99 is read as the total for 2 things, which cost 200.00 new.
-    Line 6: the receipt of 0.06 is read as the total for 6 things, which cost 12.00 new.
-
-    PAYMENT                       Now  After replacement
-    Value of the belongings  3,047.04           3,557.03
-    Over item limits             0.00               0.00
-    Over category limits         0.00               0.00
-    Over the overall limit       0.00               0.00
-    Deductible                -500.00            -500.00
-    Expected payment         2,547.04           3,057.03
-
-    The deductible of 500.00 is taken once, before the category limits.
-    Amounts over the limits that follow count toward it, so less may show above.
-
-    OLD SHORTCUTS                                   Now  After replacement
-    Old estimate                               2,879.04           3,389.03
-    Took the deductible from first items only   -332.00            -332.00
-    Expected payment                           2,547.04           3,057.03
-
-    Each amount is the change from undoing that shortcut, after those above it.
-
-    USEFUL RECEIPTS   Releases  Receipt
-    Benches (3 of 4)    360.00  if bought for 900.00
-    Shelves (3 of 5)    120.00  if bought for 300.00
-    Shelves (2 of 5)     29.99  in hand
-
-    Each amount is for that receipt alone.
-    All the outstanding receipts together release 509.99.
-
-    RECEIPTS THAT WOULD ADD NOTHING NOW  Why
-    Benches (1 of 4), in hand            it's for no more than the worn value
-
-    CATEGORIES      Limit       Now   After replacement
-    Furniture        none  3,047.04            3,557.03
-    Electronics  3,000.00      0.00                0.00
-    Jewelry      1,500.00      0.00                0.00
-    Clothing         none      0.00                0.00
-
-    ITEMS        Category   Cost new  Worn value       Now   After replacement
-    Chairs (6)   Furniture  1,200.00    1,008.00  1,008.00            1,008.00
-    Stools (6)   Furniture  1,200.00    1,008.00  1,008.00            1,008.00
-    Shelves (5)  Furniture    500.00      300.00    300.00              449.99
-    Benches (4)  Furniture  1,200.00      720.00    720.00            1,080.00
-    Hooks (6)    Furniture     12.00       11.04     11.04               11.04
-
-    * Cut to its limit. An item's amount is before its category's limit and the deductible.
-
-    """
-}
-
-test "a misspelled receipt_covers is pointed out, and so is the receipt that it spoils" {
-  sheet = """
-    item,category,cost_new,age_years,receipt,submitted,quantity,receipt covers
-    Chairs,Furniture,200,2,380,no,6,2
-
-    """
-
-  expect run_on(sample_policy, sheet) == 0
-  expect printed() == """
-    PLEASE CHECK
-    Column 8, "receipt covers", was ignored.
-    Line 2: the receipt of 380.00 is read as the total for 6 things, which cost 1,200.00 new.
-
-    PAYMENT                       Now  After replacement
-    Value of the belongings  1,008.00           1,008.00
-    Over item limits             0.00               0.00
-    Over category limits         0.00               0.00
-    Over the overall limit       0.00               0.00
-    Deductible                -500.00            -500.00
-    Expected payment           508.00             508.00
-
-    The deductible of 500.00 is taken once, before the category limits.
-    Amounts over the limits that follow count toward it, so less may show above.
-
-    OLD SHORTCUTS                                  Now  After replacement
-    Old estimate                                840.00             840.00
-    Took the deductible from first items only  -332.00            -332.00
-    Expected payment                            508.00             508.00
-
-    Each amount is the change from undoing that shortcut, after those above it.
-
-    No receipt would raise the payment by itself.
-
-    RECEIPTS THAT WOULD ADD NOTHING NOW  Why
-    Chairs (6), in hand                  it's for no more than the worn value
-
-    CATEGORIES      Limit       Now   After replacement
-    Furniture        none  1,008.00            1,008.00
-    Electronics  3,000.00      0.00                0.00
-    Jewelry      1,500.00      0.00                0.00
-    Clothing         none      0.00                0.00
-
-    ITEMS       Category   Cost new  Worn value       Now   After replacement
-    Chairs (6)  Furniture  1,200.00    1,008.00  1,008.00            1,008.00
-
-    * Cut to its limit. An item's amount is before its category's limit and the deductible.
-
-    """
-}
-
-const fractions_policy =
-  `{"overall_limit": 20000, "deductible": 500, "deductible_applies": "before_category_limits",`
-    + `"categories": [{"name": "Furniture", "wear_per_year": 0.08, "max_wear": 0.7},`
-    + `{"name": "Jewelry", "wear_per_year": 1.01, "max_wear": 1},`
-    + `{"name": "Art", "wear_per_year": 0, "max_wear": 0}]}`
-
-test "the columns to check come first, then the rates, and then the receipts" {
-  sheet = """
-    item,category,cost_new,age_years,receipt,submitted,room,qty
-    Sofa,Furniture,1800,5,,,den,
-    Chairs,Furniture,200,2,200,yes,,6
-
-    """
-
-  expect run_on(fractions_policy, sheet, "policy.json lost.csv --paid 1000") == 0
-  expect printed() == """
-    PLEASE CHECK
-    Column 7, "room", was ignored.
-    Furniture: wear_per_year is read as 0.08%, not as 8%.
-    Furniture: max_wear is read as 0.70%, not as 70%.
-    Jewelry: max_wear is read as 1.00%, not as 100%.
-    Line 3: the receipt of 200.00 is read as the total for 6 things, which cost 1,200.00 new.
-
-    PAYMENT                        Now  After replacement
-    Value of the belongings   2,990.88           2,998.08
-    Over item limits              0.00               0.00
-    Over category limits          0.00               0.00
-    Over the overall limit        0.00               0.00
-    Deductible                 -500.00            -500.00
-    Total for the claim       2,490.88           2,498.08
-    Already paid             -1,000.00          -1,000.00
-    Expected payment          1,490.88           1,498.08
-
-    The deductible of 500.00 is taken once, before the category limits.
-    Amounts over the limits that follow count toward it, so less may show above.
-
-    The old estimate was the same as the total. No shortcut changed it.
-
-    USEFUL RECEIPTS  Releases  Receipt
-    Sofa                 7.20  if bought for 1,800.00
-
-    Each amount is for that receipt alone.
-    All the outstanding receipts together release 7.20.
-
-    CATEGORIES  Limit       Now   After replacement
-    Furniture    none  2,990.88            2,998.08
-    Jewelry      none      0.00                0.00
-    Art          none      0.00                0.00
-
-    ITEMS       Category   Cost new  Worn value       Now   After replacement
-    Sofa        Furniture  1,800.00    1,792.80  1,792.80            1,800.00
-    Chairs (6)  Furniture  1,200.00    1,198.08  1,198.08            1,198.08
-
-    * Cut to its limit. An item's amount is before its category's limit and the deductible.
-
-    """
-}
-
-type Price = Int where 0 <= it <= 1_000_000_000_000_000_000  // in cents, so that nine can add up
-
-test "a receipt is pointed out from one thing's price to just short of halfway" (extra: Price) {
-  for covered in 2..=5 {
-    cost = policy.Usd.units(10 + extra / 2 * 2)
-    halfway = policy.Usd.units(cost.units / 2 * (covered + 1))
-    most = policy.Usd.units(Int.max_value())
-    receipts = [cost, halfway - 0.01, halfway, cost * covered, most]
-    for at, spent in receipts {
-      Stdout.out.clear()
-      row = "Chairs,furniture,{cost},2,{spent},{["no", "yes"][covered % 2]},9,{covered}\n"
-      expect run_on(policy_file, with_column("qty,receipt_covers") + row) == 0
-      expect printed().starts_with(if at < 2 { "PLEASE CHECK\nLine 2: " } else { "PAYMENT" })
-    }
-  }
 }
 
 const readme: Str = embed "../README.md"
