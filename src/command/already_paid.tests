@@ -68,3 +68,10 @@ test "receipts release only what's left once an overpayment is made up" {
     Piano                                the item is at its limit
     """)
 }
+
+test "an overpayment may cover every receipt, and then nothing is to come" {
+  report = report_on(sample_policy, header + "Sofa,Furniture,1800,5,,\n", "--paid 1500")
+  expect has_line(report, "Expected payment | 0.00 | 0.00")
+  expect has_line(report, "Sofa | what's already been paid covers it")
+  expect not report.contains("together")
+}

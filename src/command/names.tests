@@ -1,6 +1,6 @@
 // How rows are named in the report, so that each can be told from the others.
 import ../model
-import ./runs { header, lines_under, report_on, sample_policy, small_policy }
+import ./runs { header, lines_under, report_on, sample_policy, small_policy, with_column }
 
 // The first cell of each line of one of the report's tables.
 fn names_under(report: Str, heading: Str) -> List<Text> {
@@ -33,6 +33,11 @@ test "a no-break space around a name doesn't make it another name" {
   sheet = header + "Lamp,furniture,900,5,,\nLamp\u{a0},furniture,900,1,,\n"
   expect names_under(report_on(small_policy, sheet), "ITEMS")
     == ["Lamp, line 2", "Lamp\u{a0}, line 3"]
+}
+
+test "names that differ get no lines, even if they're shown alike" {
+  sheet = with_column("qty") + "Chairs (2),Furniture,300,5,,,\nChairs,Furniture,150,5,,,2\n"
+  expect names_under(report_on(sample_policy, sheet), "ITEMS") == ["Chairs (2)", "Chairs (2)"]
 }
 
 test "no two rows or receipts in a list go by the same name" (written: model.Case) {

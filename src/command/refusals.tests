@@ -2,7 +2,9 @@
 // inventory, and then for an impossible answer from the adviser's module.
 import ../adviser { Adviser }
 import ../policy
-import ./runs { header, refusal_of, sample_policy, small_policy, three_rows, with_column }
+import ./runs {
+  header, refusal_of, sample_inventory, sample_policy, small_policy, three_rows, with_column,
+}
 
 const open_quote =
   "a quote isn't closed on this line (remove a stray quote, or put the cell on one line)"
@@ -10,6 +12,12 @@ const open_quote =
 test "a mistake in the policy names its file and field" {
   expect refusal_of(small_policy.replace("1500", "-1"), header)
     == `policy.json: "categories[1].limit": can't be negative`
+}
+
+test "a misspelled field isn't taken for no limit" {
+  misspelled = sample_policy.replace(`"limit": 3000`, `"limt": 3000`)
+  expect refusal_of(misspelled, sample_inventory)
+    == `policy.json: "categories[1]": line 8: limt isn't allowed here. Did you mean limit?`
 }
 
 test "a category that's listed twice is named" {
@@ -44,6 +52,11 @@ test "a mistake in the inventory names its file and line" {
   )
 
   expect refusal_of(small_policy, "{header}{three_rows}{row}\n") == "lost.csv: line 5: {message}"
+}
+
+test "a category that the policy lacks is named as it was written" {
+  expect refusal_of(sample_policy, header + "Sofa,Furniture,1800,5,,\nBike,Sports,300,1,,\n")
+    == "lost.csv: line 3: the policy has no category named Sports"
 }
 
 test "a point between thousands isn't taken for a decimal point in the inventory" {

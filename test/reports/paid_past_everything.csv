@@ -1,0 +1,2 @@
+item,category,cost_new,age_years,receipt,submitted
+Sofa,Furniture,1800,5,,
