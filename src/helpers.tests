@@ -1,5 +1,5 @@
 // Small policies and claims for generated tests. The amounts are few, so that they often tie.
-import ./inventory { Item, Quantity, Receipt }
+import ./inventory { Age, Item, Quantity, Receipt }
 import ./policy { Category, Money, Placement, Policy, Usd }
 import ./settlement { Loss }
 import ./valuation { Belonging }
@@ -67,18 +67,9 @@ pub fn SmallItem.belonging(self, coin: Coin) -> Belonging {
     :not_bought
   }
 
-  item = Item {
-    line: 2,
-    name: "item",
-    category: @category,
-    cost_new,
-    age: 1,
-    receipt,
-    quantity: 1 + @more_bought + @more_lost,
-    receipt_covers: if receipt is :not_bought { none } else { 1 + @more_bought },
-  }
-
-  Belonging.of(item, coin.worth * @worn)
+  quantity = 1 + @more_bought + @more_lost
+  covers: Quantity? = if receipt is :not_bought { none } else { 1 + @more_bought }
+  belonging(@category, coin.worth * @worn, cost_new, receipt, quantity, covers)
 }
 
 pub const furniture = 0
@@ -105,6 +96,11 @@ pub fn household(deductible_applies: Placement = :after_limits) -> Policy {
 
 pub fn loss(category: Size, amount: Money) -> Loss { Loss { category, amount } }
 
+// Tests that need another row change a copy of this one.
+pub fn sofa(age: Age, receipt: Receipt = :not_bought) -> Item {
+  Item { line: 2, name: "Sofa", category: furniture, cost_new: 1000, age, receipt }
+}
+
 pub fn belonging(
   category: Size,
   worn_value: Money,
@@ -113,18 +109,10 @@ pub fn belonging(
   quantity: Quantity = 1,
   receipt_covers: Quantity? = none,
 ) -> Belonging {
-  item = Item {
-    line: 2,
-    name: "item",
-    category,
-    cost_new,
-    age: 1,
-    receipt,
-    quantity,
-    receipt_covers,
-  }
-
-  Belonging.of(item, worn_value)
+  Belonging.of(
+    Item { ..sofa(1, receipt), category, cost_new, quantity, receipt_covers },
+    worn_value,
+  )
 }
 
 // A way to write a number below 100, which would suit any field of either file.

@@ -12,6 +12,12 @@ fn on_lines(row: Str, lines: [Size]) -> List<Item> {
   lines.map(line => Item { ..parse_rows(row)[0], line })
 }
 
+// The items, or else the words that refuse them.
+fn answer_to(sheet: Str) -> Text {
+  items = items_in(sheet) catch e { return "{e}" }
+  "{items}"
+}
+
 test "an inventory is read" {
   items = parse_rows("\"Sofa, blue\",furniture,1200.50,2.5,,\nRing,JEWELRY,900,0,850,no\n")
   expect items == [
@@ -190,15 +196,15 @@ test "a number is read if it's plain, with at most two places, and otherwise ref
   }
 }
 
-type Hundredths = Int where 0 <= it <= 300_000
+type AgeInHundredths = Int where 0 <= it <= 300_000
 
-test "an age is read if it's below 1000, and otherwise refused" (drawn: Hundredths) {
+test "an age is read if it's below 1000, and otherwise refused" (drawn: AgeInHundredths) {
   for hundredths in [drawn, 99_999, 100_000, Int.max_value()] {
     row = "Desk,furniture,300,{Years.units(hundredths)},,"
     if hundredths < 100_000 {
       expect parse_rows(row).map(item => item.age.units) == [hundredths]
     } else {
-      expect refusal("{heading}\n{row}").starts_with("line 2: age_years must be below 1000")
+      expect answer_to("{heading}\n{row}").starts_with("line 2: age_years must be below 1000")
     }
   }
 }
@@ -242,19 +248,19 @@ test "a quote that's out of place is reported on its own line" {
 }
 
 // What someone may type in the first or last column, neither of which is used.
-table Remark | text: Str           | is_sound: Bool {
-  nothing    | ""                  | true
-  word       | "den"               | true
-  quoted     | `"a 32"" set, red"` | true
-  ditto      | `"`                 | false
-  opening    | `"Big`              | false
-  inches     | `32"`               | false
+table TypedCell | text: Str           | is_sound: Bool {
+  nothing       | ""                  | true
+  word          | "den"               | true
+  quoted        | `"a 32"" set, red"` | true
+  ditto         | `"`                 | false
+  opening       | `"Big`              | false
+  inches        | `32"`               | false
 }
 
 type Slip = lacks_a_cell | has_an_extra_cell
 
 // The header is typed in the same way.
-data Typed { first: Remark, last: Remark, slip: Slip?, is_empty: Bool }
+data Typed { first: TypedCell, last: TypedCell, slip: Slip?, is_empty: Bool }
 
 fn Typed.is_sound(self) -> Bool { @first.is_sound and @last.is_sound and @slip is none }
 
@@ -292,11 +298,6 @@ test "every line below the header is one belonging, or the list is refused" (
   expect items.map(item => item.cost_new) == costs
 }
 
-fn refusal(sheet: Str) -> Text {
-  _ = parse(sheet, household()) catch e { return "{e}" }
-  "accepted"
-}
-
 test "a line break in any cell is refused, on the line where its row begins" (layout: Layout) {
   rows = ["{heading},room", "{desk_row},den", "{desk_row},hall"]
   for at, row in rows {
@@ -306,7 +307,7 @@ test "a line break in any cell is refused, on the line where its row begins" (la
         cells[position] = " {line_break}{cells[position]}"
         broken[at] = cells.join(",")
         sheet = layout.sheet(broken.map(text => text[..]))
-        message = refusal(sheet.text)
+        message = answer_to(sheet.text)
         expect message.starts_with("line {sheet.lines[at]}: ") and message.contains("quote")
       }
     }
@@ -317,14 +318,14 @@ test "a line break is refused in a row that's otherwise empty" {
   var rows: List<Text> = [heading, desk_row]
   at = each(0..=2)
   rows.insert(at, each("\"\n\"", "\"\r\"", ",\" \r\n\",", ",,,,,\"\n\n\"", ",\r,"))
-  message = refusal(rows.join("\n"))
+  message = answer_to(rows.join("\n"))
   expect message.starts_with("line {at + 1}: ") and message.contains("quote")
 }
 
 test "a stray quote is blamed on its own line, whatever comes after it" {
   later = each("", "den", `"`, `"Big`, `"Big"`, `",3"2`, "\"\rden")
   sheet = "{heading},room\n{desk_row},\"\n{desk_row},den\n{desk_row},{later}\n"
-  expect refusal(sheet).starts_with("line 2: a quote isn't closed")
+  expect answer_to(sheet).starts_with("line 2: a quote isn't closed")
 }
 
 table Label | name: Str       | is_quantity: Bool {
@@ -341,30 +342,30 @@ table Label | name: Str       | is_quantity: Bool {
 }
 
 // A blank cell has 0 things, and one that's refused has none.
-table Count    | cell: Str              | things: Int? {
-  blank        | ""                     | 0
-  spaces       | " \t"                  | 0
-  one          | "1"                    | 1
-  padded       | " 1 "                  | 1
-  pasted       | "1\u{a0}"              | 1
-  leading_zero | "01"                   | 1
-  six          | "6"                    | 6
-  eleven       | "11"                   | 11
-  most         | "9999"                 | 9999
-  too_many     | "10000"                | none
-  huge         | "18446744073709551617" | none
-  zero         | "0"                    | none
-  decimal      | "1.0"                  | none
-  signed       | "+1"                   | none
-  negative     | "-1"                   | none
-  spaced       | "1 1"                  | none
-  arabic       | "\u{666}"              | none
-  words        | "1 pair"               | none
+table CountCell | cell: Str              | things: Int? {
+  blank         | ""                     | 0
+  spaces        | " \t"                  | 0
+  one           | "1"                    | 1
+  padded        | " 1 "                  | 1
+  pasted        | "1\u{a0}"              | 1
+  leading_zero  | "01"                   | 1
+  six           | "6"                    | 6
+  eleven        | "11"                   | 11
+  most          | "9999"                 | 9999
+  too_many      | "10000"                | none
+  huge          | "18446744073709551617" | none
+  zero          | "0"                    | none
+  decimal       | "1.0"                  | none
+  signed        | "+1"                   | none
+  negative      | "-1"                   | none
+  spaced        | "1 1"                  | none
+  arabic        | "\u{666}"              | none
+  words         | "1 pair"               | none
 }
 
 test "a row is read just when its quantities are blank or the same whole number" (
   layout: Layout,
-  columns: [(Label, Count); 3],
+  columns: [(Label, CountCell); 3],
 ) {
   names = columns.map(((label, _)) => label.name).join(",")
   counts = columns.map(((_, count)) => count.cell).join(",")
@@ -378,7 +379,7 @@ test "a row is read just when its quantities are blank or the same whole number"
     quantity = if given is [some(things), ..] { things } else { 1 }
     expect items_in(sheet.text) == [desk, Item { ..desk, line: sheet.lines[2], quantity }]
   } else {
-    message = refusal(sheet.text)
+    message = answer_to(sheet.text)
     expect message.starts_with("line {sheet.lines[2]}: ") and message.contains("quantity")
   }
 }
@@ -389,7 +390,7 @@ test "receipt_covers is read just when it's blank, or counts things that a recei
   name = each("receipt_covers", " Receipt_COVERS\u{a0}")
   receipt = each(",", "280,", "0,no", "0.06,no", "280,yes")
   is_bought = receipt != "," and receipt != "0,no"
-  count = each(Count.all)
+  count = each(CountCell.all)
   row = "Desks,furniture,300,1,{receipt},6,{count.cell}"
   sheet = layout.sheet(["{heading},qty,{name}", row])
   if count.things is some(things) and (things == 0 or (things <= 6 and is_bought)) {
@@ -397,21 +398,15 @@ test "receipt_covers is read just when it's blank, or counts things that a recei
     expect item.quantity == 6
     expect item.bought() == if not is_bought { 0 } else if things == 0 { 6 } else { things }
   } else {
-    expect refusal(sheet.text).starts_with("line {sheet.lines[1]}: receipt_covers must be")
+    expect answer_to(sheet.text).starts_with("line {sheet.lines[1]}: receipt_covers must be")
   }
-}
-
-// The items, or else the words that refuse them.
-fn outcome(sheet: Str) -> Text {
-  items = items_in(sheet) catch e { return "{e}" }
-  "{items}"
 }
 
 test "a receipt of 0 gives just what a blank one does, whatever else is on its row" {
   zero = each("0", "0.0", "0.00", "000", ".0", "0.", "+0", "-0", "-0.00", " 0 ", `"0"`)
   rest = "{each("", "no", "yes", "maybe")},{each("", "1", "6")},{each("", "1", "7", "x")}"
   start = "{heading},qty,receipt_covers\nDesks,furniture,300,1"
-  expect outcome("{start},{zero},{rest}") == outcome("{start},,{rest}")
+  expect answer_to("{start},{zero},{rest}") == answer_to("{start},,{rest}")
 }
 
 test "receipt_covers can only be 1 in a list with no quantities" {
@@ -424,7 +419,7 @@ test "receipt_covers can only be 1 in a list with no quantities" {
 }
 
 test "receipt_covers can't be there twice, even with no rows" {
-  expect refusal("\n{heading},receipt_covers,Receipt_Covers\n")
+  expect answer_to("\n{heading},receipt_covers,Receipt_Covers\n")
     == "line 2: there's more than one column named receipt_covers"
 }
 
@@ -436,7 +431,7 @@ test "rows of two or more hold up to 1,000,000 things, and rows of one don't cou
     problem: :too_many_things,
   }
 
-  expect refusal("{full}{desk_row},99\n{desk_row},2\n{desk_row},2\n")
+  expect answer_to("{full}{desk_row},99\n{desk_row},2\n{desk_row},2\n")
     == "line 104: rows with a quantity of two or more can't hold over 1,000,000 things in all"
 }
 

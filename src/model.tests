@@ -114,7 +114,7 @@ pub table Remark | cell: Str   | is_blank: Bool {
 }
 
 // A column that the command doesn't use. Its cells are empty, apart from some in the first rows.
-pub data Other { heading: Heading, remarks: [Remark?; 3] }
+pub data UnusedColumn { heading: Heading, remarks: [Remark?; 3] }
 
 pub data Case {
   half_overall_limit: Amount,
@@ -124,7 +124,7 @@ pub data Case {
   groups: [Group; 3],
   rows: List<Row>,
   paid: Paid?,
-  others: [Other?; 3],  // one before the command's own columns, and two after them
+  others: [UnusedColumn?; 3],  // one before the command's own columns, and two after them
 }
 
 fn Case.line(self, at: Int) -> Int { 1 + @rows[..at + 1].sum(row => row.empty_lines_above + 1) }
@@ -231,7 +231,7 @@ fn cells(group: Position, cost: Amount, age: Age, paper: Paper, spent: Int) -> T
 
 fn or_blank(count: Int?) -> Text { count.map(given => "{given}") else "" }
 
-fn Case.with_others(self, own: Str, cell: fn(Other) -> Text) -> Text {
+fn Case.with_others(self, own: Str, cell: fn(UnusedColumn) -> Text) -> Text {
   var line = Text(own)
   for at, slot in @others {
     other = slot else continue

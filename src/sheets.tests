@@ -12,11 +12,11 @@ pub table Blank | cell: Str {
 pub data EmptyRow { blank: Blank, commas: Few }
 
 // A column that the command doesn't use.
-pub table Other | heading: Str   | cell: Str {
-  photo         | "Photo"        | "1.jpg"
-  unnamed       | ""             | ""
-  note          | "note"         | "red, with a 5\" scratch"
-  dated         | "Date, bought" | "May, , or June"
+pub table ExtraColumn | heading: Str   | cell: Str {
+  photo               | "Photo"        | "1.jpg"
+  unnamed             | ""             | ""
+  note                | "note"         | "red, with a 5\" scratch"
+  dated               | "Date, bought" | "May, , or June"
 }
 
 pub data Layout {
@@ -24,7 +24,7 @@ pub data Layout {
   is_crlf: Bool,
   quotes_every_cell: Bool,
   ends_last_line: Bool,
-  other_columns: [Other?; 3],
+  extra_columns: [ExtraColumn?; 3],
   column_order: u8,                   // a seed
   empty_rows: List<(Few, EmptyRow)>,  // each goes above that row, where the header is row 0
 }
@@ -50,9 +50,9 @@ pub fn Layout.sheet(self, rows: [Str]) -> Sheet {
 
     row = rows.get(at) else break
     var cells = row.split(',').map(cell => @written(cell))
-    for slot in @other_columns {
-      other = slot else continue
-      cells.push(@written(if at == 0 { other.heading } else { other.cell }))
+    for slot in @extra_columns {
+      extra = slot else continue
+      cells.push(@written(if at == 0 { extra.heading } else { extra.cell }))
     }
 
     var rng = random.new(@column_order)

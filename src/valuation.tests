@@ -1,10 +1,6 @@
-import ./helpers { furniture, household, jewelry }
+import ./helpers { furniture, household, jewelry, sofa }
 import ./inventory { Age, Receipt }
 import ./policy { Usd }
-
-fn sofa(age: Age, receipt: Receipt = :not_bought) -> Item {
-  Item { line: 2, name: "Sofa", category: furniture, cost_new: 1000, age, receipt }
-}
 
 test "the adviser's module takes off each category's wear" {
   expect appraise(household(), sofa(0)).worn_value == 1000
