@@ -3,12 +3,12 @@ import ./inventory { Receipt }
 import ./old_terms
 import ./policy { Money, Policy }
 import ./receipts { Batch }
-import ./settlement { Loss, settle, still_to_come, taken_off }
+import ./settlement { Loss, payment, settle, taken_off }
 import ./shortcuts { Comparison }
 import ./terms
 import ./valuation { Belonging, Thing, losses_now, losses_replaced, losses_worn }
 
-// Each level is paid no more than its own limit, and no more than the level inside it allows.
+// Each level counts for no more than its own limit, and no more than the level inside it allows.
 pub proof fn no_limit_is_exceeded(policy: Policy, losses: [Loss]) {
   require losses.all(loss => loss.category < policy.categories.size)
 
@@ -27,21 +27,21 @@ pub proof fn no_limit_is_exceeded(policy: Policy, losses: [Loss]) {
       and subtotal.allowed <= (policy.categories[at].limit else subtotal.allowed)
   }
 
-  claim settled.payment <= settled.categories.sum(subtotal => subtotal.allowed)
-  claim settled.payment <= policy.overall_limit
+  claim settled.total <= settled.categories.sum(subtotal => subtotal.allowed)
+  claim settled.total <= policy.overall_limit
 }
 
 pub proof fn the_deductible_is_taken_once(policy: Policy, losses: [Loss]) {
   require losses.all(loss => loss.category < policy.categories.size)
 
-  spec paid = settle(policy, losses).payment.units
-  spec paid_without = settle(Policy { ..policy, deductible: 0 }, losses).payment.units
+  spec total = settle(policy, losses).total.units
+  spec total_without = settle(Policy { ..policy, deductible: 0 }, losses).total.units
 
   // It never costs the family more than its amount.
-  claim 0 <= paid_without - paid <= policy.deductible.units
+  claim 0 <= total_without - total <= policy.deductible.units
 
-  // And they always bear that much of the loss, unless they're paid nothing.
-  claim paid == 0 or paid <= terms.value(losses) - policy.deductible.units
+  // And they always bear that much of the loss, unless the total is zero.
+  claim total == 0 or total <= terms.value(losses) - policy.deductible.units
 
   limits_only_cut(policy, losses, policy.categories.size)
 }
@@ -58,10 +58,10 @@ proof fn limits_only_cut(policy: Policy, losses: [Loss], count: Size) {
 pub proof fn what_was_paid_comes_off_last(policy: Policy, losses: [Loss], paid: Money) {
   require losses.all(loss => loss.category < policy.categories.size)
 
-  spec total = settle(policy, losses).payment
+  spec total = settle(policy, losses).total
   spec taken = taken_off(total, paid).units
-  spec expected = still_to_come(total, paid).units
-  claim taken + expected == terms.payment(policy, losses)
+  spec expected = payment(total, paid).units
+  claim taken + expected == terms.total(policy, losses)
   claim 0 <= taken <= paid.units and expected >= 0
 
   // They only have something to come once all that they've had is taken off.
@@ -71,9 +71,9 @@ pub proof fn what_was_paid_comes_off_last(policy: Policy, losses: [Loss], paid: 
 pub proof fn order_never_matters(policy: Policy, listed: [Belonging], reordered: [Belonging]) {
   require listed.all(belonging => belonging.item.category < policy.categories.size)
   require is_permutation(listed, reordered)
-  claim settle(policy, losses_now(listed)).payment == settle(policy, losses_now(reordered)).payment
-  claim settle(policy, losses_replaced(listed)).payment
-    == settle(policy, losses_replaced(reordered)).payment
+  claim settle(policy, losses_now(listed)).total == settle(policy, losses_now(reordered)).total
+  claim settle(policy, losses_replaced(listed)).total
+    == settle(policy, losses_replaced(reordered)).total
 
   things_keep_their_categories(policy, listed)
   things_keep_their_categories(policy, reordered)
@@ -113,10 +113,10 @@ pub proof fn replacing_never_lowers_the_payment(
   paid: Money,
 ) {
   require belongings.all(belonging => belonging.item.category < policy.categories.size)
-  claim settle(policy, losses_now(belongings)).payment
-    <= settle(policy, losses_replaced(belongings)).payment
-  claim still_to_come(settle(policy, losses_now(belongings)).payment, paid)
-    <= still_to_come(settle(policy, losses_replaced(belongings)).payment, paid)
+  claim settle(policy, losses_now(belongings)).total
+    <= settle(policy, losses_replaced(belongings)).total
+  claim payment(settle(policy, losses_now(belongings)).total, paid)
+    <= payment(settle(policy, losses_replaced(belongings)).total, paid)
 
   spec now = losses_now(belongings)
   spec replaced = losses_replaced(belongings)
@@ -224,8 +224,8 @@ pub proof fn a_receipt_releases_what_was_promised(
 
   spec verdict = receipts.verdicts(policy, belongings, paid)[at].on(batch)
   spec promised = if verdict is some(:useful(gain)) { gain.units } else { 0 }
-  claim still_to_come(settle(policy, losses_now(later)).payment, paid).units
-    == still_to_come(settle(policy, losses_now(belongings)).payment, paid).units + promised
+  claim payment(settle(policy, losses_now(later)).total, paid).units
+    == payment(settle(policy, losses_now(belongings)).total, paid).units + promised
 
   things_keep_their_categories(policy, belongings)
   terms.rows_join(belongings[..at], rewritten, belongings[at + 1..])
@@ -236,7 +236,7 @@ pub proof fn a_receipt_releases_what_was_promised(
   prove terms.claimed_now(later) == receipts.claimed_with_receipt(belongings, at, batch)
 }
 
-// And one that submits them all gets the payment that was shown for after replacement.
+// And one that submits them all gets the total that was shown for after replacement.
 pub proof fn all_receipts_release_the_rest(
   policy: Policy,
   belongings: [Belonging],
@@ -248,8 +248,7 @@ pub proof fn all_receipts_release_the_rest(
     has_receipt_submitted(thing, terms.all_things(later)[at])
   }
 
-  claim settle(policy, losses_now(later)).payment
-    == settle(policy, losses_replaced(belongings)).payment
+  claim settle(policy, losses_now(later)).total == settle(policy, losses_replaced(belongings)).total
 
   things_keep_their_categories(policy, belongings)
   prove terms.claimed_now(later) == terms.claimed_replaced(belongings)

@@ -296,7 +296,7 @@ data Column {
   allowed: [Int; 3],
   cuts: [Int; 3],  // what the item, category and overall limits took off
   borne: Int,      // how much of the deductible the limits didn't absorb
-  payment: Int,    // for the whole claim
+  total: Int,
 }
 
 fn Case.column(self, take values: List<Int>) -> Column {
@@ -311,11 +311,11 @@ fn Case.column(self, take values: List<Int>) -> Column {
   covered = min(allowed.sum(), @overall_limit())
   cuts = [values.sum() - counted.sum(), counted.sum() - allowed.sum(), allowed.sum() - covered]
   borne = (@deductible() - cuts[Int(@stage)..].sum()).clamp(0, covered)
-  Column { values, counted, claimed, allowed, cuts, borne, payment: covered - borne }
+  Column { values, counted, claimed, allowed, cuts, borne, total: covered - borne }
 }
 
 fn Case.paid_cents(self) -> Int {
-  total = @column(@values(_ => false)).payment
+  total = @column(@values(_ => false)).total
   match @paid {
     none => 0
     some(:amount(given)) => given.units()
@@ -329,7 +329,7 @@ pub fn Case.option(self) -> Text {
   if @paid is none { "" } else { " --paid {plain(@paid_cents())}" }
 }
 
-fn Case.to_come(self, column: Column) -> Int { max(column.payment - @paid_cents(), 0) }
+fn Case.payment(self, column: Column) -> Int { max(column.total - @paid_cents(), 0) }
 
 const shortcuts = [
   "Took the deductible from first items only",
@@ -340,7 +340,7 @@ const shortcuts = [
 
 // Goes down the list as the old module does, but with the first `mended` shortcuts put right.
 fn Case.old_payment(self, column: Column, mended: Int) -> Int {
-  if mended == shortcuts.size { return column.payment }
+  if mended == shortcuts.size { return column.total }
 
   var total = 0, used = [0; 3], deductibles = [@deductible(); 3]
   for at, thing in @things() {
@@ -414,17 +414,17 @@ fn Case.payment_part(self, columns: [Column]) -> Text {
 
   text += row("Deductible", columns, column => money(-column.borne))
   if @paid_cents() != 0 {
-    text += row("Total for the claim", columns, column => money(column.payment))
-    text += row("Already paid", columns, column => money(@to_come(column) - column.payment))
+    text += row("Total for the claim", columns, column => money(column.total))
+    text += row("Already paid", columns, column => money(@payment(column) - column.total))
   }
 
-  text += row("Expected payment", columns, column => money(@to_come(column)))
+  text += row("Expected payment", columns, column => money(@payment(column)))
   text += "\nThe deductible of {money(@deductible())} is taken once, {@stage.words}.\n"
   if @stage != :after_limits {
     text += "Amounts over the limits that follow count toward it, so less may show above.\n"
   }
 
-  over = @paid_cents() - columns[0].payment
+  over = @paid_cents() - columns[0].total
   if over <= 0 { return text }
   text + "The insurer has paid {money(over)} more than is due now.\n"
 }
@@ -453,7 +453,7 @@ fn Case.shortcuts_part(self, columns: [Column]) -> Text {
   "OLD SHORTCUTS | Now | After replacement\n"
     + row("Old estimate", columns, column => money(@old_payment(column, 0)))
     + changes
-    + row(last, columns, column => money(column.payment))
+    + row(last, columns, column => money(column.total))
     + "\nEach amount is the change from undoing that shortcut, after those above it.\n"
 }
 
@@ -464,14 +464,12 @@ fn Case.first_figure_part(self, now: Column) -> Text {
 }
 
 fn Case.reason(self, places: [Int], now: Column, sent: Column) -> Str {
-  if sent.payment != now.payment { return "what's already been paid covers it" }
+  if sent.total != now.total { return "what's already been paid covers it" }
 
   things = @things()
   if places.all(at => now.values[at] == things[at].cost.units()) { return "no wear was held back" }
   if sent.values == now.values { return "it's for no more than the worn value" }
-  if sent.payment == 0 and sent.borne > 0 {
-    return "the deductible would still take the whole claim"
-  }
+  if sent.total == 0 and sent.borne > 0 { return "the deductible would still take the whole claim" }
 
   if sent.counted == now.counted { return "the item is at its limit" }
   if sent.allowed == now.allowed { return "its category is at its limit" }
@@ -488,7 +486,7 @@ fn Case.receipts_part(self, now: Column, replaced: Column) -> Text {
     for (places, status) in [(in_hand, Text("in hand")), (not_bought, "if bought for {price}")] {
       if places.is_empty() { continue }
       sent = @column(@values(other => places.has(other)))
-      gain = @to_come(sent) - @to_come(now)
+      gain = @payment(sent) - @payment(now)
       label = @label(at, places.size)
       if gain == 0 {
         held = if status == "in hand" { ", in hand" } else { "" }
@@ -507,8 +505,8 @@ fn Case.receipts_part(self, now: Column, replaced: Column) -> Text {
       + "\nEach amount is for that receipt alone.\n"
   }
 
-  if @to_come(replaced) != @to_come(now) {
-    together = money(@to_come(replaced) - @to_come(now))
+  if @payment(replaced) != @payment(now) {
+    together = money(@payment(replaced) - @payment(now))
     text += "All the outstanding receipts together release {together}.\n"
   }
 

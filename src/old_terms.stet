@@ -30,7 +30,7 @@ pub spec fn payment_without(shortcut: Shortcut, policy: Policy, losses: [Loss]) 
     :deductible_per_category =>
       max(categories.sum(at => sheet_total(policy, losses, at)) - deductible, 0)
     :category_limit_per_item => max(terms.after_category_limits(policy, losses) - deductible, 0)
-    :fixed_placement => return terms.payment(policy, losses)
+    :fixed_placement => return terms.total(policy, losses)
   }
 
   min(owed, policy.overall_limit.units)
@@ -52,7 +52,7 @@ pub spec fn share(shortcut: Shortcut, policy: Policy, losses: [Loss], old_paymen
 pub spec fn is_comparison_of(comparison: Comparison, policy: Policy, losses: [Loss]) -> Bool {
   old_payment = comparison.old_payment.units
   comparison.changes.size == Shortcut.all.size
-    and old_payment + comparison.changes.sum().units == terms.payment(policy, losses)
+    and old_payment + comparison.changes.sum().units == terms.total(policy, losses)
     and every shortcut: Shortcut {
       comparison.change(shortcut).units == share(shortcut, policy, losses, old_payment)
     }

@@ -1,7 +1,7 @@
 // Works out what each outstanding receipt would add to the payment that's still to come today.
 import ./inventory { Item }
 import ./policy { Money, Policy, Usd }
-import ./settlement { Loss, Settlement, Totals, cap, still_to_come, within_item_limit }
+import ./settlement { Loss, Settlement, Stages, cap, payment, within_item_limit }
 import ./terms
 import ./valuation { Belonging, Thing, losses_now }
 
@@ -42,17 +42,17 @@ pub table Obstacle  | wording: Str {
   already_paid      | "what's already been paid covers it"
 }
 
-// Only one row and one category change, so today's totals are adjusted instead of settling the
+// Only one row and one category change, so today's stages are adjusted instead of settling the
 // whole claim again for every receipt.
-fn totals_with_receipt(
+fn stages_with_receipt(
   policy: Policy,
   now: Settlement,
   belonging: Belonging,
   batch: Batch,
-) -> Totals {
-  claim result.value.units == now.totals.value.units + value_rise(terms.things_in(belonging), batch)
+) -> Stages {
+  claim result.value.units == now.stages.value.units + value_rise(terms.things_in(belonging), batch)
   claim result.within_item_limits.units
-    == now.totals.within_item_limits.units + item_rise(policy, terms.things_in(belonging), batch)
+    == now.stages.within_item_limits.units + item_rise(policy, terms.things_in(belonging), batch)
 
   things = belonging.things().filter(thing => batch.has(thing))
   more_value = things.sum(thing => thing.loss_replaced().amount - thing.loss_now().amount)
@@ -63,21 +63,21 @@ fn totals_with_receipt(
   category = belonging.item.category
   subtotal = now.categories[category]
   allowed = cap(subtotal.within_item_limits + more_counted, policy.categories[category].limit)
-  Totals {
-    value: now.totals.value + more_value,
-    within_item_limits: now.totals.within_item_limits + more_counted,
-    within_category_limits: now.totals.within_category_limits + (allowed - subtotal.allowed),
+  Stages {
+    value: now.stages.value + more_value,
+    within_item_limits: now.stages.within_item_limits + more_counted,
+    within_category_limits: now.stages.within_category_limits + (allowed - subtotal.allowed),
   }
 }
 
 // Says why a receipt that gains nothing gains nothing. The deductible comes before the limits,
 // since while it takes everything, even an amount over a limit may help to absorb it. For the
 // same reason, no limit is blamed if the receipt raises the total.
-fn obstacle(policy: Policy, belonging: Belonging, before: Totals, after: Totals) -> Obstacle {
-  if after.payment(policy) > before.payment(policy) { return :already_paid }
+fn obstacle(policy: Policy, belonging: Belonging, before: Stages, after: Stages) -> Obstacle {
+  if after.total(policy) > before.total(policy) { return :already_paid }
   if belonging.worn_value == belonging.item.cost_new { return :nothing_held_back }
   if after.value == before.value { return :spent_too_little }
-  if after.payment(policy) == 0 and after.within_all_limits(policy) > 0 { return :deductible }
+  if after.total(policy) == 0 and after.within_all_limits(policy) > 0 { return :deductible }
   if after.within_item_limits == before.within_item_limits { return :item_limit }
   if after.within_category_limits == before.within_category_limits { return :category_limit }
   :overall_limit
@@ -101,9 +101,9 @@ fn judge(
 
   proof one_batch_changes(policy, belongings, at, batch)
   proof why_nothing_rises(policy, belonging, batch)
-  totals = totals_with_receipt(policy, now, belonging, batch)
-  gain = still_to_come(totals.payment(policy), paid) - still_to_come(now.payment, paid)
-  if gain > 0 { :useful(gain) } else { :no_gain(obstacle(policy, belonging, now.totals, totals)) }
+  stages = stages_with_receipt(policy, now, belonging, batch)
+  gain = payment(stages.total(policy), paid) - payment(now.total, paid)
+  if gain > 0 { :useful(gain) } else { :no_gain(obstacle(policy, belonging, now.stages, stages)) }
 }
 
 // Returns the verdicts on each row's outstanding receipts, each by itself.
@@ -164,7 +164,7 @@ spec fn is_right(
   is_outstanding = terms.things_in(belonging).any(thing => is_in(thing, batch))
   before = terms.claimed_now(belongings)
   after = claimed_with_receipt(belongings, at, batch)
-  rise = terms.to_come(policy, after, paid) - terms.to_come(policy, before, paid)
+  rise = terms.payment(policy, after, paid) - terms.payment(policy, before, paid)
   match verdict {
     none => not is_outstanding
     some(:useful(gain)) => is_outstanding and rise > 0 and rise == gain.units
@@ -185,7 +185,7 @@ spec fn is_true(
   after: [Loss],
 ) -> Bool {
   // Nothing in the policy stops a receipt that raises the total.
-  if terms.payment(policy, after) > terms.payment(policy, before) and reason is not :already_paid {
+  if terms.total(policy, after) > terms.total(policy, before) and reason is not :already_paid {
     return false
   }
 
@@ -198,7 +198,7 @@ spec fn is_true(
         thing.receipt is :in_hand(spent) and spent <= thing.worn_value
       }
     }
-    :deductible => terms.payment(policy, after) == 0
+    :deductible => terms.total(policy, after) == 0
       and terms.after_category_limits(policy, after) > 0
       and policy.overall_limit > 0
     :item_limit => terms.reaches(belonging.worn_value.units, policy.item_limit)
@@ -206,7 +206,7 @@ spec fn is_true(
     :category_limit =>
       terms.reaches(terms.category_claim(policy, before, item.category), category.limit)
     :overall_limit => terms.after_category_limits(policy, before) >= policy.overall_limit.units
-    :already_paid => terms.payment(policy, before) < terms.payment(policy, after) <= paid.units
+    :already_paid => terms.total(policy, before) < terms.total(policy, after) <= paid.units
   }
 }
 
@@ -240,7 +240,7 @@ proof fn batch_is_counted(belonging: Belonging, batch: Batch) {
   }
 }
 
-// A receipt moves each total by the change in its things, or in their category.
+// A receipt moves each stage by the change in its things, or in their category.
 proof fn one_batch_changes(policy: Policy, belongings: [Belonging], at: Size, batch: Batch) {
   require at < belongings.size, belongings[at].item.category < policy.categories.size
 
@@ -305,7 +305,7 @@ proof fn why_nothing_rises(policy: Policy, belonging: Belonging, batch: Batch) {
   claim if value > 0 and counted == 0 { is_true(:item_limit, policy, 0, belonging, batch, [], []) }
 }
 
-// Changing the losses in one category moves each total by the change in that category.
+// Changing the losses in one category moves each stage by the change in that category.
 proof fn one_category_changes(policy: Policy, losses: [Loss], changed: [Loss], category: Size) {
   require category < policy.categories.size
   require every other in 0..policy.categories.size {

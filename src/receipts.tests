@@ -130,8 +130,8 @@ test "each verdict is borne out by submitting the receipt" (
   before = settlement.settle(policy, losses_now(rows))
 
   // Either nothing has been paid, or a few coins more or less than the total.
-  paid = near_total.map(coins => max(before.payment + small.coin.worth * (coins - 2), 0)) else 0
-  due_before = max(before.payment - paid, 0)
+  paid = near_total.map(coins => max(before.total + small.coin.worth * (coins - 2), 0)) else 0
+  payment_before = max(before.total - paid, 0)
   for at, judged in verdicts(policy, rows, paid) {
     item = items[at]
     expect (judged.in_hand is none) == (item.is_submitted or item.spent is none)
@@ -143,23 +143,23 @@ test "each verdict is borne out by submitting the receipt" (
       verdict = judged.on(batch) else continue
       later = rows[..at] + with_receipt_submitted(rows[at], batch) + rows[at + 1..]
       after = settlement.settle(policy, losses_now(later))
-      due_after = max(after.payment - paid, 0)
+      payment_after = max(after.total - paid, 0)
       match verdict {
-        :useful(gain) => expect gain > 0 and due_after == due_before + gain
+        :useful(gain) => expect gain > 0 and payment_after == payment_before + gain
         :no_gain(reason) => {
-          expect due_after == due_before
-          expect (after.payment == before.payment) == (reason is not :already_paid)
+          expect payment_after == payment_before
+          expect (after.total == before.total) == (reason is not :already_paid)
           category = policy.categories[item.category]
           expect match reason {
             :nothing_held_back => item.wear == 0
             :spent_too_little => batch is :in_hand
               and item.spent is some(spent)
               and spent <= item.worn * (1 + item.more_bought)
-            :deductible => after.payment == 0 and policy.deductible > 0
+            :deductible => after.total == 0 and policy.deductible > 0
             :item_limit => before.items[first_thing] == policy.item_limit_in(category)
             :category_limit => before.categories[item.category].allowed == category.limit
-            :overall_limit => before.totals.within_category_limits >= policy.overall_limit
-            :already_paid => after.payment <= paid
+            :overall_limit => before.stages.within_category_limits >= policy.overall_limit
+            :already_paid => after.total <= paid
           }
         }
       }

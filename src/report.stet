@@ -4,7 +4,7 @@ import ./estimate { Estimate }
 import ./inventory { IgnoredColumn, Item }
 import ./policy { Category, Percent, Policy, Usd }
 import ./receipts { Batch }
-import ./settlement { Settlement, still_to_come, taken_off }
+import ./settlement { Settlement, payment, taken_off }
 import ./shortcuts { Shortcut }
 
 fn shown(amount: Usd) -> Text { amount.text().with_commas() }
@@ -58,24 +58,24 @@ fn both(label: Str, estimate: Estimate, cell: fn(Settlement) -> Text) -> List<Te
 // The whole claim is only the payment to expect if none of it has been paid.
 fn total_row(estimate: Estimate) -> List<Text> {
   label = if estimate.paid == 0 { "Expected payment" } else { "Total for the claim" }
-  both(label, estimate, settled => shown(settled.payment))
+  both(label, estimate, settled => shown(settled.total))
 }
 
 fn payment_section(policy: Policy, estimate: Estimate) -> Text {
   var rows: List<List<Text>> = [
     ["PAYMENT", "Now", "After replacement"],
-    both("Value of the belongings", estimate, settled => shown(settled.totals.value)),
+    both("Value of the belongings", estimate, settled => shown(settled.stages.value)),
     both("Over item limits", estimate, settled => {
-      signed(settled.totals.within_item_limits - settled.totals.value)
+      signed(settled.stages.within_item_limits - settled.stages.value)
     }),
     both("Over category limits", estimate, settled => {
-      signed(settled.totals.within_category_limits - settled.totals.within_item_limits)
+      signed(settled.stages.within_category_limits - settled.stages.within_item_limits)
     }),
     both("Over the overall limit", estimate, settled => {
-      signed(settled.totals.within_all_limits(policy) - settled.totals.within_category_limits)
+      signed(settled.stages.within_all_limits(policy) - settled.stages.within_category_limits)
     }),
     both("Deductible", estimate, settled => {
-      signed(settled.payment - settled.totals.within_all_limits(policy))
+      signed(settled.total - settled.stages.within_all_limits(policy))
     }),
     total_row(estimate),
   ]
@@ -83,8 +83,8 @@ fn payment_section(policy: Policy, estimate: Estimate) -> Text {
   paid = estimate.paid
   if paid > 0 {
     rows.append([
-      both("Already paid", estimate, settled => signed(-taken_off(settled.payment, paid))),
-      both("Expected payment", estimate, settled => shown(still_to_come(settled.payment, paid))),
+      both("Already paid", estimate, settled => signed(-taken_off(settled.total, paid))),
+      both("Expected payment", estimate, settled => shown(payment(settled.total, paid))),
     ])
   }
 
@@ -95,8 +95,8 @@ fn payment_section(policy: Policy, estimate: Estimate) -> Text {
     text.add("Amounts over the limits that follow count toward it, so less may show above.\n")
   }
 
-  if paid > estimate.now.payment {
-    text.add("The insurer has paid {shown(paid - estimate.now.payment)} more than is due now.\n")
+  if paid > estimate.now.total {
+    text.add("The insurer has paid {shown(paid - estimate.now.total)} more than is due now.\n")
   }
 
   text
@@ -182,8 +182,8 @@ fn receipts_section(estimate: Estimate, repeated: Set<Text>) -> Text {
   var rows: List<List<Text>> = [["USEFUL RECEIPTS", "Releases", "Receipt"]]
   for (_, cells) in take useful { rows.push(cells) }
 
-  together = still_to_come(estimate.replaced.payment, estimate.paid)
-    - still_to_come(estimate.now.payment, estimate.paid)
+  together =
+    payment(estimate.replaced.total, estimate.paid) - payment(estimate.now.total, estimate.paid)
   var text = if rows.size == 1 {
     "No receipt would raise the payment by itself.\n"
   } else {

@@ -6,15 +6,15 @@ import ./terms
 pub data Loss { category: Size, amount: Money }
 
 // The whole claim at each stage, before any deductible.
-pub data Totals { value: Usd, within_item_limits: Usd, within_category_limits: Usd }
+pub data Stages { value: Usd, within_item_limits: Usd, within_category_limits: Usd }
 
 pub data Subtotal { within_item_limits: Usd, allowed: Usd }
 
 pub data Settlement {
   items: List<Money>,          // what each loss counts for, after its item limit
   categories: List<Subtotal>,  // in the policy's order
-  totals: Totals,
-  payment: Money,
+  stages: Stages,
+  total: Money,  // for the claim, whatever has been paid of it
 }
 
 pub fn cap(amount: Usd, limit: Money?) -> Usd { min(amount, limit else amount) }
@@ -23,13 +23,13 @@ pub fn within_item_limit(policy: Policy, loss: Loss) -> Money {
   cap(loss.amount, policy.item_limit_in(policy.categories[loss.category]))
 }
 
-pub fn Totals.within_all_limits(self, policy: Policy) -> Usd {
+pub fn Stages.within_all_limits(self, policy: Policy) -> Usd {
   min(@within_category_limits, policy.overall_limit)
 }
 
 // The deductible comes off the claim as it stands at the policy's chosen stage. The limits after
 // that stage still hold, so whatever they cut counts toward the deductible.
-pub fn Totals.payment(self, policy: Policy) -> Money {
+pub fn Stages.total(self, policy: Policy) -> Money {
   covered = @within_all_limits(policy)
   at_deductible = match policy.deductible_applies {
     :before_item_limits => @value
@@ -44,7 +44,8 @@ pub fn Totals.payment(self, policy: Policy) -> Money {
 // What the insurer has already paid comes off last, as far as there's anything to take it from.
 pub fn taken_off(total: Money, paid: Money) -> Money { min(paid, total) }
 
-pub fn still_to_come(total: Money, paid: Money) -> Money { total - taken_off(total, paid) }
+// The payment is what's still to come of the total.
+pub fn payment(total: Money, paid: Money) -> Money { total - taken_off(total, paid) }
 
 fn subtotal(policy: Policy, losses: [Loss], category: Size) -> Subtotal {
   require category < policy.categories.size
@@ -66,7 +67,7 @@ pub fn settle(policy: Policy, losses: [Loss]) -> Settlement {
   claim terms.is_settlement_of(result, policy, losses)
 
   categories = List.filled_by(policy.categories.size, at => subtotal(policy, losses, at))
-  totals = Totals {
+  stages = Stages {
     value: losses.sum(loss => loss.amount),
     within_item_limits: categories.sum(category => category.within_item_limits),
     within_category_limits: categories.sum(category => category.allowed),
@@ -75,7 +76,7 @@ pub fn settle(policy: Policy, losses: [Loss]) -> Settlement {
   Settlement {
     items: losses.map(loss => within_item_limit(policy, loss)),
     categories,
-    totals,
-    payment: totals.payment(policy),
+    stages: stages,
+    total: stages.total(policy),
   }
 }

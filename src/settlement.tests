@@ -3,16 +3,16 @@ import ./policy { Placement }
 
 test "an empty claim, or one within the deductible, pays nothing" {
   policy = household(each(Placement.all))
-  expect settle(policy, []).payment == 0
-  expect settle(policy, [loss(furniture, 200), loss(jewelry, 300)]).payment == 0
-  expect settle(policy, [loss(furniture, 200), loss(jewelry, 300.01)]).payment == 0.01
+  expect settle(policy, []).total == 0
+  expect settle(policy, [loss(furniture, 200), loss(jewelry, 300)]).total == 0
+  expect settle(policy, [loss(furniture, 200), loss(jewelry, 300.01)]).total == 0.01
 }
 
 test "a category's items share its limit" {
   settled = settle(household(), [loss(jewelry, 1200), loss(furniture, 700), loss(jewelry, 900)])
   expect settled.items == [1000, 700, 900]
   expect settled.categories[jewelry] == Subtotal { within_item_limits: 1900, allowed: 1500 }
-  expect settled.payment == 1700
+  expect settled.total == 1700
 }
 
 test "the limits after the deductible absorb it" {
@@ -25,17 +25,17 @@ test "the limits after the deductible absorb it" {
     loss(furniture, 600),
   ]
 
-  expect settle(household(:before_item_limits), losses).payment == 9800
-  expect settle(household(:before_category_limits), losses).payment == 9700
-  expect settle(household(:before_overall_limit), losses).payment == 9600
-  expect settle(household(:after_limits), losses).payment == 9500
+  expect settle(household(:before_item_limits), losses).total == 9800
+  expect settle(household(:before_category_limits), losses).total == 9700
+  expect settle(household(:before_overall_limit), losses).total == 9600
+  expect settle(household(:after_limits), losses).total == 9500
 }
 
 test "what's been paid comes off as far as the total goes" {
   (paid, taken, left) =
     each((Usd(0), Usd(0), Usd(700)), (699.99, 699.99, 0.01), (700, 700, 0), (700.01, 700, 0))
 
-  expect taken_off(700, paid) == taken and still_to_come(700, paid) == left
+  expect taken_off(700, paid) == taken and payment(700, paid) == left
 }
 
 // A model with no formula. It passes the losses through each limit in turn, and tries every way to
@@ -51,7 +51,7 @@ fn use_up(edit losses: List<Loss>, limit: Money?, is_covered: fn(Loss) -> Bool) 
   }
 }
 
-fn best_payment(policy: Policy, take losses: List<Loss>, steps: [Step]) -> Usd {
+fn best_total(policy: Policy, take losses: List<Loss>, steps: [Step]) -> Usd {
   step = steps.first() else return losses.sum(line => line.amount)
   match step {
     :item_limits => for edit line in losses {
@@ -69,17 +69,17 @@ fn best_payment(policy: Policy, take losses: List<Loss>, steps: [Step]) -> Usd {
         if losses[at].amount == 0 { continue }
         var poorer = losses
         poorer[at].amount -= worth
-        best = max(best, best_payment(policy, poorer, steps[1..]))
+        best = max(best, best_total(policy, poorer, steps[1..]))
       }
 
       return best
     }
   }
 
-  best_payment(policy, losses, steps[1..])
+  best_total(policy, losses, steps[1..])
 }
 
-test "the payment is the best that the policy's steps allow" (
+test "the total is the best that the policy's steps allow" (
   small: SmallPolicy,
   lines: [(OneOfThree, Coins); 3],
 ) {
@@ -89,5 +89,5 @@ test "the payment is the best that the policy's steps allow" (
   }
 
   losses = small.losses(lines)
-  expect settle(small.policy(), losses).payment == best_payment(small.policy(), losses, steps)
+  expect settle(small.policy(), losses).total == best_total(small.policy(), losses, steps)
 }

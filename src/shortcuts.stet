@@ -54,14 +54,14 @@ fn explain(policy: Policy, losses: [Loss], old_payment: Money) -> Comparison {
   from_each_category = sheets.sum(sheet => max(sheet.total - deductible, 0))
   taken_once = max(sheets.sum(sheet => sheet.total) - deductible, 0)
 
-  totals = settle(policy, losses).totals
+  stages = settle(policy, losses).stages
   payments = [
     old_payment,
     min(from_first_items, policy.overall_limit),
     min(from_each_category, policy.overall_limit),
     min(taken_once, policy.overall_limit),
-    totals.payment(Policy { ..policy, deductible_applies: :before_overall_limit }),
-    totals.payment(policy),
+    stages.total(Policy { ..policy, deductible_applies: :before_overall_limit }),
+    stages.total(policy),
   ]
 
   // The prover needs the three payments that come from the worksheets to be named.

@@ -2,7 +2,7 @@
 // arithmetic with the code that it judges.
 import ./inventory { Item, Quantity, Receipt }
 import ./policy { Money, Policy, Usd }
-import ./settlement { Loss, Settlement, Totals }
+import ./settlement { Loss, Settlement, Stages }
 import ./valuation { Belonging, Thing }
 
 // What the thing at this position gets, if the cents are dealt out in turn from the first.
@@ -114,7 +114,7 @@ pub spec fn after_category_limits(policy: Policy, losses: [Loss]) -> Int {
   range_list(0, policy.categories.size).sum(at => category_allowance(policy, losses, at))
 }
 
-pub spec fn payment(policy: Policy, losses: [Loss]) -> Int {
+pub spec fn total(policy: Policy, losses: [Loss]) -> Int {
   deductible = policy.deductible.units
   overall = policy.overall_limit.units
   allowed = after_category_limits(policy, losses)
@@ -129,19 +129,19 @@ pub spec fn payment(policy: Policy, losses: [Loss]) -> Int {
   max(owed, 0)
 }
 
-pub spec fn to_come(policy: Policy, losses: [Loss], paid: Money) -> Int {
-  max(payment(policy, losses) - paid.units, 0)
+pub spec fn payment(policy: Policy, losses: [Loss], paid: Money) -> Int {
+  max(total(policy, losses) - paid.units, 0)
 }
 
-pub spec fn are_totals_of(totals: Totals, policy: Policy, losses: [Loss]) -> Bool {
-  totals.value.units == value(losses)
-    and totals.within_item_limits.units == after_item_limits(policy, losses)
-    and totals.within_category_limits.units == after_category_limits(policy, losses)
+pub spec fn are_stages_of(stages: Stages, policy: Policy, losses: [Loss]) -> Bool {
+  stages.value.units == value(losses)
+    and stages.within_item_limits.units == after_item_limits(policy, losses)
+    and stages.within_category_limits.units == after_category_limits(policy, losses)
 }
 
 pub spec fn is_settlement_of(settled: Settlement, policy: Policy, losses: [Loss]) -> Bool {
-  settled.payment.units == payment(policy, losses)
-    and are_totals_of(settled.totals, policy, losses)
+  settled.total.units == total(policy, losses)
+    and are_stages_of(settled.stages, policy, losses)
     and settled.items.size == losses.size
     and every at, counted in settled.items { counted.units == item_allowance(policy, losses[at]) }
     and settled.categories.size == policy.categories.size
