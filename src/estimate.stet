@@ -6,10 +6,10 @@ import ./receipts { Verdicts }
 import ./settlement { Settlement, settle }
 import ./shortcuts { Comparison }
 import ./terms
-import ./valuation { Belonging }
+import ./valuation { Appraisal }
 
 pub data Estimate {
-  belongings: List<Belonging>,
+  appraisals: List<Appraisal>,
   ignored: List<IgnoredColumn>,
   paid: Money,  // by the insurer so far. The settlements and old estimates are for the whole claim.
   now: Settlement,
@@ -27,42 +27,42 @@ pub spec fn is_estimate_of(
   listed: Inventory,
   paid: Money,
 ) -> Bool {
-  now = terms.claimed_now(estimate.belongings)
-  replaced = terms.claimed_replaced(estimate.belongings)
-  estimate.belongings.map(belonging => belonging.item) == listed.items
+  now = terms.claimed_now(estimate.appraisals)
+  replaced = terms.claimed_replaced(estimate.appraisals)
+  estimate.appraisals.map(appraisal => appraisal.item) == listed.items
     and estimate.ignored == listed.ignored
     and estimate.paid == paid
     and listed.items.all(item => item.category < policy.categories.size)
     and terms.is_settlement_of(estimate.now, policy, now)
     and terms.is_settlement_of(estimate.replaced, policy, replaced)
-    and receipts.are_verdicts_on(estimate.verdicts, policy, estimate.belongings, paid)
+    and receipts.are_verdicts_on(estimate.verdicts, policy, estimate.appraisals, paid)
     and old_terms.is_comparison_of(estimate.old_now, policy, now)
     and old_terms.is_comparison_of(estimate.old_replaced, policy, replaced)
 }
 
 // Each of Python's answers is kept with the item, or in the column, that it was asked about.
 pub spec fn has_advisers_answers(estimate: Estimate, policy: Policy) -> Bool {
-  now = terms.claimed_now(estimate.belongings)
-  replaced = terms.claimed_replaced(estimate.belongings)
-  every belonging in estimate.belongings { valuation.was_appraised(belonging, policy) }
+  now = terms.claimed_now(estimate.appraisals)
+  replaced = terms.claimed_replaced(estimate.appraisals)
+  every appraisal in estimate.appraisals { valuation.was_appraised(appraisal, policy) }
     and shortcuts.was_estimated(estimate.old_now.old_payment, policy, now)
     and shortcuts.was_estimated(estimate.old_replaced.old_payment, policy, replaced)
-    and shortcuts.was_estimated(estimate.old_first, policy, terms.claimed_worn(estimate.belongings))
+    and shortcuts.was_estimated(estimate.old_first, policy, terms.claimed_worn(estimate.appraisals))
 }
 
 pub fn Estimate.new(policy: Policy, listed: Inventory, paid: Money) -> Estimate {
   claim if succeeds { is_estimate_of(result, policy, listed, paid) }
   claim if succeeds { has_advisers_answers(result, policy) }
 
-  belongings = listed.items.map(item => valuation.appraise(policy, item))
-  losses_now = valuation.losses_now(belongings)
-  losses_replaced = valuation.losses_replaced(belongings)
-  verdicts = receipts.verdicts(policy, belongings, paid)
+  appraisals = listed.items.map(item => valuation.appraise(policy, item))
+  losses_now = valuation.losses_now(appraisals)
+  losses_replaced = valuation.losses_replaced(appraisals)
+  verdicts = receipts.verdicts(policy, appraisals, paid)
   old_now = shortcuts.compare(policy, losses_now)
   old_replaced = shortcuts.compare(policy, losses_replaced)
 
   // Python isn't asked the same question twice, since that's slow for a long list.
-  losses_worn = valuation.losses_worn(belongings)
+  losses_worn = valuation.losses_worn(appraisals)
   old_first = if losses_worn == losses_now {
     old_now.old_payment
   } else {
@@ -70,7 +70,7 @@ pub fn Estimate.new(policy: Policy, listed: Inventory, paid: Money) -> Estimate 
   }
 
   Estimate {
-    belongings,
+    appraisals,
     ignored: listed.ignored,
     paid,
     now: settle(policy, losses_now),

@@ -6,7 +6,7 @@ import ./receipts { Batch }
 import ./settlement { Loss, payment, settle, taken_off }
 import ./shortcuts { Comparison }
 import ./terms
-import ./valuation { Belonging, Thing, losses_now, losses_replaced, losses_worn }
+import ./valuation { Appraisal, Thing, losses_now, losses_replaced, losses_worn }
 
 // Each level counts for no more than its own limit, and no more than the level inside it allows.
 pub proof fn no_limit_is_exceeded(policy: Policy, losses: [Loss]) {
@@ -68,8 +68,8 @@ pub proof fn what_was_paid_comes_off_last(policy: Policy, losses: [Loss], paid: 
   claim expected == 0 or taken == paid.units
 }
 
-pub proof fn order_never_matters(policy: Policy, listed: [Belonging], reordered: [Belonging]) {
-  require listed.all(belonging => belonging.item.category < policy.categories.size)
+pub proof fn order_never_matters(policy: Policy, listed: [Appraisal], reordered: [Appraisal]) {
+  require listed.all(appraisal => appraisal.item.category < policy.categories.size)
   require is_permutation(listed, reordered)
   claim settle(policy, losses_now(listed)).total == settle(policy, losses_now(reordered)).total
   claim settle(policy, losses_replaced(listed)).total
@@ -80,12 +80,12 @@ pub proof fn order_never_matters(policy: Policy, listed: [Belonging], reordered:
   things_are_reordered(listed, reordered)
 }
 
-proof fn things_keep_their_categories(policy: Policy, belongings: [Belonging]) {
-  require belongings.all(belonging => belonging.item.category < policy.categories.size)
-  claim terms.all_things(belongings).all(thing => thing.category < policy.categories.size)
+proof fn things_keep_their_categories(policy: Policy, appraisals: [Appraisal]) {
+  require appraisals.all(appraisal => appraisal.item.category < policy.categories.size)
+  claim terms.all_things(appraisals).all(thing => thing.category < policy.categories.size)
 }
 
-proof fn things_are_reordered(listed: [Belonging], reordered: [Belonging]) {
+proof fn things_are_reordered(listed: [Appraisal], reordered: [Appraisal]) {
   require is_permutation(listed, reordered)
   claim is_permutation(terms.all_things(listed), terms.all_things(reordered))
 
@@ -98,28 +98,28 @@ proof fn things_are_reordered(listed: [Belonging], reordered: [Belonging]) {
   }
 }
 
-proof fn things_are_counted_by_row(belongings: [Belonging], thing: Thing) {
-  claim terms.all_things(belongings).count_of(thing)
-    == belongings.sum(belonging => terms.things_in(belonging).count_of(thing))
+proof fn things_are_counted_by_row(appraisals: [Appraisal], thing: Thing) {
+  claim terms.all_things(appraisals).count_of(thing)
+    == appraisals.sum(appraisal => terms.things_in(appraisal).count_of(thing))
 
-  if not belongings.is_empty() {
-    things_are_counted_by_row(belongings[..belongings.size - 1], thing)
+  if not appraisals.is_empty() {
+    things_are_counted_by_row(appraisals[..appraisals.size - 1], thing)
   }
 }
 
 pub proof fn replacing_never_lowers_the_payment(
   policy: Policy,
-  belongings: [Belonging],
+  appraisals: [Appraisal],
   paid: Money,
 ) {
-  require belongings.all(belonging => belonging.item.category < policy.categories.size)
-  claim settle(policy, losses_now(belongings)).total
-    <= settle(policy, losses_replaced(belongings)).total
-  claim payment(settle(policy, losses_now(belongings)).total, paid)
-    <= payment(settle(policy, losses_replaced(belongings)).total, paid)
+  require appraisals.all(appraisal => appraisal.item.category < policy.categories.size)
+  claim settle(policy, losses_now(appraisals)).total
+    <= settle(policy, losses_replaced(appraisals)).total
+  claim payment(settle(policy, losses_now(appraisals)).total, paid)
+    <= payment(settle(policy, losses_replaced(appraisals)).total, paid)
 
-  spec now = losses_now(belongings)
-  spec replaced = losses_replaced(belongings)
+  spec now = losses_now(appraisals)
+  spec replaced = losses_replaced(appraisals)
   prove every at in 0..policy.categories.size {
     terms.category_claim(policy, now, at) <= terms.category_claim(policy, replaced, at)
   }
@@ -131,7 +131,7 @@ pub proof fn replacing_never_lowers_the_payment(
 
 // Every payment, old estimate, shortcut and category amount comes from these three lists of losses,
 // and they're the same if each thing is written on its own row.
-pub proof fn a_row_counts_as_its_things(grouped: [Belonging], singles: [Belonging]) {
+pub proof fn a_row_counts_as_its_things(grouped: [Appraisal], singles: [Appraisal]) {
   require singles.size == terms.all_things(grouped).size
   require every at, thing in terms.all_things(grouped) { is_row_for(singles[at], thing) }
   claim losses_worn(grouped) == losses_worn(singles)
@@ -141,7 +141,7 @@ pub proof fn a_row_counts_as_its_things(grouped: [Belonging], singles: [Belongin
   one_thing_to_a_row(singles, terms.all_things(grouped))
 }
 
-spec fn is_row_for(row: Belonging, thing: Thing) -> Bool {
+spec fn is_row_for(row: Appraisal, thing: Thing) -> Bool {
   row.item.quantity == 1
     and row.item.category == thing.category
     and row.item.cost_new == thing.cost_new
@@ -149,7 +149,7 @@ spec fn is_row_for(row: Belonging, thing: Thing) -> Bool {
     and row.item.receipt == thing.receipt
 }
 
-proof fn one_thing_to_a_row(rows: [Belonging], things: [Thing]) {
+proof fn one_thing_to_a_row(rows: [Appraisal], things: [Thing]) {
   require rows.size == things.size, every at, thing in things { is_row_for(rows[at], thing) }
   claim terms.all_things(rows) == things
 
@@ -168,23 +168,23 @@ spec fn cents_spent(receipt: Receipt) -> Int {
 }
 
 // Sharing a receipt neither loses a cent nor makes one up.
-pub proof fn shares_add_up_to_the_receipt(belonging: Belonging) {
-  spec things = belonging.things()
-  claim things.size == belonging.item.quantity
-  claim things.sum(thing => cents_spent(thing.receipt)) == cents_spent(belonging.item.receipt)
+pub proof fn shares_add_up_to_the_receipt(appraisal: Appraisal) {
+  spec things = appraisal.things()
+  claim things.size == appraisal.item.quantity
+  claim things.sum(thing => cents_spent(thing.receipt)) == cents_spent(appraisal.item.receipt)
 
-  first_shares_add_up(belonging, belonging.item.quantity)
+  first_shares_add_up(appraisal, appraisal.item.quantity)
 }
 
-proof fn first_shares_add_up(belonging: Belonging, count: Size) {
-  require count <= belonging.item.quantity
+proof fn first_shares_add_up(appraisal: Appraisal, count: Size) {
+  require count <= appraisal.item.quantity
 
-  spec spent = cents_spent(belonging.item.receipt)
-  spec among = belonging.item.receipt_covers else belonging.item.quantity
-  claim terms.things_in(belonging)[..count].sum(thing => cents_spent(thing.receipt))
+  spec spent = cents_spent(appraisal.item.receipt)
+  spec among = appraisal.item.receipt_covers else appraisal.item.quantity
+  claim terms.things_in(appraisal)[..count].sum(thing => cents_spent(thing.receipt))
     == min(count, among) * (spent / among) + min(count, spent % among)
 
-  if count > 0 { first_shares_add_up(belonging, count - 1) }
+  if count > 0 { first_shares_add_up(appraisal, count - 1) }
 }
 
 // `after` is `before` once the family has handed in its receipt. Something that wasn't bought yet
@@ -203,16 +203,16 @@ spec fn has_receipt_submitted(before: Thing, after: Thing) -> Bool {
 // They may write the row's things again in any rows that they like.
 pub proof fn a_receipt_releases_what_was_promised(
   policy: Policy,
-  belongings: [Belonging],
+  appraisals: [Appraisal],
   paid: Money,
   at: Size,
   batch: Batch,
-  rewritten: [Belonging],
-  later: [Belonging],
+  rewritten: [Appraisal],
+  later: [Appraisal],
 ) {
-  require belongings.all(belonging => belonging.item.category < policy.categories.size)
-  require at < belongings.size, terms.all_things(rewritten).size == belongings[at].item.quantity
-  require every position, thing in terms.things_in(belongings[at]) {
+  require appraisals.all(appraisal => appraisal.item.category < policy.categories.size)
+  require at < appraisals.size, terms.all_things(rewritten).size == appraisals[at].item.quantity
+  require every position, thing in terms.things_in(appraisals[at]) {
     if receipts.is_in(thing, batch) {
       has_receipt_submitted(thing, terms.all_things(rewritten)[position])
     } else {
@@ -220,38 +220,38 @@ pub proof fn a_receipt_releases_what_was_promised(
     }
   }
 
-  require later == belongings[..at] + rewritten + belongings[at + 1..]
+  require later == appraisals[..at] + rewritten + appraisals[at + 1..]
 
-  spec verdict = receipts.verdicts(policy, belongings, paid)[at].on(batch)
+  spec verdict = receipts.verdicts(policy, appraisals, paid)[at].on(batch)
   spec promised = if verdict is some(:useful(gain)) { gain.units } else { 0 }
   claim payment(settle(policy, losses_now(later)).total, paid).units
-    == payment(settle(policy, losses_now(belongings)).total, paid).units + promised
+    == payment(settle(policy, losses_now(appraisals)).total, paid).units + promised
 
-  things_keep_their_categories(policy, belongings)
-  terms.rows_join(belongings[..at], rewritten, belongings[at + 1..])
-  terms.rows_join(belongings[..at], [belongings[at]], belongings[at + 1..])
-  prove belongings == belongings[..at] + [belongings[at]] + belongings[at + 1..]
+  things_keep_their_categories(policy, appraisals)
+  terms.rows_join(appraisals[..at], rewritten, appraisals[at + 1..])
+  terms.rows_join(appraisals[..at], [appraisals[at]], appraisals[at + 1..])
+  prove appraisals == appraisals[..at] + [appraisals[at]] + appraisals[at + 1..]
   prove terms.claimed_now(rewritten)
-    == receipts.with_receipt(terms.things_in(belongings[at]), batch)
-  prove terms.claimed_now(later) == receipts.claimed_with_receipt(belongings, at, batch)
+    == receipts.with_receipt(terms.things_in(appraisals[at]), batch)
+  prove terms.claimed_now(later) == receipts.claimed_with_receipt(appraisals, at, batch)
 }
 
 // And one that submits them all gets the total that was shown for after replacement.
 pub proof fn all_receipts_release_the_rest(
   policy: Policy,
-  belongings: [Belonging],
-  later: [Belonging],
+  appraisals: [Appraisal],
+  later: [Appraisal],
 ) {
-  require belongings.all(belonging => belonging.item.category < policy.categories.size)
-  require terms.all_things(later).size == terms.all_things(belongings).size
-  require every at, thing in terms.all_things(belongings) {
+  require appraisals.all(appraisal => appraisal.item.category < policy.categories.size)
+  require terms.all_things(later).size == terms.all_things(appraisals).size
+  require every at, thing in terms.all_things(appraisals) {
     has_receipt_submitted(thing, terms.all_things(later)[at])
   }
 
-  claim settle(policy, losses_now(later)).total == settle(policy, losses_replaced(belongings)).total
+  claim settle(policy, losses_now(later)).total == settle(policy, losses_replaced(appraisals)).total
 
-  things_keep_their_categories(policy, belongings)
-  prove terms.claimed_now(later) == terms.claimed_replaced(belongings)
+  things_keep_their_categories(policy, appraisals)
+  prove terms.claimed_now(later) == terms.claimed_replaced(appraisals)
 }
 
 // A family is never told that a shortcut worked in a direction that it can't.

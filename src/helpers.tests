@@ -2,7 +2,7 @@
 import ./inventory { Age, Item, Quantity, Receipt }
 import ./policy { Category, Money, Placement, Policy, Usd }
 import ./settlement { Loss }
-import ./valuation { Belonging }
+import ./valuation { Appraisal }
 
 pub type Coins = Int where 0 <= it <= 8
 pub type OneOfThree = Int where 0 <= it <= 2
@@ -57,7 +57,7 @@ pub data SmallItem {
   more_lost: OneOfThree,    // that aren't bought
 }
 
-pub fn SmallItem.belonging(self, coin: Coin) -> Belonging {
+pub fn SmallItem.appraisal(self, coin: Coin) -> Appraisal {
   cost_new = coin.worth * (@worn + @wear)
   receipt: Receipt = if @is_submitted {
     :submitted(coin.times(@spent) else cost_new)
@@ -69,7 +69,7 @@ pub fn SmallItem.belonging(self, coin: Coin) -> Belonging {
 
   quantity = 1 + @more_bought + @more_lost
   covers: Quantity? = if receipt is :not_bought { none } else { 1 + @more_bought }
-  belonging(@category, coin.worth * @worn, cost_new, receipt, quantity, covers)
+  appraisal(@category, coin.worth * @worn, cost_new, receipt, quantity, covers)
 }
 
 pub const furniture = 0
@@ -101,15 +101,15 @@ pub fn sofa(age: Age, receipt: Receipt = :not_bought) -> Item {
   Item { line: 2, name: "Sofa", category: furniture, cost_new: 1000, age, receipt }
 }
 
-pub fn belonging(
+pub fn appraisal(
   category: Size,
   worn_value: Money,
   cost_new: Money,
   receipt: Receipt = :not_bought,
   quantity: Quantity = 1,
   receipt_covers: Quantity? = none,
-) -> Belonging {
-  Belonging.of(
+) -> Appraisal {
+  Appraisal.of(
     Item { ..sofa(1, receipt), category, cost_new, quantity, receipt_covers },
     worn_value,
   )

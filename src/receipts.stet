@@ -3,7 +3,7 @@ import ./inventory { Item }
 import ./policy { Money, Policy, Usd }
 import ./settlement { Loss, Settlement, Stages, cap, payment, within_item_limit }
 import ./terms
-import ./valuation { Belonging, Thing, losses_now }
+import ./valuation { Appraisal, Thing, losses_now }
 
 // A row has up to two outstanding receipts, each for a batch of its things. They're listed in this
 // order.
@@ -47,20 +47,20 @@ pub table Obstacle  | wording: Str {
 fn stages_with_receipt(
   policy: Policy,
   now: Settlement,
-  belonging: Belonging,
+  appraisal: Appraisal,
   batch: Batch,
 ) -> Stages {
-  claim result.value.units == now.stages.value.units + value_rise(terms.things_in(belonging), batch)
+  claim result.value.units == now.stages.value.units + value_rise(terms.things_in(appraisal), batch)
   claim result.within_item_limits.units
-    == now.stages.within_item_limits.units + item_rise(policy, terms.things_in(belonging), batch)
+    == now.stages.within_item_limits.units + item_rise(policy, terms.things_in(appraisal), batch)
 
-  things = belonging.things().filter(thing => batch.has(thing))
+  things = appraisal.things().filter(thing => batch.has(thing))
   more_value = things.sum(thing => thing.loss_replaced().amount - thing.loss_now().amount)
   more_counted = things.sum(thing => {
     within_item_limit(policy, thing.loss_replaced()) - within_item_limit(policy, thing.loss_now())
   })
 
-  category = belonging.item.category
+  category = appraisal.item.category
   subtotal = now.categories[category]
   allowed = cap(subtotal.within_item_limits + more_counted, policy.categories[category].limit)
   Stages {
@@ -73,9 +73,9 @@ fn stages_with_receipt(
 // Says why a receipt that gains nothing gains nothing. The deductible comes before the limits,
 // since while it takes everything, even an amount over a limit may help to absorb it. For the
 // same reason, no limit is blamed if the receipt raises the total.
-fn obstacle(policy: Policy, belonging: Belonging, before: Stages, after: Stages) -> Obstacle {
+fn obstacle(policy: Policy, appraisal: Appraisal, before: Stages, after: Stages) -> Obstacle {
   if after.total(policy) > before.total(policy) { return :already_paid }
-  if belonging.worn_value == belonging.item.cost_new { return :nothing_held_back }
+  if appraisal.worn_value == appraisal.item.cost_new { return :nothing_held_back }
   if after.value == before.value { return :spent_too_little }
   if after.total(policy) == 0 and after.within_all_limits(policy) > 0 { return :deductible }
   if after.within_item_limits == before.within_item_limits { return :item_limit }
@@ -85,48 +85,48 @@ fn obstacle(policy: Policy, belonging: Belonging, before: Stages, after: Stages)
 
 fn judge(
   policy: Policy,
-  belongings: [Belonging],
+  appraisals: [Appraisal],
   paid: Money,
   now: Settlement,
   at: Size,
   batch: Batch,
 ) -> Verdict? {
-  proved require at < belongings.size and belongings[at].item.category < policy.categories.size
-  proved require terms.is_settlement_of(now, policy, terms.claimed_now(belongings))
-  claim is_right(policy, belongings, paid, at, batch, result)
+  proved require at < appraisals.size and appraisals[at].item.category < policy.categories.size
+  proved require terms.is_settlement_of(now, policy, terms.claimed_now(appraisals))
+  claim is_right(policy, appraisals, paid, at, batch, result)
 
-  belonging = belongings[at]
-  proof batch_is_counted(belonging, batch)
-  if batch.count_in(belonging.item) == 0 { return none }
+  appraisal = appraisals[at]
+  proof batch_is_counted(appraisal, batch)
+  if batch.count_in(appraisal.item) == 0 { return none }
 
-  proof one_batch_changes(policy, belongings, at, batch)
-  proof why_nothing_rises(policy, belonging, batch)
-  stages = stages_with_receipt(policy, now, belonging, batch)
+  proof one_batch_changes(policy, appraisals, at, batch)
+  proof why_nothing_rises(policy, appraisal, batch)
+  stages = stages_with_receipt(policy, now, appraisal, batch)
   gain = payment(stages.total(policy), paid) - payment(now.total, paid)
-  if gain > 0 { :useful(gain) } else { :no_gain(obstacle(policy, belonging, now.stages, stages)) }
+  if gain > 0 { :useful(gain) } else { :no_gain(obstacle(policy, appraisal, now.stages, stages)) }
 }
 
 // Returns the verdicts on each row's outstanding receipts, each by itself.
-pub fn verdicts(policy: Policy, belongings: [Belonging], paid: Money) -> List<Verdicts> {
-  require belongings.all(belonging => belonging.item.category < policy.categories.size)
-  claim are_verdicts_on(result, policy, belongings, paid)
+pub fn verdicts(policy: Policy, appraisals: [Appraisal], paid: Money) -> List<Verdicts> {
+  require appraisals.all(appraisal => appraisal.item.category < policy.categories.size)
+  claim are_verdicts_on(result, policy, appraisals, paid)
 
-  now = settlement.settle(policy, losses_now(belongings))
-  List.filled_by(belongings.size, at => Verdicts {
-    in_hand: judge(policy, belongings, paid, now, at, :in_hand),
-    not_bought: judge(policy, belongings, paid, now, at, :not_bought),
+  now = settlement.settle(policy, losses_now(appraisals))
+  List.filled_by(appraisals.size, at => Verdicts {
+    in_hand: judge(policy, appraisals, paid, now, at, :in_hand),
+    not_bought: judge(policy, appraisals, paid, now, at, :not_bought),
   })
 }
 
 pub spec fn are_verdicts_on(
   given: [Verdicts],
   policy: Policy,
-  belongings: [Belonging],
+  appraisals: [Appraisal],
   paid: Money,
 ) -> Bool {
-  given.size == belongings.size and every at, row in given {
-    is_right(policy, belongings, paid, at, :in_hand, row.in_hand)
-      and is_right(policy, belongings, paid, at, :not_bought, row.not_bought)
+  given.size == appraisals.size and every at, row in given {
+    is_right(policy, appraisals, paid, at, :in_hand, row.in_hand)
+      and is_right(policy, appraisals, paid, at, :not_bought, row.not_bought)
   }
 }
 
@@ -144,33 +144,33 @@ pub spec fn with_receipt(things: [Thing], batch: Batch) -> [Loss] {
 }
 
 // The whole claim, with one receipt in for all of its things.
-pub spec fn claimed_with_receipt(belongings: [Belonging], at: Int, batch: Batch) -> [Loss] {
-  belonging = belongings.get(at) else return []
-  terms.claimed_now(belongings[..at])
-    + with_receipt(terms.things_in(belonging), batch)
-    + terms.claimed_now(belongings[at + 1..])
+pub spec fn claimed_with_receipt(appraisals: [Appraisal], at: Int, batch: Batch) -> [Loss] {
+  appraisal = appraisals.get(at) else return []
+  terms.claimed_now(appraisals[..at])
+    + with_receipt(terms.things_in(appraisal), batch)
+    + terms.claimed_now(appraisals[at + 1..])
 }
 
 // A verdict is right if it agrees with settling the whole claim again, with that one receipt in.
 spec fn is_right(
   policy: Policy,
-  belongings: [Belonging],
+  appraisals: [Appraisal],
   paid: Money,
   at: Int,
   batch: Batch,
   verdict: Verdict?,
 ) -> Bool {
-  belonging = belongings.get(at) else return false
-  is_outstanding = terms.things_in(belonging).any(thing => is_in(thing, batch))
-  before = terms.claimed_now(belongings)
-  after = claimed_with_receipt(belongings, at, batch)
+  appraisal = appraisals.get(at) else return false
+  is_outstanding = terms.things_in(appraisal).any(thing => is_in(thing, batch))
+  before = terms.claimed_now(appraisals)
+  after = claimed_with_receipt(appraisals, at, batch)
   rise = terms.payment(policy, after, paid) - terms.payment(policy, before, paid)
   match verdict {
     none => not is_outstanding
     some(:useful(gain)) => is_outstanding and rise > 0 and rise == gain.units
     some(:no_gain(reason)) => is_outstanding
       and rise == 0
-      and is_true(reason, policy, paid, belonging, batch, before, after)
+      and is_true(reason, policy, paid, appraisal, batch, before, after)
   }
 }
 
@@ -179,7 +179,7 @@ spec fn is_true(
   reason: Obstacle,
   policy: Policy,
   paid: Money,
-  belonging: Belonging,
+  appraisal: Appraisal,
   batch: Batch,
   before: [Loss],
   after: [Loss],
@@ -189,11 +189,11 @@ spec fn is_true(
     return false
   }
 
-  item = belonging.item
+  item = appraisal.item
   category = policy.categories.get(item.category) else return false
   match reason {
-    :nothing_held_back => belonging.worn_value == item.cost_new
-    :spent_too_little => every thing in terms.things_in(belonging) {
+    :nothing_held_back => appraisal.worn_value == item.cost_new
+    :spent_too_little => every thing in terms.things_in(appraisal) {
       if is_in(thing, batch) {
         thing.receipt is :in_hand(spent) and spent <= thing.worn_value
       }
@@ -201,8 +201,8 @@ spec fn is_true(
     :deductible => terms.total(policy, after) == 0
       and terms.after_category_limits(policy, after) > 0
       and policy.overall_limit > 0
-    :item_limit => terms.reaches(belonging.worn_value.units, policy.item_limit)
-      or terms.reaches(belonging.worn_value.units, category.item_limit)
+    :item_limit => terms.reaches(appraisal.worn_value.units, policy.item_limit)
+      or terms.reaches(appraisal.worn_value.units, category.item_limit)
     :category_limit =>
       terms.reaches(terms.category_claim(policy, before, item.category), category.limit)
     :overall_limit => terms.after_category_limits(policy, before) >= policy.overall_limit.units
@@ -231,25 +231,25 @@ spec fn item_rise(policy: Policy, things: [Thing], batch: Batch) -> Int {
   })
 }
 
-proof fn batch_is_counted(belonging: Belonging, batch: Batch) {
-  spec things = terms.things_in(belonging)
-  claim (batch.count_in(belonging.item) > 0) == things.any(thing => is_in(thing, batch))
+proof fn batch_is_counted(appraisal: Appraisal, batch: Batch) {
+  spec things = terms.things_in(appraisal)
+  claim (batch.count_in(appraisal.item) > 0) == things.any(thing => is_in(thing, batch))
 
-  prove if batch.count_in(belonging.item) > 0 {
+  prove if batch.count_in(appraisal.item) > 0 {
     is_in(things[0], batch) or is_in(things[things.size - 1], batch)
   }
 }
 
 // A receipt moves each stage by the change in its things, or in their category.
-proof fn one_batch_changes(policy: Policy, belongings: [Belonging], at: Size, batch: Batch) {
-  require at < belongings.size, belongings[at].item.category < policy.categories.size
+proof fn one_batch_changes(policy: Policy, appraisals: [Appraisal], at: Size, batch: Batch) {
+  require at < appraisals.size, appraisals[at].item.category < policy.categories.size
 
-  spec belonging = belongings[at]
-  spec category = belonging.item.category
-  spec losses = terms.claimed_now(belongings)
-  spec changed = claimed_with_receipt(belongings, at, batch)
-  spec rise = item_rise(policy, terms.things_in(belonging), batch)
-  claim terms.value(changed) == terms.value(losses) + value_rise(terms.things_in(belonging), batch)
+  spec appraisal = appraisals[at]
+  spec category = appraisal.item.category
+  spec losses = terms.claimed_now(appraisals)
+  spec changed = claimed_with_receipt(appraisals, at, batch)
+  spec rise = item_rise(policy, terms.things_in(appraisal), batch)
+  claim terms.value(changed) == terms.value(losses) + value_rise(terms.things_in(appraisal), batch)
   claim terms.category_claim(policy, changed, category)
     == terms.category_claim(policy, losses, category) + rise
   claim terms.after_item_limits(policy, changed) == terms.after_item_limits(policy, losses) + rise
@@ -257,12 +257,12 @@ proof fn one_batch_changes(policy: Policy, belongings: [Belonging], at: Size, ba
     == terms.category_allowance(policy, changed, category)
       - terms.category_allowance(policy, losses, category)
 
-  terms.rows_join(belongings[..at], [belonging], belongings[at + 1..])
+  terms.rows_join(appraisals[..at], [appraisal], appraisals[at + 1..])
   prove losses
-    == terms.claimed_now(belongings[..at])
-      + terms.things_in(belonging).map(thing => terms.loss_now(thing))
-      + terms.claimed_now(belongings[at + 1..])
-  spec things = terms.things_in(belonging)
+    == terms.claimed_now(appraisals[..at])
+      + terms.things_in(appraisal).map(thing => terms.loss_now(thing))
+      + terms.claimed_now(appraisals[at + 1..])
+  spec things = terms.things_in(appraisal)
   batch_rises(policy, things, batch, category, category)
   prove every other in 0..policy.categories.size {
     terms.category_claim(policy, changed, other)
@@ -291,18 +291,18 @@ proof fn batch_rises(policy: Policy, things: [Thing], batch: Batch, category: In
 }
 
 // If a receipt raises no value, or none within the item limits, that's so for each of its things.
-proof fn why_nothing_rises(policy: Policy, belonging: Belonging, batch: Batch) {
-  require belonging.item.category < policy.categories.size
+proof fn why_nothing_rises(policy: Policy, appraisal: Appraisal, batch: Batch) {
+  require appraisal.item.category < policy.categories.size
 
-  spec things = terms.things_in(belonging)
+  spec things = terms.things_in(appraisal)
   spec value = value_rise(things, batch)
   spec counted = item_rise(policy, things, batch)
   claim 0 <= counted <= value
-  claim if value == 0 and belonging.worn_value != belonging.item.cost_new {
-    is_true(:spent_too_little, policy, 0, belonging, batch, [], [])
+  claim if value == 0 and appraisal.worn_value != appraisal.item.cost_new {
+    is_true(:spent_too_little, policy, 0, appraisal, batch, [], [])
   }
 
-  claim if value > 0 and counted == 0 { is_true(:item_limit, policy, 0, belonging, batch, [], []) }
+  claim if value > 0 and counted == 0 { is_true(:item_limit, policy, 0, appraisal, batch, [], []) }
 }
 
 // Changing the losses in one category moves each stage by the change in that category.

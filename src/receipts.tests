@@ -1,38 +1,38 @@
-import ./helpers { Coins, SmallItem, SmallPolicy, belonging, furniture, household, jewelry }
+import ./helpers { Coins, SmallItem, SmallPolicy, appraisal, furniture, household, jewelry }
 import ./inventory { Receipt }
 
 // For rows that have at most one outstanding receipt.
-fn only_verdicts(policy: Policy, belongings: [Belonging], paid: Money = 0) -> List<Verdict?> {
-  verdicts(policy, belongings, paid).map(row => {
+fn only_verdicts(policy: Policy, appraisals: [Appraisal], paid: Money = 0) -> List<Verdict?> {
+  verdicts(policy, appraisals, paid).map(row => {
     expect row.in_hand is none or row.not_bought is none
     row.in_hand else row.not_bought
   })
 }
 
 test "a receipt releases the wear, as far as the limits leave room" {
-  belongings = [
-    belonging(furniture, 600, 1000),
-    belonging(furniture, 3900, 5000),
-    belonging(jewelry, 700, 1000),
-    belonging(jewelry, 750, 1000),
-    belonging(furniture, 600, 1000, :submitted(1000)),
+  appraisals = [
+    appraisal(furniture, 600, 1000),
+    appraisal(furniture, 3900, 5000),
+    appraisal(jewelry, 700, 1000),
+    appraisal(jewelry, 750, 1000),
+    appraisal(furniture, 600, 1000, :submitted(1000)),
   ]
 
-  expect only_verdicts(household(), belongings)
+  expect only_verdicts(household(), appraisals)
     == [:useful(400), :useful(100), :useful(50), :useful(50), none]
 }
 
 test "a receipt that gains nothing says why" {
-  belongings = [
-    belonging(furniture, 600, 600),
-    belonging(furniture, 600, 1000, :in_hand(600)),
-    belonging(furniture, 4000, 5000),
-    belonging(jewelry, 800, 1000),
-    belonging(jewelry, 700, 1000, :submitted(700)),
-    belonging(furniture, 3300, 4000),
+  appraisals = [
+    appraisal(furniture, 600, 600),
+    appraisal(furniture, 600, 1000, :in_hand(600)),
+    appraisal(furniture, 4000, 5000),
+    appraisal(jewelry, 800, 1000),
+    appraisal(jewelry, 700, 1000, :submitted(700)),
+    appraisal(furniture, 3300, 4000),
   ]
 
-  expect only_verdicts(household(), belongings) == [
+  expect only_verdicts(household(), appraisals) == [
     :no_gain(:nothing_held_back),
     :no_gain(:spent_too_little),
     :no_gain(:item_limit),
@@ -41,46 +41,46 @@ test "a receipt that gains nothing says why" {
     :no_gain(:overall_limit),
   ]
 
-  expect only_verdicts(household(), [belonging(furniture, 100, 500)]) == [:no_gain(:deductible)]
+  expect only_verdicts(household(), [appraisal(furniture, 100, 500)]) == [:no_gain(:deductible)]
 }
 
 test "a receipt for an item at its limit helps if its excess absorbs the deductible" {
-  ring = [belonging(jewelry, 1100, 2000)]
+  ring = [appraisal(jewelry, 1100, 2000)]
   expect only_verdicts(household(:before_item_limits), ring) == [:useful(400)]
   expect only_verdicts(household(:before_category_limits), ring) == [:no_gain(:item_limit)]
 }
 
 test "a row's things are submitted together, each under its own item limit" {
   // One chair wouldn't pass the deductible.
-  expect only_verdicts(household(), [belonging(furniture, 100, 200, quantity: 3)]) == [:useful(100)]
-  expect only_verdicts(household(), [belonging(furniture, 3900, 5000, quantity: 2)])
+  expect only_verdicts(household(), [appraisal(furniture, 100, 200, quantity: 3)]) == [:useful(100)]
+  expect only_verdicts(household(), [appraisal(furniture, 3900, 5000, quantity: 2)])
     == [:useful(200)]
 }
 
 test "a receipt is useful if just one of its shares is above the worn value" {
-  expect only_verdicts(household(), [belonging(furniture, 600, 1000, :in_hand(1800.01), 3)])
+  expect only_verdicts(household(), [appraisal(furniture, 600, 1000, :in_hand(1800.01), 3)])
     == [:useful(0.01)]
-  expect only_verdicts(household(), [belonging(furniture, 600, 1000, :in_hand(1800), 3)])
+  expect only_verdicts(household(), [appraisal(furniture, 600, 1000, :in_hand(1800), 3)])
     == [:no_gain(:spent_too_little)]
 }
 
 test "a row's two receipts are each judged alone" {
-  chairs = [belonging(furniture, 168, 200, :in_hand(380), 6, 2)]
+  chairs = [appraisal(furniture, 168, 200, :in_hand(380), 6, 2)]
   expect verdicts(household(), chairs, paid: 0)
     == [Verdicts { in_hand: :useful(44), not_bought: :useful(128) }]
 
   // Either would fill the category.
-  rings = [belonging(jewelry, 700, 1000, :in_hand(1000), 2, 1)]
+  rings = [appraisal(jewelry, 700, 1000, :in_hand(1000), 2, 1)]
   expect verdicts(household(), rings, paid: 0)
     == [Verdicts { in_hand: :useful(100), not_bought: :useful(100) }]
 
-  sent = [belonging(furniture, 168, 200, :submitted(380), 6, 2)]
+  sent = [appraisal(furniture, 168, 200, :submitted(380), 6, 2)]
   expect verdicts(household(), sent, paid: 0) == [Verdicts { not_bought: :useful(128) }]
 }
 
 test "a receipt has to make up an overpayment before it releases anything" {
   // The total is 1,100 now, and 1,500 with the first receipt.
-  belongings = [belonging(furniture, 600, 1000), belonging(jewelry, 1000, 1200)]
+  appraisals = [appraisal(furniture, 600, 1000), appraisal(jewelry, 1000, 1200)]
   (paid, verdict) = each(
     (Usd(1100), Verdict.useful(400)),
     (1100.01, :useful(399.99)),
@@ -89,21 +89,21 @@ test "a receipt has to make up an overpayment before it releases anything" {
     (9000, :no_gain(:already_paid)),
   )
 
-  expect only_verdicts(household(), belongings, paid) == [verdict, :no_gain(:item_limit)]
+  expect only_verdicts(household(), appraisals, paid) == [verdict, :no_gain(:item_limit)]
 }
 
 test "a limit isn't blamed for a receipt that only an overpayment stops" {
   // Each raises the total through what's over a limit, which absorbs the deductible.
-  ring = [belonging(jewelry, 1100, 2000)]
+  ring = [appraisal(jewelry, 1100, 2000)]
   expect only_verdicts(household(:before_item_limits), ring, 1000) == [:no_gain(:already_paid)]
 
-  watches = [belonging(jewelry, 800, 900, quantity: 2)]
+  watches = [appraisal(jewelry, 800, 900, quantity: 2)]
   expect only_verdicts(household(:before_category_limits), watches, 1300)
     == [:no_gain(:already_paid)]
 }
 
 // The rows that a family writes once they've submitted one of this row's receipts.
-fn with_receipt_submitted(row: Belonging, batch: Batch) -> List<Belonging> {
+fn with_receipt_submitted(row: Appraisal, batch: Batch) -> List<Appraisal> {
   item = row.item
   bought = if item.receipt is :not_bought { 0 } else { item.receipt_covers else item.quantity }
   rest = item.quantity - bought
@@ -117,7 +117,7 @@ fn with_receipt_submitted(row: Belonging, batch: Batch) -> List<Belonging> {
     items.push(Item { ..item, receipt, quantity: rest, receipt_covers: none })
   }
 
-  items.map(written => Belonging.of(written, row.worn_value))
+  items.map(written => Appraisal.of(written, row.worn_value))
 }
 
 test "each verdict is borne out by submitting the receipt" (
@@ -126,7 +126,7 @@ test "each verdict is borne out by submitting the receipt" (
   near_total: Coins?,
 ) {
   policy = small.policy()
-  rows = items.map(item => item.belonging(small.coin))
+  rows = items.map(item => item.appraisal(small.coin))
   before = settlement.settle(policy, losses_now(rows))
 
   // Either nothing has been paid, or a few coins more or less than the total.

@@ -44,7 +44,7 @@ fn checks_section(policy: Policy, estimate: Estimate) -> Text {
     lines.append(rates.filter_map(((field, rate)) => fraction_line(category, field, rate)))
   }
 
-  lines.append(estimate.belongings.filter_map(belonging => price_of_one_line(belonging.item)))
+  lines.append(estimate.appraisals.filter_map(appraisal => price_of_one_line(appraisal.item)))
   if lines.is_empty() { return "" }
 
   // A table makes the names in these lines safe to show, as it does an item's.
@@ -137,8 +137,8 @@ fn first_figure_line(estimate: Estimate) -> Text {
 // The names that more than one row has. A no-break space around one wouldn't tell it apart.
 fn repeated_names(estimate: Estimate) -> Set<Text> {
   var seen = Set<Text>(), repeated = Set<Text>()
-  for belonging in estimate.belongings {
-    name = unicode.trim(belonging.item.name)
+  for appraisal in estimate.appraisals {
+    name = unicode.trim(appraisal.item.name)
     if not seen.add(name) { repeated.add(name) }
   }
 
@@ -163,8 +163,8 @@ fn receipt_status(item: Item, batch: Batch) -> Text {
 fn receipts_section(estimate: Estimate, repeated: Set<Text>) -> Text {
   var useful = List<(Usd, List<Text>)>()
   var others: List<List<Text>> = [["RECEIPTS THAT WOULD ADD NOTHING NOW", "Why"]]
-  for at, belonging in estimate.belongings {
-    item = belonging.item
+  for at, appraisal in estimate.appraisals {
+    item = appraisal.item
     for batch in Batch.all {
       verdict = estimate.verdicts[at].on(batch) else continue
       name = name_of(item, batch.count_in(item), repeated)
@@ -226,9 +226,9 @@ fn items_section(policy: Policy, estimate: Estimate, repeated: Set<Text>) -> Tex
 
   // A settlement has an amount for each thing, and a row's things are together there.
   var start = 0
-  for belonging in estimate.belongings {
-    item = belonging.item
-    things = belonging.things()
+  for appraisal in estimate.appraisals {
+    item = appraisal.item
+    things = appraisal.things()
     end = start + things.size
     now = estimate.now.items[start..end].sum()
     replaced = estimate.replaced.items[start..end].sum()
@@ -236,7 +236,7 @@ fn items_section(policy: Policy, estimate: Estimate, repeated: Set<Text>) -> Tex
       name_of(item, item.quantity, repeated),
       policy.categories[item.category].name,
       shown(item.cost_new * item.quantity),
-      shown(belonging.worn_value * item.quantity),
+      shown(appraisal.worn_value * item.quantity),
       marked_if_cut(now, things.sum(thing => thing.loss_now().amount)),
       marked_if_cut(replaced, things.sum(thing => thing.loss_replaced().amount)),
     ])

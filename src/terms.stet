@@ -3,7 +3,7 @@
 import ./inventory { Item, Quantity, Receipt }
 import ./policy { Money, Policy, Usd }
 import ./settlement { Loss, Settlement, Stages }
-import ./valuation { Belonging, Thing }
+import ./valuation { Appraisal, Thing }
 
 // What the thing at this position gets, if the cents are dealt out in turn from the first.
 spec fn share(spent: Money, among: Quantity, at: Int) -> Money {
@@ -20,17 +20,17 @@ pub spec fn receipt_of(item: Item, at: Int) -> Receipt {
   }
 }
 
-pub spec fn things_in(belonging: Belonging) -> List<Thing> {
-  range_list(0, belonging.item.quantity).map(at => Thing {
-    category: belonging.item.category,
-    cost_new: belonging.item.cost_new,
-    worn_value: belonging.worn_value,
-    receipt: receipt_of(belonging.item, at),
+pub spec fn things_in(appraisal: Appraisal) -> List<Thing> {
+  range_list(0, appraisal.item.quantity).map(at => Thing {
+    category: appraisal.item.category,
+    cost_new: appraisal.item.cost_new,
+    worn_value: appraisal.worn_value,
+    receipt: receipt_of(appraisal.item, at),
   })
 }
 
-pub spec fn all_things(belongings: [Belonging]) -> [Thing] {
-  belongings.flat_map(belonging => things_in(belonging))
+pub spec fn all_things(appraisals: [Appraisal]) -> [Thing] {
+  appraisals.flat_map(appraisal => things_in(appraisal))
 }
 
 // A receipt counts for what was spent, unless that's outside the thing's worn value and cost new.
@@ -62,19 +62,19 @@ pub spec fn loss_replaced(thing: Thing) -> Loss {
   Loss { category: thing.category, amount: value_replaced(thing) }
 }
 
-pub spec fn claimed_worn(belongings: [Belonging]) -> [Loss] {
-  all_things(belongings).map(thing => Loss { category: thing.category, amount: thing.worn_value })
+pub spec fn claimed_worn(appraisals: [Appraisal]) -> [Loss] {
+  all_things(appraisals).map(thing => Loss { category: thing.category, amount: thing.worn_value })
 }
 
-pub spec fn claimed_now(belongings: [Belonging]) -> [Loss] {
-  all_things(belongings).map(thing => loss_now(thing))
+pub spec fn claimed_now(appraisals: [Appraisal]) -> [Loss] {
+  all_things(appraisals).map(thing => loss_now(thing))
 }
 
-pub spec fn claimed_replaced(belongings: [Belonging]) -> [Loss] {
-  all_things(belongings).map(thing => loss_replaced(thing))
+pub spec fn claimed_replaced(appraisals: [Appraisal]) -> [Loss] {
+  all_things(appraisals).map(thing => loss_replaced(thing))
 }
 
-pub proof fn rows_join(above: [Belonging], rows: [Belonging], below: [Belonging]) {
+pub proof fn rows_join(above: [Appraisal], rows: [Appraisal], below: [Appraisal]) {
   claim claimed_now(above + rows + below)
     == claimed_now(above) + claimed_now(rows) + claimed_now(below)
 }

@@ -5,8 +5,8 @@ import ./policy { Money, Policy, Usd }
 import ./settlement { Loss }
 import ./terms
 
-// A row of the list, with the worn value of each of its things.
-pub type Belonging { pub readonly item: Item, pub readonly worn_value: Money }
+// A row of the inventory, with the worn value of each of its things.
+pub type Appraisal { pub readonly item: Item, pub readonly worn_value: Money }
   claim @worn_value <= @item.cost_new
 
 pub data ImpossibleValue { name: Text }
@@ -15,41 +15,41 @@ ImpossibleValue is Shown {
   fn text(self) -> LogLine { "its value for {@name} isn't between zero and the cost new" }
 }
 
-pub fn Belonging.of(take item: Item, worn_value: Usd) -> Belonging {
+pub fn Appraisal.of(take item: Item, worn_value: Usd) -> Appraisal {
   claim succeeds == (0 <= worn_value <= (old item).cost_new)
   claim if succeeds { result.item == old item and result.worn_value == worn_value }
 
   if not (0 <= worn_value <= item.cost_new) { fail ImpossibleValue { name: item.name } }
-  Belonging { item, worn_value }
+  Appraisal { item, worn_value }
 }
 
 // The worn value is Python's answer for this item's cost and age, at its own category's rates.
-pub spec fn was_appraised(belonging: Belonging, policy: Policy) -> Bool {
-  item = belonging.item
+pub spec fn was_appraised(appraisal: Appraisal, policy: Policy) -> Bool {
+  item = appraisal.item
   category = policy.categories.get(item.category)
   any Adviser.worn_value(cost_new, age, wear_per_year, max_wear) returned answer {
     cost_new == item.cost_new
       and age == item.age
       and wear_per_year == category?.wear_per_year
       and max_wear == category?.max_wear
-      and answer == belonging.worn_value
+      and answer == appraisal.worn_value
   }
 }
 
-pub fn appraise(policy: Policy, item: Item) -> Belonging {
+pub fn appraise(policy: Policy, item: Item) -> Appraisal {
   claim if succeeds { result.item == item and was_appraised(result, policy) }
 
   category = policy.categories[item.category]
   worn_value =
     Adviser.worn_value(item.cost_new, item.age, category.wear_per_year, category.max_wear)
-  Belonging.of(item, worn_value)
+  Appraisal.of(item, worn_value)
 }
 
 // One of a row's things, with its share of the receipt. It has its own item limit.
 pub data Thing { category: Size, cost_new: Money, worn_value: Money, receipt: Receipt }
   where worn_value <= cost_new
 
-pub fn Belonging.things(self) -> List<Thing> {
+pub fn Appraisal.things(self) -> List<Thing> {
   claim result == terms.things_in(self)
 
   List.filled_by(@item.quantity, at => Thing {
@@ -86,27 +86,27 @@ pub fn Thing.loss_replaced(self) -> Loss {
   Loss { category: @category, amount: @replaced_value() }
 }
 
-fn all_things(belongings: [Belonging]) -> List<Thing> {
-  claim result == terms.all_things(belongings)
+fn all_things(appraisals: [Appraisal]) -> List<Thing> {
+  claim result == terms.all_things(appraisals)
 
-  belongings.flat_map(belonging => belonging.things())
+  appraisals.flat_map(appraisal => appraisal.things())
 }
 
 // The losses as they stood before any receipt was submitted.
-pub fn losses_worn(belongings: [Belonging]) -> List<Loss> {
-  claim result == terms.claimed_worn(belongings)
+pub fn losses_worn(appraisals: [Appraisal]) -> List<Loss> {
+  claim result == terms.claimed_worn(appraisals)
 
-  all_things(belongings).map(thing => Loss { category: thing.category, amount: thing.worn_value })
+  all_things(appraisals).map(thing => Loss { category: thing.category, amount: thing.worn_value })
 }
 
-pub fn losses_now(belongings: [Belonging]) -> List<Loss> {
-  claim result == terms.claimed_now(belongings)
+pub fn losses_now(appraisals: [Appraisal]) -> List<Loss> {
+  claim result == terms.claimed_now(appraisals)
 
-  all_things(belongings).map(thing => thing.loss_now())
+  all_things(appraisals).map(thing => thing.loss_now())
 }
 
-pub fn losses_replaced(belongings: [Belonging]) -> List<Loss> {
-  claim result == terms.claimed_replaced(belongings)
+pub fn losses_replaced(appraisals: [Appraisal]) -> List<Loss> {
+  claim result == terms.claimed_replaced(appraisals)
 
-  all_things(belongings).map(thing => thing.loss_replaced())
+  all_things(appraisals).map(thing => thing.loss_replaced())
 }
