@@ -17,10 +17,10 @@ pub data Estimate {
   verdicts: List<Verdicts>,
   old_now: Comparison,
   old_replaced: Comparison,
-  old_first: Money,  // what the old module gives with every item at its worn value
+  old_first: Money,  // what the old module gives with every thing at its worn value
 }
 
-// Every item is there, in order, and each column has the figures for its own losses.
+// Every row is there, in order, and each column has the figures for its own losses.
 pub spec fn is_estimate_of(
   estimate: Estimate,
   policy: Policy,
@@ -29,10 +29,10 @@ pub spec fn is_estimate_of(
 ) -> Bool {
   now = terms.claimed_now(estimate.appraisals)
   replaced = terms.claimed_replaced(estimate.appraisals)
-  estimate.appraisals.map(appraisal => appraisal.item) == listed.items
+  estimate.appraisals.map(appraisal => appraisal.row) == listed.rows
     and estimate.ignored == listed.ignored
     and estimate.paid == paid
-    and listed.items.all(item => item.category < policy.categories.size)
+    and listed.rows.all(row => row.category < policy.categories.size)
     and terms.is_settlement_of(estimate.now, policy, now)
     and terms.is_settlement_of(estimate.replaced, policy, replaced)
     and receipts.are_verdicts_on(estimate.verdicts, policy, estimate.appraisals, paid)
@@ -40,7 +40,7 @@ pub spec fn is_estimate_of(
     and old_terms.is_comparison_of(estimate.old_replaced, policy, replaced)
 }
 
-// Each of Python's answers is kept with the item, or in the column, that it was asked about.
+// Each of Python's answers is kept with the row, or in the column, that it was asked about.
 pub spec fn has_advisers_answers(estimate: Estimate, policy: Policy) -> Bool {
   now = terms.claimed_now(estimate.appraisals)
   replaced = terms.claimed_replaced(estimate.appraisals)
@@ -54,7 +54,7 @@ pub fn Estimate.new(policy: Policy, listed: Inventory, paid: Money) -> Estimate 
   claim if succeeds { is_estimate_of(result, policy, listed, paid) }
   claim if succeeds { has_advisers_answers(result, policy) }
 
-  appraisals = listed.items.map(item => valuation.appraise(policy, item))
+  appraisals = listed.rows.map(row => valuation.appraise(policy, row))
   losses_now = valuation.losses_now(appraisals)
   losses_replaced = valuation.losses_replaced(appraisals)
   verdicts = receipts.verdicts(policy, appraisals, paid)

@@ -14,8 +14,8 @@ pub proof fn no_limit_is_exceeded(policy: Policy, losses: [Loss]) {
 
   spec settled = settle(policy, losses)
 
-  claim settled.items.size == losses.size and settled.categories.size == policy.categories.size
-  claim every at, counted in settled.items {
+  claim settled.things.size == losses.size and settled.categories.size == policy.categories.size
+  claim every at, counted in settled.things {
     counted.units == terms.item_allowance(policy, losses[at])
       and counted <= losses[at].amount
       and counted <= (policy.item_limit else counted)
@@ -69,7 +69,7 @@ pub proof fn what_was_paid_comes_off_last(policy: Policy, losses: [Loss], paid: 
 }
 
 pub proof fn order_never_matters(policy: Policy, listed: [Appraisal], reordered: [Appraisal]) {
-  require listed.all(appraisal => appraisal.item.category < policy.categories.size)
+  require listed.all(appraisal => appraisal.row.category < policy.categories.size)
   require is_permutation(listed, reordered)
   claim settle(policy, losses_now(listed)).total == settle(policy, losses_now(reordered)).total
   claim settle(policy, losses_replaced(listed)).total
@@ -81,7 +81,7 @@ pub proof fn order_never_matters(policy: Policy, listed: [Appraisal], reordered:
 }
 
 proof fn things_keep_their_categories(policy: Policy, appraisals: [Appraisal]) {
-  require appraisals.all(appraisal => appraisal.item.category < policy.categories.size)
+  require appraisals.all(appraisal => appraisal.row.category < policy.categories.size)
   claim terms.all_things(appraisals).all(thing => thing.category < policy.categories.size)
 }
 
@@ -112,7 +112,7 @@ pub proof fn replacing_never_lowers_the_payment(
   appraisals: [Appraisal],
   paid: Money,
 ) {
-  require appraisals.all(appraisal => appraisal.item.category < policy.categories.size)
+  require appraisals.all(appraisal => appraisal.row.category < policy.categories.size)
   claim settle(policy, losses_now(appraisals)).total
     <= settle(policy, losses_replaced(appraisals)).total
   claim payment(settle(policy, losses_now(appraisals)).total, paid)
@@ -141,22 +141,22 @@ pub proof fn a_row_counts_as_its_things(grouped: [Appraisal], singles: [Appraisa
   one_thing_to_a_row(singles, terms.all_things(grouped))
 }
 
-spec fn is_row_for(row: Appraisal, thing: Thing) -> Bool {
-  row.item.quantity == 1
-    and row.item.category == thing.category
-    and row.item.cost_new == thing.cost_new
-    and row.worn_value == thing.worn_value
-    and row.item.receipt == thing.receipt
+spec fn is_row_for(single: Appraisal, thing: Thing) -> Bool {
+  single.row.quantity == 1
+    and single.row.category == thing.category
+    and single.row.cost_new == thing.cost_new
+    and single.worn_value == thing.worn_value
+    and single.row.receipt == thing.receipt
 }
 
-proof fn one_thing_to_a_row(rows: [Appraisal], things: [Thing]) {
-  require rows.size == things.size, every at, thing in things { is_row_for(rows[at], thing) }
-  claim terms.all_things(rows) == things
+proof fn one_thing_to_a_row(singles: [Appraisal], things: [Thing]) {
+  require singles.size == things.size, every at, thing in things { is_row_for(singles[at], thing) }
+  claim terms.all_things(singles) == things
 
-  if not rows.is_empty() {
-    spec last = rows.size - 1
-    one_thing_to_a_row(rows[..last], things[..last])
-    prove terms.things_in(rows[last]) == [things[last]]
+  if not singles.is_empty() {
+    spec last = singles.size - 1
+    one_thing_to_a_row(singles[..last], things[..last])
+    prove terms.things_in(singles[last]) == [things[last]]
   }
 }
 
@@ -170,17 +170,17 @@ spec fn cents_spent(receipt: Receipt) -> Int {
 // Sharing a receipt neither loses a cent nor makes one up.
 pub proof fn shares_add_up_to_the_receipt(appraisal: Appraisal) {
   spec things = appraisal.things()
-  claim things.size == appraisal.item.quantity
-  claim things.sum(thing => cents_spent(thing.receipt)) == cents_spent(appraisal.item.receipt)
+  claim things.size == appraisal.row.quantity
+  claim things.sum(thing => cents_spent(thing.receipt)) == cents_spent(appraisal.row.receipt)
 
-  first_shares_add_up(appraisal, appraisal.item.quantity)
+  first_shares_add_up(appraisal, appraisal.row.quantity)
 }
 
 proof fn first_shares_add_up(appraisal: Appraisal, count: Size) {
-  require count <= appraisal.item.quantity
+  require count <= appraisal.row.quantity
 
-  spec spent = cents_spent(appraisal.item.receipt)
-  spec among = appraisal.item.receipt_covers else appraisal.item.quantity
+  spec spent = cents_spent(appraisal.row.receipt)
+  spec among = appraisal.row.receipt_covers else appraisal.row.quantity
   claim terms.things_in(appraisal)[..count].sum(thing => cents_spent(thing.receipt))
     == min(count, among) * (spent / among) + min(count, spent % among)
 
@@ -210,8 +210,8 @@ pub proof fn a_receipt_releases_what_was_promised(
   rewritten: [Appraisal],
   later: [Appraisal],
 ) {
-  require appraisals.all(appraisal => appraisal.item.category < policy.categories.size)
-  require at < appraisals.size, terms.all_things(rewritten).size == appraisals[at].item.quantity
+  require appraisals.all(appraisal => appraisal.row.category < policy.categories.size)
+  require at < appraisals.size, terms.all_things(rewritten).size == appraisals[at].row.quantity
   require every position, thing in terms.things_in(appraisals[at]) {
     if receipts.is_in(thing, batch) {
       has_receipt_submitted(thing, terms.all_things(rewritten)[position])
@@ -242,7 +242,7 @@ pub proof fn all_receipts_release_the_rest(
   appraisals: [Appraisal],
   later: [Appraisal],
 ) {
-  require appraisals.all(appraisal => appraisal.item.category < policy.categories.size)
+  require appraisals.all(appraisal => appraisal.row.category < policy.categories.size)
   require terms.all_things(later).size == terms.all_things(appraisals).size
   require every at, thing in terms.all_things(appraisals) {
     has_receipt_submitted(thing, terms.all_things(later)[at])

@@ -1,5 +1,5 @@
 // Small policies and claims for generated tests. The amounts are few, so that they often tie.
-import ./inventory { Age, Item, Quantity, Receipt }
+import ./inventory { Age, Row, Quantity, Receipt }
 import ./policy { Category, Money, Placement, Policy, Usd }
 import ./settlement { Loss }
 import ./valuation { Appraisal }
@@ -17,7 +17,7 @@ pub table Coin | worth: Usd {
 
 pub fn Coin.times(self, count: Coins?) -> Money? { @worth * (try count) }
 
-pub data SmallLimits { item: Coins?, total: Coins? }
+pub data SmallLimits { row: Coins?, total: Coins? }
 
 pub data SmallPolicy {
   coin: Coin,
@@ -36,7 +36,7 @@ pub fn SmallPolicy.policy(self) -> Policy {
     item_limit: @coin.times(@item_limit),
     categories: List.filled_by(3, at => Category {
       name: "category {at}",
-      item_limit: @coin.times(@categories[at].item),
+      item_limit: @coin.times(@categories[at].row),
       limit: @coin.times(@categories[at].total),
       wear_per_year: 10,
     }),
@@ -47,7 +47,7 @@ pub fn SmallPolicy.losses(self, lines: [(OneOfThree, Coins)]) -> List<Loss> {
   lines.map(((category, coins)) => Loss { category, amount: @coin.worth * coins })
 }
 
-pub data SmallItem {
+pub data SmallRow {
   category: OneOfThree,
   worn: Coins,
   wear: Coins,
@@ -57,7 +57,7 @@ pub data SmallItem {
   more_lost: OneOfThree,    // that aren't bought
 }
 
-pub fn SmallItem.appraisal(self, coin: Coin) -> Appraisal {
+pub fn SmallRow.appraisal(self, coin: Coin) -> Appraisal {
   cost_new = coin.worth * (@worn + @wear)
   receipt: Receipt = if @is_submitted {
     :submitted(coin.times(@spent) else cost_new)
@@ -97,8 +97,8 @@ pub fn household(deductible_applies: Placement = :after_limits) -> Policy {
 pub fn loss(category: Size, amount: Money) -> Loss { Loss { category, amount } }
 
 // Tests that need another row change a copy of this one.
-pub fn sofa(age: Age, receipt: Receipt = :not_bought) -> Item {
-  Item { line: 2, name: "Sofa", category: furniture, cost_new: 1000, age, receipt }
+pub fn sofa(age: Age, receipt: Receipt = :not_bought) -> Row {
+  Row { line: 2, name: "Sofa", category: furniture, cost_new: 1000, age, receipt }
 }
 
 pub fn appraisal(
@@ -109,10 +109,7 @@ pub fn appraisal(
   quantity: Quantity = 1,
   receipt_covers: Quantity? = none,
 ) -> Appraisal {
-  Appraisal.of(
-    Item { ..sofa(1, receipt), category, cost_new, quantity, receipt_covers },
-    worn_value,
-  )
+  Appraisal.of(Row { ..sofa(1, receipt), category, cost_new, quantity, receipt_covers }, worn_value)
 }
 
 // A way to write a number below 100, which would suit any field of either file.

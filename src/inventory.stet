@@ -12,11 +12,11 @@ pub type Quantity = Int where 1 <= it <= 9999
 
 const max_grouped_things = 1_000_000  // in all the rows of two or more
 
-// The receipt for an item's replacement, with what was spent on it.
+// The receipt for a replacement, with what was spent on it.
 pub type Receipt = not_bought | in_hand(Money) | submitted(Money)
 
-// One row of the list. Its cost and age are for one thing, and its receipt is the total spent.
-pub data Item {
+// One row of the inventory. Its cost and age are for one thing, and its receipt is the total spent.
+pub data Row {
   line: Size,  // in the file, counting from 1
   name: Text,
   category: Size,  // a position in the policy's list
@@ -28,11 +28,11 @@ pub data Item {
 } where (receipt_covers else quantity) <= quantity
 
 // How many of the things have been replaced. They come first in the row.
-pub fn Item.bought(self) -> Size {
+pub fn Row.bought(self) -> Size {
   if @receipt is :not_bought { 0 } else { @receipt_covers else @quantity }
 }
 
-pub fn Item.spent(self) -> Money {
+pub fn Row.spent(self) -> Money {
   match @receipt {
     :not_bought => 0
     :in_hand(amount) | :submitted(amount) => amount
@@ -45,7 +45,7 @@ fn share(spent: Money, among: Quantity, at: Size) -> Money {
 }
 
 // The receipt that one of the row's things would have on a row of its own.
-pub fn Item.receipt_of(self, at: Size) -> Receipt {
+pub fn Row.receipt_of(self, at: Size) -> Receipt {
   require at < @quantity
   claim result == terms.receipt_of(self, at)
 
@@ -62,7 +62,7 @@ pub type Column = item | category | cost_new | age_years | receipt | submitted
 // A column that isn't read, though it has a cell that isn't blank. Columns count from 1.
 pub data IgnoredColumn { number: Size, name: Text }
 
-pub data Inventory { items: List<Item>, ignored: List<IgnoredColumn> }
+pub data Inventory { rows: List<Row>, ignored: List<IgnoredColumn> }
 
 pub data Mistake { line: Size, problem: Problem }
 
@@ -127,16 +127,17 @@ data Header {
 
 data OtherColumn { at: Size, name: Text, is_filled: Bool = false }
 
-data Row { line: Size, cells: [Text], header: read Header }
+// One line of the file, below the header.
+data Line { number: Size, cells: [Text], header: read Header }
 
-fn Row.cell(self, column: Column) -> Str { @cells[@header.positions[Int(column)]].trim() }
+fn Line.cell(self, column: Column) -> Str { @cells[@header.positions[Int(column)]].trim() }
 
-fn Row.required(self, column: Column) -> Str {
+fn Line.required(self, column: Column) -> Str {
   if @cell(column) == "" { fail Problem.blank(column) }
   @cell(column)
 }
 
-fn Row.number<D: Decimal>(self, column: Column) -> D {
+fn Line.decimal<D: Decimal>(self, column: Column) -> D {
   written = @required(column)
   if not numbers.is_plain(written) { fail Problem.not_a_number(column) }
   number = D.read(written) else fail Problem.not_a_number(column)
@@ -145,13 +146,13 @@ fn Row.number<D: Decimal>(self, column: Column) -> D {
 }
 
 // Spreadsheets put 0 for "not bought yet", so that means the same as a blank.
-fn Row.spent(self) -> Money? {
+fn Line.spent(self) -> Money? {
   if @cell(:receipt) == "" { return none }
-  amount = @number<Usd>(:receipt)
+  amount = @decimal<Usd>(:receipt)
   if amount == 0 { none } else { amount }
 }
 
-fn Row.receipt(self) -> Receipt {
+fn Line.receipt(self) -> Receipt {
   spent = @spent()
   match @cell(:submitted).lower_ascii() {
     "yes" => :submitted(spent else fail Problem.submitted_without_amount)
@@ -164,7 +165,7 @@ fn read_quantity(written: Str) -> Quantity? {
   Quantity.of(try unicode.trim(written).parse_digits(10))
 }
 
-fn Row.quantity(self) -> Quantity {
+fn Line.quantity(self) -> Quantity {
   var agreed: Quantity? = none
   for at in @header.quantities {
     if @cells[at].is_blank() { continue }
@@ -176,7 +177,7 @@ fn Row.quantity(self) -> Quantity {
   agreed else 1
 }
 
-fn Row.receipt_covers(self, quantity: Quantity) -> Quantity? {
+fn Line.receipt_covers(self, quantity: Quantity) -> Quantity? {
   written = @cells[try @header.receipt_covers]
   if written.is_blank() { return none }
   if @spent() is none { fail Problem.covers_without_receipt }
@@ -185,22 +186,22 @@ fn Row.receipt_covers(self, quantity: Quantity) -> Quantity? {
   covers
 }
 
-fn Row.to_item(self, policy: Policy) -> Item {
+fn Line.to_row(self, policy: Policy) -> Row {
   quantity = @quantity()
   category = @required(:category)
-  item = Item {
-    line: @line,
+  row = Row {
+    line: @number,
     name: @required(:item),
     category: policy.find_category(category) else fail Problem.unknown_category(category),
-    cost_new: @number<Usd>(:cost_new),
-    age: Age.of(@number<Years>(:age_years)) else fail Problem.year_for_age,
+    cost_new: @decimal<Usd>(:cost_new),
+    age: Age.of(@decimal<Years>(:age_years)) else fail Problem.year_for_age,
     receipt: @receipt(),
     quantity,
     receipt_covers: @receipt_covers(quantity),
   }
 
-  if item.spent().units < item.bought() { fail Problem.receipt_too_small }
-  item
+  if row.spent().units < row.bought() { fail Problem.receipt_too_small }
+  row
 }
 
 // A row is one line. Each is read by itself, so that a stray quote, such as a ditto mark, can't
@@ -271,39 +272,39 @@ spec fn is_free(receipt: Receipt) -> Bool {
   }
 }
 
-fn plus_cost(total: Usd, item: Item) -> Usd? {
-  total.checked_add(Usd.units(try item.cost_new.units.checked_mul(item.quantity)))
+fn plus_cost(total: Usd, row: Row) -> Usd? {
+  total.checked_add(Usd.units(try row.cost_new.units.checked_mul(row.quantity)))
 }
 
 pub fn parse(text: Str, policy: Policy) -> Inventory {
-  // There's an item for each line that isn't empty, apart from the header.
+  // There's a row for each line that isn't empty, apart from the header.
   claim if succeeds {
-    result.items.size + 1 == text.trim_end().lines().count(written => not is_empty_line(written))
+    result.rows.size + 1 == text.trim_end().lines().count(written => not is_empty_line(written))
   }
 
-  // No two items have the same line.
+  // No two rows have the same line.
   claim if succeeds {
-    every at in 1..result.items.size { result.items[at - 1].line < result.items[at].line }
-  }
-
-  claim if succeeds {
-    result.items.sum(item => if item.quantity > 1 { item.quantity } else { 0 }) <= 1_000_000
+    every at in 1..result.rows.size { result.rows[at - 1].line < result.rows[at].line }
   }
 
   claim if succeeds {
-    result.items.sum(item => item.cost_new.units * item.quantity) <= Int.max_value()
+    result.rows.sum(row => if row.quantity > 1 { row.quantity } else { 0 }) <= 1_000_000
+  }
+
+  claim if succeeds {
+    result.rows.sum(row => row.cost_new.units * row.quantity) <= Int.max_value()
   }
 
   // No thing is taken to have been replaced for nothing.
   claim if succeeds {
-    every item in result.items {
-      every at in 0..item.quantity { not is_free(terms.receipt_of(item, at)) }
+    every row in result.rows {
+      every at in 0..row.quantity { not is_free(terms.receipt_of(row, at)) }
     }
   }
 
-  var found: Header? = none, items = List<Item>(), total = Usd(0), grouped_things = 0
+  var found: Header? = none, rows = List<Row>(), total = Usd(0), grouped_things = 0
   for at, written in text.trim_end().lines() {  // The last line may end in a lone CR.
-    invariant items.size + Int(found is not none)
+    invariant rows.size + Int(found is not none)
       == text.trim_end().lines()[..at].count(above => not is_empty_line(above))
 
     line = at + 1
@@ -316,17 +317,18 @@ pub fn parse(text: Str, policy: Policy) -> Inventory {
 
     if cells.size != header.width { fail csv.ParseError { line, kind: :wrong_cell_count } }
     header.note_filled(cells)
-    row = Row { line, cells, header }
-    item = row.to_item(policy) catch problem { fail Mistake { line, problem } }
+    row = Line { number: line, cells, header }.to_row(policy) catch problem {
+      fail Mistake { line, problem }
+    }
 
-    if item.quantity > 1 { grouped_things += item.quantity }
+    if row.quantity > 1 { grouped_things += row.quantity }
     if grouped_things > max_grouped_things { fail Mistake { line, problem: :too_many_things } }
 
     // No later sum is more than this one, so none of them can overflow.
-    total = plus_cost(total, item) else fail Mistake { line, problem: :total_too_large }
-    items.push(item)
+    total = plus_cost(total, row) else fail Mistake { line, problem: :total_too_large }
+    rows.push(row)
   }
 
   header = found else fail Mistake { line: 1, problem: :missing_column("item") }
-  Inventory { items, ignored: header.ignored() }
+  Inventory { rows, ignored: header.ignored() }
 }

@@ -4,24 +4,24 @@ import ./sheets { Layout }
 const heading = "item,category,cost_new,age_years,receipt,submitted"
 const desk_row = "Desk,furniture,300.25,1.5,280,yes"
 
-fn items_in(sheet: Str) -> List<Item> { parse(sheet, household()).items }
-fn parse_rows(rows: Str) -> List<Item> { items_in("{heading}\n{rows}") }
+fn rows_in(sheet: Str) -> List<Row> { parse(sheet, household()).rows }
+fn parse_rows(lines: Str) -> List<Row> { rows_in("{heading}\n{lines}") }
 
-// The item that a row gives, once for each of these lines.
-fn on_lines(row: Str, lines: [Size]) -> List<Item> {
-  lines.map(line => Item { ..parse_rows(row)[0], line })
+// The row that's read from `written`, once for each of these lines.
+fn on_lines(written: Str, lines: [Size]) -> List<Row> {
+  lines.map(line => Row { ..parse_rows(written)[0], line })
 }
 
-// The items, or else the words that refuse them.
+// The rows, or else the words that refuse them.
 fn answer_to(sheet: Str) -> Text {
-  items = items_in(sheet) catch e { return "{e}" }
-  "{items}"
+  rows = rows_in(sheet) catch e { return "{e}" }
+  "{rows}"
 }
 
 test "an inventory is read" {
-  items = parse_rows("\"Sofa, blue\",furniture,1200.50,2.5,,\nRing,JEWELRY,900,0,850,no\n")
-  expect items == [
-    Item {
+  rows = parse_rows("\"Sofa, blue\",furniture,1200.50,2.5,,\nRing,JEWELRY,900,0,850,no\n")
+  expect rows == [
+    Row {
       line: 2,
       name: "Sofa, blue",
       category: furniture,
@@ -29,14 +29,7 @@ test "an inventory is read" {
       age: 2.5,
       receipt: :not_bought,
     },
-    Item {
-      line: 3,
-      name: "Ring",
-      category: jewelry,
-      cost_new: 900,
-      age: 0,
-      receipt: :in_hand(850),
-    },
+    Row { line: 3, name: "Ring", category: jewelry, cost_new: 900, age: 0, receipt: :in_hand(850) },
   ]
 
   expect parse_rows("") == []
@@ -46,8 +39,8 @@ test "a spreadsheet's extra columns, spaces and empty rows are accepted" {
   sheet = "\u{feff}Room,Item,Category,Cost_New,Age_Years,Receipt,Submitted\r\n,,,,,,\r\n"
     + "Hall, Desk , Furniture , 300 ,1,280,Yes\r\n"
 
-  expect items_in(sheet) == [
-    Item {
+  expect rows_in(sheet) == [
+    Row {
       line: 3,
       name: "Desk",
       category: furniture,
@@ -60,7 +53,7 @@ test "a spreadsheet's extra columns, spaces and empty rows are accepted" {
 
 test "the columns may be in any order" {
   sheet = "submitted,receipt,age_years,cost_new,category,item\nyes,280,1,300,furniture,Desk\n"
-  expect items_in(sheet) == parse_rows("Desk,furniture,300,1,280,yes\n")
+  expect rows_in(sheet) == parse_rows("Desk,furniture,300,1,280,yes\n")
 }
 
 test "an empty row is ignored, however many cells it has" {
@@ -74,14 +67,14 @@ test "an empty row is ignored above the header, and if its cells are quoted" {
   header = "{heading}\r\n"
   desk = "Desk,furniture,300,1,,\r\n"
   start = each("\u{feff},,,,,\r\n{header}", "\"\",\"\"\r\n{header}", "{header}\"\",\"\"\r\n")
-  expect items_in(start + desk) == on_lines(desk, [3])
+  expect rows_in(start + desk) == on_lines(desk, [3])
 }
 
 test "other columns are ignored even if they have the same name" {
   sheet = "photo,item,category,cost_new,age_years,receipt,submitted,{each("photo", "Photo")}\n"
     + "a.jpg,Desk,furniture,300,1,,,b.jpg\n"
 
-  expect items_in(sheet) == parse_rows("Desk,furniture,300,1,,\n")
+  expect rows_in(sheet) == parse_rows("Desk,furniture,300,1,,\n")
 }
 
 test "a column that's used can't be there twice" {
@@ -90,28 +83,28 @@ test "a column that's used can't be there twice" {
 }
 
 test "quoted cells may hold commas and doubled quotes" {
-  items = parse_rows("\"55\"\" set , of two\",furniture,300,1,,\n , \n")
-  expect items.map(item => item.name) == ["55\" set , of two"]
+  rows = parse_rows("\"55\"\" set , of two\",furniture,300,1,,\n , \n")
+  expect rows.map(row => row.name) == ["55\" set , of two"]
 }
 
 test "a row that isn't empty needs a cell for each column" {
-  row = each("Desk,furniture,300,1", "Desk,furniture,1,300,1,,", ",,x")
-  expect parse_rows(row) fails csv.ParseError { line: 2, kind: :wrong_cell_count }
+  written = each("Desk,furniture,300,1", "Desk,furniture,1,300,1,,", ",,x")
+  expect parse_rows(written) fails csv.ParseError { line: 2, kind: :wrong_cell_count }
 }
 
 test "a mistake is refused with its line" {
-  (row, problem) = each(
+  (written, problem) = each(
     ("Ring,jewellery,900,1,,", Problem.unknown_category("jewellery")),
     ("Ring,jewelry,900,1,,yes", Problem.submitted_without_amount),
     ("Ring,jewelry,900,1,900,maybe", Problem.not_yes_or_no("maybe")),
     ("Ring,jewelry,92233720368547758.07,1,,", Problem.total_too_large),
   )
 
-  expect parse_rows("Desk,furniture,300,1,,\n{row}\n") fails Mistake { line: 3, problem }
+  expect parse_rows("Desk,furniture,300,1,,\n{written}\n") fails Mistake { line: 3, problem }
 }
 
 test "a cell that doesn't fit its column is refused" {
-  (row, problem) = each(
+  (written, problem) = each(
     (",jewelry,900,1,,", Problem.blank(:item)),
     ("Ring, ,900,1,,", Problem.blank(:category)),
     ("Ring,jewelry,,1,,", Problem.blank(:cost_new)),
@@ -123,7 +116,7 @@ test "a cell that doesn't fit its column is refused" {
     ("Ring,jewelry,900,1,lost,", Problem.not_a_number(:receipt)),
   )
 
-  expect parse_rows(row) fails Mistake { line: 2, problem }
+  expect parse_rows(written) fails Mistake { line: 2, problem }
 }
 
 test "a misspelled column is refused, even with no rows" {
@@ -137,9 +130,9 @@ test "a missing column is reported on the header's own line" {
   expect parse(sheet, household()) fails Mistake { line: 3, problem: :missing_column("age_years") }
 }
 
-test "a sheet's layout never changes the items that are read" (layout: Layout) {
+test "a sheet's layout never changes the rows that are read" (layout: Layout) {
   sheet = layout.sheet([heading, desk_row, "Ring,jewelry,900,0,,", desk_row])
-  desk = Item {
+  desk = Row {
     line: sheet.lines[1],
     name: "Desk",
     category: furniture,
@@ -148,7 +141,7 @@ test "a sheet's layout never changes the items that are read" (layout: Layout) {
     receipt: :submitted(280),
   }
 
-  ring = Item {
+  ring = Row {
     line: sheet.lines[2],
     name: "Ring",
     category: jewelry,
@@ -157,7 +150,7 @@ test "a sheet's layout never changes the items that are read" (layout: Layout) {
     receipt: :not_bought,
   }
 
-  expect items_in(sheet.text) == [desk, ring, Item { ..desk, line: sheet.lines[3] }]
+  expect rows_in(sheet.text) == [desk, ring, Row { ..desk, line: sheet.lines[3] }]
 }
 
 test "a mistake is reported on its own line, whatever the layout" (layout: Layout) {
@@ -182,16 +175,16 @@ test "a number is read if it's plain, with at most two places, and otherwise ref
   for column in [Column.cost_new, :age_years, :receipt] {
     var cells: List<Text> = ["Ring", "jewelry", "1", "1", "1", "no"]
     cells[Int(column)] = spelling.text()
-    row = cells.join(",")
+    written = cells.join(",")
     if spelling.hundredths() is some(hundredths) {
-      [item] = parse_rows(row) else panic("there's one row")
+      [row] = parse_rows(written) else panic("there's one row")
       var expected = [100; 3]
       expected[Int(column) - Int(Column.cost_new)] = hundredths
       [cost, age, spent] = expected
-      expect item.cost_new.units == cost and item.age.units == age
-      expect item.receipt == if spent == 0 { :not_bought } else { :in_hand(Usd.units(spent)) }
+      expect row.cost_new.units == cost and row.age.units == age
+      expect row.receipt == if spent == 0 { :not_bought } else { :in_hand(Usd.units(spent)) }
     } else {
-      expect parse_rows(row) fails Mistake { line: 2, problem: :not_a_number(column) }
+      expect parse_rows(written) fails Mistake { line: 2, problem: :not_a_number(column) }
     }
   }
 }
@@ -200,34 +193,34 @@ type AgeInHundredths = Int where 0 <= it <= 300_000
 
 test "an age is read if it's below 1000, and otherwise refused" (drawn: AgeInHundredths) {
   for hundredths in [drawn, 99_999, 100_000, Int.max_value()] {
-    row = "Desk,furniture,300,{Years.units(hundredths)},,"
+    written = "Desk,furniture,300,{Years.units(hundredths)},,"
     if hundredths < 100_000 {
-      expect parse_rows(row).map(item => item.age.units) == [hundredths]
+      expect parse_rows(written).map(row => row.age.units) == [hundredths]
     } else {
-      expect answer_to("{heading}\n{row}").starts_with("line 2: age_years must be below 1000")
+      expect answer_to("{heading}\n{written}").starts_with("line 2: age_years must be below 1000")
     }
   }
 }
 
-test "stray quotes never lose a belonging without a word" {
-  var rows = List.filled_by(4, at => {
+test "stray quotes never lose a row without a word" {
+  var lines = List.filled_by(4, at => {
     "Hall,Chair,furniture,{at + 1},1,,,worn".split(',').map(cell => "{cell}")
   })
 
   // Each of two goes in any row's room, name or note. The last kind is quoted properly.
   for _ in 0..2 {
-    rows[each(0..4)][each(0, 1, 7)] = each(`"`, `"Big`, `32"`, `"Big, red"`)
+    lines[each(0..4)][each(0, 1, 7)] = each(`"`, `"Big`, `32"`, `"Big, red"`)
   }
 
-  has_stray_quote = rows.any(cells => cells.any(cell => cell.count("\"") == 1))
+  has_stray_quote = lines.any(cells => cells.any(cell => cell.count("\"") == 1))
 
-  sheet = "room,{heading},note\n" + rows.map(cells => cells.join(",")).join("\n")
-  items = items_in(sheet) catch _ {
+  sheet = "room,{heading},note\n" + lines.map(cells => cells.join(",")).join("\n")
+  rows = rows_in(sheet) catch _ {
     expect has_stray_quote
     return
   }
 
-  expect items.map(item => item.cost_new) == [1, 2, 3, 4]
+  expect rows.map(row => row.cost_new) == [1, 2, 3, 4]
 }
 
 test "a stray quote can't join the first row to the header" {
@@ -274,36 +267,36 @@ fn Typed.line(self, cells: Str) -> Text {
   "{@first.text},{middle},{@last.text}\n"
 }
 
-test "every line below the header is one belonging, or the list is refused" (
+test "every line below the header is one row, or the inventory is refused" (
   top: Typed,
-  rows: [Typed; 3],
+  lines: [Typed; 3],
 ) {
   var sheet = top.line(heading), costs = List<Usd>(), is_sound = top.is_sound()
-  for at, row in rows {
-    if row.is_empty {
+  for at, written in lines {
+    if written.is_empty {
       sheet += ",,\n"
       continue
     }
 
-    sheet += row.line("Chair,furniture,{at},1,,")
+    sheet += written.line("Chair,furniture,{at},1,,")
     costs.push(Usd(1) * at)
-    is_sound = is_sound and row.is_sound()
+    is_sound = is_sound and written.is_sound()
   }
 
-  items = items_in(sheet) catch _ {
+  rows = rows_in(sheet) catch _ {
     expect not is_sound
     return
   }
 
-  expect items.map(item => item.cost_new) == costs
+  expect rows.map(row => row.cost_new) == costs
 }
 
 test "a line break in any cell is refused, on the line where its row begins" (layout: Layout) {
-  rows = ["{heading},room", "{desk_row},den", "{desk_row},hall"]
-  for at, row in rows {
+  lines = ["{heading},room", "{desk_row},den", "{desk_row},hall"]
+  for at, written in lines {
     for position in 0..7 {
       for line_break in ["\n", "\r", "\r\n"] {
-        var cells = row.split(',').map(cell => "{cell}"), broken = rows.map(sound => "{sound}")
+        var cells = written.split(',').map(cell => "{cell}"), broken = lines.map(sound => "{sound}")
         cells[position] = " {line_break}{cells[position]}"
         broken[at] = cells.join(",")
         sheet = layout.sheet(broken.map(text => text[..]))
@@ -315,10 +308,10 @@ test "a line break in any cell is refused, on the line where its row begins" (la
 }
 
 test "a line break is refused in a row that's otherwise empty" {
-  var rows: List<Text> = [heading, desk_row]
+  var lines: List<Text> = [heading, desk_row]
   at = each(0..=2)
-  rows.insert(at, each("\"\n\"", "\"\r\"", ",\" \r\n\",", ",,,,,\"\n\n\"", ",\r,"))
-  message = answer_to(rows.join("\n"))
+  lines.insert(at, each("\"\n\"", "\"\r\"", ",\" \r\n\",", ",,,,,\"\n\n\"", ",\r,"))
+  message = answer_to(lines.join("\n"))
   expect message.starts_with("line {at + 1}: ") and message.contains("quote")
 }
 
@@ -375,9 +368,9 @@ test "a row is read just when its quantities are blank or the same whole number"
     .map(((_, count)) => count.things)
 
   if given.all(things => things is not none and things == given[0]) {
-    desk = Item { ..parse_rows(desk_row)[0], line: sheet.lines[1] }
+    desk = Row { ..parse_rows(desk_row)[0], line: sheet.lines[1] }
     quantity = if given is [some(things), ..] { things } else { 1 }
-    expect items_in(sheet.text) == [desk, Item { ..desk, line: sheet.lines[2], quantity }]
+    expect rows_in(sheet.text) == [desk, Row { ..desk, line: sheet.lines[2], quantity }]
   } else {
     message = answer_to(sheet.text)
     expect message.starts_with("line {sheet.lines[2]}: ") and message.contains("quantity")
@@ -391,12 +384,12 @@ test "receipt_covers is read just when it's blank, or counts things that a recei
   receipt = each(",", "280,", "0,no", "0.06,no", "280,yes")
   is_bought = receipt != "," and receipt != "0,no"
   count = each(CountCell.all)
-  row = "Desks,furniture,300,1,{receipt},6,{count.cell}"
-  sheet = layout.sheet(["{heading},qty,{name}", row])
+  written = "Desks,furniture,300,1,{receipt},6,{count.cell}"
+  sheet = layout.sheet(["{heading},qty,{name}", written])
   if count.things is some(things) and (things == 0 or (things <= 6 and is_bought)) {
-    [item] = items_in(sheet.text) else panic("there's one row")
-    expect item.quantity == 6
-    expect item.bought() == if not is_bought { 0 } else if things == 0 { 6 } else { things }
+    [row] = rows_in(sheet.text) else panic("there's one row")
+    expect row.quantity == 6
+    expect row.bought() == if not is_bought { 0 } else if things == 0 { 6 } else { things }
   } else {
     expect answer_to(sheet.text).starts_with("line {sheet.lines[1]}: receipt_covers must be")
   }
@@ -411,7 +404,7 @@ test "a receipt of 0 gives just what a blank one does, whatever else is on its r
 
 test "receipt_covers can only be 1 in a list with no quantities" {
   top = "{heading},receipt_covers\n"
-  expect items_in("{top}{desk_row},1").map(item => item.bought()) == [1]
+  expect rows_in("{top}{desk_row},1").map(row => row.bought()) == [1]
   expect parse("{top}{desk_row},2", household()) fails Mistake {
     line: 2,
     problem: :covers_out_of_range,
@@ -425,7 +418,7 @@ test "receipt_covers can't be there twice, even with no rows" {
 
 test "rows of two or more hold up to 1,000,000 things, and rows of one don't count" {
   full = "{heading},qty\n{desk_row},1\n" + "{desk_row},9999\n".repeat(100)
-  expect items_in("{full}{desk_row},100\n{desk_row},1\n{desk_row},\n").size == 104
+  expect rows_in("{full}{desk_row},100\n{desk_row},1\n{desk_row},\n").size == 104
   expect parse("{full}{desk_row},101\n", household()) fails Mistake {
     line: 103,
     problem: :too_many_things,
@@ -438,7 +431,7 @@ test "rows of two or more hold up to 1,000,000 things, and rows of one don't cou
 test "the costs that have to add up are those of every thing" {
   // Seven of these cost 2^63 - 1 cents.
   halls = "{heading},qty\nHalls,furniture,13176245766935394.01,1,,,"
-  expect items_in("{halls}7").size == 1
+  expect rows_in("{halls}7").size == 1
   expect parse("{halls}{each(8, 9999)}", household()) fails Mistake {
     line: 2,
     problem: :total_too_large,

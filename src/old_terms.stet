@@ -5,7 +5,7 @@ import ./settlement { Loss }
 import ./shortcuts { Comparison, Shortcut }
 import ./terms
 
-// The old module cuts each item to its category's limit, as though it were the only one there.
+// The old module cuts each thing to its category's limit, as though it were the only one there.
 pub spec fn line_amount(policy: Policy, loss: Loss) -> Int {
   terms.up_to(terms.item_allowance(policy, loss), policy.categories.get(loss.category)?.limit)
 }

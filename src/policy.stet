@@ -20,7 +20,7 @@ pub table Placement      | wording: Str {
 
 pub data Category {
   name: Text,
-  item_limit: Money?,  // for each item in the category
+  item_limit: Money?,  // for each thing in the category
   limit: Money?,       // for all of them together
   wear_per_year: Percent,
   max_wear: Percent = 100,
@@ -30,7 +30,7 @@ pub data Policy {
   overall_limit: Money,
   deductible: Money,
   deductible_applies: Placement,
-  item_limit: Money?,  // for each item, whatever its category
+  item_limit: Money?,  // for each thing, whatever its category
   categories: List<Category>,
 }
 
@@ -80,7 +80,7 @@ pub fn Policy.find_category(self, name: Str) -> Size? {
   @categories.find_where(category => unicode.name_key(category.name) == key)
 }
 
-// Where the policy and the category both limit an item, both hold.
+// Where the policy and the category both have an item limit, both hold.
 pub fn Policy.item_limit_in(self, category: Category) -> Money? {
   general = @item_limit else return category.item_limit
   min(general, category.item_limit else general)

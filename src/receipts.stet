@@ -1,5 +1,5 @@
 // Works out what each outstanding receipt would add to the payment that's still to come today.
-import ./inventory { Item }
+import ./inventory { Row }
 import ./policy { Money, Policy, Usd }
 import ./settlement { Loss, Settlement, Stages, cap, payment, within_item_limit }
 import ./terms
@@ -9,10 +9,10 @@ import ./valuation { Appraisal, Thing, losses_now }
 // order.
 pub type Batch = in_hand | not_bought
 
-pub fn Batch.count_in(self, item: Item) -> Size {
+pub fn Batch.count_in(self, row: Row) -> Size {
   match self {
-    :in_hand => if item.receipt is :in_hand(_) { item.bought() } else { 0 }
-    :not_bought => item.quantity - item.bought()
+    :in_hand => if row.receipt is :in_hand(_) { row.bought() } else { 0 }
+    :not_bought => row.quantity - row.bought()
   }
 }
 
@@ -60,7 +60,7 @@ fn stages_with_receipt(
     within_item_limit(policy, thing.loss_replaced()) - within_item_limit(policy, thing.loss_now())
   })
 
-  category = appraisal.item.category
+  category = appraisal.row.category
   subtotal = now.categories[category]
   allowed = cap(subtotal.within_item_limits + more_counted, policy.categories[category].limit)
   Stages {
@@ -75,7 +75,7 @@ fn stages_with_receipt(
 // same reason, no limit is blamed if the receipt raises the total.
 fn obstacle(policy: Policy, appraisal: Appraisal, before: Stages, after: Stages) -> Obstacle {
   if after.total(policy) > before.total(policy) { return :already_paid }
-  if appraisal.worn_value == appraisal.item.cost_new { return :nothing_held_back }
+  if appraisal.worn_value == appraisal.row.cost_new { return :nothing_held_back }
   if after.value == before.value { return :spent_too_little }
   if after.total(policy) == 0 and after.within_all_limits(policy) > 0 { return :deductible }
   if after.within_item_limits == before.within_item_limits { return :item_limit }
@@ -91,13 +91,13 @@ fn judge(
   at: Size,
   batch: Batch,
 ) -> Verdict? {
-  proved require at < appraisals.size and appraisals[at].item.category < policy.categories.size
+  proved require at < appraisals.size and appraisals[at].row.category < policy.categories.size
   proved require terms.is_settlement_of(now, policy, terms.claimed_now(appraisals))
   claim is_right(policy, appraisals, paid, at, batch, result)
 
   appraisal = appraisals[at]
   proof batch_is_counted(appraisal, batch)
-  if batch.count_in(appraisal.item) == 0 { return none }
+  if batch.count_in(appraisal.row) == 0 { return none }
 
   proof one_batch_changes(policy, appraisals, at, batch)
   proof why_nothing_rises(policy, appraisal, batch)
@@ -108,7 +108,7 @@ fn judge(
 
 // Returns the verdicts on each row's outstanding receipts, each by itself.
 pub fn verdicts(policy: Policy, appraisals: [Appraisal], paid: Money) -> List<Verdicts> {
-  require appraisals.all(appraisal => appraisal.item.category < policy.categories.size)
+  require appraisals.all(appraisal => appraisal.row.category < policy.categories.size)
   claim are_verdicts_on(result, policy, appraisals, paid)
 
   now = settlement.settle(policy, losses_now(appraisals))
@@ -124,9 +124,9 @@ pub spec fn are_verdicts_on(
   appraisals: [Appraisal],
   paid: Money,
 ) -> Bool {
-  given.size == appraisals.size and every at, row in given {
-    is_right(policy, appraisals, paid, at, :in_hand, row.in_hand)
-      and is_right(policy, appraisals, paid, at, :not_bought, row.not_bought)
+  given.size == appraisals.size and every at, judged in given {
+    is_right(policy, appraisals, paid, at, :in_hand, judged.in_hand)
+      and is_right(policy, appraisals, paid, at, :not_bought, judged.not_bought)
   }
 }
 
@@ -189,10 +189,10 @@ spec fn is_true(
     return false
   }
 
-  item = appraisal.item
-  category = policy.categories.get(item.category) else return false
+  row = appraisal.row
+  category = policy.categories.get(row.category) else return false
   match reason {
-    :nothing_held_back => appraisal.worn_value == item.cost_new
+    :nothing_held_back => appraisal.worn_value == row.cost_new
     :spent_too_little => every thing in terms.things_in(appraisal) {
       if is_in(thing, batch) {
         thing.receipt is :in_hand(spent) and spent <= thing.worn_value
@@ -204,7 +204,7 @@ spec fn is_true(
     :item_limit => terms.reaches(appraisal.worn_value.units, policy.item_limit)
       or terms.reaches(appraisal.worn_value.units, category.item_limit)
     :category_limit =>
-      terms.reaches(terms.category_claim(policy, before, item.category), category.limit)
+      terms.reaches(terms.category_claim(policy, before, row.category), category.limit)
     :overall_limit => terms.after_category_limits(policy, before) >= policy.overall_limit.units
     :already_paid => terms.total(policy, before) < terms.total(policy, after) <= paid.units
   }
@@ -233,19 +233,19 @@ spec fn item_rise(policy: Policy, things: [Thing], batch: Batch) -> Int {
 
 proof fn batch_is_counted(appraisal: Appraisal, batch: Batch) {
   spec things = terms.things_in(appraisal)
-  claim (batch.count_in(appraisal.item) > 0) == things.any(thing => is_in(thing, batch))
+  claim (batch.count_in(appraisal.row) > 0) == things.any(thing => is_in(thing, batch))
 
-  prove if batch.count_in(appraisal.item) > 0 {
+  prove if batch.count_in(appraisal.row) > 0 {
     is_in(things[0], batch) or is_in(things[things.size - 1], batch)
   }
 }
 
 // A receipt moves each stage by the change in its things, or in their category.
 proof fn one_batch_changes(policy: Policy, appraisals: [Appraisal], at: Size, batch: Batch) {
-  require at < appraisals.size, appraisals[at].item.category < policy.categories.size
+  require at < appraisals.size, appraisals[at].row.category < policy.categories.size
 
   spec appraisal = appraisals[at]
-  spec category = appraisal.item.category
+  spec category = appraisal.row.category
   spec losses = terms.claimed_now(appraisals)
   spec changed = claimed_with_receipt(appraisals, at, batch)
   spec rise = item_rise(policy, terms.things_in(appraisal), batch)
@@ -292,13 +292,13 @@ proof fn batch_rises(policy: Policy, things: [Thing], batch: Batch, category: In
 
 // If a receipt raises no value, or none within the item limits, that's so for each of its things.
 proof fn why_nothing_rises(policy: Policy, appraisal: Appraisal, batch: Batch) {
-  require appraisal.item.category < policy.categories.size
+  require appraisal.row.category < policy.categories.size
 
   spec things = terms.things_in(appraisal)
   spec value = value_rise(things, batch)
   spec counted = item_rise(policy, things, batch)
   claim 0 <= counted <= value
-  claim if value == 0 and appraisal.worn_value != appraisal.item.cost_new {
+  claim if value == 0 and appraisal.worn_value != appraisal.row.cost_new {
     is_true(:spent_too_little, policy, 0, appraisal, batch, [], [])
   }
 

@@ -1,11 +1,11 @@
-import ./helpers { Coins, SmallItem, SmallPolicy, appraisal, furniture, household, jewelry }
+import ./helpers { Coins, SmallRow, SmallPolicy, appraisal, furniture, household, jewelry }
 import ./inventory { Receipt }
 
 // For rows that have at most one outstanding receipt.
 fn only_verdicts(policy: Policy, appraisals: [Appraisal], paid: Money = 0) -> List<Verdict?> {
-  verdicts(policy, appraisals, paid).map(row => {
-    expect row.in_hand is none or row.not_bought is none
-    row.in_hand else row.not_bought
+  verdicts(policy, appraisals, paid).map(judged => {
+    expect judged.in_hand is none or judged.not_bought is none
+    judged.in_hand else judged.not_bought
   })
 }
 
@@ -44,7 +44,7 @@ test "a receipt that gains nothing says why" {
   expect only_verdicts(household(), [appraisal(furniture, 100, 500)]) == [:no_gain(:deductible)]
 }
 
-test "a receipt for an item at its limit helps if its excess absorbs the deductible" {
+test "a receipt for a thing at its limit helps if its excess absorbs the deductible" {
   ring = [appraisal(jewelry, 1100, 2000)]
   expect only_verdicts(household(:before_item_limits), ring) == [:useful(400)]
   expect only_verdicts(household(:before_category_limits), ring) == [:no_gain(:item_limit)]
@@ -103,45 +103,46 @@ test "a limit isn't blamed for a receipt that only an overpayment stops" {
 }
 
 // The rows that a family writes once they've submitted one of this row's receipts.
-fn with_receipt_submitted(row: Appraisal, batch: Batch) -> List<Appraisal> {
-  item = row.item
-  bought = if item.receipt is :not_bought { 0 } else { item.receipt_covers else item.quantity }
-  rest = item.quantity - bought
-  var items = List<Item>()
+fn with_receipt_submitted(before: Appraisal, batch: Batch) -> List<Appraisal> {
+  row = before.row
+  bought = if row.receipt is :not_bought { 0 } else { row.receipt_covers else row.quantity }
+  rest = row.quantity - bought
+  var rows = List<Row>()
   if batch is :in_hand {
-    :in_hand(spent) = item.receipt else panic("there's no receipt in hand")
-    items.push(Item { ..item, receipt: :submitted(spent) })
+    :in_hand(spent) = row.receipt else panic("there's no receipt in hand")
+    rows.push(Row { ..row, receipt: :submitted(spent) })
   } else {
-    if bought > 0 { items.push(Item { ..item, quantity: bought }) }
-    receipt = Receipt.submitted(item.cost_new * rest)
-    items.push(Item { ..item, receipt, quantity: rest, receipt_covers: none })
+    if bought > 0 { rows.push(Row { ..row, quantity: bought }) }
+    receipt = Receipt.submitted(row.cost_new * rest)
+    rows.push(Row { ..row, receipt, quantity: rest, receipt_covers: none })
   }
 
-  items.map(written => Appraisal.of(written, row.worn_value))
+  rows.map(written => Appraisal.of(written, before.worn_value))
 }
 
 test "each verdict is borne out by submitting the receipt" (
   small: SmallPolicy,
-  items: [SmallItem],
+  drawn_rows: [SmallRow],
   near_total: Coins?,
 ) {
   policy = small.policy()
-  rows = items.map(item => item.appraisal(small.coin))
-  before = settlement.settle(policy, losses_now(rows))
+  appraisals = drawn_rows.map(drawn => drawn.appraisal(small.coin))
+  before = settlement.settle(policy, losses_now(appraisals))
 
   // Either nothing has been paid, or a few coins more or less than the total.
   paid = near_total.map(coins => max(before.total + small.coin.worth * (coins - 2), 0)) else 0
   payment_before = max(before.total - paid, 0)
-  for at, judged in verdicts(policy, rows, paid) {
-    item = items[at]
-    expect (judged.in_hand is none) == (item.is_submitted or item.spent is none)
+  for at, judged in verdicts(policy, appraisals, paid) {
+    drawn = drawn_rows[at]
+    expect (judged.in_hand is none) == (drawn.is_submitted or drawn.spent is none)
     expect (judged.not_bought is none)
-      == (item.more_lost == 0 and (item.is_submitted or item.spent is not none))
+      == (drawn.more_lost == 0 and (drawn.is_submitted or drawn.spent is not none))
 
-    first_thing = rows[..at].sum(row => Int(row.item.quantity))
+    first_thing = appraisals[..at].sum(above => Int(above.row.quantity))
     for batch in Batch.all {
       verdict = judged.on(batch) else continue
-      later = rows[..at] + with_receipt_submitted(rows[at], batch) + rows[at + 1..]
+      later =
+        appraisals[..at] + with_receipt_submitted(appraisals[at], batch) + appraisals[at + 1..]
       after = settlement.settle(policy, losses_now(later))
       payment_after = max(after.total - paid, 0)
       match verdict {
@@ -149,15 +150,15 @@ test "each verdict is borne out by submitting the receipt" (
         :no_gain(reason) => {
           expect payment_after == payment_before
           expect (after.total == before.total) == (reason is not :already_paid)
-          category = policy.categories[item.category]
+          category = policy.categories[drawn.category]
           expect match reason {
-            :nothing_held_back => item.wear == 0
+            :nothing_held_back => drawn.wear == 0
             :spent_too_little => batch is :in_hand
-              and item.spent is some(spent)
-              and spent <= item.worn * (1 + item.more_bought)
+              and drawn.spent is some(spent)
+              and spent <= drawn.worn * (1 + drawn.more_bought)
             :deductible => after.total == 0 and policy.deductible > 0
-            :item_limit => before.items[first_thing] == policy.item_limit_in(category)
-            :category_limit => before.categories[item.category].allowed == category.limit
+            :item_limit => before.things[first_thing] == policy.item_limit_in(category)
+            :category_limit => before.categories[drawn.category].allowed == category.limit
             :overall_limit => before.stages.within_category_limits >= policy.overall_limit
             :already_paid => after.total <= paid
           }

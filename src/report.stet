@@ -1,7 +1,7 @@
 // Lays out an estimate for the family to read.
 import unicode
 import ./estimate { Estimate }
-import ./inventory { IgnoredColumn, Item }
+import ./inventory { IgnoredColumn, Row }
 import ./policy { Category, Percent, Policy, Usd }
 import ./receipts { Batch }
 import ./settlement { Settlement, payment, taken_off }
@@ -25,14 +25,14 @@ fn fraction_line(category: Category, field: Str, rate: Percent) -> Text? {
 }
 
 // A receipt that's nearer to the cost of one thing than of them all may be the price of each.
-fn price_of_one_line(item: Item) -> Text? {
-  count = item.bought()
+fn price_of_one_line(row: Row) -> Text? {
+  count = row.bought()
   if count < 2 { return none }
 
-  spent = item.spent()
-  all_new = item.cost_new * count
-  if (spent - item.cost_new).abs() >= (spent - all_new).abs() { return none }
-  "Line {item.line}: the receipt of {shown(spent)} is read as the total for {count} things, "
+  spent = row.spent()
+  all_new = row.cost_new * count
+  if (spent - row.cost_new).abs() >= (spent - all_new).abs() { return none }
+  "Line {row.line}: the receipt of {shown(spent)} is read as the total for {count} things, "
     + "which cost {shown(all_new)} new."
 }
 
@@ -44,10 +44,10 @@ fn checks_section(policy: Policy, estimate: Estimate) -> Text {
     lines.append(rates.filter_map(((field, rate)) => fraction_line(category, field, rate)))
   }
 
-  lines.append(estimate.appraisals.filter_map(appraisal => price_of_one_line(appraisal.item)))
+  lines.append(estimate.appraisals.filter_map(appraisal => price_of_one_line(appraisal.row)))
   if lines.is_empty() { return "" }
 
-  // A table makes the names in these lines safe to show, as it does an item's.
+  // A table makes the names in these lines safe to show, as it does a row's.
   "PLEASE CHECK\n{unicode.format_table(lines.map(line => [line]), [])}\n"
 }
 
@@ -56,13 +56,13 @@ fn both(label: Str, estimate: Estimate, cell: fn(Settlement) -> Text) -> List<Te
 }
 
 // The whole claim is only the payment to expect if none of it has been paid.
-fn total_row(estimate: Estimate) -> List<Text> {
+fn total_line(estimate: Estimate) -> List<Text> {
   label = if estimate.paid == 0 { "Expected payment" } else { "Total for the claim" }
   both(label, estimate, settled => shown(settled.total))
 }
 
 fn payment_section(policy: Policy, estimate: Estimate) -> Text {
-  var rows: List<List<Text>> = [
+  var lines: List<List<Text>> = [
     ["PAYMENT", "Now", "After replacement"],
     both("Value of the belongings", estimate, settled => shown(settled.stages.value)),
     both("Over item limits", estimate, settled => {
@@ -77,18 +77,18 @@ fn payment_section(policy: Policy, estimate: Estimate) -> Text {
     both("Deductible", estimate, settled => {
       signed(settled.total - settled.stages.within_all_limits(policy))
     }),
-    total_row(estimate),
+    total_line(estimate),
   ]
 
   paid = estimate.paid
   if paid > 0 {
-    rows.append([
+    lines.append([
       both("Already paid", estimate, settled => signed(-taken_off(settled.total, paid))),
       both("Expected payment", estimate, settled => shown(payment(settled.total, paid))),
     ])
   }
 
-  var text = unicode.format_table(rows, [:left, :right, :right])
+  var text = unicode.format_table(lines, [:left, :right, :right])
   text.add("\nThe deductible of {shown(policy.deductible)} is taken once, ")
   text.add("{policy.deductible_applies.wording}.\n")
   if policy.deductible_applies is not :after_limits {
@@ -117,14 +117,14 @@ fn shortcuts_section(estimate: Estimate) -> Text {
     return "The old estimate was {same}. No shortcut changed it.\n"
   }
 
-  var rows: List<List<Text>> = [
+  var lines: List<List<Text>> = [
     ["OLD SHORTCUTS", "Now", "After replacement"],
     ["Old estimate", shown(estimate.old_now.old_payment), shown(estimate.old_replaced.old_payment)],
   ]
 
-  rows.append(changes)
-  rows.push(total_row(estimate))
-  unicode.format_table(rows, [:left, :right, :right])
+  lines.append(changes)
+  lines.push(total_line(estimate))
+  unicode.format_table(lines, [:left, :right, :right])
     + "\nEach amount is the change from undoing that shortcut, after those above it.\n"
 }
 
@@ -138,7 +138,7 @@ fn first_figure_line(estimate: Estimate) -> Text {
 fn repeated_names(estimate: Estimate) -> Set<Text> {
   var seen = Set<Text>(), repeated = Set<Text>()
   for appraisal in estimate.appraisals {
-    name = unicode.trim(appraisal.item.name)
+    name = unicode.trim(appraisal.row.name)
     if not seen.add(name) { repeated.add(name) }
   }
 
@@ -146,17 +146,17 @@ fn repeated_names(estimate: Estimate) -> Set<Text> {
 }
 
 // Names `count` of a row's things.
-fn name_of(item: Item, count: Size, repeated: Set<Text>) -> Text {
-  line = if repeated.has(unicode.trim(item.name)) { ", line {item.line}" } else { "" }
-  if item.quantity == 1 { return "{item.name}{line}" }
-  if count == item.quantity { return "{item.name} ({count}){line}" }
-  "{item.name} ({count} of {item.quantity}){line}"
+fn name_of(row: Row, count: Size, repeated: Set<Text>) -> Text {
+  line = if repeated.has(unicode.trim(row.name)) { ", line {row.line}" } else { "" }
+  if row.quantity == 1 { return "{row.name}{line}" }
+  if count == row.quantity { return "{row.name} ({count}){line}" }
+  "{row.name} ({count} of {row.quantity}){line}"
 }
 
-fn receipt_status(item: Item, batch: Batch) -> Text {
+fn receipt_status(row: Row, batch: Batch) -> Text {
   match batch {
     :in_hand => "in hand"
-    :not_bought => "if bought for {shown(item.cost_new * batch.count_in(item))}"
+    :not_bought => "if bought for {shown(row.cost_new * batch.count_in(row))}"
   }
 }
 
@@ -164,12 +164,12 @@ fn receipts_section(estimate: Estimate, repeated: Set<Text>) -> Text {
   var useful = List<(Usd, List<Text>)>()
   var others: List<List<Text>> = [["RECEIPTS THAT WOULD ADD NOTHING NOW", "Why"]]
   for at, appraisal in estimate.appraisals {
-    item = appraisal.item
+    row = appraisal.row
     for batch in Batch.all {
       verdict = estimate.verdicts[at].on(batch) else continue
-      name = name_of(item, batch.count_in(item), repeated)
+      name = name_of(row, batch.count_in(row), repeated)
       match verdict {
-        :useful(gain) => useful.push((gain, [name, shown(gain), receipt_status(item, batch)]))
+        :useful(gain) => useful.push((gain, [name, shown(gain), receipt_status(row, batch)]))
         :no_gain(obstacle) => {
           held = if batch is :in_hand { ", in hand" } else { "" }
           others.push(["{name}{held}", obstacle.wording])
@@ -179,15 +179,15 @@ fn receipts_section(estimate: Estimate, repeated: Set<Text>) -> Text {
   }
 
   useful.sort_by(((gain, _)) => -gain)
-  var rows: List<List<Text>> = [["USEFUL RECEIPTS", "Releases", "Receipt"]]
-  for (_, cells) in take useful { rows.push(cells) }
+  var lines: List<List<Text>> = [["USEFUL RECEIPTS", "Releases", "Receipt"]]
+  for (_, cells) in take useful { lines.push(cells) }
 
   together =
     payment(estimate.replaced.total, estimate.paid) - payment(estimate.now.total, estimate.paid)
-  var text = if rows.size == 1 {
+  var text = if lines.size == 1 {
     "No receipt would raise the payment by itself.\n"
   } else {
-    unicode.format_table(rows, [:left, :right]) + "\nEach amount is for that receipt alone.\n"
+    unicode.format_table(lines, [:left, :right]) + "\nEach amount is for that receipt alone.\n"
   }
 
   if together > 0 {
@@ -204,11 +204,11 @@ fn marked_if_cut(allowed: Usd, claimed: Usd) -> Text {
 }
 
 fn categories_section(policy: Policy, estimate: Estimate) -> Text {
-  var rows: List<List<Text>> = [["CATEGORIES", "Limit", "Now ", "After replacement "]]
+  var lines: List<List<Text>> = [["CATEGORIES", "Limit", "Now ", "After replacement "]]
   for at, category in policy.categories {
     now = estimate.now.categories[at]
     replaced = estimate.replaced.categories[at]
-    rows.push([
+    lines.push([
       category.name,
       category.limit.map(limit => shown(limit)) else "none",
       marked_if_cut(now.allowed, now.within_item_limits),
@@ -216,27 +216,27 @@ fn categories_section(policy: Policy, estimate: Estimate) -> Text {
     ])
   }
 
-  unicode.format_table(rows, [:left, :right, :right, :right])
+  unicode.format_table(lines, [:left, :right, :right, :right])
 }
 
 fn items_section(policy: Policy, estimate: Estimate, repeated: Set<Text>) -> Text {
-  var rows: List<List<Text>> = [
+  var lines: List<List<Text>> = [
     ["ITEMS", "Category", "Cost new", "Worn value", "Now ", "After replacement "],
   ]
 
   // A settlement has an amount for each thing, and a row's things are together there.
   var start = 0
   for appraisal in estimate.appraisals {
-    item = appraisal.item
+    row = appraisal.row
     things = appraisal.things()
     end = start + things.size
-    now = estimate.now.items[start..end].sum()
-    replaced = estimate.replaced.items[start..end].sum()
-    rows.push([
-      name_of(item, item.quantity, repeated),
-      policy.categories[item.category].name,
-      shown(item.cost_new * item.quantity),
-      shown(appraisal.worn_value * item.quantity),
+    now = estimate.now.things[start..end].sum()
+    replaced = estimate.replaced.things[start..end].sum()
+    lines.push([
+      name_of(row, row.quantity, repeated),
+      policy.categories[row.category].name,
+      shown(row.cost_new * row.quantity),
+      shown(appraisal.worn_value * row.quantity),
       marked_if_cut(now, things.sum(thing => thing.loss_now().amount)),
       marked_if_cut(replaced, things.sum(thing => thing.loss_replaced().amount)),
     ])
@@ -244,7 +244,7 @@ fn items_section(policy: Policy, estimate: Estimate, repeated: Set<Text>) -> Tex
     start = end
   }
 
-  unicode.format_table(rows, [:left, :left, :right, :right, :right, :right])
+  unicode.format_table(lines, [:left, :left, :right, :right, :right, :right])
     + "\n* Cut to its limit. An item's amount is before its category's limit and the deductible.\n"
 }
 

@@ -11,7 +11,7 @@ pub data Stages { value: Usd, within_item_limits: Usd, within_category_limits: U
 pub data Subtotal { within_item_limits: Usd, allowed: Usd }
 
 pub data Settlement {
-  items: List<Money>,          // what each loss counts for, after its item limit
+  things: List<Money>,         // what each one counts for, after its item limit
   categories: List<Subtotal>,  // in the policy's order
   stages: Stages,
   total: Money,  // for the claim, whatever has been paid of it
@@ -74,7 +74,7 @@ pub fn settle(policy: Policy, losses: [Loss]) -> Settlement {
   }
 
   Settlement {
-    items: losses.map(loss => within_item_limit(policy, loss)),
+    things: losses.map(loss => within_item_limit(policy, loss)),
     categories,
     stages: stages,
     total: stages.total(policy),

@@ -8,9 +8,9 @@ test "an empty claim, or one within the deductible, pays nothing" {
   expect settle(policy, [loss(furniture, 200), loss(jewelry, 300.01)]).total == 0.01
 }
 
-test "a category's items share its limit" {
+test "a category's things share its limit" {
   settled = settle(household(), [loss(jewelry, 1200), loss(furniture, 700), loss(jewelry, 900)])
-  expect settled.items == [1000, 700, 900]
+  expect settled.things == [1000, 700, 900]
   expect settled.categories[jewelry] == Subtotal { within_item_limits: 1900, allowed: 1500 }
   expect settled.total == 1700
 }

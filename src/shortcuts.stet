@@ -20,7 +20,7 @@ pub data Comparison { old_payment: Money, changes: List<Usd> }
 
 pub fn Comparison.change(self, shortcut: Shortcut) -> Usd { @changes[Int(shortcut)] }
 
-// One category as the old module saw it, with both limits applied to each item by itself.
+// One category as the old module saw it, with both limits applied to each thing by itself.
 data Worksheet { first: Usd? = none, total: Usd = 0 }
 
 spec fn are_worksheets_of(sheets: [Worksheet], policy: Policy, losses: [Loss]) -> Bool {

@@ -7,7 +7,7 @@ fn changes(policy: Policy, losses: [Loss]) -> (Usd, List<(Shortcut, Usd)>) {
   (comparison.old_payment, all.filter(((_, change)) => change != 0))
 }
 
-test "a cheap first item let the old module forget most of the deductible" {
+test "a cheap first thing let the old module forget most of the deductible" {
   stool = loss(furniture, 100)
   sofa = loss(furniture, 900)
   expect changes(household(), [stool, sofa]) == (900, [(:first_item_only, -400)])
@@ -19,7 +19,7 @@ test "a second category cost a second deductible" {
     == (800, [(:deductible_per_category, 500)])
 }
 
-test "items passed their category's limit together" {
+test "things passed their category's limit together" {
   expect changes(household(), List.filled(3, loss(jewelry, 1000)))
     == (2500, [(:category_limit_per_item, -1500)])
 }

@@ -1,6 +1,6 @@
 // What a policy owes, in cents, as the claims state it. None of this runs, and it shares no
 // arithmetic with the code that it judges.
-import ./inventory { Item, Quantity, Receipt }
+import ./inventory { Row, Quantity, Receipt }
 import ./policy { Money, Policy, Usd }
 import ./settlement { Loss, Settlement, Stages }
 import ./valuation { Appraisal, Thing }
@@ -11,9 +11,9 @@ spec fn share(spent: Money, among: Quantity, at: Int) -> Money {
   Usd.units((spent.units + among - 1 - at) / among)
 }
 
-pub spec fn receipt_of(item: Item, at: Int) -> Receipt {
-  covered = item.receipt_covers else item.quantity
-  match item.receipt {
+pub spec fn receipt_of(row: Row, at: Int) -> Receipt {
+  covered = row.receipt_covers else row.quantity
+  match row.receipt {
     :in_hand(spent) if at < covered => :in_hand(share(spent, covered, at))
     :submitted(spent) if at < covered => :submitted(share(spent, covered, at))
     else => :not_bought
@@ -21,11 +21,11 @@ pub spec fn receipt_of(item: Item, at: Int) -> Receipt {
 }
 
 pub spec fn things_in(appraisal: Appraisal) -> List<Thing> {
-  range_list(0, appraisal.item.quantity).map(at => Thing {
-    category: appraisal.item.category,
-    cost_new: appraisal.item.cost_new,
+  range_list(0, appraisal.row.quantity).map(at => Thing {
+    category: appraisal.row.category,
+    cost_new: appraisal.row.cost_new,
     worn_value: appraisal.worn_value,
-    receipt: receipt_of(appraisal.item, at),
+    receipt: receipt_of(appraisal.row, at),
   })
 }
 
@@ -74,9 +74,9 @@ pub spec fn claimed_replaced(appraisals: [Appraisal]) -> [Loss] {
   all_things(appraisals).map(thing => loss_replaced(thing))
 }
 
-pub proof fn rows_join(above: [Appraisal], rows: [Appraisal], below: [Appraisal]) {
-  claim claimed_now(above + rows + below)
-    == claimed_now(above) + claimed_now(rows) + claimed_now(below)
+pub proof fn rows_join(above: [Appraisal], middle: [Appraisal], below: [Appraisal]) {
+  claim claimed_now(above + middle + below)
+    == claimed_now(above) + claimed_now(middle) + claimed_now(below)
 }
 
 pub spec fn reaches(cents: Int, limit: Money?) -> Bool {
@@ -142,8 +142,8 @@ pub spec fn are_stages_of(stages: Stages, policy: Policy, losses: [Loss]) -> Boo
 pub spec fn is_settlement_of(settled: Settlement, policy: Policy, losses: [Loss]) -> Bool {
   settled.total.units == total(policy, losses)
     and are_stages_of(settled.stages, policy, losses)
-    and settled.items.size == losses.size
-    and every at, counted in settled.items { counted.units == item_allowance(policy, losses[at]) }
+    and settled.things.size == losses.size
+    and every at, counted in settled.things { counted.units == item_allowance(policy, losses[at]) }
     and settled.categories.size == policy.categories.size
     and every at, subtotal in settled.categories {
       subtotal.within_item_limits.units == category_claim(policy, losses, at)

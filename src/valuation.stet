@@ -1,13 +1,13 @@
 // What each thing counts for, now and once its receipt is in. The wear comes from Python.
 import ./adviser { Adviser }
-import ./inventory { Item, Receipt }
+import ./inventory { Row, Receipt }
 import ./policy { Money, Policy, Usd }
 import ./settlement { Loss }
 import ./terms
 
 // A row of the inventory, with the worn value of each of its things.
-pub type Appraisal { pub readonly item: Item, pub readonly worn_value: Money }
-  claim @worn_value <= @item.cost_new
+pub type Appraisal { pub readonly row: Row, pub readonly worn_value: Money }
+  claim @worn_value <= @row.cost_new
 
 pub data ImpossibleValue { name: Text }
 
@@ -15,34 +15,33 @@ ImpossibleValue is Shown {
   fn text(self) -> LogLine { "its value for {@name} isn't between zero and the cost new" }
 }
 
-pub fn Appraisal.of(take item: Item, worn_value: Usd) -> Appraisal {
-  claim succeeds == (0 <= worn_value <= (old item).cost_new)
-  claim if succeeds { result.item == old item and result.worn_value == worn_value }
+pub fn Appraisal.of(take row: Row, worn_value: Usd) -> Appraisal {
+  claim succeeds == (0 <= worn_value <= (old row).cost_new)
+  claim if succeeds { result.row == old row and result.worn_value == worn_value }
 
-  if not (0 <= worn_value <= item.cost_new) { fail ImpossibleValue { name: item.name } }
-  Appraisal { item, worn_value }
+  if not (0 <= worn_value <= row.cost_new) { fail ImpossibleValue { name: row.name } }
+  Appraisal { row, worn_value }
 }
 
-// The worn value is Python's answer for this item's cost and age, at its own category's rates.
+// The worn value is Python's answer for this row's cost and age, at its own category's rates.
 pub spec fn was_appraised(appraisal: Appraisal, policy: Policy) -> Bool {
-  item = appraisal.item
-  category = policy.categories.get(item.category)
+  row = appraisal.row
+  category = policy.categories.get(row.category)
   any Adviser.worn_value(cost_new, age, wear_per_year, max_wear) returned answer {
-    cost_new == item.cost_new
-      and age == item.age
+    cost_new == row.cost_new
+      and age == row.age
       and wear_per_year == category?.wear_per_year
       and max_wear == category?.max_wear
       and answer == appraisal.worn_value
   }
 }
 
-pub fn appraise(policy: Policy, item: Item) -> Appraisal {
-  claim if succeeds { result.item == item and was_appraised(result, policy) }
+pub fn appraise(policy: Policy, row: Row) -> Appraisal {
+  claim if succeeds { result.row == row and was_appraised(result, policy) }
 
-  category = policy.categories[item.category]
-  worn_value =
-    Adviser.worn_value(item.cost_new, item.age, category.wear_per_year, category.max_wear)
-  Appraisal.of(item, worn_value)
+  category = policy.categories[row.category]
+  worn_value = Adviser.worn_value(row.cost_new, row.age, category.wear_per_year, category.max_wear)
+  Appraisal.of(row, worn_value)
 }
 
 // One of a row's things, with its share of the receipt. It has its own item limit.
@@ -52,11 +51,11 @@ pub data Thing { category: Size, cost_new: Money, worn_value: Money, receipt: Re
 pub fn Appraisal.things(self) -> List<Thing> {
   claim result == terms.things_in(self)
 
-  List.filled_by(@item.quantity, at => Thing {
-    category: @item.category,
-    cost_new: @item.cost_new,
+  List.filled_by(@row.quantity, at => Thing {
+    category: @row.category,
+    cost_new: @row.cost_new,
     worn_value: @worn_value,
-    receipt: @item.receipt_of(at),
+    receipt: @row.receipt_of(at),
   })
 }
 

@@ -6,14 +6,14 @@ test "the adviser's module takes off each category's wear" {
   expect appraise(household(), sofa(0)).worn_value == 1000
   expect appraise(household(), sofa(2.5)).worn_value == 750
   expect appraise(household(), sofa(300)).worn_value == 200
-  expect appraise(household(), Item { ..sofa(2.5), category: jewelry }).worn_value == 875
+  expect appraise(household(), Row { ..sofa(2.5), category: jewelry }).worn_value == 875
 }
 
-test "the adviser's module values any item, to the nearest cent" (cost_new: Money, age: Age) {
+test "the adviser's module values any thing, to the nearest cent" (cost_new: Money, age: Age) {
   // These are in hundredths of a percent.
   wear = min(i128(age.units) * 10, 8000)
   cents = (i128(cost_new.units) * (10_000 - wear) + 5000) / 10_000
-  expect appraise(household(), Item { ..sofa(age), cost_new }).worn_value.units == cents
+  expect appraise(household(), Row { ..sofa(age), cost_new }).worn_value.units == cents
 }
 
 test "an impossible value from Python is refused" {
@@ -35,7 +35,7 @@ test "a receipt counts once it's submitted, between the worn value and the cost 
 }
 
 test "a receipt is shared evenly, and the cents left over go to the first things" {
-  things = appraise(household(), Item { ..sofa(4, :in_hand(550)), quantity: 3 }).things()
+  things = appraise(household(), Row { ..sofa(4, :in_hand(550)), quantity: 3 }).things()
   expect things.map(thing => thing.receipt)
     == [:in_hand(183.34), :in_hand(183.33), :in_hand(183.33)]
 }
@@ -47,18 +47,18 @@ test "each share counts between one thing's worn value and its cost new" {
     (Usd(2000.01), Usd(1000), Usd(1000)),
   )
 
-  sofas = appraise(household(), Item { ..sofa(4, :submitted(spent)), quantity: 2 })
+  sofas = appraise(household(), Row { ..sofa(4, :submitted(spent)), quantity: 2 })
   expect losses_now([sofas]).map(loss => loss.amount) == [first, second]
 }
 
 test "Python values a row once, however many things it has" {
-  sofas = appraise(household(), Item { ..sofa(4), quantity: 9999 })
+  sofas = appraise(household(), Row { ..sofa(4), quantity: 9999 })
   expect losses_worn([sofas]) == List.filled(9999, Loss { category: furniture, amount: 600 })
   expect Adviser.worn_value.calls.size == 1
 }
 
 test "the receipt's things come first, and the rest aren't bought yet" {
-  item = Item { ..sofa(4, :submitted(1800.01)), quantity: 3, receipt_covers: 2 }
-  expect appraise(household(), item).things().map(thing => thing.receipt)
+  row = Row { ..sofa(4, :submitted(1800.01)), quantity: 3, receipt_covers: 2 }
+  expect appraise(household(), row).things().map(thing => thing.receipt)
     == [:submitted(900.01), :submitted(900), :not_bought]
 }

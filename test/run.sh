@@ -11,8 +11,8 @@ grep -q '^Old estimate  *7,950.00  *10,220.00$' report
 
 "$PROGRAM" --help | grep -q '^  --paid AMOUNT  *all that the insurer has paid'
 
-# 25,000 items in each category. Furniture and Clothing have no category limit, so they bring 6.00
-# and 2.00 an item now, and 10.00 each after replacement. The others stop at 3,000.00 and 1,500.00,
+# 25,000 things in each category. Furniture and Clothing have no category limit, so they bring 6.00
+# and 2.00 a thing now, and 10.00 each after replacement. The others stop at 3,000.00 and 1,500.00,
 # and their excess absorbs the deductible.
 sed 's/20000/1000000/' "$sample/policy.json" > policy.json
 awk 'BEGIN {

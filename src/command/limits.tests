@@ -56,7 +56,7 @@ test "the report says where the deductible is taken" {
   expect report.contains("\nThe deductible of 500.00 is taken once, {words}\n")
 }
 
-test "an item is marked as cut once its submitted receipt takes it over its limit" {
+test "a row is marked as cut once its submitted receipt takes it over its limit" {
   rings = "Sent,jewelry,1600,10,1200,yes\nKept,jewelry,1600,10,1200,no\n"
     + "Exact,jewelry,1600,10,1000,yes\n"
 
