@@ -17,7 +17,7 @@ pub data Estimate {
   verdicts: List<Verdicts>,
   old_now: Comparison,
   old_replaced: Comparison,
-  old_first: Money,  // what the old module gives with every thing at its worn value
+  first_figure: Money,  // what the old module gives with every thing at its worn value
 }
 
 // Every row is there, in order, and each column has the figures for its own losses.
@@ -45,9 +45,13 @@ pub spec fn has_advisers_answers(estimate: Estimate, policy: Policy) -> Bool {
   now = terms.claimed_now(estimate.appraisals)
   replaced = terms.claimed_replaced(estimate.appraisals)
   every appraisal in estimate.appraisals { valuation.was_appraised(appraisal, policy) }
-    and shortcuts.was_estimated(estimate.old_now.old_payment, policy, now)
-    and shortcuts.was_estimated(estimate.old_replaced.old_payment, policy, replaced)
-    and shortcuts.was_estimated(estimate.old_first, policy, terms.claimed_worn(estimate.appraisals))
+    and shortcuts.was_estimated(estimate.old_now.old_estimate, policy, now)
+    and shortcuts.was_estimated(estimate.old_replaced.old_estimate, policy, replaced)
+    and shortcuts.was_estimated(
+      estimate.first_figure,
+      policy,
+      terms.claimed_worn(estimate.appraisals),
+    )
 }
 
 pub fn Estimate.new(policy: Policy, listed: Inventory, paid: Money) -> Estimate {
@@ -63,10 +67,10 @@ pub fn Estimate.new(policy: Policy, listed: Inventory, paid: Money) -> Estimate 
 
   // Python isn't asked the same question twice, since that's slow for a long list.
   losses_worn = valuation.losses_worn(appraisals)
-  old_first = if losses_worn == losses_now {
-    old_now.old_payment
+  first_figure = if losses_worn == losses_now {
+    old_now.old_estimate
   } else {
-    shortcuts.old_estimate(policy, losses_worn)
+    shortcuts.ask_old_module(policy, losses_worn)
   }
 
   Estimate {
@@ -78,6 +82,6 @@ pub fn Estimate.new(policy: Policy, listed: Inventory, paid: Money) -> Estimate 
     verdicts,
     old_now,
     old_replaced,
-    old_first,
+    first_figure,
   }
 }

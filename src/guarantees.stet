@@ -255,7 +255,7 @@ pub proof fn all_receipts_release_the_rest(
 }
 
 // A family is never told that a shortcut worked in a direction that it can't.
-pub proof fn shares_point_the_right_way(policy: Policy, losses: [Loss], shown: Comparison) {
+pub proof fn changes_point_the_right_way(policy: Policy, losses: [Loss], shown: Comparison) {
   require old_terms.is_comparison_of(shown, policy, losses)
 
   // Forgetting part of a deductible, or letting a category pass its limit, can only overpay.
@@ -279,7 +279,7 @@ pub proof fn shares_point_the_right_way(policy: Policy, losses: [Loss], shown: C
 }
 
 // Nor is a shortcut blamed under a policy that gave it nothing to get wrong.
-pub proof fn idle_shortcuts_get_no_share(policy: Policy, losses: [Loss], shown: Comparison) {
+pub proof fn idle_shortcuts_change_nothing(policy: Policy, losses: [Loss], shown: Comparison) {
   require old_terms.is_comparison_of(shown, policy, losses)
 
   claim if policy.deductible == 0 {

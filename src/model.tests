@@ -339,7 +339,7 @@ const shortcuts = [
 ]
 
 // Goes down the list as the old module does, but with the first `mended` shortcuts put right.
-fn Case.old_payment(self, column: Column, mended: Int) -> Int {
+fn Case.old_total(self, column: Column, mended: Int) -> Int {
   if mended == shortcuts.size { return column.total }
 
   var total = 0, used = [0; 3], deductibles = [@deductible(); 3]
@@ -429,15 +429,15 @@ fn Case.payment_part(self, columns: [Column]) -> Text {
   text + "The insurer has paid {money(over)} more than is due now.\n"
 }
 
-fn Case.share(self, column: Column, shortcut: Int) -> Int {
-  @old_payment(column, shortcut + 1) - @old_payment(column, shortcut)
+fn Case.undoing(self, column: Column, shortcut: Int) -> Int {
+  @old_total(column, shortcut + 1) - @old_total(column, shortcut)
 }
 
 fn Case.shortcuts_part(self, columns: [Column]) -> Text {
   var changes = ""
   for at, words in shortcuts {
-    if columns.all(column => @share(column, at) == 0) { continue }
-    changes += row(words, columns, column => change(@share(column, at)))
+    if columns.all(column => @undoing(column, at) == 0) { continue }
+    changes += row(words, columns, column => change(@undoing(column, at)))
   }
 
   is_paid = @paid_cents() != 0
@@ -451,15 +451,15 @@ fn Case.shortcuts_part(self, columns: [Column]) -> Text {
 
   last = if is_paid { "Total for the claim" } else { "Expected payment" }
   "OLD SHORTCUTS | Now | After replacement\n"
-    + row("Old estimate", columns, column => money(@old_payment(column, 0)))
+    + row("Old estimate", columns, column => money(@old_total(column, 0)))
     + changes
     + row(last, columns, column => money(column.total))
     + "\nEach amount is the change from undoing that shortcut, after those above it.\n"
 }
 
 fn Case.first_figure_part(self, now: Column) -> Text {
-  first = @old_payment(@column(@things().map(thing => @worn_value(thing))), 0)
-  if first == @old_payment(now, 0) { return "" }
+  first = @old_total(@column(@things().map(thing => @worn_value(thing))), 0)
+  if first == @old_total(now, 0) { return "" }
   "Before any receipt was submitted, the old estimate was {money(first)}.\n"
 }
 

@@ -1,4 +1,4 @@
-// What the old module pays, in cents, as its shortcuts are undone one by one. As in terms.stet,
+// The old module's total, in cents, as its shortcuts are undone one by one. As in terms.stet,
 // none of this runs.
 import ./policy { Policy }
 import ./settlement { Loss }
@@ -18,14 +18,20 @@ pub spec fn first_line(policy: Policy, losses: [Loss], category: Int) -> Int? {
   line_amount(policy, losses[try losses.find_where(loss => loss.category == category)])
 }
 
-// The payment once this shortcut, and those before it, are undone.
-pub spec fn payment_without(shortcut: Shortcut, policy: Policy, losses: [Loss]) -> Int {
+pub spec fn total_with_all_shortcuts(policy: Policy, losses: [Loss]) -> Int {
+  deductible = policy.deductible.units
+  owed = range_list(0, policy.categories.size).sum(at => {
+    sheet_total(policy, losses, at) - min(first_line(policy, losses, at) else 0, deductible)
+  })
+
+  min(owed, policy.overall_limit.units)
+}
+
+// The total once this shortcut, and those before it, are undone.
+pub spec fn total_after_undoing(shortcut: Shortcut, policy: Policy, losses: [Loss]) -> Int {
   deductible = policy.deductible.units
   categories = range_list(0, policy.categories.size)
   owed = match shortcut {
-    :unknown => categories.sum(at => {
-      sheet_total(policy, losses, at) - min(first_line(policy, losses, at) else 0, deductible)
-    })
     :first_item_only => categories.sum(at => max(sheet_total(policy, losses, at) - deductible, 0))
     :deductible_per_category =>
       max(categories.sum(at => sheet_total(policy, losses, at)) - deductible, 0)
@@ -36,24 +42,24 @@ pub spec fn payment_without(shortcut: Shortcut, policy: Policy, losses: [Loss]) 
   min(owed, policy.overall_limit.units)
 }
 
-// A shortcut's share of the gap is what undoing it adds to the payment before.
-pub spec fn share(shortcut: Shortcut, policy: Policy, losses: [Loss], old_payment: Int) -> Int {
+// A shortcut's change is what undoing it adds to the total before.
+spec fn change(shortcut: Shortcut, policy: Policy, losses: [Loss]) -> Int {
   before = match shortcut {
-    :unknown => old_payment
-    :first_item_only => payment_without(:unknown, policy, losses)
-    :deductible_per_category => payment_without(:first_item_only, policy, losses)
-    :category_limit_per_item => payment_without(:deductible_per_category, policy, losses)
-    :fixed_placement => payment_without(:category_limit_per_item, policy, losses)
+    :first_item_only => total_with_all_shortcuts(policy, losses)
+    :deductible_per_category => total_after_undoing(:first_item_only, policy, losses)
+    :category_limit_per_item => total_after_undoing(:deductible_per_category, policy, losses)
+    :fixed_placement => total_after_undoing(:category_limit_per_item, policy, losses)
   }
 
-  payment_without(shortcut, policy, losses) - before
+  total_after_undoing(shortcut, policy, losses) - before
 }
 
 pub spec fn is_comparison_of(comparison: Comparison, policy: Policy, losses: [Loss]) -> Bool {
-  old_payment = comparison.old_payment.units
+  start = comparison.old_estimate.units + comparison.unexplained.units
   comparison.changes.size == Shortcut.all.size
-    and old_payment + comparison.changes.sum().units == terms.total(policy, losses)
+    and start == total_with_all_shortcuts(policy, losses)
+    and start + comparison.changes.sum().units == terms.total(policy, losses)
     and every shortcut: Shortcut {
-      comparison.change(shortcut).units == share(shortcut, policy, losses, old_payment)
+      comparison.change(shortcut).units == change(shortcut, policy, losses)
     }
 }

@@ -5,7 +5,7 @@ import ./inventory { IgnoredColumn, Row }
 import ./policy { Category, Percent, Policy, Usd }
 import ./receipts { Batch }
 import ./settlement { Settlement, payment, taken_off }
-import ./shortcuts { Shortcut }
+import ./shortcuts { Comparison, Shortcut }
 
 fn shown(amount: Usd) -> Text { amount.text().with_commas() }
 
@@ -102,16 +102,25 @@ fn payment_section(policy: Policy, estimate: Estimate) -> Text {
   text
 }
 
-fn shortcuts_section(estimate: Estimate) -> Text {
-  var changes = List<List<Text>>()
-  for shortcut in Shortcut.all {
-    now = estimate.old_now.change(shortcut)
-    replaced = estimate.old_replaced.change(shortcut)
-    if now != 0 or replaced != 0 {
-      changes.push([shortcut.wording, signed(now), signed(replaced)])
-    }
-  }
+// A step that changed neither column gets no line.
+fn change_line(label: Str, now: Usd, replaced: Usd) -> List<Text>? {
+  if now == 0 and replaced == 0 { return none }
+  [label, signed(now), signed(replaced)]
+}
 
+fn change_lines(now: Comparison, replaced: Comparison) -> List<List<Text>> {
+  var lines = Shortcut.all.filter_map(shortcut => {
+    change_line(shortcut.wording, now.change(shortcut), replaced.change(shortcut))
+  })
+
+  unexplained =
+    change_line("Something else in the old module", now.unexplained, replaced.unexplained)
+  if unexplained is some(line) { lines.insert(0, line) }
+  lines
+}
+
+fn shortcuts_section(estimate: Estimate) -> Text {
+  changes = change_lines(estimate.old_now, estimate.old_replaced)
   if changes.is_empty() {
     same = if estimate.paid == 0 { "the same" } else { "the same as the total" }
     return "The old estimate was {same}. No shortcut changed it.\n"
@@ -119,7 +128,11 @@ fn shortcuts_section(estimate: Estimate) -> Text {
 
   var lines: List<List<Text>> = [
     ["OLD SHORTCUTS", "Now", "After replacement"],
-    ["Old estimate", shown(estimate.old_now.old_payment), shown(estimate.old_replaced.old_payment)],
+    [
+      "Old estimate",
+      shown(estimate.old_now.old_estimate),
+      shown(estimate.old_replaced.old_estimate),
+    ],
   ]
 
   lines.append(changes)
@@ -130,8 +143,8 @@ fn shortcuts_section(estimate: Estimate) -> Text {
 
 // A family was first given the old module's figure for worn values alone.
 fn first_figure_line(estimate: Estimate) -> Text {
-  if estimate.old_first == estimate.old_now.old_payment { return "" }
-  "Before any receipt was submitted, the old estimate was {shown(estimate.old_first)}.\n"
+  if estimate.first_figure == estimate.old_now.old_estimate { return "" }
+  "Before any receipt was submitted, the old estimate was {shown(estimate.first_figure)}.\n"
 }
 
 // The names that more than one row has. A no-break space around one wouldn't tell it apart.

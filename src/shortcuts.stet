@@ -1,22 +1,25 @@
-// Explains the gap between the old module's estimate and the new settlement, by undoing its
-// shortcuts one at a time. They interact, so another order would share out the gap differently.
+// Explains the gap between the old module's estimate and the total, by undoing its shortcuts one
+// at a time. They interact, so another order would split the gap differently.
 import ./adviser { Adviser, CategoryLimits }
 import ./old_terms
 import ./policy { Money, Policy, Usd }
 import ./settlement { Loss, cap, settle, within_item_limit }
 
-// These are in the order that they're undone. `unknown` is whatever the old module does that the
-// others don't account for, which is nothing unless someone changes it.
+// These are in the order that they're undone.
 pub table Shortcut        | wording: Str {
-  unknown                 | "Something else in the old module"
   first_item_only         | "Took the deductible from first items only"
   deductible_per_category | "Took a deductible in every category"
   category_limit_per_item | "Gave each item the whole category limit"
   fixed_placement         | "Ignored where the deductible applies"
 }
 
-// `changes` has what undoing each Shortcut adds to the payment.
-pub data Comparison { old_payment: Money, changes: List<Usd> }
+// The steps from the old estimate to the total. `unexplained` comes first, and undoes whatever the
+// shortcuts don't account for, which is nothing unless someone changes the old module.
+pub data Comparison {
+  old_estimate: Money,
+  unexplained: Usd,
+  changes: List<Usd>,  // from undoing each Shortcut
+}
 
 pub fn Comparison.change(self, shortcut: Shortcut) -> Usd { @changes[Int(shortcut)] }
 
@@ -44,8 +47,8 @@ fn worksheets(policy: Policy, losses: [Loss]) -> List<Worksheet> {
   sheets
 }
 
-fn explain(policy: Policy, losses: [Loss], old_payment: Money) -> Comparison {
-  claim result.old_payment == old_payment
+fn explain(policy: Policy, losses: [Loss], old_estimate: Money) -> Comparison {
+  claim result.old_estimate == old_estimate
   claim old_terms.is_comparison_of(result, policy, losses)
 
   sheets = worksheets(policy, losses)
@@ -55,8 +58,9 @@ fn explain(policy: Policy, losses: [Loss], old_payment: Money) -> Comparison {
   taken_once = max(sheets.sum(sheet => sheet.total) - deductible, 0)
 
   stages = settle(policy, losses).stages
-  payments = [
-    old_payment,
+
+  // The total with all the shortcuts, and then after undoing each.
+  totals = [
     min(from_first_items, policy.overall_limit),
     min(from_each_category, policy.overall_limit),
     min(taken_once, policy.overall_limit),
@@ -64,14 +68,15 @@ fn explain(policy: Policy, losses: [Loss], old_payment: Money) -> Comparison {
     stages.total(policy),
   ]
 
-  // The prover needs the three payments that come from the worksheets to be named.
-  prove payments[1].units == old_terms.payment_without(:unknown, policy, losses)
-  prove payments[2].units == old_terms.payment_without(:first_item_only, policy, losses)
-  prove payments[3].units == old_terms.payment_without(:deductible_per_category, policy, losses)
+  // The prover needs the three totals that come from the worksheets to be named.
+  prove totals[0].units == old_terms.total_with_all_shortcuts(policy, losses)
+  prove totals[1].units == old_terms.total_after_undoing(:first_item_only, policy, losses)
+  prove totals[2].units == old_terms.total_after_undoing(:deductible_per_category, policy, losses)
 
   Comparison {
-    old_payment,
-    changes: List.filled_by(Shortcut.all.size, at => payments[at + 1] - payments[at]),
+    old_estimate,
+    unexplained: totals[0] - old_estimate,
+    changes: List.filled_by(Shortcut.all.size, at => totals[at + 1] - totals[at]),
   }
 }
 
@@ -82,7 +87,7 @@ NegativeEstimate is Shown {
 }
 
 // The old estimate is Python's answer for these losses, under this policy's limits and deductible.
-pub spec fn was_estimated(old_payment: Money, policy: Policy, losses: [Loss]) -> Bool {
+pub spec fn was_estimated(old_estimate: Money, policy: Policy, losses: [Loss]) -> Bool {
   any Adviser.settle(lines, categories, deductible, overall_limit) returned answer {
     lines == losses
       and categories.size == policy.categories.size
@@ -92,11 +97,11 @@ pub spec fn was_estimated(old_payment: Money, policy: Policy, losses: [Loss]) ->
       }
       and deductible == policy.deductible
       and overall_limit == policy.overall_limit
-      and answer == old_payment
+      and answer == old_estimate
   }
 }
 
-pub fn old_estimate(policy: Policy, losses: [Loss]) -> Money {
+pub fn ask_old_module(policy: Policy, losses: [Loss]) -> Money {
   claim if succeeds { was_estimated(result, policy, losses) }
 
   categories = policy.categories.map(category => CategoryLimits {
@@ -104,14 +109,14 @@ pub fn old_estimate(policy: Policy, losses: [Loss]) -> Money {
     limit: category.limit,
   })
 
-  old_payment = Adviser.settle(losses, categories, policy.deductible, policy.overall_limit)
-  if old_payment < 0 { fail NegativeEstimate {} }
-  old_payment
+  old_estimate = Adviser.settle(losses, categories, policy.deductible, policy.overall_limit)
+  if old_estimate < 0 { fail NegativeEstimate {} }
+  old_estimate
 }
 
 pub fn compare(policy: Policy, losses: [Loss]) -> Comparison {
   claim if succeeds { old_terms.is_comparison_of(result, policy, losses) }
-  claim if succeeds { was_estimated(result.old_payment, policy, losses) }
+  claim if succeeds { was_estimated(result.old_estimate, policy, losses) }
 
-  explain(policy, losses, old_estimate(policy, losses))
+  explain(policy, losses, ask_old_module(policy, losses))
 }

@@ -3,8 +3,9 @@ import ./helpers { Coins, OneOfThree, SmallPolicy, furniture, household, jewelry
 // Returns the old estimate, and the shortcuts that changed it.
 fn changes(policy: Policy, losses: [Loss]) -> (Usd, List<(Shortcut, Usd)>) {
   comparison = compare(policy, losses)
+  expect comparison.unexplained == 0
   all = Shortcut.all.map(shortcut => (shortcut, comparison.change(shortcut)))
-  (comparison.old_payment, all.filter(((_, change)) => change != 0))
+  (comparison.old_estimate, all.filter(((_, change)) => change != 0))
 }
 
 test "a cheap first thing let the old module forget most of the deductible" {
@@ -35,12 +36,13 @@ test "the known shortcuts account for all that the old module does" (
   small: SmallPolicy,
   lines: [(OneOfThree, Coins)],
 ) {
-  expect compare(small.policy(), small.losses(lines)).change(:unknown) == 0
+  expect compare(small.policy(), small.losses(lines)).unexplained == 0
 }
 
 test "a change to the old module isn't blamed on a known shortcut" {
   Adviser.settle.answer_next(450)
-  expect changes(household(), [loss(furniture, 900)]) == (450, [(:unknown, -50)])
+  expect compare(household(), [loss(furniture, 900)])
+    == Comparison { old_estimate: 450, unexplained: -50, changes: [0, 0, 0, 0] }
 }
 
 test "a negative estimate from Python is refused" {
