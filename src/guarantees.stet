@@ -1,5 +1,5 @@
 // What a family can rely on, whatever the policy and whatever was lost.
-import ./inventory { Receipt }
+import ./inventory { Receipt, Share }
 import ./old_terms
 import ./policy { Money, Policy }
 import ./receipts { Batch }
@@ -141,12 +141,20 @@ pub proof fn a_row_counts_as_its_things(grouped: [Appraisal], singles: [Appraisa
   one_thing_to_a_row(singles, terms.all_things(grouped))
 }
 
+spec fn own_receipt(share: Share) -> Receipt? {
+  match share {
+    :not_bought => none
+    :in_hand(spent) => Receipt { spent, covers: 1, is_submitted: false }
+    :submitted(spent) => Receipt { spent, covers: 1, is_submitted: true }
+  }
+}
+
 spec fn is_row_for(single: Appraisal, thing: Thing) -> Bool {
   single.row.quantity == 1
     and single.row.category == thing.category
     and single.row.cost_new == thing.cost_new
     and single.worn_value == thing.worn_value
-    and single.row.receipt == thing.receipt
+    and single.row.receipt == own_receipt(thing.share)
 }
 
 proof fn one_thing_to_a_row(singles: [Appraisal], things: [Thing]) {
@@ -160,8 +168,8 @@ proof fn one_thing_to_a_row(singles: [Appraisal], things: [Thing]) {
   }
 }
 
-spec fn cents_spent(receipt: Receipt) -> Int {
-  match receipt {
+spec fn cents_spent(share: Share) -> Int {
+  match share {
     :not_bought => 0
     :in_hand(spent) | :submitted(spent) => spent.units
   }
@@ -171,7 +179,7 @@ spec fn cents_spent(receipt: Receipt) -> Int {
 pub proof fn shares_add_up_to_the_receipt(appraisal: Appraisal) {
   spec things = appraisal.things()
   claim things.size == appraisal.row.quantity
-  claim things.sum(thing => cents_spent(thing.receipt)) == cents_spent(appraisal.row.receipt)
+  claim things.sum(thing => cents_spent(thing.share)) == (appraisal.row.receipt?.spent.units else 0)
 
   first_shares_add_up(appraisal, appraisal.row.quantity)
 }
@@ -179,9 +187,9 @@ pub proof fn shares_add_up_to_the_receipt(appraisal: Appraisal) {
 proof fn first_shares_add_up(appraisal: Appraisal, count: Size) {
   require count <= appraisal.row.quantity
 
-  spec spent = cents_spent(appraisal.row.receipt)
-  spec among = appraisal.row.receipt_covers else appraisal.row.quantity
-  claim terms.things_in(appraisal)[..count].sum(thing => cents_spent(thing.receipt))
+  spec spent = appraisal.row.receipt?.spent.units else 0
+  spec among = appraisal.row.receipt?.covers else appraisal.row.quantity
+  claim terms.things_in(appraisal)[..count].sum(thing => cents_spent(thing.share))
     == min(count, among) * (spent / among) + min(count, spent % among)
 
   if count > 0 { first_shares_add_up(appraisal, count - 1) }
@@ -191,12 +199,12 @@ proof fn first_shares_add_up(appraisal: Appraisal, count: Size) {
 // is bought at its cost new. If that's 0, it can be left as it is, since a receipt of 0 can't be
 // submitted. This says nothing of what either of them counts for.
 spec fn has_receipt_submitted(before: Thing, after: Thing) -> Bool {
-  price = match before.receipt {
+  price = match before.share {
     :not_bought => before.cost_new
     :in_hand(spent) | :submitted(spent) => spent
   }
 
-  after == Thing { ..before, receipt: :submitted(price) } or (price == 0 and after == before)
+  after == Thing { ..before, share: :submitted(price) } or (price == 0 and after == before)
 }
 
 // A family that submits one receipt, and runs the command again, gets just what it was promised.

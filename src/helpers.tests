@@ -59,17 +59,15 @@ pub data SmallRow {
 
 pub fn SmallRow.appraisal(self, coin: Coin) -> Appraisal {
   cost_new = coin.worth * (@worn + @wear)
-  receipt: Receipt = if @is_submitted {
-    :submitted(coin.times(@spent) else cost_new)
-  } else if coin.times(@spent) is some(spent) {
-    :in_hand(spent)
+  spent = coin.times(@spent)
+  covers = 1 + @more_bought
+  receipt: Receipt? = if @is_submitted {
+    submitted(spent else cost_new, covers)
   } else {
-    :not_bought
+    spent.map(amount => in_hand(amount, covers))
   }
 
-  quantity = 1 + @more_bought + @more_lost
-  covers: Quantity? = if receipt is :not_bought { none } else { 1 + @more_bought }
-  appraisal(@category, coin.worth * @worn, cost_new, receipt, quantity, covers)
+  appraisal(@category, coin.worth * @worn, cost_new, receipt, covers + @more_lost)
 }
 
 pub const furniture = 0
@@ -96,8 +94,16 @@ pub fn household(deductible_applies: Placement = :after_limits) -> Policy {
 
 pub fn loss(category: Size, amount: Money) -> Loss { Loss { category, amount } }
 
+pub fn in_hand(spent: Money, covers: Quantity = 1) -> Receipt {
+  Receipt { spent, covers, is_submitted: false }
+}
+
+pub fn submitted(spent: Money, covers: Quantity = 1) -> Receipt {
+  Receipt { spent, covers, is_submitted: true }
+}
+
 // Tests that need another row change a copy of this one.
-pub fn sofa(age: Age, receipt: Receipt = :not_bought) -> Row {
+pub fn sofa(age: Age, receipt: Receipt? = none) -> Row {
   Row { line: 2, name: "Sofa", category: furniture, cost_new: 1000, age, receipt }
 }
 
@@ -105,11 +111,10 @@ pub fn appraisal(
   category: Size,
   worn_value: Money,
   cost_new: Money,
-  receipt: Receipt = :not_bought,
+  receipt: Receipt? = none,
   quantity: Quantity = 1,
-  receipt_covers: Quantity? = none,
 ) -> Appraisal {
-  Appraisal.of(Row { ..sofa(1, receipt), category, cost_new, quantity, receipt_covers }, worn_value)
+  Appraisal.of(Row { ..sofa(1), category, cost_new, quantity, receipt }, worn_value)
 }
 
 // A way to write a number below 100, which would suit any field of either file.

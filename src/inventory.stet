@@ -12,49 +12,37 @@ pub type Quantity = Int where 1 <= it <= 9999
 
 const max_grouped_things = 1_000_000  // in all the rows of two or more
 
-// The receipt for a replacement, with what was spent on it.
-pub type Receipt = not_bought | in_hand(Money) | submitted(Money)
+// A row's one receipt, for replacements. `spent` is the total for all the things that it covers.
+pub data Receipt { spent: Money, covers: Quantity, is_submitted: Bool }
 
-// One row of the inventory. Its cost and age are for one thing, and its receipt is the total spent.
+// One row of the inventory. Its cost and age are for one thing.
 pub data Row {
   line: Size,  // in the file, counting from 1
   name: Text,
   category: Size,  // a position in the policy's list
   cost_new: Money,
   age: Age,
-  receipt: Receipt,
   quantity: Quantity = 1,
-  receipt_covers: Quantity? = none,  // none if a receipt is for all the things
-} where (receipt_covers else quantity) <= quantity
+  receipt: Receipt? = none,  // none until a replacement is bought
+} where (receipt?.covers else 0) <= quantity
 
 // How many of the things have been replaced. They come first in the row.
-pub fn Row.bought(self) -> Size {
-  if @receipt is :not_bought { 0 } else { @receipt_covers else @quantity }
-}
+pub fn Row.bought(self) -> Size { @receipt?.covers else 0 }
 
-pub fn Row.spent(self) -> Money {
-  match @receipt {
-    :not_bought => 0
-    :in_hand(amount) | :submitted(amount) => amount
-  }
-}
+// One thing's part of its row's receipt, with what was spent on that thing alone.
+pub type Share = not_bought | in_hand(Money) | submitted(Money)
 
 // A receipt is shared evenly, and any cents left over go one each to the first things.
-fn share(spent: Money, among: Quantity, at: Size) -> Money {
-  Usd.units(spent.units / among + Int(at < spent.units % among))
-}
-
-// The receipt that one of the row's things would have on a row of its own.
-pub fn Row.receipt_of(self, at: Size) -> Receipt {
+pub fn Row.share_of(self, at: Size) -> Share {
   require at < @quantity
-  claim result == terms.receipt_of(self, at)
+  claim result == terms.share_of(self, at)
 
-  if at >= @bought() { return :not_bought }
-  match @receipt {
-    :not_bought => :not_bought
-    :in_hand(spent) => :in_hand(share(spent, @bought(), at))
-    :submitted(spent) => :submitted(share(spent, @bought(), at))
-  }
+  receipt = @receipt else return :not_bought
+  if at >= receipt.covers { return :not_bought }
+
+  cents = receipt.spent.units
+  spent = Usd.units(cents / receipt.covers + Int(at < cents % receipt.covers))
+  if receipt.is_submitted { :submitted(spent) } else { :in_hand(spent) }
 }
 
 pub type Column = item | category | cost_new | age_years | receipt | submitted
@@ -145,22 +133,6 @@ fn Line.decimal<D: Decimal>(self, column: Column) -> D {
   number
 }
 
-// Spreadsheets put 0 for "not bought yet", so that means the same as a blank.
-fn Line.spent(self) -> Money? {
-  if @cell(:receipt) == "" { return none }
-  amount = @decimal<Usd>(:receipt)
-  if amount == 0 { none } else { amount }
-}
-
-fn Line.receipt(self) -> Receipt {
-  spent = @spent()
-  match @cell(:submitted).lower_ascii() {
-    "yes" => :submitted(spent else fail Problem.submitted_without_amount)
-    "no" | "" => if spent is some(amount) { :in_hand(amount) } else { :not_bought }
-    else => fail Problem.not_yes_or_no(@cell(:submitted))
-  }
-}
-
 fn read_quantity(written: Str) -> Quantity? {
   Quantity.of(try unicode.trim(written).parse_digits(10))
 }
@@ -177,31 +149,48 @@ fn Line.quantity(self) -> Quantity {
   agreed else 1
 }
 
-fn Line.receipt_covers(self, quantity: Quantity) -> Quantity? {
-  written = @cells[try @header.receipt_covers]
-  if written.is_blank() { return none }
-  if @spent() is none { fail Problem.covers_without_receipt }
-  covers = read_quantity(written) else fail Problem.covers_out_of_range
+fn Line.is_submitted(self) -> Bool {
+  match @cell(:submitted).lower_ascii() {
+    "yes" => true
+    "no" | "" => false
+    else => fail Problem.not_yes_or_no(@cell(:submitted))
+  }
+}
+
+fn Line.receipt(self, quantity: Quantity) -> Receipt? {
+  // Spreadsheets put 0 for "not bought yet", so that means the same as a blank.
+  spent = if @cell(:receipt) == "" { Usd(0) } else { @decimal<Usd>(:receipt) }
+  is_submitted = @is_submitted()
+  count = if @header.receipt_covers is some(at) { @cells[at][..] } else { "" }
+  if spent == 0 {
+    if is_submitted { fail Problem.submitted_without_amount }
+    if not count.is_blank() { fail Problem.covers_without_receipt }
+    return none
+  }
+
+  covers = if count.is_blank() {
+    quantity
+  } else {
+    read_quantity(count) else fail Problem.covers_out_of_range
+  }
+
   if covers > quantity { fail Problem.covers_out_of_range }
-  covers
+  if spent.units < covers { fail Problem.receipt_too_small }
+  Receipt { spent, covers, is_submitted }
 }
 
 fn Line.to_row(self, policy: Policy) -> Row {
   quantity = @quantity()
   category = @required(:category)
-  row = Row {
+  Row {
     line: @number,
     name: @required(:item),
     category: policy.find_category(category) else fail Problem.unknown_category(category),
     cost_new: @decimal<Usd>(:cost_new),
     age: Age.of(@decimal<Years>(:age_years)) else fail Problem.year_for_age,
-    receipt: @receipt(),
     quantity,
-    receipt_covers: @receipt_covers(quantity),
+    receipt: @receipt(quantity),
   }
-
-  if row.spent().units < row.bought() { fail Problem.receipt_too_small }
-  row
 }
 
 // A row is one line. Each is read by itself, so that a stray quote, such as a ditto mark, can't
@@ -265,8 +254,8 @@ spec fn is_empty_line(written: Str) -> Bool {
   }
 }
 
-spec fn is_free(receipt: Receipt) -> Bool {
-  match receipt {
+spec fn is_free(share: Share) -> Bool {
+  match share {
     :not_bought => false
     :in_hand(spent) | :submitted(spent) => spent == 0
   }
@@ -298,7 +287,7 @@ pub fn parse(text: Str, policy: Policy) -> Inventory {
   // No thing is taken to have been replaced for nothing.
   claim if succeeds {
     every row in result.rows {
-      every at in 0..row.quantity { not is_free(terms.receipt_of(row, at)) }
+      every at in 0..row.quantity { not is_free(terms.share_of(row, at)) }
     }
   }
 

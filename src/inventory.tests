@@ -1,4 +1,4 @@
-import ./helpers { Spelling, furniture, household, jewelry }
+import ./helpers { Spelling, furniture, household, in_hand, jewelry, submitted }
 import ./sheets { Layout }
 
 const heading = "item,category,cost_new,age_years,receipt,submitted"
@@ -27,9 +27,9 @@ test "an inventory is read" {
       category: furniture,
       cost_new: 1200.50,
       age: 2.5,
-      receipt: :not_bought,
+      receipt: none,
     },
-    Row { line: 3, name: "Ring", category: jewelry, cost_new: 900, age: 0, receipt: :in_hand(850) },
+    Row { line: 3, name: "Ring", category: jewelry, cost_new: 900, age: 0, receipt: in_hand(850) },
   ]
 
   expect parse_rows("") == []
@@ -46,7 +46,7 @@ test "a spreadsheet's extra columns, spaces and empty rows are accepted" {
       category: furniture,
       cost_new: 300,
       age: 1,
-      receipt: :submitted(280),
+      receipt: submitted(280),
     },
   ]
 }
@@ -138,7 +138,7 @@ test "a sheet's layout never changes the rows that are read" (layout: Layout) {
     category: furniture,
     cost_new: 300.25,
     age: 1.5,
-    receipt: :submitted(280),
+    receipt: submitted(280),
   }
 
   ring = Row {
@@ -147,7 +147,7 @@ test "a sheet's layout never changes the rows that are read" (layout: Layout) {
     category: jewelry,
     cost_new: 900,
     age: 0,
-    receipt: :not_bought,
+    receipt: none,
   }
 
   expect rows_in(sheet.text) == [desk, ring, Row { ..desk, line: sheet.lines[3] }]
@@ -182,7 +182,7 @@ test "a number is read if it's plain, with at most two places, and otherwise ref
       expected[Int(column) - Int(Column.cost_new)] = hundredths
       [cost, age, spent] = expected
       expect row.cost_new.units == cost and row.age.units == age
-      expect row.receipt == if spent == 0 { :not_bought } else { :in_hand(Usd.units(spent)) }
+      expect row.receipt == if spent == 0 { none } else { in_hand(Usd.units(spent)) }
     } else {
       expect parse_rows(written) fails Mistake { line: 2, problem: :not_a_number(column) }
     }
@@ -370,7 +370,14 @@ test "a row is read just when its quantities are blank or the same whole number"
   if given.all(things => things is not none and things == given[0]) {
     desk = Row { ..parse_rows(desk_row)[0], line: sheet.lines[1] }
     quantity = if given is [some(things), ..] { things } else { 1 }
-    expect rows_in(sheet.text) == [desk, Row { ..desk, line: sheet.lines[2], quantity }]
+    desks = Row {
+      ..desk,
+      line: sheet.lines[2],
+      quantity,
+      receipt: submitted(280, covers: quantity),
+    }
+
+    expect rows_in(sheet.text) == [desk, desks]
   } else {
     message = answer_to(sheet.text)
     expect message.starts_with("line {sheet.lines[2]}: ") and message.contains("quantity")

@@ -11,13 +11,17 @@ pub type Batch = in_hand | not_bought
 
 pub fn Batch.count_in(self, row: Row) -> Size {
   match self {
-    :in_hand => if row.receipt is :in_hand(_) { row.bought() } else { 0 }
+    :in_hand => if row.receipt is some(receipt) and not receipt.is_submitted {
+      receipt.covers
+    } else {
+      0
+    }
     :not_bought => row.quantity - row.bought()
   }
 }
 
 fn Batch.has(self, thing: Thing) -> Bool {
-  (self, thing.receipt) is (:in_hand, :in_hand(_)) | (:not_bought, :not_bought)
+  (self, thing.share) is (:in_hand, :in_hand(_)) | (:not_bought, :not_bought)
 }
 
 pub type Verdict = useful(Usd) | no_gain(Obstacle)
@@ -132,8 +136,8 @@ pub spec fn are_verdicts_on(
 
 pub spec fn is_in(thing: Thing, batch: Batch) -> Bool {
   match batch {
-    :in_hand => thing.receipt is :in_hand(_)
-    :not_bought => thing.receipt is :not_bought
+    :in_hand => thing.share is :in_hand(_)
+    :not_bought => thing.share is :not_bought
   }
 }
 
@@ -194,9 +198,7 @@ spec fn is_true(
   match reason {
     :nothing_held_back => appraisal.worn_value == row.cost_new
     :spent_too_little => every thing in terms.things_in(appraisal) {
-      if is_in(thing, batch) {
-        thing.receipt is :in_hand(spent) and spent <= thing.worn_value
-      }
+      if is_in(thing, batch) { thing.share is :in_hand(spent) and spent <= thing.worn_value }
     }
     :deductible => terms.total(policy, after) == 0
       and terms.after_category_limits(policy, after) > 0

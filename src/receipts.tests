@@ -1,4 +1,6 @@
-import ./helpers { Coins, SmallRow, SmallPolicy, appraisal, furniture, household, jewelry }
+import ./helpers {
+  Coins, SmallRow, SmallPolicy, appraisal, furniture, household, in_hand, jewelry, submitted,
+}
 import ./inventory { Receipt }
 
 // For rows that have at most one outstanding receipt.
@@ -15,7 +17,7 @@ test "a receipt releases the wear, as far as the limits leave room" {
     appraisal(furniture, 3900, 5000),
     appraisal(jewelry, 700, 1000),
     appraisal(jewelry, 750, 1000),
-    appraisal(furniture, 600, 1000, :submitted(1000)),
+    appraisal(furniture, 600, 1000, submitted(1000)),
   ]
 
   expect only_verdicts(household(), appraisals)
@@ -25,10 +27,10 @@ test "a receipt releases the wear, as far as the limits leave room" {
 test "a receipt that gains nothing says why" {
   appraisals = [
     appraisal(furniture, 600, 600),
-    appraisal(furniture, 600, 1000, :in_hand(600)),
+    appraisal(furniture, 600, 1000, in_hand(600)),
     appraisal(furniture, 4000, 5000),
     appraisal(jewelry, 800, 1000),
-    appraisal(jewelry, 700, 1000, :submitted(700)),
+    appraisal(jewelry, 700, 1000, submitted(700)),
     appraisal(furniture, 3300, 4000),
   ]
 
@@ -58,23 +60,25 @@ test "a row's things are submitted together, each under its own item limit" {
 }
 
 test "a receipt is useful if just one of its shares is above the worn value" {
-  expect only_verdicts(household(), [appraisal(furniture, 600, 1000, :in_hand(1800.01), 3)])
-    == [:useful(0.01)]
-  expect only_verdicts(household(), [appraisal(furniture, 600, 1000, :in_hand(1800), 3)])
-    == [:no_gain(:spent_too_little)]
+  expect only_verdicts(household(), [
+    appraisal(furniture, 600, 1000, in_hand(1800.01, covers: 3), quantity: 3),
+  ]) == [:useful(0.01)]
+  expect only_verdicts(household(), [
+    appraisal(furniture, 600, 1000, in_hand(1800, covers: 3), quantity: 3),
+  ]) == [:no_gain(:spent_too_little)]
 }
 
 test "a row's two receipts are each judged alone" {
-  chairs = [appraisal(furniture, 168, 200, :in_hand(380), 6, 2)]
+  chairs = [appraisal(furniture, 168, 200, in_hand(380, covers: 2), quantity: 6)]
   expect verdicts(household(), chairs, paid: 0)
     == [Verdicts { in_hand: :useful(44), not_bought: :useful(128) }]
 
   // Either would fill the category.
-  rings = [appraisal(jewelry, 700, 1000, :in_hand(1000), 2, 1)]
+  rings = [appraisal(jewelry, 700, 1000, in_hand(1000, covers: 1), quantity: 2)]
   expect verdicts(household(), rings, paid: 0)
     == [Verdicts { in_hand: :useful(100), not_bought: :useful(100) }]
 
-  sent = [appraisal(furniture, 168, 200, :submitted(380), 6, 2)]
+  sent = [appraisal(furniture, 168, 200, submitted(380, covers: 2), quantity: 6)]
   expect verdicts(household(), sent, paid: 0) == [Verdicts { not_bought: :useful(128) }]
 }
 
@@ -105,16 +109,16 @@ test "a limit isn't blamed for a receipt that only an overpayment stops" {
 // The rows that a family writes once they've submitted one of this row's receipts.
 fn with_receipt_submitted(before: Appraisal, batch: Batch) -> List<Appraisal> {
   row = before.row
-  bought = if row.receipt is :not_bought { 0 } else { row.receipt_covers else row.quantity }
+  bought = row.receipt?.covers else 0
   rest = row.quantity - bought
   var rows = List<Row>()
   if batch is :in_hand {
-    :in_hand(spent) = row.receipt else panic("there's no receipt in hand")
-    rows.push(Row { ..row, receipt: :submitted(spent) })
+    receipt = row.receipt else panic("there's no receipt in hand")
+    expect not receipt.is_submitted
+    rows.push(Row { ..row, receipt: Receipt { ..receipt, is_submitted: true } })
   } else {
     if bought > 0 { rows.push(Row { ..row, quantity: bought }) }
-    receipt = Receipt.submitted(row.cost_new * rest)
-    rows.push(Row { ..row, receipt, quantity: rest, receipt_covers: none })
+    rows.push(Row { ..row, quantity: rest, receipt: submitted(row.cost_new * rest, covers: rest) })
   }
 
   rows.map(written => Appraisal.of(written, before.worn_value))

@@ -29,7 +29,7 @@ fn price_of_one_line(row: Row) -> Text? {
   count = row.bought()
   if count < 2 { return none }
 
-  spent = row.spent()
+  spent = try row.receipt?.spent
   all_new = row.cost_new * count
   if (spent - row.cost_new).abs() >= (spent - all_new).abs() { return none }
   "Line {row.line}: the receipt of {shown(spent)} is read as the total for {count} things, "

@@ -1,21 +1,22 @@
 // What a policy owes, in cents, as the claims state it. None of this runs, and it shares no
 // arithmetic with the code that it judges.
-import ./inventory { Row, Quantity, Receipt }
+import ./inventory { Row, Quantity, Share }
 import ./policy { Money, Policy, Usd }
 import ./settlement { Loss, Settlement, Stages }
 import ./valuation { Appraisal, Thing }
 
 // What the thing at this position gets, if the cents are dealt out in turn from the first.
-spec fn share(spent: Money, among: Quantity, at: Int) -> Money {
+spec fn dealt(spent: Money, among: Quantity, at: Int) -> Money {
   if not (0 <= at < among) { return 0 }
   Usd.units((spent.units + among - 1 - at) / among)
 }
 
-pub spec fn receipt_of(row: Row, at: Int) -> Receipt {
-  covered = row.receipt_covers else row.quantity
+pub spec fn share_of(row: Row, at: Int) -> Share {
   match row.receipt {
-    :in_hand(spent) if at < covered => :in_hand(share(spent, covered, at))
-    :submitted(spent) if at < covered => :submitted(share(spent, covered, at))
+    some(receipt) if at < receipt.covers => {
+      spent = dealt(receipt.spent, receipt.covers, at)
+      if receipt.is_submitted { :submitted(spent) } else { :in_hand(spent) }
+    }
     else => :not_bought
   }
 }
@@ -25,7 +26,7 @@ pub spec fn things_in(appraisal: Appraisal) -> List<Thing> {
     category: appraisal.row.category,
     cost_new: appraisal.row.cost_new,
     worn_value: appraisal.worn_value,
-    receipt: receipt_of(appraisal.row, at),
+    share: share_of(appraisal.row, at),
   })
 }
 
@@ -41,14 +42,14 @@ spec fn receipt_value(thing: Thing, spent: Money) -> Money {
 }
 
 pub spec fn value_now(thing: Thing) -> Money {
-  match thing.receipt {
+  match thing.share {
     :not_bought | :in_hand(_) => thing.worn_value
     :submitted(spent) => receipt_value(thing, spent)
   }
 }
 
 pub spec fn value_replaced(thing: Thing) -> Money {
-  match thing.receipt {
+  match thing.share {
     :not_bought => thing.cost_new
     :in_hand(spent) | :submitted(spent) => receipt_value(thing, spent)
   }

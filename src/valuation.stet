@@ -1,6 +1,6 @@
 // What each thing counts for, now and once its receipt is in. The wear comes from Python.
 import ./adviser { Adviser }
-import ./inventory { Row, Receipt }
+import ./inventory { Row, Share }
 import ./policy { Money, Policy, Usd }
 import ./settlement { Loss }
 import ./terms
@@ -45,7 +45,7 @@ pub fn appraise(policy: Policy, row: Row) -> Appraisal {
 }
 
 // One of a row's things, with its share of the receipt. It has its own item limit.
-pub data Thing { category: Size, cost_new: Money, worn_value: Money, receipt: Receipt }
+pub data Thing { category: Size, cost_new: Money, worn_value: Money, share: Share }
   where worn_value <= cost_new
 
 pub fn Appraisal.things(self) -> List<Thing> {
@@ -55,7 +55,7 @@ pub fn Appraisal.things(self) -> List<Thing> {
     category: @row.category,
     cost_new: @row.cost_new,
     worn_value: @worn_value,
-    receipt: @row.receipt_of(at),
+    share: @row.share_of(at),
   })
 }
 
@@ -65,7 +65,7 @@ pub fn Thing.replaced_value(self) -> Money {
   claim result == terms.value_replaced(self)
   claim @worn_value <= result <= @cost_new
 
-  match @receipt {
+  match @share {
     :not_bought => @cost_new
     :in_hand(spent) | :submitted(spent) => max(min(spent, @cost_new), @worn_value)
   }
@@ -75,7 +75,7 @@ pub fn Thing.loss_now(self) -> Loss {
   claim result == terms.loss_now(self)
   claim @worn_value <= result.amount <= @cost_new
 
-  amount = if @receipt is :submitted(_) { @replaced_value() } else { @worn_value }
+  amount = if @share is :submitted(_) { @replaced_value() } else { @worn_value }
   Loss { category: @category, amount }
 }
 

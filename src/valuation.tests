@@ -1,4 +1,4 @@
-import ./helpers { furniture, household, jewelry, sofa }
+import ./helpers { furniture, household, in_hand, jewelry, sofa, submitted }
 import ./inventory { Age, Receipt }
 import ./policy { Usd }
 
@@ -21,23 +21,23 @@ test "an impossible value from Python is refused" {
   expect appraise(household(), sofa(1)) fails ImpossibleValue { name: "Sofa" }
 }
 
-fn now_and_replaced(receipt: Receipt) -> (Usd, Usd) {
+fn now_and_replaced(receipt: Receipt?) -> (Usd, Usd) {
   [thing] = appraise(household(), sofa(4, receipt)).things() else panic("it's one sofa")
   (thing.loss_now().amount, thing.loss_replaced().amount)
 }
 
 test "a receipt counts once it's submitted, between the worn value and the cost new" {
-  expect now_and_replaced(:not_bought) == (600, 1000)
-  expect now_and_replaced(:in_hand(900)) == (600, 900)
-  expect now_and_replaced(:submitted(900)) == (900, 900)
-  expect now_and_replaced(:submitted(1500)) == (1000, 1000)
-  expect now_and_replaced(:submitted(100)) == (600, 600)
+  expect now_and_replaced(none) == (600, 1000)
+  expect now_and_replaced(in_hand(900)) == (600, 900)
+  expect now_and_replaced(submitted(900)) == (900, 900)
+  expect now_and_replaced(submitted(1500)) == (1000, 1000)
+  expect now_and_replaced(submitted(100)) == (600, 600)
 }
 
 test "a receipt is shared evenly, and the cents left over go to the first things" {
-  things = appraise(household(), Row { ..sofa(4, :in_hand(550)), quantity: 3 }).things()
-  expect things.map(thing => thing.receipt)
-    == [:in_hand(183.34), :in_hand(183.33), :in_hand(183.33)]
+  things =
+    appraise(household(), Row { ..sofa(4), quantity: 3, receipt: in_hand(550, covers: 3) }).things()
+  expect things.map(thing => thing.share) == [:in_hand(183.34), :in_hand(183.33), :in_hand(183.33)]
 }
 
 test "each share counts between one thing's worn value and its cost new" {
@@ -47,7 +47,8 @@ test "each share counts between one thing's worn value and its cost new" {
     (Usd(2000.01), Usd(1000), Usd(1000)),
   )
 
-  sofas = appraise(household(), Row { ..sofa(4, :submitted(spent)), quantity: 2 })
+  sofas =
+    appraise(household(), Row { ..sofa(4), quantity: 2, receipt: submitted(spent, covers: 2) })
   expect losses_now([sofas]).map(loss => loss.amount) == [first, second]
 }
 
@@ -58,7 +59,7 @@ test "Python values a row once, however many things it has" {
 }
 
 test "the receipt's things come first, and the rest aren't bought yet" {
-  row = Row { ..sofa(4, :submitted(1800.01)), quantity: 3, receipt_covers: 2 }
-  expect appraise(household(), row).things().map(thing => thing.receipt)
+  row = Row { ..sofa(4), quantity: 3, receipt: submitted(1800.01, covers: 2) }
+  expect appraise(household(), row).things().map(thing => thing.share)
     == [:submitted(900.01), :submitted(900), :not_bought]
 }
