@@ -4,6 +4,7 @@ import io
 import system
 import ./estimate { Estimate, is_estimate_of }
 import ./inventory { Inventory }
+import ./inventory_csv
 import ./numbers
 import ./policy { Money, Policy, Usd }
 import ./report
@@ -53,7 +54,7 @@ spec fn is_policy_in(file: cli.File, cover: Policy) -> Bool {
 
 spec fn is_inventory_in(file: cli.File, cover: Policy, listed: Inventory) -> Bool {
   any read(opened) returned text {
-    opened == file and inventory.parse(text, cover) returns parsed and parsed == listed
+    opened == file and inventory_csv.parse(text, cover) returns parsed and parsed == listed
   }
 }
 
@@ -76,7 +77,7 @@ fn run(options: Options) {
   cover = policy.parse(policy_text) catch e { fail Failure { message: "{options.policy}: {e}" } }
 
   inventory_text = read(options.inventory)
-  listed = inventory.parse(inventory_text, cover) catch e {
+  listed = inventory_csv.parse(inventory_text, cover) catch e {
     fail Failure { message: "{options.inventory}: {e}" }
   }
 
