@@ -40,7 +40,10 @@ pub fn Row.share_of(self, at: Size) -> Share {
   if receipt.is_submitted { :submitted(spent) } else { :in_hand(spent) }
 }
 
-// A column that isn't read, though it has a cell that isn't blank. Columns count from 1.
-pub data IgnoredColumn { number: Size, name: Text }
+// A column of the file that isn't read. Its position counts from 0.
+pub data IgnoredColumn { position: Size, name: Text }
 
-pub data Inventory { rows: List<Row>, ignored: List<IgnoredColumn> }
+pub data Inventory {
+  rows: List<Row>,
+  ignored: List<IgnoredColumn>,  // just those with a cell that isn't blank
+}

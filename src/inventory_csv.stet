@@ -31,7 +31,7 @@ pub type Problem =
   | covers_twice
   | covers_out_of_range
   | covers_without_receipt
-  | total_too_large
+  | costs_too_large
 
 Mistake is Shown {
   fn text(self) -> LogLine {
@@ -57,27 +57,74 @@ Mistake is Shown {
       :covers_out_of_range =>
         "receipt_covers must be a whole number from 1 to the row's quantity, or blank"
       :covers_without_receipt => "receipt_covers must be blank if there's no receipt"
-      :total_too_large => "the costs are too large to add up"
+      :costs_too_large => "the costs are too large to add up"
     }
 
     "line {@line}: {problem}"
   }
 }
 
-data Header {
-  width: Size,
-  positions: List<Size>,   // the place of each Column among the cells
-  quantities: List<Size>,  // the places of any columns that count a row's things
-  receipt_covers: Size?,
-  others: List<OtherColumn>,
+// What a cell of the header says that its column holds.
+type Heading = required(Column) | quantity | receipt_covers | other
+
+fn read_heading(cell: Str) -> Heading {
+  name = cell.trim().lower_ascii()
+  if Column.from_name(name) is some(column) { return :required(column) }
+
+  // A file that lacks a required column is refused, but one of these would just be ignored. So they
+  // are also recognized with no-break spaces around them, which `trim` leaves.
+  match unicode.trim(name) {
+    "quantity" | "qty" | "qty." => :quantity
+    "receipt_covers" => :receipt_covers
+    else => :other
+  }
 }
 
-data OtherColumn { at: Size, name: Text, is_filled: Bool = false }
+// Where each column is among a line's cells.
+data Header {
+  line: Size,
+  width: Size,
+  required: List<Size>,    // one for each Column
+  quantities: List<Size>,  // any number of columns may count a row's things
+  receipt_covers: Size?,
+  ignored: List<IgnoredColumn>,
+}
+
+fn positions_of(wanted: Heading, headings: [Heading]) -> List<Size> {
+  var positions = List<Size>()
+  for position, heading in headings {
+    if heading == wanted { positions.push(position) }
+  }
+
+  positions
+}
+
+fn read_header(cells: [Text], line: Size) -> Header {
+  headings = cells.map(cell => read_heading(cell))
+  required: List<Size> = Column.all.map(column => {
+    positions = positions_of(:required(column), headings)
+    if positions.size > 1 { fail csv.ParseError { line, kind: :duplicate_column } }
+    positions.first() else fail Mistake { line, problem: :missing_column(column.name) }
+  })
+
+  covers = positions_of(:receipt_covers, headings)
+  if covers.size > 1 { fail Mistake { line, problem: :covers_twice } }
+
+  Header {
+    line,
+    width: cells.size,
+    required,
+    quantities: positions_of(:quantity, headings),
+    receipt_covers: covers.first(),
+    ignored: positions_of(:other, headings)
+      .map(position => IgnoredColumn { position, name: unicode.trim(cells[position]) }),
+  }
+}
 
 // One line of the file, below the header.
 data Line { number: Size, cells: [Text], header: read Header }
 
-fn Line.cell(self, column: Column) -> Str { @cells[@header.positions[Int(column)]].trim() }
+fn Line.cell(self, column: Column) -> Str { @cells[@header.required[Int(column)]].trim() }
 
 fn Line.required(self, column: Column) -> Str {
   if @cell(column) == "" { fail Problem.blank(column) }
@@ -116,6 +163,12 @@ fn Line.is_submitted(self) -> Bool {
   }
 }
 
+fn read_covers(written: Str, quantity: Quantity) -> Quantity {
+  covers = read_quantity(written) else fail Problem.covers_out_of_range
+  if covers > quantity { fail Problem.covers_out_of_range }
+  covers
+}
+
 fn Line.receipt(self, quantity: Quantity) -> Receipt? {
   // Spreadsheets put 0 for "not bought yet", so that means the same as a blank.
   spent = if @cell(:receipt) == "" { Usd(0) } else { @decimal<Usd>(:receipt) }
@@ -127,13 +180,7 @@ fn Line.receipt(self, quantity: Quantity) -> Receipt? {
     return none
   }
 
-  covers = if count.is_blank() {
-    quantity
-  } else {
-    read_quantity(count) else fail Problem.covers_out_of_range
-  }
-
-  if covers > quantity { fail Problem.covers_out_of_range }
+  covers = if count.is_blank() { quantity } else { read_covers(count, quantity) }
   if spent.units < covers { fail Problem.receipt_too_small }
   Receipt { spent, covers, is_submitted }
 }
@@ -152,12 +199,22 @@ fn Line.to_row(self, policy: Policy) -> Row {
   }
 }
 
-// A row is one line. Each is read by itself, so that a stray quote, such as a ditto mark, can't
-// make one cell of the rows below it.
-fn split_cells(written: Str, line: Size) -> List<Text> {
-  claim if succeeds {
-    result.all(cell => cell.is_blank()) == is_empty_line(written)
+fn read_row(cells: [Text], line: Size, header: Header, policy: Policy) -> Row {
+  if cells.size != header.width { fail csv.ParseError { line, kind: :wrong_cell_count } }
+  listed = Line { number: line, cells, header }
+  listed.to_row(policy) catch problem { fail Mistake { line, problem } }
+}
+
+spec fn is_empty_line(written: Str) -> Bool {
+  every cell in csv.cells_of(written, ',') {
+    every n in utf8_chars(cell) { is_blank_char(n) }
   }
+}
+
+// Returns a line's cells, or none if they're all blank. Each line is read by itself, so that a
+// stray quote, such as a ditto mark, can't make one cell of the rows below it.
+fn split_cells(written: Str, line: Size) -> List<Text>? {
+  claim if succeeds { (result is none) == is_empty_line(written) }
 
   if written.has('\r') { fail Mistake { line, problem: :carriage_return } }
 
@@ -167,49 +224,41 @@ fn split_cells(written: Str, line: Size) -> List<Text> {
     fail csv.ParseError { line, kind: e.kind }
   }
 
+  if reader.row.all(cell => cell.is_blank()) { return none }
   reader.row
 }
 
-fn read_header(cells: [Text], line: Size) -> Header {
-  names = cells.map(name => name.trim().lower_ascii())
-  positions: List<Size> = Column.all.map(column => {
-    if names.count(name => name == column.name) > 1 {
-      fail csv.ParseError { line, kind: :duplicate_column }
-    }
-
-    names.find(column.name) else fail Mistake { line, problem: :missing_column(column.name) }
-  })
-
-  // Missing one of these would give no error, so even no-break spaces are trimmed from its name.
-  var quantities = List<Size>(), receipt_covers: Size? = none, others = List<OtherColumn>()
-  for at, name in names {
-    match unicode.trim(name) {
-      "quantity" | "qty" | "qty." => quantities.push(at)
-      "receipt_covers" if receipt_covers is none => receipt_covers = at
-      "receipt_covers" => fail Mistake { line, problem: :covers_twice }
-      else => if not positions.has(at) {
-        others.push(OtherColumn { at, name: unicode.trim(cells[at]) })
-      }
-    }
+// The header is the first line that isn't empty.
+fn find_header(lines: [Str]) -> Header {
+  claim if succeeds {
+    result.line <= lines.size
+      and lines[..result.line].count(written => not is_empty_line(written)) == 1
   }
 
-  Header { width: cells.size, positions, quantities, receipt_covers, others }
-}
-
-fn Header.note_filled(edit self, cells: [Text]) {
-  for edit other in @others {
-    if not cells[other.at].is_blank() { other.is_filled = true }
+  for at, written in lines {
+    cells = split_cells(written, at + 1) else continue
+    return read_header(cells, at + 1)
   }
+
+  fail Mistake { line: 1, problem: :missing_column("item") }
 }
 
-fn Header.ignored(self) -> List<IgnoredColumn> {
-  filled = @others.filter(other => other.is_filled)
-  filled.map(other => IgnoredColumn { number: other.at + 1, name: other.name })
+// The two sums over all the rows that have a limit.
+data Tally { grouped_things: Int = 0, cost_new: Usd = 0 }
+
+fn Tally.add(edit self, row: Row) {
+  if row.quantity > 1 { @grouped_things += row.quantity }
+  if @grouped_things > max_grouped_things { fail Problem.too_many_things }
+
+  // No later sum is more than this one, so none of them can overflow.
+  cents = row.cost_new.units.checked_mul(row.quantity) else fail Problem.costs_too_large
+  @cost_new = @cost_new.checked_add(Usd.units(cents)) else fail Problem.costs_too_large
 }
 
-spec fn is_empty_line(written: Str) -> Bool {
-  every cell in csv.cells_of(written, ',') {
-    every n in utf8_chars(cell) { is_blank_char(n) }
+// Marks the position of each of these columns whose cell isn't blank.
+fn mark_filled(edit is_filled: [Bool], columns: [IgnoredColumn], cells: [Text]) {
+  for column in columns {
+    if not cells[column.position].is_blank() { is_filled[column.position] = true }
   }
 }
 
@@ -218,10 +267,6 @@ spec fn is_free(share: Share) -> Bool {
     :not_bought => false
     :in_hand(spent) | :submitted(spent) => spent == 0
   }
-}
-
-fn plus_cost(total: Usd, row: Row) -> Usd? {
-  total.checked_add(Usd.units(try row.cost_new.units.checked_mul(row.quantity)))
 }
 
 pub fn parse(text: Str, policy: Policy) -> Inventory {
@@ -250,33 +295,18 @@ pub fn parse(text: Str, policy: Policy) -> Inventory {
     }
   }
 
-  var found: Header? = none, rows = List<Row>(), total = Usd(0), grouped_things = 0
-  for at, written in text.trim_end().lines() {  // The last line may end in a lone CR.
-    invariant rows.size + Int(found is not none)
-      == text.trim_end().lines()[..at].count(above => not is_empty_line(above))
+  lines = text.trim_end().lines()  // The last line may end in a lone CR.
+  header = find_header(lines)
+  var rows = List<Row>(), tally = Tally {}, is_filled = List.filled(header.width, false)
+  for at in header.line..lines.size {
+    invariant rows.size + 1 == lines[..at].count(above => not is_empty_line(above))
 
-    line = at + 1
-    cells = split_cells(written, line)
-    if cells.all(cell => cell.is_blank()) { continue }
-    edit header = found else {
-      found = read_header(cells, line)
-      continue
-    }
-
-    if cells.size != header.width { fail csv.ParseError { line, kind: :wrong_cell_count } }
-    header.note_filled(cells)
-    row = Line { number: line, cells, header }.to_row(policy) catch problem {
-      fail Mistake { line, problem }
-    }
-
-    if row.quantity > 1 { grouped_things += row.quantity }
-    if grouped_things > max_grouped_things { fail Mistake { line, problem: :too_many_things } }
-
-    // No later sum is more than this one, so none of them can overflow.
-    total = plus_cost(total, row) else fail Mistake { line, problem: :total_too_large }
+    cells = split_cells(lines[at], at + 1) else continue
+    row = read_row(cells, at + 1, header, policy)
+    tally.add(row) catch problem { fail Mistake { line: row.line, problem } }
     rows.push(row)
+    mark_filled(edit is_filled, header.ignored, cells)
   }
 
-  header = found else fail Mistake { line: 1, problem: :missing_column("item") }
-  Inventory { rows, ignored: header.ignored() }
+  Inventory { rows, ignored: header.ignored.filter(column => is_filled[column.position]) }
 }

@@ -97,7 +97,7 @@ test "a mistake is refused with its line" {
     ("Ring,jewellery,900,1,,", Problem.unknown_category("jewellery")),
     ("Ring,jewelry,900,1,,yes", Problem.submitted_without_amount),
     ("Ring,jewelry,900,1,900,maybe", Problem.not_yes_or_no("maybe")),
-    ("Ring,jewelry,92233720368547758.07,1,,", Problem.total_too_large),
+    ("Ring,jewelry,92233720368547758.07,1,,", Problem.costs_too_large),
   )
 
   expect parse_rows("Desk,furniture,300,1,,\n{written}\n") fails Mistake { line: 3, problem }
@@ -123,6 +123,17 @@ test "a misspelled column is refused, even with no rows" {
   header = "item,category,cost_new,age_years,reciept,submitted\n"
   expect parse(header, household()) fails Mistake { line: 1, problem: :missing_column("receipt") }
   expect parse("", household()) fails Mistake { line: 1, problem: :missing_column("item") }
+}
+
+test "a no-break space is trimmed from the name of any column but the first six" {
+  expect parse(heading.replace("item", "item\u{a0}"), household()) fails Mistake {
+    line: 1,
+    problem: :missing_column("item"),
+  }
+
+  listed = parse("{heading},item\u{a0},qty\u{a0}\n{desk_row},Oak,2", household())
+  expect listed.ignored == [IgnoredColumn { position: 6, name: "item" }]
+  expect listed.rows[0].quantity == 2
 }
 
 test "a missing column is reported on the header's own line" {
@@ -441,11 +452,11 @@ test "the costs that have to add up are those of every thing" {
   expect rows_in("{halls}7").size == 1
   expect parse("{halls}{each(8, 9999)}", household()) fails Mistake {
     line: 2,
-    problem: :total_too_large,
+    problem: :costs_too_large,
   }
 
   expect parse("{halls}7\nPin,jewelry,0.01,1,,,", household()) fails Mistake {
     line: 3,
-    problem: :total_too_large,
+    problem: :costs_too_large,
   }
 }

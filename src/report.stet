@@ -14,8 +14,9 @@ fn signed(change: Usd) -> Text {
 }
 
 fn ignored_line(column: IgnoredColumn) -> Text {
-  if column.name.is_blank() { return "Column {column.number} was ignored." }
-  "Column {column.number}, \"{column.name}\", was ignored."
+  number = column.position + 1
+  if column.name.is_blank() { return "Column {number} was ignored." }
+  "Column {number}, \"{column.name}\", was ignored."
 }
 
 // A rate such as 0.08 may have been meant as 8%.
