@@ -1,5 +1,7 @@
 // Everything that the report shows, worked out for one family.
-import ./inventory { IgnoredColumn, Inventory }
+import ./checks { Checks }
+import ./inventory { Inventory }
+import ./names { RepeatedNames }
 import ./old_terms
 import ./policy { Money, Policy }
 import ./receipts { Verdicts }
@@ -10,7 +12,8 @@ import ./valuation { Appraisal }
 
 pub data Estimate {
   appraisals: List<Appraisal>,
-  ignored: List<IgnoredColumn>,
+  checks: Checks,
+  repeated_names: RepeatedNames,
   paid: Money,  // by the insurer so far. The settlements and old estimates are for the whole claim.
   now: Settlement,
   replaced: Settlement,
@@ -30,7 +33,7 @@ pub spec fn is_estimate_of(
   now = terms.claimed_now(estimate.appraisals)
   replaced = terms.claimed_replaced(estimate.appraisals)
   estimate.appraisals.map(appraisal => appraisal.row) == listed.rows
-    and estimate.ignored == listed.ignored
+    and estimate.checks.ignored == listed.ignored
     and estimate.paid == paid
     and listed.rows.all(row => row.category < policy.categories.size)
     and terms.is_settlement_of(estimate.now, policy, now)
@@ -75,7 +78,8 @@ pub fn Estimate.new(policy: Policy, listed: Inventory, paid: Money) -> Estimate 
 
   Estimate {
     appraisals,
-    ignored: listed.ignored,
+    checks: Checks(policy, listed),
+    repeated_names: RepeatedNames(listed.rows),
     paid,
     now: settle(policy, losses_now),
     replaced: settle(policy, losses_replaced),

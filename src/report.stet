@@ -1,7 +1,9 @@
 // Lays out an estimate for the family to read.
 import unicode
+import ./checks { Checks, Fraction, PriceOfOne }
 import ./estimate { Estimate }
 import ./inventory { IgnoredColumn, Row }
+import ./names { RepeatedNames }
 import ./policy { Category, Percent, Policy, Usd }
 import ./receipts { Batch }
 import ./settlement { Settlement, payment, taken_off }
@@ -19,33 +21,20 @@ fn ignored_line(column: IgnoredColumn) -> Text {
   "Column {number}, \"{column.name}\", was ignored."
 }
 
-// A rate such as 0.08 may have been meant as 8%.
-fn fraction_line(category: Category, field: Str, rate: Percent) -> Text? {
-  if not (0 < rate <= 1) { return none }
-  "{category.name}: {field} is read as {rate}%, not as {rate.units}%."
+fn fraction_line(fraction: Fraction) -> Text {
+  "{fraction.category}: {fraction.field} is read as {fraction.rate}%, not as {fraction.meant}%."
 }
 
-// A receipt that's nearer to the cost of one thing than of them all may be the price of each.
-fn price_of_one_line(row: Row) -> Text? {
-  count = row.bought()
-  if count < 2 { return none }
-
-  spent = try row.receipt?.spent
-  all_new = row.cost_new * count
-  if (spent - row.cost_new).abs() >= (spent - all_new).abs() { return none }
-  "Line {row.line}: the receipt of {shown(spent)} is read as the total for {count} things, "
-    + "which cost {shown(all_new)} new."
+fn price_of_one_line(receipt: PriceOfOne) -> Text {
+  "Line {receipt.line}: the receipt of {shown(receipt.spent)} is read as the total for "
+    + "{receipt.covers} things, which cost {shown(receipt.cost_of_all)} new."
 }
 
-// Says how the files were read, wherever they may have meant something else.
-fn checks_section(policy: Policy, estimate: Estimate) -> Text {
-  var lines = estimate.ignored.map(column => ignored_line(column))
-  for category in policy.categories {
-    rates = [("wear_per_year", category.wear_per_year), ("max_wear", category.max_wear)]
-    lines.append(rates.filter_map(((field, rate)) => fraction_line(category, field, rate)))
-  }
+fn checks_section(checks: Checks) -> Text {
+  lines = checks.ignored.map(column => ignored_line(column))
+    + checks.fractions.map(fraction => fraction_line(fraction))
+    + checks.prices_of_one.map(receipt => price_of_one_line(receipt))
 
-  lines.append(estimate.appraisals.filter_map(appraisal => price_of_one_line(appraisal.row)))
   if lines.is_empty() { return "" }
 
   // A table makes the names in these lines safe to show, as it does a row's.
@@ -148,20 +137,9 @@ fn first_figure_line(estimate: Estimate) -> Text {
   "Before any receipt was submitted, the old estimate was {shown(estimate.first_figure)}.\n"
 }
 
-// The names that more than one row has. A no-break space around one wouldn't tell it apart.
-fn repeated_names(estimate: Estimate) -> Set<Text> {
-  var seen = Set<Text>(), repeated = Set<Text>()
-  for appraisal in estimate.appraisals {
-    name = unicode.trim(appraisal.row.name)
-    if not seen.add(name) { repeated.add(name) }
-  }
-
-  repeated
-}
-
 // Names `count` of a row's things.
-fn name_of(row: Row, count: Size, repeated: Set<Text>) -> Text {
-  line = if repeated.has(unicode.trim(row.name)) { ", line {row.line}" } else { "" }
+fn name_of(row: Row, count: Size, repeated: RepeatedNames) -> Text {
+  line = if repeated.has(row) { ", line {row.line}" } else { "" }
   if row.quantity == 1 { return "{row.name}{line}" }
   if count == row.quantity { return "{row.name} ({count}){line}" }
   "{row.name} ({count} of {row.quantity}){line}"
@@ -174,14 +152,14 @@ fn receipt_status(row: Row, batch: Batch) -> Text {
   }
 }
 
-fn receipts_section(estimate: Estimate, repeated: Set<Text>) -> Text {
+fn receipts_section(estimate: Estimate) -> Text {
   var useful = List<(Usd, List<Text>)>()
   var others: List<List<Text>> = [["RECEIPTS THAT WOULD ADD NOTHING NOW", "Why"]]
   for at, appraisal in estimate.appraisals {
     row = appraisal.row
     for batch in Batch.all {
       verdict = estimate.verdicts[at].on(batch) else continue
-      name = name_of(row, batch.count_in(row), repeated)
+      name = name_of(row, batch.count_in(row), estimate.repeated_names)
       match verdict {
         :useful(gain) => useful.push((gain, [name, shown(gain), receipt_status(row, batch)]))
         :no_gain(obstacle) => {
@@ -233,7 +211,7 @@ fn categories_section(policy: Policy, estimate: Estimate) -> Text {
   unicode.format_table(lines, [:left, :right, :right, :right])
 }
 
-fn items_section(policy: Policy, estimate: Estimate, repeated: Set<Text>) -> Text {
+fn items_section(policy: Policy, estimate: Estimate) -> Text {
   var lines: List<List<Text>> = [
     ["ITEMS", "Category", "Cost new", "Worn value", "Now ", "After replacement "],
   ]
@@ -247,7 +225,7 @@ fn items_section(policy: Policy, estimate: Estimate, repeated: Set<Text>) -> Tex
     now = estimate.now.things[start..end].sum()
     replaced = estimate.replaced.things[start..end].sum()
     lines.push([
-      name_of(row, row.quantity, repeated),
+      name_of(row, row.quantity, estimate.repeated_names),
       policy.categories[row.category].name,
       shown(row.cost_new * row.quantity),
       shown(appraisal.worn_value * row.quantity),
@@ -263,15 +241,14 @@ fn items_section(policy: Policy, estimate: Estimate, repeated: Set<Text>) -> Tex
 }
 
 pub fn render(policy: Policy, estimate: Estimate) -> Text {
-  repeated = repeated_names(estimate)
   sections = [
     payment_section(policy, estimate),
     shortcuts_section(estimate) + first_figure_line(estimate),
-    receipts_section(estimate, repeated),
+    receipts_section(estimate),
     categories_section(policy, estimate),
-    items_section(policy, estimate, repeated),
+    items_section(policy, estimate),
   ]
 
-  text = checks_section(policy, estimate) + sections.join("\n")
+  text = checks_section(estimate.checks) + sections.join("\n")
   text.lines().map(line => "{line.trim_end()}\n").join("")
 }
