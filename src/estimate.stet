@@ -3,9 +3,9 @@ import ./checks { Checks }
 import ./inventory { Inventory }
 import ./names { RepeatedNames }
 import ./old_terms
-import ./policy { Money, Policy }
+import ./policy { Money, Policy, Usd }
 import ./receipts { Verdicts }
-import ./settlement { Settlement, settle }
+import ./settlement { Settlement, payment, settle }
 import ./shortcuts { Comparison }
 import ./terms
 import ./valuation { Appraisal }
@@ -21,6 +21,11 @@ pub data Estimate {
   old_now: Comparison,
   old_replaced: Comparison,
   first_figure: Money,  // what the old module gives with every thing at its worn value
+}
+
+// What all the outstanding receipts release together, which needn't be the sum of their own gains.
+pub fn Estimate.gain_from_all_receipts(self) -> Usd {
+  payment(@replaced.total, @paid) - payment(@now.total, @paid)
 }
 
 // Every row is there, in order, and each column has the figures for its own losses.

@@ -122,6 +122,28 @@ pub fn verdicts(policy: Policy, appraisals: [Appraisal], paid: Money) -> List<Ve
   })
 }
 
+// The receipt for one batch of the row at this position.
+pub data Outstanding { at: Size, batch: Batch }
+
+pub data ReceiptLists { useful: List<(Outstanding, Usd)>, no_gain: List<(Outstanding, Obstacle)> }
+
+// The largest gain comes first. Ties, and receipts with no gain, keep the inventory's order.
+pub fn ReceiptLists.new(given: [Verdicts]) -> ReceiptLists {
+  var lists = ReceiptLists { useful: [], no_gain: [] }
+  for at, judged in given {
+    for batch in Batch.all {
+      verdict = judged.on(batch) else continue
+      match verdict {
+        :useful(gain) => lists.useful.push((Outstanding { at, batch }, gain))
+        :no_gain(reason) => lists.no_gain.push((Outstanding { at, batch }, reason))
+      }
+    }
+  }
+
+  lists.useful.sort_by(((_, gain)) => -gain)
+  lists
+}
+
 pub spec fn are_verdicts_on(
   given: [Verdicts],
   policy: Policy,

@@ -5,7 +5,7 @@ import ./estimate { Estimate }
 import ./inventory { IgnoredColumn, Row }
 import ./names { RepeatedNames }
 import ./policy { Category, Percent, Policy, Usd }
-import ./receipts { Batch }
+import ./receipts { Obstacle, Outstanding, ReceiptLists }
 import ./settlement { Settlement, payment, taken_off }
 import ./shortcuts { Comparison, Shortcut }
 
@@ -145,49 +145,53 @@ fn name_of(row: Row, count: Size, repeated: RepeatedNames) -> Text {
   "{row.name} ({count} of {row.quantity}){line}"
 }
 
-fn receipt_status(row: Row, batch: Batch) -> Text {
-  match batch {
+fn receipt_name(estimate: Estimate, receipt: Outstanding) -> Text {
+  row = estimate.appraisals[receipt.at].row
+  name_of(row, receipt.batch.count_in(row), estimate.repeated_names)
+}
+
+fn receipt_status(estimate: Estimate, receipt: Outstanding) -> Text {
+  row = estimate.appraisals[receipt.at].row
+  match receipt.batch {
     :in_hand => "in hand"
-    :not_bought => "if bought for {shown(row.cost_new * batch.count_in(row))}"
+    :not_bought => "if bought for {shown(row.cost_new * receipt.batch.count_in(row))}"
   }
 }
 
-fn receipts_section(estimate: Estimate) -> Text {
-  var useful = List<(Usd, List<Text>)>()
-  var others: List<List<Text>> = [["RECEIPTS THAT WOULD ADD NOTHING NOW", "Why"]]
-  for at, appraisal in estimate.appraisals {
-    row = appraisal.row
-    for batch in Batch.all {
-      verdict = estimate.verdicts[at].on(batch) else continue
-      name = name_of(row, batch.count_in(row), estimate.repeated_names)
-      match verdict {
-        :useful(gain) => useful.push((gain, [name, shown(gain), receipt_status(row, batch)]))
-        :no_gain(obstacle) => {
-          held = if batch is :in_hand { ", in hand" } else { "" }
-          others.push(["{name}{held}", obstacle.wording])
-        }
-      }
-    }
+fn useful_table(estimate: Estimate, useful: [(Outstanding, Usd)]) -> Text {
+  var lines: List<List<Text>> = [["USEFUL RECEIPTS", "Releases", "Receipt"]]
+  for (receipt, gain) in useful {
+    lines.push([receipt_name(estimate, receipt), shown(gain), receipt_status(estimate, receipt)])
   }
 
-  useful.sort_by(((gain, _)) => -gain)
-  var lines: List<List<Text>> = [["USEFUL RECEIPTS", "Releases", "Receipt"]]
-  for (_, cells) in take useful { lines.push(cells) }
+  unicode.format_table(lines, [:left, :right])
+}
 
-  together =
-    payment(estimate.replaced.total, estimate.paid) - payment(estimate.now.total, estimate.paid)
-  var text = if lines.size == 1 {
+fn useful_section(estimate: Estimate, useful: [(Outstanding, Usd)]) -> Text {
+  var text = if useful.is_empty() {
     "No receipt would raise the payment by itself.\n"
   } else {
-    unicode.format_table(lines, [:left, :right]) + "\nEach amount is for that receipt alone.\n"
+    useful_table(estimate, useful) + "\nEach amount is for that receipt alone.\n"
   }
 
+  together = estimate.gain_from_all_receipts()
   if together > 0 {
     text.add("All the outstanding receipts together release {shown(together)}.\n")
   }
 
-  if others.size > 1 { text.add("\n{unicode.format_table(others, [])}") }
   text
+}
+
+fn no_gain_section(estimate: Estimate, no_gain: [(Outstanding, Obstacle)]) -> Text? {
+  if no_gain.is_empty() { return none }
+
+  var lines: List<List<Text>> = [["RECEIPTS THAT WOULD ADD NOTHING NOW", "Why"]]
+  for (receipt, reason) in no_gain {
+    held = if receipt.batch is :in_hand { ", in hand" } else { "" }
+    lines.push(["{receipt_name(estimate, receipt)}{held}", reason.wording])
+  }
+
+  unicode.format_table(lines, [])
 }
 
 // The space keeps the digits in line with those of a marked amount.
@@ -241,14 +245,16 @@ fn items_section(policy: Policy, estimate: Estimate) -> Text {
 }
 
 pub fn render(policy: Policy, estimate: Estimate) -> Text {
-  sections = [
+  lists = ReceiptLists(estimate.verdicts)
+  sections: [Text?; 6] = [
     payment_section(policy, estimate),
     shortcuts_section(estimate) + first_figure_line(estimate),
-    receipts_section(estimate),
+    useful_section(estimate, lists.useful),
+    no_gain_section(estimate, lists.no_gain),
     categories_section(policy, estimate),
     items_section(policy, estimate),
   ]
 
-  text = checks_section(estimate.checks) + sections.join("\n")
+  text = checks_section(estimate.checks) + sections.filter_map(section => section).join("\n")
   text.lines().map(line => "{line.trim_end()}\n").join("")
 }
