@@ -20,7 +20,7 @@ pub data Estimate {
   verdicts: List<Verdicts>,
   old_now: Comparison,
   old_replaced: Comparison,
-  first_figure: Money,  // what the old module gives with every thing at its worn value
+  first_figure: Money,  // what the family was first given, with every thing at its worn value
 }
 
 // What all the outstanding receipts release together, which needn't be the sum of their own gains.

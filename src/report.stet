@@ -1,10 +1,11 @@
-// Lays out an estimate for the family to read.
+// Words and lays out an estimate for the family to read. It adds up and subtracts the figures that
+// it's given, and leaves out lines that have nothing to say. The rules are in the other modules.
 import unicode
 import ./checks { Checks, Fraction, PriceOfOne }
 import ./estimate { Estimate }
 import ./inventory { IgnoredColumn, Row }
 import ./names { RepeatedNames }
-import ./policy { Category, Percent, Policy, Usd }
+import ./policy { Policy, Usd }
 import ./receipts { Obstacle, Outstanding, ReceiptLists }
 import ./settlement { Settlement, payment, taken_off }
 import ./shortcuts { Comparison, Shortcut }
@@ -30,28 +31,43 @@ fn price_of_one_line(receipt: PriceOfOne) -> Text {
     + "{receipt.covers} things, which cost {shown(receipt.cost_of_all)} new."
 }
 
-fn checks_section(checks: Checks) -> Text {
+fn checks_section(checks: Checks) -> Text? {
   lines = checks.ignored.map(column => ignored_line(column))
     + checks.fractions.map(fraction => fraction_line(fraction))
     + checks.prices_of_one.map(receipt => price_of_one_line(receipt))
 
-  if lines.is_empty() { return "" }
+  if lines.is_empty() { return none }
 
   // A table makes the names in these lines safe to show, as it does a row's.
-  "PLEASE CHECK\n{unicode.format_table(lines.map(line => [line]), [])}\n"
+  "PLEASE CHECK\n{unicode.format_table(lines.map(line => [line]), [])}"
 }
 
 fn both(label: Str, estimate: Estimate, cell: fn(Settlement) -> Text) -> List<Text> {
   [label, cell(estimate.now), cell(estimate.replaced)]
 }
 
-// The whole claim is only the payment to expect if none of it has been paid.
-fn total_line(estimate: Estimate) -> List<Text> {
-  label = if estimate.paid == 0 { "Expected payment" } else { "Total for the claim" }
-  both(label, estimate, settled => shown(settled.total))
+// How the report speaks of the total, and the lines that lead from there to the payment.
+data TotalWording { line: List<Text>, lines_below: List<List<Text>>, same_as_total: Text }
+
+// If nothing has been paid, the total is the payment, and the report only speaks of that.
+fn total_wording(estimate: Estimate) -> TotalWording {
+  paid = estimate.paid
+  payment_line = both("Expected payment", estimate, settled => shown(payment(settled.total, paid)))
+  if paid == 0 {
+    return TotalWording { line: payment_line, lines_below: [], same_as_total: "the same" }
+  }
+
+  TotalWording {
+    line: both("Total for the claim", estimate, settled => shown(settled.total)),
+    lines_below: [
+      both("Already paid", estimate, settled => signed(-taken_off(settled.total, paid))),
+      payment_line,
+    ],
+    same_as_total: "the same as the total",
+  }
 }
 
-fn payment_section(policy: Policy, estimate: Estimate) -> Text {
+fn payment_section(policy: Policy, estimate: Estimate, total: TotalWording) -> Text {
   var lines: List<List<Text>> = [
     ["PAYMENT", "Now", "After replacement"],
     both("Value of the belongings", estimate, settled => shown(settled.stages.value)),
@@ -67,17 +83,10 @@ fn payment_section(policy: Policy, estimate: Estimate) -> Text {
     both("Deductible", estimate, settled => {
       signed(settled.total - settled.stages.within_all_limits(policy))
     }),
-    total_line(estimate),
+    total.line,
   ]
 
-  paid = estimate.paid
-  if paid > 0 {
-    lines.append([
-      both("Already paid", estimate, settled => signed(-taken_off(settled.total, paid))),
-      both("Expected payment", estimate, settled => shown(payment(settled.total, paid))),
-    ])
-  }
-
+  lines.append(total.lines_below)
   var text = unicode.format_table(lines, [:left, :right, :right])
   text.add("\nThe deductible of {shown(policy.deductible)} is taken once, ")
   text.add("{policy.deductible_applies.wording}.\n")
@@ -85,8 +94,9 @@ fn payment_section(policy: Policy, estimate: Estimate) -> Text {
     text.add("Amounts over the limits that follow count toward it, so less may show above.\n")
   }
 
-  if paid > estimate.now.total {
-    text.add("The insurer has paid {shown(paid - estimate.now.total)} more than is due now.\n")
+  overpaid = estimate.paid - estimate.now.total
+  if overpaid > 0 {
+    text.add("The insurer has paid {shown(overpaid)} more than is due now.\n")
   }
 
   text
@@ -109,32 +119,34 @@ fn change_lines(now: Comparison, replaced: Comparison) -> List<List<Text>> {
   lines
 }
 
-fn shortcuts_section(estimate: Estimate) -> Text {
-  changes = change_lines(estimate.old_now, estimate.old_replaced)
-  if changes.is_empty() {
-    same = if estimate.paid == 0 { "the same" } else { "the same as the total" }
-    return "The old estimate was {same}. No shortcut changed it.\n"
-  }
-
+fn shortcuts_table(estimate: Estimate, changes: [List<Text>], total: TotalWording) -> Text {
+  now = shown(estimate.old_now.old_estimate)
+  replaced = shown(estimate.old_replaced.old_estimate)
   var lines: List<List<Text>> = [
     ["OLD SHORTCUTS", "Now", "After replacement"],
-    [
-      "Old estimate",
-      shown(estimate.old_now.old_estimate),
-      shown(estimate.old_replaced.old_estimate),
-    ],
+    ["Old estimate", now, replaced],
   ]
 
-  lines.append(changes)
-  lines.push(total_line(estimate))
+  lines.extend(changes)
+  lines.push(total.line)
   unicode.format_table(lines, [:left, :right, :right])
-    + "\nEach amount is the change from undoing that shortcut, after those above it.\n"
 }
 
-// A family was first given the old module's figure for worn values alone.
-fn first_figure_line(estimate: Estimate) -> Text {
-  if estimate.first_figure == estimate.old_now.old_estimate { return "" }
-  "Before any receipt was submitted, the old estimate was {shown(estimate.first_figure)}.\n"
+fn shortcuts_section(estimate: Estimate, total: TotalWording) -> Text {
+  changes = change_lines(estimate.old_now, estimate.old_replaced)
+  var text = if changes.is_empty() {
+    "The old estimate was {total.same_as_total}. No shortcut changed it.\n"
+  } else {
+    shortcuts_table(estimate, changes, total)
+      + "\nEach amount is the change from undoing that shortcut, after those above it.\n"
+  }
+
+  first = estimate.first_figure
+  if first != estimate.old_now.old_estimate {
+    text.add("Before any receipt was submitted, the old estimate was {shown(first)}.\n")
+  }
+
+  text
 }
 
 // Names `count` of a row's things.
@@ -199,6 +211,12 @@ fn marked_if_cut(allowed: Usd, claimed: Usd) -> Text {
   "{shown(allowed)}{if allowed < claimed { "*" } else { " " }}"
 }
 
+// In the last column, the space from marked_if_cut would end the line, so it's trimmed.
+fn marked_table(lines: [List<Text>], alignments: [unicode.Align]) -> Text {
+  padded = unicode.format_table(lines, alignments)
+  padded.lines().map(line => "{line.trim_end()}\n").join("")
+}
+
 fn categories_section(policy: Policy, estimate: Estimate) -> Text {
   var lines: List<List<Text>> = [["CATEGORIES", "Limit", "Now ", "After replacement "]]
   for at, category in policy.categories {
@@ -212,7 +230,7 @@ fn categories_section(policy: Policy, estimate: Estimate) -> Text {
     ])
   }
 
-  unicode.format_table(lines, [:left, :right, :right, :right])
+  marked_table(lines, [:left, :right, :right, :right])
 }
 
 fn items_section(policy: Policy, estimate: Estimate) -> Text {
@@ -240,21 +258,22 @@ fn items_section(policy: Policy, estimate: Estimate) -> Text {
     start = end
   }
 
-  unicode.format_table(lines, [:left, :left, :right, :right, :right, :right])
+  marked_table(lines, [:left, :left, :right, :right, :right, :right])
     + "\n* Cut to its limit. An item's amount is before its category's limit and the deductible.\n"
 }
 
 pub fn render(policy: Policy, estimate: Estimate) -> Text {
+  total = total_wording(estimate)
   lists = ReceiptLists(estimate.verdicts)
-  sections: [Text?; 6] = [
-    payment_section(policy, estimate),
-    shortcuts_section(estimate) + first_figure_line(estimate),
+  sections: List<Text?> = [
+    checks_section(estimate.checks),
+    payment_section(policy, estimate, total),
+    shortcuts_section(estimate, total),
     useful_section(estimate, lists.useful),
     no_gain_section(estimate, lists.no_gain),
     categories_section(policy, estimate),
     items_section(policy, estimate),
   ]
 
-  text = checks_section(estimate.checks) + sections.filter_map(section => section).join("\n")
-  text.lines().map(line => "{line.trim_end()}\n").join("")
+  sections.filter_map(section => section).join("\n")
 }
