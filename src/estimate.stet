@@ -4,6 +4,7 @@ import ./inventory { Inventory }
 import ./names { RepeatedNames }
 import ./old_terms
 import ./policy { Money, Policy, Usd }
+import ./receipt_terms
 import ./receipts { Verdicts }
 import ./settlement { Settlement, payment, settle }
 import ./shortcuts { Comparison }
@@ -43,7 +44,7 @@ pub spec fn is_estimate_of(
     and listed.rows.all(row => row.category < policy.categories.size)
     and terms.is_settlement_of(estimate.now, policy, now)
     and terms.is_settlement_of(estimate.replaced, policy, replaced)
-    and receipts.are_verdicts_on(estimate.verdicts, policy, estimate.appraisals, paid)
+    and receipt_terms.are_verdicts_on(estimate.verdicts, policy, estimate.appraisals, paid)
     and old_terms.is_comparison_of(estimate.old_now, policy, now)
     and old_terms.is_comparison_of(estimate.old_replaced, policy, replaced)
 }

@@ -2,6 +2,7 @@
 import ./inventory { Receipt, Share }
 import ./old_terms
 import ./policy { Money, Policy }
+import ./receipt_terms
 import ./receipts { Batch }
 import ./settlement { Loss, payment, settle, taken_off }
 import ./shortcuts { Comparison }
@@ -221,7 +222,7 @@ pub proof fn a_receipt_releases_what_was_promised(
   require appraisals.all(appraisal => appraisal.row.category < policy.categories.size)
   require at < appraisals.size, terms.all_things(rewritten).size == appraisals[at].row.quantity
   require every position, thing in terms.things_in(appraisals[at]) {
-    if receipts.is_in(thing, batch) {
+    if receipt_terms.is_in(thing, batch) {
       has_receipt_submitted(thing, terms.all_things(rewritten)[position])
     } else {
       thing == terms.all_things(rewritten)[position]
@@ -240,8 +241,8 @@ pub proof fn a_receipt_releases_what_was_promised(
   terms.rows_join(appraisals[..at], [appraisals[at]], appraisals[at + 1..])
   prove appraisals == appraisals[..at] + [appraisals[at]] + appraisals[at + 1..]
   prove terms.claimed_now(rewritten)
-    == receipts.with_receipt(terms.things_in(appraisals[at]), batch)
-  prove terms.claimed_now(later) == receipts.claimed_with_receipt(appraisals, at, batch)
+    == receipt_terms.with_receipt(terms.things_in(appraisals[at]), batch)
+  prove terms.claimed_now(later) == receipt_terms.claimed_with_receipt(appraisals, at, batch)
 }
 
 // And one that submits them all gets the total that was shown for after replacement.
