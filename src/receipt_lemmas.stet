@@ -1,12 +1,15 @@
 // The steps that prove receipts.stet right, though it doesn't settle the whole claim again for each
 // receipt. None of this runs.
 import ./policy { Policy }
-import ./receipt_terms { claimed_with_receipt, is_in, is_true, with_receipt }
+import ./receipt_terms {
+  claimed_with_receipt, is_at_item_limit, is_for_too_little, is_in, with_receipt,
+}
 import ./receipts { Batch }
 import ./settlement { Loss }
 import ./terms
 import ./valuation { Appraisal, Thing }
 
+// What a batch's receipt adds to the value of its things, before any limit.
 pub spec fn value_rise(things: [Thing], batch: Batch) -> Int {
   things.sum(thing => {
     if is_in(thing, batch) {
@@ -17,6 +20,7 @@ pub spec fn value_rise(things: [Thing], batch: Batch) -> Int {
   })
 }
 
+// The same, after their item limits.
 pub spec fn item_rise(policy: Policy, things: [Thing], batch: Batch) -> Int {
   things.sum(thing => {
     if is_in(thing, batch) {
@@ -87,7 +91,8 @@ proof fn batch_rises(policy: Policy, things: [Thing], batch: Batch, category: In
   }
 }
 
-// If a receipt raises no value, or none within the item limits, that's so for each of its things.
+// `obstacle` picks these two reasons from sums over a batch, but their words are about each thing.
+// No thing's value falls, so a sum only stays the same if each of its things does.
 pub proof fn why_nothing_rises(policy: Policy, appraisal: Appraisal, batch: Batch) {
   require appraisal.row.category < policy.categories.size
 
@@ -96,10 +101,10 @@ pub proof fn why_nothing_rises(policy: Policy, appraisal: Appraisal, batch: Batc
   spec counted = item_rise(policy, things, batch)
   claim 0 <= counted <= value
   claim if value == 0 and appraisal.worn_value != appraisal.row.cost_new {
-    is_true(:spent_too_little, policy, 0, appraisal, batch, [], [])
+    is_for_too_little(appraisal, batch)
   }
 
-  claim if value > 0 and counted == 0 { is_true(:item_limit, policy, 0, appraisal, batch, [], []) }
+  claim if value > 0 and counted == 0 { is_at_item_limit(policy, appraisal) }
 }
 
 // Changing the losses in one category moves each stage by the change in that category.

@@ -13,8 +13,8 @@ pub spec fn are_verdicts_on(
   paid: Money,
 ) -> Bool {
   given.size == appraisals.size and every at, judged in given {
-    is_right(policy, appraisals, paid, at, :in_hand, judged.in_hand)
-      and is_right(policy, appraisals, paid, at, :not_bought, judged.not_bought)
+    is_verdict_on(policy, appraisals, paid, at, :in_hand, judged.in_hand)
+      and is_verdict_on(policy, appraisals, paid, at, :not_bought, judged.not_bought)
   }
 }
 
@@ -40,7 +40,7 @@ pub spec fn claimed_with_receipt(appraisals: [Appraisal], at: Int, batch: Batch)
 }
 
 // A verdict is right if it agrees with settling the whole claim again, with that one receipt in.
-pub spec fn is_right(
+pub spec fn is_verdict_on(
   policy: Policy,
   appraisals: [Appraisal],
   paid: Money,
@@ -58,12 +58,12 @@ pub spec fn is_right(
     some(:useful(gain)) => is_outstanding and rise > 0 and rise == gain.units
     some(:no_gain(reason)) => is_outstanding
       and rise == 0
-      and is_true(reason, policy, paid, appraisal, batch, before, after)
+      and is_true_reason(reason, policy, paid, appraisal, batch, before, after)
   }
 }
 
 // Whether a reason's words are true of the claim, `before` and `after` the receipt is in.
-pub spec fn is_true(
+spec fn is_true_reason(
   reason: Obstacle,
   policy: Policy,
   paid: Money,
@@ -80,18 +80,28 @@ pub spec fn is_true(
   row = appraisal.row
   category = policy.categories.get(row.category) else return false
   match reason {
+    :already_paid => terms.total(policy, before) < terms.total(policy, after) <= paid.units
     :nothing_held_back => appraisal.worn_value == row.cost_new
-    :spent_too_little => every thing in terms.things_in(appraisal) {
-      if is_in(thing, batch) { thing.share is :in_hand(spent) and spent <= thing.worn_value }
-    }
+    :spent_too_little => is_for_too_little(appraisal, batch)
     :deductible => terms.total(policy, after) == 0
       and terms.after_category_limits(policy, after) > 0
       and policy.overall_limit > 0
-    :item_limit => terms.reaches(appraisal.worn_value.units, policy.item_limit)
-      or terms.reaches(appraisal.worn_value.units, category.item_limit)
+    :item_limit => is_at_item_limit(policy, appraisal)
     :category_limit =>
       terms.reaches(terms.category_claim(policy, before, row.category), category.limit)
     :overall_limit => terms.after_category_limits(policy, before) >= policy.overall_limit.units
-    :already_paid => terms.total(policy, before) < terms.total(policy, after) <= paid.units
   }
+}
+
+// Each of the batch's things has a share in hand that's no more than its worn value.
+pub spec fn is_for_too_little(appraisal: Appraisal, batch: Batch) -> Bool {
+  every thing in terms.things_in(appraisal) {
+    if is_in(thing, batch) { thing.share is :in_hand(spent) and spent <= thing.worn_value }
+  }
+}
+
+pub spec fn is_at_item_limit(policy: Policy, appraisal: Appraisal) -> Bool {
+  category = policy.categories.get(appraisal.row.category) else return false
+  terms.reaches(appraisal.worn_value.units, policy.item_limit)
+    or terms.reaches(appraisal.worn_value.units, category.item_limit)
 }

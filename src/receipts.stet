@@ -39,14 +39,15 @@ pub fn Verdicts.on(self, batch: Batch) -> Verdict? {
   }
 }
 
+// Why a receipt gains nothing. These are in the order that `obstacle` tries them.
 pub table Obstacle  | wording: Str {
+  already_paid      | "what's already been paid covers it"
   nothing_held_back | "no wear was held back"
   spent_too_little  | "it's for no more than the worn value"
   deductible        | "the deductible would still take the whole claim"
   item_limit        | "the item is at its limit"
   category_limit    | "its category is at its limit"
   overall_limit     | "the claim is at the overall limit"
-  already_paid      | "what's already been paid covers it"
 }
 
 // Only one row and one category change, so today's stages are adjusted instead of settling the
@@ -100,7 +101,7 @@ fn judge(
 ) -> Verdict? {
   proved require at < appraisals.size and appraisals[at].row.category < policy.categories.size
   proved require terms.is_settlement_of(now, policy, terms.claimed_now(appraisals))
-  claim receipt_terms.is_right(policy, appraisals, paid, at, batch, result)
+  claim receipt_terms.is_verdict_on(policy, appraisals, paid, at, batch, result)
 
   appraisal = appraisals[at]
   proof receipt_lemmas.batch_is_counted(appraisal, batch)
