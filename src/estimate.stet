@@ -68,6 +68,8 @@ pub fn Estimate.new(policy: Policy, listed: Inventory, paid: Money) -> Estimate 
   claim if succeeds { has_advisers_answers(result, policy) }
 
   appraisals = listed.rows.map(row => valuation.appraise(policy, row))
+  prove appraisals.map(appraisal => appraisal.row) == listed.rows
+
   losses_now = valuation.losses_now(appraisals)
   losses_replaced = valuation.losses_replaced(appraisals)
   verdicts = receipts.verdicts(policy, appraisals, paid)

@@ -300,6 +300,8 @@ pub fn parse(text: Str, policy: Policy) -> Inventory {
   var rows = List<Row>(), tally = Tally {}, is_filled = List.filled(header.width, false)
   for at in header.line..lines.size {
     invariant rows.size + 1 == lines[..at].count(above => not is_empty_line(above))
+    invariant rows.all(row => row.line <= at)
+    invariant tally.cost_new.units == rows.sum(row => row.cost_new.units * row.quantity)
 
     cells = split_cells(lines[at], at + 1) else continue
     row = read_row(cells, at + 1, header, policy)
