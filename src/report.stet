@@ -211,11 +211,8 @@ fn marked_if_cut(allowed: Usd, claimed: Usd) -> Text {
   "{shown(allowed)}{if allowed < claimed { "*" } else { " " }}"
 }
 
-// In the last column, the space from marked_if_cut would end the line, so it's trimmed.
-fn marked_table(lines: [List<Text>], alignments: [unicode.Align]) -> Text {
-  padded = unicode.format_table(lines, alignments)
-  padded.lines().map(line => "{line.trim_end()}\n").join("")
-}
+// In a table's last column, the space from marked_if_cut would end the line.
+fn without_trailing_spaces(table_text: Str) -> Text { table_text.replace(" \n", "\n") }
 
 fn categories_section(policy: Policy, estimate: Estimate) -> Text {
   var lines: List<List<Text>> = [["CATEGORIES", "Limit", "Now ", "After replacement "]]
@@ -230,7 +227,7 @@ fn categories_section(policy: Policy, estimate: Estimate) -> Text {
     ])
   }
 
-  marked_table(lines, [:left, :right, :right, :right])
+  without_trailing_spaces(unicode.format_table(lines, [:left, :right, :right, :right]))
 }
 
 fn items_section(policy: Policy, estimate: Estimate) -> Text {
@@ -258,7 +255,14 @@ fn items_section(policy: Policy, estimate: Estimate) -> Text {
     start = end
   }
 
-  marked_table(lines, [:left, :left, :right, :right, :right, :right])
+  without_trailing_spaces(unicode.format_table(lines, [
+    :left,
+    :left,
+    :right,
+    :right,
+    :right,
+    :right,
+  ]))
     + "\n* Cut to its limit. An item's amount is before its category's limit and the deductible.\n"
 }
 
