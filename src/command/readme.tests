@@ -7,7 +7,7 @@ const sample_unclear: Str = embed "../../sample/unclear.csv"
 
 // The indented blocks under one of README.md's headings.
 fn examples_under(heading: Str) -> List<Text> {
-  section = readme.cut_text("### {heading}").1 else panic("it has that section")
+  section = readme.cut_text("# {heading}\n").1 else panic("it has that section")
   blocks = section.cut_text("\n##").0.split_text("\n\n").filter(block => block.starts_with("    "))
   blocks.map(block => block.lines().map(line => "{line.trim_start()}\n").join(""))
 }
@@ -15,6 +15,16 @@ fn examples_under(heading: Str) -> List<Text> {
 fn report_from(command: Str) -> Text {
   expect command.starts_with("tmp/main ")
   run_in_project(command.trim_prefix("tmp/main ")).report()
+}
+
+test "README.md's first example runs as shown, and begins with the payment" {
+  blocks = examples_under("A first run")
+  [commands, payment, _, _, _] = blocks else panic("it shows the commands and four parts")
+  expect commands.starts_with("stet build\n") and payment.contains("Expected payment")
+
+  report = report_from(commands.trim_prefix("stet build\n"))
+  expect report.starts_with(payment)
+  for shown in blocks[2..] { expect report.contains(shown) }
 }
 
 test "README.md's examples of what's been paid run as shown" {
