@@ -36,6 +36,7 @@ pub proof fn batch_is_counted(appraisal: Appraisal, batch: Batch) {
   spec things = terms.things_in(appraisal)
   claim (batch.count_in(appraisal.row) > 0) == things.any(thing => is_in(thing, batch))
 
+  // A receipt's things come first in the row, and those that aren't bought yet come last.
   prove if batch.count_in(appraisal.row) > 0 {
     is_in(things[0], batch) or is_in(things[things.size - 1], batch)
   }
